@@ -1,0 +1,15 @@
+# Notes
+
+## Open questions
+- **What is totalled?** The spec doesn't say. Each record has one whole amount, which may be negative, and a total is the number of records and the sum of their amounts. Fractions have to be scaled first, as floats wouldn't add up exactly.
+- **Is a branch that ends early "unspecified" at the levels below it?** Taken as no. A city with no districts stands for itself in a table of districts, since its records are coded as fully as they can be.
+- **May a branch skip a level?** Taken as no. A category's level is its depth in the tree, so a branch that skips one needs a filler category there.
+
+## Rules that must always hold
+1. At every level, the children and the unspecified share add up exactly to their parent.
+2. A table is the same whichever finer table it came from.
+3. Every record is counted once in every table, under the categories that it was coded to, however partly.
+4. Classifications that need more than 64 bits are refused with the bits required, and any that fit are accepted.
+5. Different codes never share a key, and masking a key gives the key of its ancestors.
+6. A requested table is built from the smallest finer table already computed.
+7. Totalling builds no strings, and copes with tens of millions of records.
