@@ -4,6 +4,17 @@
 pub module
 
 import ./src/classification
+import ./src/keys
+import ./src/layout
 
 pub type Classification = classification.Classification
 pub type TreeError = classification.TreeError
+
+pub type Key = keys.Key
+pub type Code = keys.Code
+pub type Grain = keys.Grain
+
+pub type Layout = layout.Layout
+pub type TooWide = layout.TooWide
+pub type RepeatedClassification = layout.RepeatedClassification
+pub type LookupError = layout.LookupError

@@ -1,0 +1,155 @@
+// Gives each level of each classification a field in one word, and turns codes into keys.
+import ./classification { Classification, digit_width }
+import ./keys { Code, Grain, Key }
+
+const word_bits = 64
+
+type BitCount = Int where 0 <= it <= word_bits
+
+// A classification and its place in the word.
+internal type Axis {
+  internal readonly tree: Classification,
+  // Level i's field runs from bit `edges[i + 1]` up to just below `edges[i]`.
+  edges: List<BitCount>,
+  // The digits of each of the tree's nodes, in place.
+  digits: List<u64>,
+  // The mask of all its fields.
+  span: u64,
+}
+
+// The first classification has the highest bits, and the last one ends at bit 0.
+pub type Layout { internal readonly axes: List<Axis>, pub readonly bits: BitCount }
+
+pub data TooWide { bits_required: Int }
+
+TooWide is Shown {
+  fn text(self) -> Text {
+    "the classifications need {@bits_required} bits, and a key has {word_bits}"
+  }
+}
+
+pub data RepeatedClassification { name: Text }
+
+RepeatedClassification is Shown {
+  fn text(self) -> Text { "two classifications are named {@name}" }
+}
+
+pub type LookupError =
+  | unknown_classification(Text)
+  | unknown_level(Text, Text)
+  | unknown_code(Text, Text)
+  | named_twice(Text)
+
+LookupError is Shown {
+  fn text(self) -> Text {
+    match self {
+      :unknown_classification(name) => "no classification is named {name}"
+      :unknown_level(name, level) => "{name} has no level named {level}"
+      :unknown_code(name, code) => "{name} has no code {code}"
+      :named_twice(name) => "a table can only have one level of {name}"
+    }
+  }
+}
+
+pub fn Layout.new(trees: [Classification]) -> Layout fails TooWide | RepeatedClassification {
+  for at, tree in trees {
+    if trees[..at].any(other => other.name == tree.name) {
+      fail RepeatedClassification { name: tree.name }
+    }
+  }
+
+  bits = bits_in_one_word(trees)
+  var axes = List<Axis>(), top = bits
+  for tree in trees {
+    axes.push(Axis(tree, top))
+    top -= tree.bits()
+  }
+
+  Layout { axes, bits }
+}
+
+fn bits_in_one_word(trees: [Classification]) -> BitCount fails TooWide {
+  bits_required = trees.sum(tree => tree.bits())
+  if bits_required > word_bits { fail TooWide { bits_required } }
+  bits_required
+}
+
+// Lays the tree's fields out downward from just below bit `top`.
+fn Axis.new(tree: Classification, top: BitCount) -> Axis {
+  var edges: List<BitCount> = [top]
+  for level, count in tree.most_children { edges.push(edges[level] - digit_width(count)) }
+
+  var digits = List<u64>.filled(tree.nodes.size, 0)
+  for at, node in tree.nodes {
+    for child in 0..node.child_count {
+      digits[node.first_child + child] = digits[at] | (u64(child + 1) << edges[node.depth + 1])
+    }
+  }
+
+  Axis { tree, span: bits_between(edges[edges.size - 1], top), edges, digits }
+}
+
+fn bits_between(bottom: BitCount, top: BitCount) -> u64 { bits_below(top) & ~bits_below(bottom) }
+
+fn bits_below(edge: BitCount) -> u64 {
+  if edge == word_bits { u64.max_value() } else { (u64(1) << edge) - 1 }
+}
+
+// The mask that keeps this many of the classification's levels.
+fn Axis.mask(self, depth: Size) -> u64 { bits_between(@edges[depth], @edges[0]) }
+
+fn Axis.digits_of(self, code: Str) -> u64 fails LookupError {
+  @digits[@tree.positions.get(code) else fail :unknown_code(@tree.name, code)]
+}
+
+internal fn Layout.axis(self, name: Str) -> read Axis fails LookupError {
+  from self
+
+  @axes.first_where(axis => axis.tree.name == name) else fail :unknown_classification(name)
+}
+
+// Packs a record's codes, one for each classification and in the layout's order. A code may be at
+// any level, or "" if the record isn't coded at all in that classification.
+pub fn Layout.key(self, codes: [Str]) -> Key fails LookupError {
+  require codes.size == @axes.size
+
+  var word: u64 = 0
+  for at, axis in @axes { word |= axis.digits_of(codes[at]) }
+  Key { word }
+}
+
+// Looks a code up once, for `Key.coded` to use on any number of records.
+pub fn Layout.code(self, classification: Str, code: Str) -> Code fails LookupError {
+  axis = @axis(classification)
+  Code { digits: axis.digits_of(code), span: axis.span }
+}
+
+// Takes pairs of a classification and one of its levels. One that's left out is totalled over, so
+// `[]` is the grain of the grand total.
+pub fn Layout.grain(self, levels: [(Str, Str)]) -> Grain fails LookupError {
+  var mask: u64 = 0
+  for at, (name, level) in levels {
+    if levels[..at].any(((other, _)) => other == name) { fail :named_twice(name) }
+    axis = @axis(name)
+    index = axis.tree.levels.find_where(each => each == level) else fail :unknown_level(name, level)
+    mask |= axis.mask(index + 1)
+  }
+
+  Grain { mask }
+}
+
+// The grain that keeps every level.
+pub fn Layout.finest(self) -> Grain { Grain { mask: bits_below(@bits) } }
+
+// Every combination of levels, from the grand total to the finest.
+pub fn Layout.grains(self) -> List<Grain> {
+  var grains: List<Grain> = [Grain { mask: 0 }]
+  for axis in @axes {
+    // A level with no categories has the mask of the one above it.
+    var masks = List.filled_by(axis.edges.size, depth => axis.mask(depth))
+    masks.dedup()
+    grains = grains.flat_map(grain => masks.map(mask => Grain { mask: grain.mask | mask }))
+  }
+
+  grains
+}

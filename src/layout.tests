@@ -1,0 +1,60 @@
+import ./samples { chain, small_layout }
+
+test "a key has a digit for each level, and 0 where a record isn't coded" {
+  layout = small_layout()
+  expect layout.bits == 8
+  expect layout.key(["N2", "Books"]).bits() == 0b01_10_10_01
+  expect layout.key(["S", "Tea"]).bits() == 0b10_00_01_10
+  expect layout.key(["Capital", ""]).bits() == 0b11_00_00_00
+  expect layout.key(["", ""]) == Key.blank()
+}
+
+test "masking a key gives the key of its ancestors" {
+  layout = small_layout()
+  key = layout.key(["N2", "Books"])
+  by_sector = layout.grain([("industry", "sector"), ("place", "district")])
+  expect key.coarsened(by_sector) == layout.key(["N2", "Shop"])
+  expect key.coarsened(layout.grain([("place", "province")])) == layout.key(["N", ""])
+  expect key.coarsened(layout.grain([])) == Key.blank()
+  expect key.coarsened(layout.finest()) == key
+}
+
+test "a code that was looked up replaces only its own classification's" {
+  layout = small_layout()
+  key = layout.key(["N2", "Books"])
+  expect key.coded(layout.code("place", "S")) == layout.key(["S", "Books"])
+  expect key.coded(layout.code("industry", "")) == layout.key(["N2", ""])
+}
+
+test "all 64 bits can be used" {
+  layout = Layout([chain("none", 0), chain("a", 40), chain("b", 24)])
+  expect layout.key(["", "40", "24"]).bits() == u64.max_value()
+  expect layout.key(["", "1", ""]).bits() == u64(1) << 63
+  expect layout.finest().mask == u64.max_value()
+  expect Layout([chain("a", 64)]).key(["64"]).bits() == u64.max_value()
+}
+
+test "more than 64 bits are refused with the bits required" {
+  expect Layout([chain("a", 40), chain("b", 25)]) fails TooWide { bits_required: 65 }
+  expect Layout([chain("a", 100), chain("b", 70)]) fails TooWide { bits_required: 170 }
+  expect "{TooWide { bits_required: 65 }}" == "the classifications need 65 bits, and a key has 64"
+}
+
+test "names and codes that the layout doesn't have are refused" {
+  layout = small_layout()
+  expect layout.key(["N3", "Tea"]) fails :unknown_code("place", "N3")
+  expect layout.key(["N1", "N1"]) fails :unknown_code("industry", "N1")
+  expect layout.code("age", "") fails :unknown_classification("age")
+  expect layout.grain([("place", "trade")]) fails :unknown_level("place", "trade")
+  expect layout.grain([("place", "province"), ("place", "district")]) fails :named_twice("place")
+  expect Layout([chain("a", 1), chain("a", 2)]) fails RepeatedClassification { name: "a" }
+}
+
+test "every combination of levels is listed once" {
+  expect small_layout().grains().map(grain => grain.mask)
+    == [0x00, 0x0c, 0x0f, 0xc0, 0xcc, 0xcf, 0xf0, 0xfc, 0xff]
+
+  unused_level = Classification("place", ["province", "district"], [("Capital", "")])
+  expect Layout([unused_level]).grains().size == 2
+  expect Layout([]).grains().size == 1
+}
