@@ -3,6 +3,7 @@
 
 pub module
 
+import ./src/cells
 import ./src/classification
 import ./src/keys
 import ./src/layout
@@ -18,3 +19,6 @@ pub type Layout = layout.Layout
 pub type TooWide = layout.TooWide
 pub type RepeatedClassification = layout.RepeatedClassification
 pub type LookupError = layout.LookupError
+
+pub type Total = cells.Total
+pub type Cell = cells.Cell
