@@ -19,6 +19,7 @@ pub type Layout = layout.Layout
 pub type TooWide = layout.TooWide
 pub type RepeatedClassification = layout.RepeatedClassification
 pub type LookupError = layout.LookupError
+pub type ForeignKey = layout.ForeignKey
 
 pub type Total = cells.Total
 pub type Cell = cells.Cell

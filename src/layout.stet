@@ -34,6 +34,13 @@ RepeatedClassification is Shown {
   fn text(self) -> Text { "two classifications are named {@name}" }
 }
 
+// A key that this layout can't have made, so it came from another.
+pub data ForeignKey { key: Key }
+
+ForeignKey is Shown {
+  fn text(self) -> Text { "the key {@key.word.hex(16)} was made by another layout" }
+}
+
 pub type LookupError =
   | unknown_classification(Text)
   | unknown_level(Text, Text)
@@ -102,6 +109,22 @@ fn Axis.digits_of(self, code: Str) -> u64 fails LookupError {
   @digits[@tree.positions.get(code) else fail :unknown_code(@tree.name, code)]
 }
 
+// Follows a key's digits down the tree to the node that they name, if they name one.
+internal fn Axis.position_of(self, key: Key) -> Size? {
+  var at: Size = 0, rest = key.word & @span
+  while rest != 0 {
+    node = @tree.nodes[at]
+    if node.child_count == 0 { return none }
+    edge = @edges[node.depth + 1]
+    digit = rest >> edge
+    if not 1 <= digit <= node.child_count { return none }
+    at = node.first_child + Int(digit) - 1
+    rest &= bits_below(edge)
+  }
+
+  at
+}
+
 internal fn Layout.axis(self, name: Str) -> read Axis fails LookupError {
   from self
 
@@ -122,6 +145,27 @@ pub fn Layout.key(self, codes: [Str]) -> Key fails LookupError {
 pub fn Layout.code(self, classification: Str, code: Str) -> Code fails LookupError {
   axis = @axis(classification)
   Code { digits: axis.digits_of(code), span: axis.span }
+}
+
+// Undoes `Key.bits`, for a key that was stored. Returns none if no codes pack into this word.
+pub fn Layout.key_from_bits(self, word: u64) -> Key? {
+  key = Key { word }
+  if @has(key) { key } else { none }
+}
+
+internal fn Layout.has(self, key: Key) -> Bool {
+  key.coarsened(@finest()) == key and @axes.all(axis => axis.position_of(key) is not none)
+}
+
+// Undoes `key`, giving a code for each classification.
+pub fn Layout.codes(self, key: Key) -> List<Str> fails ForeignKey {
+  if not @has(key) { fail ForeignKey { key } }
+  var codes = List<Str>()
+  for axis in @axes {
+    codes.push(axis.tree.nodes[axis.position_of(key) else panic("the key was checked")].code)
+  }
+
+  codes
 }
 
 // Takes pairs of a classification and one of its levels. One that's left out is totalled over, so

@@ -1,4 +1,5 @@
-import ./samples { chain, small_layout }
+import random
+import ./samples { any_codes, any_trees, chain, grain_at, layout_of, small_layout, strs }
 
 test "a key has a digit for each level, and 0 where a record isn't coded" {
   layout = small_layout()
@@ -57,4 +58,35 @@ test "every combination of levels is listed once" {
   unused_level = Classification("place", ["province", "district"], [("Capital", "")])
   expect Layout([unused_level]).grains().size == 2
   expect Layout([]).grains().size == 1
+}
+
+test "a word is a key only if some codes pack into it" {
+  layout = small_layout()
+  var keys = 0
+  for word in 0..1024 {
+    if layout.key_from_bits(u64(word)) is some(key) {
+      expect layout.key(layout.codes(key)).bits() == word
+      keys += 1
+    } else {
+      expect layout.codes(Key { word: u64(word) }) fails ForeignKey { .. }
+    }
+  }
+
+  // Each classification's categories, and its blank code.
+  expect keys == (6 + 1) * (5 + 1)
+}
+
+test "in any trees, a key gives back its codes, and a masked one their ancestors" (seed: u32) {
+  var rng = random.new(seed)
+  trees = any_trees(edit rng)
+  layout = layout_of(trees)
+  for _ in 0..20 {
+    codes = any_codes(edit rng, trees)
+    key = layout.key(strs(codes))
+    expect layout.codes(key) == strs(codes)
+
+    depths = trees.map(tree => rng.below(tree.depth + 1))
+    ancestors = List.filled_by(trees.size, at => trees[at].ancestor(codes[at], depths[at]))
+    expect key.coarsened(grain_at(layout, depths)) == layout.key(strs(ancestors))
+  }
 }

@@ -1,5 +1,7 @@
 // Classifications that several modules' tests share.
+import random
 import ./classification { Classification }
+import ./keys { Grain }
 import ./layout { Layout }
 
 // Place is uneven, as Capital has no districts. The fields are 2 + 2 bits, and then 2 + 2.
@@ -17,4 +19,71 @@ pub fn chain(name: Str, depth: Size) -> Classification {
   codes = List.filled_by(depth + 1, at => if at == 0 { "" } else { "{at}" })
   rows = List.filled_by(depth, at => (codes[at + 1][..], codes[at][..]))
   Classification(name, rows.map(((code, _)) => code), rows)
+}
+
+// A generated classification as its user would describe it, for models that never look at a key.
+pub data Tree { name: Text, depth: Size, parents: Map<Text, Text> }
+
+// An uneven tree of up to three levels, whose rows are shuffled. Level i is named "{i}", from 1.
+pub fn any_tree(edit rng: random.Rng, name: Str) -> Tree {
+  depth = rng.below(4)
+  var rows = List<(Text, Text)>(), above: List<Text> = [""]
+  for _ in 0..depth {
+    for parent in above.take() {
+      for child in 0..rng.below(5) {
+        rows.push(("{parent}.{child}", parent))
+        above.push("{parent}.{child}")
+      }
+    }
+  }
+
+  rng.shuffle(edit rows)
+  Tree { name, depth, parents: Map.of_pairs(rows) }
+}
+
+pub fn any_trees(edit rng: random.Rng) -> List<Tree> {
+  ["place", "industry", "age"][..rng.between(1, 3)].map(name => any_tree(edit rng, name))
+}
+
+// A code at any level, or the blank one, from each tree.
+pub fn any_codes(edit rng: random.Rng, trees: [Tree]) -> List<Text> {
+  trees.map(tree => tree.parents.keys().get(rng.below(tree.parents.size + 1)) else "")
+}
+
+// The code itself if it's no deeper than that.
+pub fn Tree.ancestor(self, code: Str, depth: Size) -> Text {
+  var path = List<Text>(), at: Text = code
+  while at != "" {
+    path.insert(0, at)
+    at = @parents[at]
+  }
+
+  path.first_items(depth).last() else ""
+}
+
+pub fn layout_of(trees: [Tree]) -> Layout {
+  Layout(trees.map(tree => {
+    levels = List.filled_by(tree.depth, at => "{at + 1}")
+    var rows = List<(Str, Str)>()
+    for code, parent in tree.parents { rows.push((code, parent)) }
+    Classification(tree.name, strs(levels), rows)
+  }))
+}
+
+// The grain that keeps so many levels of each classification.
+pub fn grain_at(layout: Layout, depths: [Int]) -> Grain {
+  var levels = List<(Str, Str)>()
+  for at, axis in layout.axes {
+    if depths[at] > 0 {
+      levels.push((axis.tree.name, axis.tree.levels[depths[at] - 1]))
+    }
+  }
+
+  layout.grain(levels)
+}
+
+pub fn strs(texts: [Text]) -> List<Str> {
+  var borrowed = List<Str>()
+  for text in texts { borrowed.push(text) }
+  borrowed
 }
