@@ -7,6 +7,8 @@ import ./src/cells
 import ./src/classification
 import ./src/keys
 import ./src/layout
+import ./src/tables
+import ./src/tally
 
 pub type Classification = classification.Classification
 pub type TreeError = classification.TreeError
@@ -23,3 +25,5 @@ pub type ForeignKey = layout.ForeignKey
 
 pub type Total = cells.Total
 pub type Cell = cells.Cell
+pub type Table = tables.Table
+pub type Tally = tally.Tally

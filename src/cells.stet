@@ -1,4 +1,5 @@
 // The rows of a table. A list of cells is always in the order of its keys, with no key twice.
+import parallel
 import ./keys { Key }
 
 // Amounts are added up in 128 bits, which 2^63 records can't overflow in any order of adding.
@@ -32,4 +33,36 @@ pub Cell is Summand {
 
 pub Record is Summand {
   fn cell(self) -> Cell { Cell { key: @key, records: 1, amount: @amount } }
+}
+
+// Makes one list of cells from two, adding up those that have the same key.
+internal fn merged(left: [Cell], right: [Cell]) -> List<Cell> {
+  var out = List<Cell>(), i = 0, j = 0
+  out.reserve_exact(left.size + right.size)
+  while i < left.size and j < right.size {
+    // Which side is next can't be predicted, so this is worked out without a branch.
+    (a, b) = (left[i], right[j])
+    (from_a, from_b) = (Int(a.key.word <= b.key.word), Int(b.key.word <= a.key.word))
+    out.push(Cell {
+      key: Key { word: min(a.key.word, b.key.word) },
+      records: (a.records & -from_a) + (b.records & -from_b),
+      amount: (a.amount & i128(-from_a)) + (b.amount & i128(-from_b)),
+    })
+
+    i += from_a
+    j += from_b
+  }
+
+  out.extend(left[i..])
+  out.extend(right[j..])
+  out
+}
+
+// Puts the pieces end to end, on all cores.
+internal fn joined(pieces: [List<Cell>]) -> List<Cell> {
+  var bounds: List<Int> = [0]
+  for at, piece in pieces { bounds.push(bounds[at] + piece.size) }
+  var cells = List.filled(bounds[pieces.size], Cell.empty())
+  parallel.parts(edit cells, bounds, (at, edit part) => part.copy_from(pieces[at]))
+  cells
 }
