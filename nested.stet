@@ -26,4 +26,5 @@ pub type ForeignKey = layout.ForeignKey
 pub type Total = cells.Total
 pub type Cell = cells.Cell
 pub type Table = tables.Table
+pub type GrainError = tables.GrainError
 pub type Tally = tally.Tally

@@ -105,6 +105,13 @@ fn bits_below(edge: BitCount) -> u64 {
 // The mask that keeps this many of the classification's levels.
 fn Axis.mask(self, depth: Size) -> u64 { bits_between(@edges[depth], @edges[0]) }
 
+// From the coarsest to the finest. A level with no categories has no mask of its own.
+fn Axis.masks(self) -> List<u64> {
+  var masks = List.filled_by(@edges.size, depth => @mask(depth))
+  masks.dedup()
+  masks
+}
+
 fn Axis.digits_of(self, code: Str) -> u64 fails LookupError {
   @digits[@tree.positions.get(code) else fail :unknown_code(@tree.name, code)]
 }
@@ -185,13 +192,16 @@ pub fn Layout.grain(self, levels: [(Str, Str)]) -> Grain fails LookupError {
 // The grain that keeps every level.
 pub fn Layout.finest(self) -> Grain { Grain { mask: bits_below(@bits) } }
 
+// Whether a grain keeps whole levels, from the top of each classification down.
+internal fn Layout.has_grain(self, grain: Grain) -> Bool {
+  @finest().covers(grain) and @axes.all(axis => axis.masks().has(grain.mask & axis.span))
+}
+
 // Every combination of levels, from the grand total to the finest.
 pub fn Layout.grains(self) -> List<Grain> {
   var grains: List<Grain> = [Grain { mask: 0 }]
   for axis in @axes {
-    // A level with no categories has the mask of the one above it.
-    var masks = List.filled_by(axis.edges.size, depth => axis.mask(depth))
-    masks.dedup()
+    masks = axis.masks()
     grains = grains.flat_map(grain => masks.map(mask => Grain { mask: grain.mask | mask }))
   }
 

@@ -107,7 +107,7 @@ fn into_buckets<T: Summand + Plain>(items: [T], index: Index) -> (List<T>, List<
 }
 
 // The bits that are set in some of the keys and clear in others.
-fn varying_bits<T: Summand + Plain>(items: [T]) -> u64 {
+internal fn varying_bits<T: Summand + Plain>(items: [T]) -> u64 {
   var in_any: u64 = 0, in_all = u64.max_value()
   for item in items {
     in_any |= item.cell().key.word

@@ -3,6 +3,8 @@ import random
 import ./classification { Classification }
 import ./keys { Grain }
 import ./layout { Layout }
+import ./tables { Table }
+import ./tally { Tally }
 
 // Place is uneven, as Capital has no districts. The fields are 2 + 2 bits, and then 2 + 2.
 pub fn small_layout() -> Layout {
@@ -86,4 +88,23 @@ pub fn strs(texts: [Text]) -> List<Str> {
   var borrowed = List<Str>()
   for text in texts { borrowed.push(text) }
   borrowed
+}
+
+// The finest table of some records in the small layout: a place, an industry and an amount.
+pub fn small_table(records: [(Str, Str, Int)]) -> Table {
+  layout = small_layout()
+  var tally = Tally(layout)
+  for (place, industry, amount) in records { tally.add(layout.key([place, industry]), amount) }
+  tally.finish()
+}
+
+// The finest table of up to 200 records, many of which are partly coded.
+pub fn any_table(edit rng: random.Rng, trees: [Tree]) -> Table {
+  layout = layout_of(trees)
+  var tally = Tally(layout)
+  for _ in 0..rng.below(200) {
+    tally.add(layout.key(strs(any_codes(edit rng, trees))), rng.between(-1000, 1000))
+  }
+
+  tally.finish()
 }

@@ -1,0 +1,34 @@
+import random
+import ./samples { any_table, any_trees, small_table }
+
+test "a coarser table takes in the records that were only coded that far" {
+  finest = small_table([("N1", "Tea", 1), ("N2", "Rice", 2), ("N", "Shop", 4), ("", "Tea", 8)])
+  layout = finest.layout
+  provinces = finest.coarsened(layout.grain([("place", "province")]))
+  expect provinces.cells == [
+    Cell { key: layout.key(["", ""]), records: 1, amount: 8 },
+    Cell { key: layout.key(["N", ""]), records: 3, amount: 7 },
+  ]
+
+  expect provinces.total(layout.key(["N2", "Books"])) == Total { records: 3, amount: 7 }
+}
+
+test "a table can't be made finer, or cut through a level" {
+  finest = small_table([("N1", "Tea", 1)])
+  provinces = finest.coarsened(finest.layout.grain([("place", "province")]))
+  expect provinces.coarsened(finest.layout.grain([("industry", "sector")])) fails :too_fine
+  expect finest.coarsened(Grain { mask: each(0x80, 0x30, 0x1ff) }) fails :foreign
+}
+
+test "a table is the same whichever finer table it came from" (seed: u32) {
+  var rng = random.new(seed)
+  finest = any_table(edit rng, any_trees(edit rng))
+  tables = finest.layout.grains().map(grain => finest.coarsened(grain))
+  for finer in tables {
+    for coarser in tables {
+      if finer.grain.covers(coarser.grain) {
+        expect finer.coarsened(coarser.grain).cells == coarser.cells
+      }
+    }
+  }
+}
