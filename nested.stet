@@ -5,6 +5,7 @@ pub module
 
 import ./src/cells
 import ./src/classification
+import ./src/cube
 import ./src/keys
 import ./src/layout
 import ./src/tables
@@ -28,3 +29,4 @@ pub type Cell = cells.Cell
 pub type Table = tables.Table
 pub type GrainError = tables.GrainError
 pub type Tally = tally.Tally
+pub type Cube = cube.Cube
