@@ -37,10 +37,10 @@ internal fn Adder.add_up<T: Summand + Plain>(
   index = Index(varying, min(array_bits, size_bits + 6))
   if index.mask == varying { return @add_up_in_array(items, grain, index, edit out) }
 
-  // A bucket's keys agree in the bits that chose it, so this goes at most 64 calls deep.
   (sorted, ends) = into_buckets(items, Index(varying, min(bucket_bits, size_bits)))
   var start = 0
   for end in ends {
+    // allow(may-not-terminate): a bucket's keys vary in fewer bits, and there are only 64.
     if end > start { @add_up(sorted[start..end], grain, edit out) }
     start = end
   }

@@ -17,14 +17,15 @@ internal fn rolled_up(
   joined(in_pieces(cells, grain, piece_size))
 }
 
-// Splits the cells where the highest bit that differs among them changes, so this goes at most 64
-// calls deep. If the grain keeps that bit, one side's results all come before the other's.
+// Splits the cells where the highest bit that differs among them changes. If the grain keeps that
+// bit, one side's results all come before the other's.
 fn in_pieces(cells: [Cell], grain: Grain, piece_size: Size) -> List<List<Cell>> {
   if cells.size <= piece_size { return [add_up_piece(cells, grain)] }
 
   bit = u64(1) << ((cells[0].key.word ^ cells[cells.size - 1].key.word).bit_width() - 1)
   cut = cells.partition_point(cell => (cell.key.word & bit) == 0)
   (low, high) = parallel.both_complete(
+    // allow(may-not-terminate): each side's keys differ only in lower bits, and there are only 64.
     () => in_pieces(cells[..cut], grain, piece_size),
     () => in_pieces(cells[cut..], grain, piece_size),
   )
