@@ -27,6 +27,9 @@ pub type ForeignKey = layout.ForeignKey
 pub type Total = cells.Total
 pub type Cell = cells.Cell
 pub type Table = tables.Table
+pub type Label = tables.Label
 pub type GrainError = tables.GrainError
 pub type Tally = tally.Tally
 pub type Cube = cube.Cube
+pub type Breakdown = cube.Breakdown
+pub type Child = cube.Child

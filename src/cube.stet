@@ -1,5 +1,7 @@
 // Keeps the tables that have been computed, and builds each new one from the smallest that will do.
-import ./keys { Grain }
+import ./cells { Total }
+import ./keys { Grain, Key }
+import ./layout { ForeignKey, LookupError }
 import ./tables { GrainError, Table }
 
 // The first table is the one that the cube was made from, so it covers all the others.
@@ -45,4 +47,46 @@ pub fn Cube.table(edit self, grain: Grain) -> Frozen<Table> fails GrainError {
 pub fn Cube.tables(edit self, grains: [Grain]) -> List<Frozen<Table>> fails GrainError {
   for grain in grains.sorted_by(grain => -grain.mask.count_ones()) { _ = @table(grain) }
   grains.map(grain => @table(grain))
+}
+
+pub data Child { code: Text, key: Key, total: Total }
+
+// The children and the unspecified share add up exactly to the parent.
+pub data Breakdown {
+  parent: Total,
+  // In the order of the tree's rows, even those with no records. A category whose branch has ended
+  // is its own only child.
+  children: List<Child>,
+  // The parent's records that aren't coded as far as the children's level.
+  unspecified: Total,
+  // The children's grain, for breaking one of them down in turn.
+  grain: Grain,
+}
+
+// Splits the cell that a key falls in at this grain by the next level of one classification. The
+// unspecified share is counted from its own records, and isn't just what's left over.
+pub fn Cube.breakdown(edit self, grain: Grain, key: Key, classification: Str) -> Breakdown
+    fails GrainError | LookupError | ForeignKey {
+  layout = copy @computed[0].layout
+  if not layout.has(key) { fail ForeignKey { key } }
+  axis = layout.axis(classification)
+  finer = @table(axis.one_finer(grain) else fail GrainError.no_finer_level)
+  parent = @table(grain).total(key)
+
+  parent_key = key.coarsened(grain)
+  node = axis.node_of(parent_key)
+  if node.child_count == 0 {
+    itself = Child { code: node.code, key: parent_key, total: finer.total(parent_key) }
+    return Breakdown { parent, children: [itself], unspecified: Total {}, grain: finer.grain }
+  }
+
+  // If the grain already divides the node, then this cell is its unspecified share, which stays so.
+  child_count = if axis.divides(node, grain) { 0 } else { node.child_count }
+  children = List.filled_by(child_count, child => {
+    at = node.first_child + child
+    child_key = parent_key.coded(axis.code_at(at))
+    Child { code: axis.tree.nodes[at].code, key: child_key, total: finer.total(child_key) }
+  })
+
+  Breakdown { parent, children, unspecified: finer.total(parent_key), grain: finer.grain }
 }

@@ -1,6 +1,5 @@
 import random
-import ./cells { Total }
-import ./samples { any_codes, any_trees, grain_at, layout_of, small_table, strs }
+import ./samples { any_codes, any_table, any_trees, grain_at, layout_of, small_table, strs }
 import ./tally { Tally }
 
 test "a table comes from the finer one with the fewest cells, and not the fewest bits" {
@@ -54,5 +53,56 @@ test "tables that are asked for in any order agree with adding up by code" (seed
     built = cube.table(grain_at(layout, depths))
     expect built.cells.size == expected.size
     for codes, total in expected { expect built.total(layout.key(strs(codes))) == total }
+  }
+}
+
+// Each child's amount, and then the unspecified share's and the parent's.
+fn summary(split: Breakdown) -> Text {
+  children = split.children.map(child => "{child.code} {child.total.amount} + ").join("")
+  "{children}{split.unspecified.amount} = {split.parent.amount}"
+}
+
+test "a breakdown has every child, and the share that was coded no further" {
+  finest = small_table([("N1", "Tea", 1), ("N", "Rice", 2), ("Capital", "Farm", 4), ("", "", 8)])
+  layout = finest.layout
+  var cube = Cube(finest)
+  country = cube.breakdown(layout.grain([]), Key.blank(), "place")
+  expect summary(country) == "N 3 + S 0 + Capital 4 + 8 = 15"
+
+  north = cube.breakdown(country.grain, country.children[0].key, "place")
+  expect summary(north) == "N1 1 + N2 0 + 2 = 3"
+  expect summary(cube.breakdown(country.grain, country.children[2].key, "place"))
+    == "Capital 4 + 0 = 4"
+  expect summary(cube.breakdown(country.grain, Key.blank(), "place")) == "8 = 8"
+  expect summary(cube.breakdown(north.grain, layout.key(["N", ""]), "industry"))
+    == "Farm 2 + Shop 0 + 0 = 2"
+
+  expect cube.breakdown(north.grain, Key.blank(), "place") fails GrainError.no_finer_level
+  expect cube.breakdown(north.grain, Key.blank(), "age") fails LookupError.unknown_classification(
+    "age"
+  )
+  expect cube.breakdown(north.grain, Key { word: 0x10 }, "industry") fails ForeignKey { .. }
+  expect cube.breakdown(Grain { mask: 0x80 }, Key.blank(), "place") fails GrainError.foreign
+}
+
+test "at every level, the children and the unspecified share add up to their parent" (seed: u32) {
+  var rng = random.new(seed)
+  trees = any_trees(edit rng)
+  finest = any_table(edit rng, trees)
+  var cube = Cube(finest)
+  for parents in cube.tables(finest.layout.grains()) {
+    for tree in trees {
+      for cell in parents.cells {
+        split = cube.breakdown(parents.grain, cell.key, tree.name) catch GrainError.no_finer_level {
+          span = finest.layout.code(tree.name, "").span
+          expect parents.grain.mask & span == span
+          break
+        }
+
+        var sum = split.unspecified
+        for child in split.children { sum = sum.plus(child.total) }
+        expect sum == cell.total() and split.parent == cell.total()
+      }
+    }
   }
 }

@@ -1,5 +1,5 @@
 // Gives each level of each classification a field in one word, and turns codes into keys.
-import ./classification { Classification, digit_width }
+import ./classification { Classification, Node, digit_width }
 import ./keys { Code, Grain, Key }
 
 const word_bits = 64
@@ -117,7 +117,7 @@ fn Axis.digits_of(self, code: Str) -> u64 fails LookupError {
 }
 
 // Follows a key's digits down the tree to the node that they name, if they name one.
-internal fn Axis.position_of(self, key: Key) -> Size? {
+fn Axis.position_of(self, key: Key) -> Size? {
   var at: Size = 0, rest = key.word & @span
   while rest != 0 {
     node = @tree.nodes[at]
@@ -130,6 +130,26 @@ internal fn Axis.position_of(self, key: Key) -> Size? {
   }
 
   at
+}
+
+// The node that a key of this layout names.
+internal fn Axis.node_of(self, key: Key) -> read Node {
+  @tree.nodes[@position_of(key) else panic("the layout has the key")]
+}
+
+// Whether a grain tells the node's children apart.
+internal fn Axis.divides(self, node: Node, grain: Grain) -> Bool {
+  node.child_count > 0 and grain.covers(Grain { mask: @mask(node.depth + 1) })
+}
+
+// The grain that keeps one more level of this classification, if there is one.
+internal fn Axis.one_finer(self, grain: Grain) -> Grain? {
+  masks = @masks()
+  Grain { mask: grain.mask | try masks.first_where(mask => not grain.covers(Grain { mask })) }
+}
+
+internal fn Axis.code_at(self, position: Size) -> Code {
+  Code { digits: @digits[position], span: @span }
 }
 
 internal fn Layout.axis(self, name: Str) -> read Axis fails LookupError {
@@ -168,10 +188,7 @@ internal fn Layout.has(self, key: Key) -> Bool {
 pub fn Layout.codes(self, key: Key) -> List<Str> fails ForeignKey {
   if not @has(key) { fail ForeignKey { key } }
   var codes = List<Str>()
-  for axis in @axes {
-    codes.push(axis.tree.nodes[axis.position_of(key) else panic("the key was checked")].code)
-  }
-
+  for axis in @axes { codes.push(axis.node_of(key).code) }
   codes
 }
 

@@ -24,8 +24,9 @@ fn in_pieces(cells: [Cell], grain: Grain, piece_size: Size) -> List<List<Cell>> 
 
   bit = u64(1) << ((cells[0].key.word ^ cells[cells.size - 1].key.word).bit_width() - 1)
   cut = cells.partition_point(cell => (cell.key.word & bit) == 0)
+
+  // allow(may-not-terminate): each side's keys differ only in lower bits, and there are only 64.
   (low, high) = parallel.both_complete(
-    // allow(may-not-terminate): each side's keys differ only in lower bits, and there are only 64.
     () => in_pieces(cells[..cut], grain, piece_size),
     () => in_pieces(cells[cut..], grain, piece_size),
   )

@@ -1,7 +1,7 @@
 // The totals at one grain.
 import ./cells { Cell, Total }
 import ./keys { Grain, Key }
-import ./layout { Layout }
+import ./layout { ForeignKey, Layout }
 import ./rollup { rolled_up }
 
 pub type Table {
@@ -12,13 +12,34 @@ pub type Table {
   pub readonly cells: List<Cell>,
 }
 
-pub type GrainError = too_fine | foreign
+pub type GrainError = too_fine | no_finer_level | foreign
 
 GrainError is Shown {
   fn text(self) -> Text {
     match self {
       :too_fine => "the grain has a level that has already been totalled over"
+      :no_finer_level => "the grain is already at the classification's last level"
       :foreign => "the grain was made by another layout"
+    }
+  }
+}
+
+// What a cell stands for in one classification.
+pub type Label =
+  // The table totals over this classification.
+  | all
+  // A category at the table's level, or one whose branch ends above it.
+  | category(Str)
+  // The records that were coded to this category but to none of its children. The code is "" for
+  // those that weren't coded at all.
+  | unspecified(Str)
+
+Label is Shown {
+  fn text(self) -> Text {
+    match self {
+      :all => "all"
+      :category(code) => code
+      :unspecified(code) => if code.is_empty() { "unspecified" } else { "{code} unspecified" }
     }
   }
 }
@@ -33,6 +54,26 @@ pub fn Table.total(self, key: Key) -> Total {
   wanted = key.coarsened(@grain)
   at = @cells.partition_point(cell => cell.key.word < wanted.word)
   if @cells.get(at) is some(cell) and cell.key == wanted { cell.total() } else { Total {} }
+}
+
+// Names the cell that a key falls in, with a label for each classification.
+pub fn Table.labels(self, key: Key) -> List<Label> fails ForeignKey {
+  if not @layout.has(key) { fail ForeignKey { key } }
+  var labels = List<Label>()
+  for axis in @layout.axes {
+    node = axis.node_of(key.coarsened(@grain))
+    labels.push(
+      if axis.divides(node, @grain) {
+        :unspecified(node.code)
+      } else if node.depth == 0 {
+        :all
+      } else {
+        :category(node.code)
+      }
+    )
+  }
+
+  labels
 }
 
 // Adds this table up into a coarser one.

@@ -32,3 +32,18 @@ test "a table is the same whichever finer table it came from" (seed: u32) {
     }
   }
 }
+
+test "a label tells an unspecified share from a branch that ends early" {
+  finest = small_table([("", "Tea", 1), ("N", "Farm", 1), ("N1", "", 1), ("Capital", "Tea", 1)])
+  expect finest.cells.map(cell => "{finest.labels(cell.key)}") == [
+    "[unspecified, Tea]",
+    "[N unspecified, Farm unspecified]",
+    "[N1, unspecified]",
+    "[Capital, Tea]",
+  ]
+
+  provinces = finest.coarsened(finest.layout.grain([("place", "province")]))
+  expect provinces.labels(finest.layout.key(["N1", "Tea"])) == [:category("N"), :all]
+  expect provinces.labels(Key.blank()) == [:unspecified(""), :all]
+  expect provinces.labels(Key { word: 0x100 }) fails ForeignKey { .. }
+}
