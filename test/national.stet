@@ -1,0 +1,146 @@
+// Totals 50 million records into every table of three classifications of a real country's size,
+// prints the times, and checks each table. An argument sets another number of records.
+import nested { Cell, Classification, Cube, Grain, Key, Layout, Table, Tally }
+import parallel
+import random
+
+data Sample { tree: Classification, codes: List<Text> }
+
+// Each parent has from half of a level's `most` children up to all of them, or now and then none.
+fn sample(edit rng: random.Rng, name: Str, levels: [(Str, Int)]) -> Sample {
+  var rows = List<(Text, Text)>(), above: List<Text> = [""], leaves = List<Text>()
+  for (_, most) in levels {
+    for parent in above.take() {
+      count = if parent == "" {
+        most
+      } else if rng.chance(0.05) {
+        0
+      } else {
+        rng.between(most / 2, most)
+      }
+
+      if count == 0 { leaves.push(parent) }
+      for child in 0..count {
+        rows.push(("{parent}.{child}", parent))
+        above.push("{parent}.{child}")
+      }
+    }
+  }
+
+  var borrowed = List<(Str, Str)>()
+  for (code, parent) in rows { borrowed.push((code, parent)) }
+  tree = Classification(name, levels.map(((level, _)) => level), borrowed)
+
+  // Records draw from these. Most are fully coded, and some stop at any level.
+  var codes = (leaves + above).repeat(4)
+  codes.extend(rows.map(((_, parent)) => parent))
+  Sample { tree, codes }
+}
+
+data Row { place: Int, industry: Int, age: Int, amount: Int }
+
+// A sum that changes if any record or amount moves to another cell.
+fn fingerprint(key: Key, records: Int, amount: i128) -> u64 {
+  mixed = (key.bits() +% 1) *% 0x9e37_79b9_7f4a_7c15
+  ((mixed ^ (mixed >> 29)) | 1) *% (u64.wrap(amount) +% u64(records) *% 0xbf58_476d_1ce4_e5b9)
+}
+
+fn fingerprint_at(cells: [Cell], grain: Grain) -> u64 {
+  var sum: u64 = 0
+  for cell in cells {
+    sum = sum +% fingerprint(cell.key.coarsened(grain), cell.records, cell.amount)
+  }
+
+  sum
+}
+
+fn is_right(built: Table, finest: Table) -> Bool {
+  cells = built.cells[..]
+  for at, cell in cells {
+    if cell.records <= 0 or cell.key.coarsened(built.grain) != cell.key { return false }
+    if at > 0 and cells[at - 1].key.bits() >= cell.key.bits() { return false }
+  }
+
+  fingerprint_at(cells, built.grain) == fingerprint_at(finest.cells, built.grain)
+}
+
+// Returns the finest table, and the fingerprint of the records that went into it.
+fn tally_records(layout: Layout, samples: [Sample], count: Int, as_text: Bool) -> (Table, u64) {
+  codes = samples.map(each => each.codes.map(code => layout.code(each.tree.name, code)))
+  var rng = random.new(2), tally = Tally(layout), expected: u64 = 0, spent = 0s
+  for done in 0..count by 10_000 {
+    rows = List.filled_by(min(10_000, count - done), _ => Row {
+      place: rng.below(codes[0].size),
+      industry: rng.below(codes[1].size),
+      age: rng.below(codes[2].size),
+      amount: rng.between(-1000, 100_000),
+    })
+
+    (places, industries, ages) = (codes[0][..], codes[1][..], codes[2][..])
+    start = Clock.monotonic()
+    for row in rows {
+      key = if as_text {
+        layout.key([
+          samples[0].codes[row.place][..],
+          samples[1].codes[row.industry],
+          samples[2].codes[row.age],
+        ])
+      } else {
+        Key.blank().coded(places[row.place]).coded(industries[row.industry]).coded(ages[row.age])
+      }
+
+      tally.add(key, row.amount)
+      expected = expected +% fingerprint(key, 1, row.amount)
+    }
+
+    spent += Clock.monotonic() - start
+  }
+
+  start = Clock.monotonic()
+  finest = tally.finish()
+  spent += Clock.monotonic() - start
+  how = if as_text { "as text" } else { "looked up beforehand" }
+  Console.print("{count} records, codes {how}: {finest.cells.size} cells in {spent.ms()} ms")
+  (finest, expected)
+}
+
+fn main() -> u8 {
+  count = (Env.args().first()?.to_int()) else 50_000_000
+  var rng = random.new(1)
+  samples = [
+    sample(edit rng, "place", [("region", 6), ("province", 7), ("district", 18)]),
+    sample(edit rng, "industry", [("sector", 21), ("division", 6), ("group", 4), ("trade", 3)]),
+    sample(edit rng, "age", [("band", 20), ("year", 5)]),
+  ]
+
+  layout = Layout(samples.map(each => each.tree))
+  Console.print("{layout.bits} bits")
+  from_text = tally_records(layout, samples, count, true).1
+  (finest, expected) = tally_records(layout, samples, count, false)
+  if from_text != expected or fingerprint_at(finest.cells, finest.grain) != expected {
+    Log.line("the finest table doesn't match the records")
+    return 1
+  }
+
+  var cube = Cube(finest)
+  source = cube.table(layout.finest())
+  var start = Clock.monotonic()
+  tables = cube.tables(layout.grains())
+  cell_count = tables.sum(each => each.cells.size)
+  Console.print("{tables.size} tables: {cell_count} cells in {(Clock.monotonic() - start).ms()} ms")
+  if not parallel.map(tables, each => is_right(each, source)).all(ok => ok) {
+    Log.line("a table doesn't match the finest one")
+    return 1
+  }
+
+  start = Clock.monotonic()
+  for each in tables {
+    if source.coarsened(each.grain).cells != each.cells {
+      Log.line("a table differs when it's built straight from the finest one")
+      return 1
+    }
+  }
+
+  Console.print("each again, straight from the finest: {(Clock.monotonic() - start).ms()} ms")
+  0
+}
