@@ -2,6 +2,10 @@
 import parallel
 import ./keys { Key }
 
+// How many items ahead a loop asks for memory. Most of the time would otherwise go on waiting for
+// it.
+internal const read_ahead = 64
+
 // Amounts are added up in 128 bits, which 2^63 records can't overflow in any order of adding.
 pub data Total { records: Int = 0, amount: i128 = 0 }
 
@@ -42,6 +46,8 @@ internal fn merged(left: [Cell], right: [Cell]) -> List<Cell> {
   while i < left.size and j < right.size {
     // Which side is next can't be predicted, so this is worked out without a branch.
     (a, b) = (left[i], right[j])
+    left.prefetch(i + read_ahead)
+    right.prefetch(j + read_ahead)
     (from_a, from_b) = (Int(a.key.word <= b.key.word), Int(b.key.word <= a.key.word))
     out.push(Cell {
       key: Key { word: min(a.key.word, b.key.word) },
@@ -59,7 +65,8 @@ internal fn merged(left: [Cell], right: [Cell]) -> List<Cell> {
 }
 
 // Puts the pieces end to end, on all cores.
-internal fn joined(pieces: [List<Cell>]) -> List<Cell> {
+internal fn joined(take pieces: List<List<Cell>>) -> List<Cell> {
+  if pieces.size == 1 { return pieces.remove(0) }
   var bounds: List<Int> = [0]
   for at, piece in pieces { bounds.push(bounds[at] + piece.size) }
   var cells = List.filled(bounds[pieces.size], Cell.empty())

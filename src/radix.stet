@@ -1,6 +1,6 @@
 // Adds up unsorted records or cells by key, on one core. It's a radix sort from the top bit down,
 // which adds into an array as soon as the keys of a bucket differ in few enough bits to index one.
-import ./cells { Cell, Summand }
+import ./cells { Cell, Summand, read_ahead }
 import ./keys { Grain }
 
 // Up to this many items, an insertion sort is quicker than choosing an index.
@@ -109,7 +109,8 @@ fn into_buckets<T: Summand + Plain>(items: [T], index: Index) -> (List<T>, List<
 // The bits that are set in some of the keys and clear in others.
 internal fn varying_bits<T: Summand + Plain>(items: [T]) -> u64 {
   var in_any: u64 = 0, in_all = u64.max_value()
-  for item in items {
+  for at, item in items {
+    items.prefetch(at + read_ahead)
     in_any |= item.cell().key.word
     in_all &= item.cell().key.word
   }

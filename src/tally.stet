@@ -38,7 +38,11 @@ internal fn Tally.in_batches(layout: Layout, min_batch_size: Size) -> Tally {
 pub inline fn Tally.add(edit self, key: Key, amount: Int) fails ForeignKey {
   shard = key.word >> @shift
   if shard >= @shards.size { fail ForeignKey { key } }
-  @shards[Int(shard)].waiting.push(Record { key, amount })
+  edit waiting = @shards[Int(shard)].waiting
+  waiting.push(Record { key, amount })
+
+  // The processor can't follow this many lists by itself, so it's told what will be written next.
+  waiting.prefetch(waiting.size + 8)
   @room -= 1
   if @room <= 0 { @add_up_batch() }
 }
@@ -53,9 +57,12 @@ fn Tally.add_up_batch(edit self) {
 }
 
 fn Shard.add_up(edit self, finest: Grain) {
+  // The next batch reuses this one's memory, but no more, or sorted input would pile it up.
+  @waiting.shrink_to_fit()
   if @waiting.is_empty() { return }
   var adder = Adder(), batch = List<Cell>()
-  adder.add_up(@waiting.take(), finest, edit batch)
+  adder.add_up(@waiting, finest, edit batch)
+  @waiting.clear()
   @cells = if @cells.is_empty() { batch } else { merged(@cells, batch) }
 }
 
@@ -63,7 +70,9 @@ fn Shard.add_up(edit self, finest: Grain) {
 // names no category would be missing from its parent's children.
 pub fn Tally.finish(take self) -> Table fails ForeignKey {
   @add_up_batch()
-  cells = joined(@shards.map(shard => shard.cells))
+  var pieces = List<List<Cell>>()
+  for edit shard in @shards { pieces.push(shard.cells.take()) }
+  cells = joined(pieces)
   if parallel.find_where(cells, cell => not @layout.has(cell.key)) is some(at) {
     fail ForeignKey { key: cells[at].key }
   }
