@@ -93,7 +93,15 @@ fn children_by_parent(rows: [(Str, Str)]) -> Map<Text, List<Text>> fails TreeErr
 }
 
 // The bits that the classification takes in a key.
-pub fn Classification.bits(self) -> Int { @most_children.sum(count => digit_width(count)) }
+pub fn Classification.bits(self) -> Int {
+  claim result == @bits_required()
+
+  @most_children.sum(count => digit_width(count))
+}
+
+pub spec fn Classification.bits_required(self) -> Int {
+  @most_children.sum(count => digit_width(count))
+}
 
 // The fewest bits that hold a digit from 1 up for each child, and 0 for "unspecified".
 internal fn digit_width(child_count: Size) -> Size {

@@ -35,6 +35,16 @@ pub fn Cube.source_for(self, grain: Grain) -> Frozen<Table>? {
 
 // Computes a table the first time that it's asked for, and shares it after that.
 pub fn Cube.table(edit self, grain: Grain) -> Frozen<Table> fails GrainError {
+  claim if succeeds {
+    result.grain == grain and any each in @computed { identical(each, result) }
+  }
+
+  claim before Table.coarsened(source, _) {
+    every each in old @computed {
+      each.grain != grain and if each.grain.covers(grain) { source.cells.size <= each.cells.size }
+    }
+  }
+
   if @computed.first_where(each => each.grain == grain) is some(known) { return known }
   source = @source_for(grain) else fail :too_fine
   built = Frozen.of(source.coarsened(grain))

@@ -59,13 +59,24 @@ LookupError is Shown {
 }
 
 pub fn Layout.new(trees: [Classification]) -> Layout fails TooWide | RepeatedClassification {
+  spec required = trees.sum(tree => tree.bits_required())
+  spec is_name_repeated = any i in 0..trees.size {
+    any j in 0..i { trees[i].name == trees[j].name }
+  }
+
+  claim if succeeds { result.bits == required }
+  claim fails == (is_name_repeated or required > 64)
+  claim if not is_name_repeated and required > 64 { fails TooWide { bits_required: required } }
+
   for at, tree in trees {
     if trees[..at].any(other => other.name == tree.name) {
       fail RepeatedClassification { name: tree.name }
     }
   }
 
-  bits = bits_in_one_word(trees)
+  bits = trees.sum(tree => tree.bits())
+  if bits > word_bits { fail TooWide { bits_required: bits } }
+
   var axes = List<Axis>(), top = bits
   for tree in trees {
     axes.push(Axis(tree, top))
@@ -73,12 +84,6 @@ pub fn Layout.new(trees: [Classification]) -> Layout fails TooWide | RepeatedCla
   }
 
   Layout { axes, bits }
-}
-
-fn bits_in_one_word(trees: [Classification]) -> BitCount fails TooWide {
-  bits_required = trees.sum(tree => tree.bits())
-  if bits_required > word_bits { fail TooWide { bits_required } }
-  bits_required
 }
 
 // Lays the tree's fields out downward from just below bit `top`.
