@@ -1,6 +1,5 @@
 // Totals a stream of records into the finest table, in memory that grows with the number of
 // different keys and not with the number of records.
-import hint
 import parallel
 import ./cells { Cell, Record, joined, merged }
 import ./keys { Grain, Key }
@@ -48,7 +47,6 @@ pub inline fn Tally.add(edit self, key: Key, amount: Int) fails ForeignKey {
 }
 
 fn Tally.add_up_batch(edit self) {
-  hint.no_inline()
   finest = @layout.finest()
   @shards.parallel_each((_, edit shard) => shard.add_up(finest))
 
