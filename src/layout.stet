@@ -45,6 +45,7 @@ pub type LookupError =
   | unknown_classification(Text)
   | unknown_level(Text, Text)
   | unknown_code(Text, Text)
+  | wrong_code_count(Int)
   | named_twice(Text)
 
 LookupError is Shown {
@@ -53,6 +54,7 @@ LookupError is Shown {
       :unknown_classification(name) => "no classification is named {name}"
       :unknown_level(name, level) => "{name} has no level named {level}"
       :unknown_code(name, code) => "{name} has no code {code}"
+      :wrong_code_count(count) => "a key takes one code for each classification, and not {count}"
       :named_twice(name) => "a table can only have one level of {name}"
     }
   }
@@ -166,8 +168,7 @@ internal fn Layout.axis(self, name: Str) -> read Axis fails LookupError {
 // Packs a record's codes, one for each classification and in the layout's order. A code may be at
 // any level, or "" if the record isn't coded at all in that classification.
 pub fn Layout.key(self, codes: [Str]) -> Key fails LookupError {
-  require codes.size == @axes.size
-
+  if codes.size != @axes.size { fail :wrong_code_count(codes.size) }
   var word: u64 = 0
   for at, axis in @axes { word |= axis.digits_of(codes[at]) }
   Key { word }

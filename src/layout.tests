@@ -45,6 +45,7 @@ test "names and codes that the layout doesn't have are refused" {
   layout = small_layout()
   expect layout.key(["N3", "Tea"]) fails :unknown_code("place", "N3")
   expect layout.key(["N1", "N1"]) fails :unknown_code("industry", "N1")
+  expect layout.key(["N1"]) fails :wrong_code_count(1)
   expect layout.code("age", "") fails :unknown_classification("age")
   expect layout.grain([("place", "trade")]) fails :unknown_level("place", "trade")
   expect layout.grain([("place", "province"), ("place", "district")]) fails :named_twice("place")
