@@ -13,3 +13,13 @@
 5. Different codes never share a key, and masking a key gives the key of its ancestors.
 6. A requested table is built from the smallest finer table already computed.
 7. Totalling builds no strings, and copes with tens of millions of records.
+
+## Other rules
+- A code is unique within its classification, across all levels, and can't be blank. Codes and names are compared byte for byte.
+- A code that isn't in the tree is refused, and is never counted as unspecified.
+- Rows are refused if a parent is missing, parents form a cycle, or a branch goes below the last level. A level with no categories is accepted, and takes no bits.
+- Cells are in the order of the trees, with the first classification outermost, siblings in the order of their rows, and an unspecified share before its siblings.
+- Keys depend on the order of the rows, so a stored key can only be read by a layout made from the same rows in the same order.
+- A cell whose amounts cancel out stays in its table, since it has records.
+- A breakdown lists children that have no records. A category whose branch has ended is its own only child, and an unspecified share has none. There's no breakdown below a classification's last level.
+- An amount is a 64-bit integer and a total has 128 bits, so no total overflows.

@@ -1,3 +1,86 @@
 # nested
 
-A Stet package that packs classifications, such as place, industry and age, into one 64-bit key, so that every level of subtotal is reached by masking off digits.
+A Stet package that packs classifications, such as place, industry and age, into one 64-bit key with a field for each level. Every level of subtotal is reached by masking off digits, and each table is built from the smallest finer one already computed. Trees may be uneven, and records may be partly coded.
+
+Add it to a program with `stet add DIR office/nested`, where DIR is this folder.
+
+```stet
+import office/nested { Classification, Cube, Layout, Tally }
+
+fn main() {
+  // Each row is a code and its parent. Capital has no districts.
+  places = [("North", ""), ("Highfell", "North"), ("Lakeside", "North"), ("Capital", "")]
+  trades = [("Farming", ""), ("Tea", "Farming"), ("Rice", "Farming")]
+  layout = Layout([
+    Classification("place", ["province", "district"], places),
+    Classification("industry", ["sector", "trade"], trades),
+  ])
+
+  var tally = Tally(layout)
+  tally.add(layout.key(["Highfell", "Tea"]), 120)
+  tally.add(layout.key(["North", "Rice"]), 15)  // The district isn't known.
+  tally.add(layout.key(["Capital", ""]), 40)  // The industry isn't known.
+
+  var cube = Cube(tally.finish())
+  totals = cube.table(layout.grain([("place", "district"), ("industry", "sector")]))
+  for cell in totals.cells { Console.print("{totals.labels(cell.key)} {cell.amount}") }
+}
+```
+```text
+[North unspecified, Farming] 15
+[Highfell, Farming] 120
+[Capital, unspecified] 40
+```
+
+demo/main.stet goes further, and prints every level of a tree. Build it with `stet build demo/main.stet -o tmp/demo`.
+
+## The key
+A digit numbers a category among its siblings from 1, and 0 means "unspecified". Each field is just wide enough for its level's largest family. A *grain* is a choice of one level from each classification, and is held as a mask. In the example:
+
+| | province | district | sector | trade |
+|-|-|-|-|-|
+| Highfell, Tea | `01` | `01` | `1` | `01` |
+| North, Rice | `01` | `00` | `1` | `10` |
+| The mask for district by sector | `11` | `11` | `1` | `00` |
+
+| Call | What it does |
+|-|-|
+| `Classification(name, levels, rows)` | Reads a tree from `(code, parent)` rows in any order. |
+| `Layout(classifications)` | Lays out the word, or fails with `TooWide { bits_required }`. |
+| `layout.key(codes)`, `layout.codes(key)` | Pack and unpack a record's codes. A code may be at any level, or `""`. |
+| `layout.code(name, code)`, `key.coded(code)` | Look each code up once, and then make keys from `Key.blank()` with no text at all. |
+| `key.bits()`, `layout.key_from_bits(word)` | Store a key as a u64, and read it back. |
+| `layout.grain(levels)`, `finest()`, `grains()` | One grain, the finest, or every combination. A classification that's left out is totalled over. |
+| `key.coarsened(grain)`, `table.coarsened(grain)` | Mask a key, or a whole table. |
+| `tally.add(key, amount)`, `tally.finish()` | Total a stream of records into the finest table. |
+| `cube.table(grain)`, `cube.tables(grains)` | Build tables and keep them. Asking for several at once builds the finer ones first. |
+| `table.cells`, `table.total(key)`, `table.labels(key)` | Read the cells that have records, find one, or name one. Each has a count of `records` and an `amount`. |
+| `cube.breakdown(grain, key, name)` | Split a cell into its children in one classification and its unspecified share. |
+
+Use a key, a code or a grain only with the layout that made it. One that can't belong to the layout is refused when it's tallied, named or made into a table, but one that happens to fit can't be told apart.
+
+## Speed
+test/national.stet spreads 50 million records over about 400 districts, 600 trades and 70 ages, which fills 22 million cells. On four cores of a 2.7 GHz Xeon:
+
+| Job | Time |
+|-|-|
+| Tallying, with codes looked up beforehand | 1.7 s |
+| Tallying, with three codes as text for each record | 6 s |
+| All 60 tables, with 58 million cells between them | 0.9 s |
+
+A cell takes 32 bytes, and a cube keeps each table that it has built. A tally takes a few times the memory of its table, however many records it's given. It shares its work among cores by the key's top 10 bits, so list first a classification that the records are spread over.
+
+## What's proved, and what's tested
+Proved, for calls that return:
+- Masking a key by a finer grain and then a coarser one gives the same key as masking it by the coarser one alone.
+- A field's width is the fewest bits that hold a given number of children and "unspecified". Counting a tree's children is only tested.
+- Classifications with different names are refused exactly when their fields come to more than 64 bits, and the refusal gives that sum.
+- A cube returns a table of the grain that was asked for. It builds one only if it has none, and then from the finer table with the fewest cells.
+
+Only tested, on generated uneven trees and partly coded records:
+- Children and the unspecified share add up exactly to their parent, in every cell of every table.
+- A table is the same from every finer table.
+- Tables agree with a plain version that adds up by code, and the fast sorting and merging agree with a Map. The 50 million records' tables are compared by checksums.
+- A key gives back its codes, and a masked key gives their ancestors.
+
+Indexes and sums that aren't proved safe are checked at run time. That totalling builds no strings is by design, and isn't checked.
