@@ -75,7 +75,7 @@ Proved, for calls that return:
 - Masking a key by a finer grain and then a coarser one gives the same key as masking it by the coarser one alone.
 - A field's width is the fewest bits that hold a given number of children and "unspecified". Counting a tree's children is only tested.
 - Classifications with different names are refused exactly when their fields come to more than 64 bits, and the refusal gives that sum.
-- A cube returns a table of the grain that was asked for. It builds one only if it has none, and then from the finer table with the fewest cells.
+- Given a grain of its own layout, a cube returns a table of that grain whenever it has one as fine. It builds a table only if it hasn't already, and then from the finer table with the fewest cells.
 
 Only tested, on generated uneven trees and partly coded records:
 - Children and the unspecified share add up exactly to their parent, in every cell of every table.

@@ -35,6 +35,12 @@ pub fn Cube.source_for(self, grain: Grain) -> Frozen<Table>? {
 
 // Computes a table the first time that it's asked for, and shares it after that.
 pub fn Cube.table(edit self, grain: Grain) -> Frozen<Table> fails GrainError {
+  spec is_own_grain = every each in old @computed { each.layout.has_grain(grain) }
+
+  claim if is_own_grain {
+    succeeds == any each in old @computed { each.grain.covers(grain) }
+  }
+
   claim if succeeds {
     result.grain == grain and any each in @computed { identical(each, result) }
   }

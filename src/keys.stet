@@ -32,7 +32,11 @@ pub fn Key.coded(self, code: Code) -> Key {
 pub fn Key.coarsened(self, grain: Grain) -> Key { Key { word: @word & grain.mask } }
 
 // Whether this grain keeps every level that the other keeps, as it does if they're equal.
-pub fn Grain.covers(self, other: Grain) -> Bool { (other.mask & ~@mask) == 0 }
+pub fn Grain.covers(self, other: Grain) -> Bool {
+  claim result == ((@mask | other.mask) == @mask)
+
+  (other.mask & ~@mask) == 0
+}
 
 // A key ends up in the same cell whether or not it goes by way of a finer table.
 pub proof fn route_is_ignored(key: Key, finer: Grain, coarser: Grain) {
