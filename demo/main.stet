@@ -1,6 +1,6 @@
 // Totals the jobs in a small business register, and prints a table by province and sector, and then
 // every level of place.
-import nested { Classification, Cube, Grain, Key, Layout, Tally }
+import nested { Classification, Cube, Grain, GrainError, Key, Layout, Tally }
 
 // A code and its parent. Capital has no districts.
 const places: List<(Str, Str)> = [
@@ -37,7 +37,7 @@ const register = """
   """
 
 fn print_places(edit cube: Cube, grain: Grain, key: Key, indent: Str) {
-  split = cube.breakdown(grain, key, "place") catch :no_finer_level { return }
+  split = cube.breakdown(grain, key, "place") catch GrainError.no_finer_level { return }
   for child in split.children {
     if child.key == key { return }  // The branch ends here.
     Console.print("{indent}{child.code}: {child.total.amount}")
