@@ -60,12 +60,12 @@ A digit numbers a category among its siblings from 1, and 0 means "unspecified".
 Use a key, a code or a grain only with the layout that made it. One that can't belong to the layout is refused when it's tallied, named or made into a table, but one that happens to fit can't be told apart.
 
 ## Speed
-test/national.stet spreads 50 million records over about 400 districts, 600 trades and 70 ages, which fills 22 million cells. On four cores of a 2.7 GHz Xeon:
+test/national.stet spreads 50 million records over about 400 codes for place, 900 for industry and 90 for age, which fills 22 million cells. On four cores of a 2.7 GHz Xeon:
 
 | Job | Time |
 |-|-|
 | Tallying, with codes looked up beforehand | 1.7 s |
-| Tallying, with three codes as text for each record | 6 s |
+| Tallying, with three codes as text for each record | 5 s |
 | All 60 tables, with 58 million cells between them | 0.9 s |
 
 A cell takes 32 bytes, and a cube keeps each table that it has built. A tally takes a few times the memory of its table, however many records it's given. It shares its work among cores by the key's top 10 bits, so list first a classification that the records are spread over.
