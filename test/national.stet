@@ -1,8 +1,9 @@
 // Totals 50 million records into every table of three classifications of a real country's size,
 // prints the times, and checks each table. An argument sets another number of records.
-import nested { Cell, Classification, Cube, Grain, Key, Layout, Table, Tally }
+import nested { Classification, Cube, Key, Layout, Table, Tally }
 import parallel
 import random
+import ./checksums { fingerprint, fingerprint_at, is_right }
 
 data Sample { tree: Classification, codes: List<Text> }
 
@@ -38,31 +39,6 @@ fn sample(edit rng: random.Rng, name: Str, levels: [(Str, Int)]) -> Sample {
 }
 
 data Row { place: Int, industry: Int, age: Int, amount: Int }
-
-// A sum that changes if any record or amount moves to another cell.
-fn fingerprint(key: Key, records: Int, amount: i128) -> u64 {
-  mixed = (key.bits() +% 1) *% 0x9e37_79b9_7f4a_7c15
-  ((mixed ^ (mixed >> 29)) | 1) *% (u64.wrap(amount) +% u64(records) *% 0xbf58_476d_1ce4_e5b9)
-}
-
-fn fingerprint_at(cells: [Cell], grain: Grain) -> u64 {
-  var sum: u64 = 0
-  for cell in cells {
-    sum = sum +% fingerprint(cell.key.coarsened(grain), cell.records, cell.amount)
-  }
-
-  sum
-}
-
-fn is_right(built: Table, finest: Table) -> Bool {
-  cells = built.cells[..]
-  for at, cell in cells {
-    if cell.records <= 0 or cell.key.coarsened(built.grain) != cell.key { return false }
-    if at > 0 and cells[at - 1].key.bits() >= cell.key.bits() { return false }
-  }
-
-  fingerprint_at(cells, built.grain) == fingerprint_at(finest.cells, built.grain)
-}
 
 // Returns the finest table, and the fingerprint of the records that went into it.
 fn tally_records(layout: Layout, samples: [Sample], count: Int, as_text: Bool) -> (Table, u64) {

@@ -1,0 +1,240 @@
+// Times a census run, in which a few large districts and trades hold much of the total, and checks
+// its tables. The arguments are the number of rounds and the number of records. Records are made a
+// block at a time, off the clock, so the times and the memory are the package's own.
+import nested { Classification, Cube, Key, Layout, Table, Tally }
+import parallel
+import random
+import ./checksums { fingerprint, fingerprint_at, is_right }
+
+const block_size = 4096
+const draw_count = 1 << 16
+
+// A code is in `draws` as often as records have it, and its copies are side by side.
+data Sample { tree: Classification, codes: List<Text>, draws: List<u16> }
+
+// A parent has from `least` to `most` children, and a higher `skew` makes large families rarer.
+// Each child adds `digits` to its parent's code.
+data Level { name: Str, least: Int, most: Int, skew: Int = 1, digits: Int }
+
+// The nth most common leaf has a share of 1 / n^falloff.
+fn sample(edit rng: random.Rng, name: Str, falloff: F64, levels: [Level]) -> Sample {
+  var rows = List<(Text, Text)>(), above: List<Text> = [""]
+  var leaves = List<Text>(), parents = List<Text>()
+  for level in levels {
+    for parent in above.take() {
+      spread = rng.float().powi(level.skew) * F64(level.most - level.least + 1)
+      ends_early = level.least < level.most and rng.chance(0.03)
+      count = if ends_early {
+        0
+      } else {
+        level.least + spread.floor().to_int_clamped(0, level.most)
+      }
+
+      if count == 0 { leaves.push(parent) } else { parents.push(parent) }
+      for child in 1..=count {
+        code = "{parent}{child.zero_pad(level.digits)}"
+        rows.push((code, parent))
+        above.push(code)
+      }
+    }
+  }
+
+  var borrowed = List<(Str, Str)>()
+  for (code, parent) in rows { borrowed.push((code, parent)) }
+  tree = Classification(name, levels.map(level => level.name), borrowed)
+  Console.print("{name}: {above.size} at the last level, in {tree.bits()} bits")
+
+  leaves.append(above)
+  rng.shuffle(edit leaves)
+  weights = List.filled_by(leaves.size, at => F64(at + 1).pow(-falloff))
+  scale = 0.9 / weights.sum()
+
+  // One code in ten stops above the last level, or is blank, as the first parent is.
+  var shares = weights.map(weight => weight * scale)
+  shares.push(0.03)
+  shares.grow_by(parents.size - 1, 0.07 / F64(parents.size - 1))
+  var draws = List<u16>(), so_far = 0.0
+  for at, share in shares {
+    so_far += share * F64(draw_count)
+    draws.grow_to(so_far.round().to_int_clamped(0, draw_count), u16(at))
+  }
+
+  Sample { tree, codes: leaves + parents, draws }
+}
+
+data Row { place: u16, industry: u16, age: u16, amount: Int }
+data TextRow { place: Str, industry: Str, age: Str, amount: Int }
+
+// Reorders the numbers that have so many bits.
+fn scrambled(number: Int, bits: Int) -> Int {
+  var word = u64(number)
+  for _ in 0..3 {
+    word = ((word +% 1) *% 0x9e37_79b9_7f4a_7c15) & ((u64(1) << bits) - 1)
+    word ^= word >> (bits / 2 + 1)
+  }
+
+  Int(word)
+}
+
+// The records are numbered district by district.
+fn row(samples: [Sample], number: Int, count: Int) -> Row {
+  noise = scrambled(number, 62)
+  Row {
+    place: samples[0].draws[number * draw_count / count],
+    industry: samples[1].draws[noise % draw_count],
+    age: samples[2].draws[(noise >> 16) % draw_count],
+    amount: (noise >> 32) % 1_000_000,
+  }
+}
+
+fn timed<R: Owned, E>(edit spent: Duration, work: fn() -> R fails E) -> R fails E {
+  start = Clock.monotonic()
+  answer = work()
+  spent += Clock.monotonic() - start
+  answer
+}
+
+fn tally_as_text(layout: Layout, samples: [Sample], count: Int, edit spent: Duration) -> Table {
+  var tally = timed(edit spent, () => Tally(layout))
+  bits = count.bit_width()
+  for start in 0..1 << bits by block_size {
+    var rows = List<TextRow>()
+    for at in start..min(start + block_size, 1 << bits) {
+      number = scrambled(at, bits)
+      if number >= count { continue }
+      each = row(samples, number, count)
+      rows.push(TextRow {
+        place: samples[0].codes[each.place],
+        industry: samples[1].codes[each.industry],
+        age: samples[2].codes[each.age],
+        amount: each.amount,
+      })
+    }
+
+    timed(edit spent, () => {
+      for each in rows {
+        tally.add(layout.key([each.place, each.industry, each.age]), each.amount)
+      }
+    })
+  }
+
+  start = Clock.monotonic()
+  finest = tally.finish()
+  spent += Clock.monotonic() - start
+  finest
+}
+
+fn tally_by_district(layout: Layout, samples: [Sample], count: Int, edit spent: Duration) -> Table {
+  codes = timed(edit spent, () => {
+    samples.map(each => each.codes.map(code => layout.code(each.tree.name, code)))
+  })
+
+  (places, industries, ages) = (codes[0][..], codes[1][..], codes[2][..])
+  var tally = timed(edit spent, () => Tally(layout))
+  for start in 0..count by block_size {
+    rows = List.filled_by(min(block_size, count - start), at => row(samples, start + at, count))
+    timed(edit spent, () => {
+      for each in rows {
+        place = Key.blank().coded(places[each.place])
+        tally.add(place.coded(industries[each.industry]).coded(ages[each.age]), each.amount)
+      }
+    })
+  }
+
+  start = Clock.monotonic()
+  finest = tally.finish()
+  spent += Clock.monotonic() - start
+  finest
+}
+
+fn fingerprint_of_records(layout: Layout, samples: [Sample], count: Int) -> u64 {
+  codes = samples.map(each => each.codes.map(code => layout.code(each.tree.name, code)))
+  var sum: u64 = 0
+  for number in 0..count {
+    each = row(samples, number, count)
+    place = Key.blank().coded(codes[0][each.place])
+    key = place.coded(codes[1][each.industry]).coded(codes[2][each.age])
+    sum = sum +% fingerprint(key, 1, each.amount)
+  }
+
+  sum
+}
+
+// Labels and breaks down each cell of district by sector by age band. Returns the size of all the
+// codes that it was given.
+fn publish(edit cube: Cube, layout: Layout) -> Int {
+  grain = layout.grain([("place", "district"), ("industry", "sector"), ("age", "band")])
+  published = cube.table(grain)
+  var code_bytes = 0
+  for cell in published.cells {
+    for label in published.labels(cell.key) {
+      if label is :category(code) | :unspecified(code) { code_bytes += code.size }
+    }
+
+    split = cube.breakdown(grain, cell.key, "industry")
+    var sum = split.unspecified
+    for child in split.children {
+      sum = sum.plus(child.total)
+      code_bytes += child.code.size
+    }
+
+    if sum != cell.total() or split.parent != sum { panic("a breakdown doesn't add up") }
+  }
+
+  code_bytes
+}
+
+fn run_round(layout: Layout, samples: [Sample], count: Int, expected: u64, checks_all: Bool) {
+  var as_text = 0s, by_district = 0s, building = 0s, publishing = 0s
+  grain = layout.finest()
+  from_text = fingerprint_at(tally_as_text(layout, samples, count, edit as_text).cells, grain)
+  var cube = Cube(tally_by_district(layout, samples, count, edit by_district))
+  tables = timed(edit building, () => cube.tables(layout.grains()))
+  code_bytes = timed(edit publishing, () => publish(edit cube, layout))
+
+  finest = cube.table(grain)
+  if from_text != expected or fingerprint_at(finest.cells, grain) != expected {
+    panic("the finest table doesn't match the records")
+  }
+
+  if checks_all {
+    if parallel.map(tables, each => is_right(each, finest)).has(false) {
+      panic("a table doesn't match the finest one")
+    }
+
+    cell_count = tables.sum(each => each.cells.size)
+    Console.print("{finest.cells.size} cells, and {cell_count} in all {tables.size} tables")
+    Console.print("{code_bytes} bytes of codes in the labels and breakdowns")
+  }
+
+  total = as_text + by_district + building + publishing
+  tallies = "as text {as_text.ms()}, by district {by_district.ms()}"
+  Console.print("{total.ms()} ms: {tallies}, tables {building.ms()}, breakdowns {publishing.ms()}")
+}
+
+fn main() {
+  rounds = (Env.args().get(0)?.to_int()) else 1
+  count = (Env.args().get(1)?.to_int()) else 50_000_000
+  var rng = random.new(1)
+  samples = [
+    sample(edit rng, "place", 1.15, [
+      Level { name: "region", least: 12, most: 12, digits: 2 },
+      Level { name: "province", least: 4, most: 20, digits: 2 },
+      Level { name: "district", least: 10, most: 62, skew: 2, digits: 2 },
+    ]),
+    sample(edit rng, "industry", 1.15, [
+      Level { name: "sector", least: 21, most: 21, digits: 2 },
+      Level { name: "division", least: 1, most: 9, digits: 1 },
+      Level { name: "group", least: 1, most: 7, skew: 2, digits: 1 },
+      Level { name: "trade", least: 1, most: 8, skew: 3, digits: 1 },
+    ]),
+    sample(edit rng, "age", 0.2, [
+      Level { name: "band", least: 20, most: 20, digits: 2 },
+      Level { name: "year", least: 5, most: 5, digits: 1 },
+    ]),
+  ]
+
+  layout = Layout(samples.map(each => each.tree))
+  expected = fingerprint_of_records(layout, samples, count)
+  for round in 0..rounds { run_round(layout, samples, count, expected, round == 0) }
+}
