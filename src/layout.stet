@@ -1,5 +1,6 @@
 // Gives each level of each classification a field in one word, and turns codes into keys.
 import ./classification { Classification, Node, digit_width }
+import ./code_index { CodeIndex }
 import ./keys { Code, Grain, Key }
 
 const word_bits = 64
@@ -13,6 +14,7 @@ internal type Axis {
   edges: List<BitCount>,
   // The digits of each of the tree's nodes, in place.
   digits: List<u64>,
+  by_code: CodeIndex,
   // The mask of all its fields.
   span: u64,
 }
@@ -100,7 +102,8 @@ fn Axis.new(tree: Classification, top: BitCount) -> Axis {
     }
   }
 
-  Axis { tree, span: bits_between(edges[edges.size - 1], top), edges, digits }
+  by_code = CodeIndex(tree.nodes, digits)
+  Axis { tree, span: bits_between(edges[edges.size - 1], top), edges, digits, by_code }
 }
 
 fn bits_between(bottom: BitCount, top: BitCount) -> u64 { bits_below(top) & ~bits_below(bottom) }
@@ -119,7 +122,11 @@ fn Axis.masks(self) -> List<u64> {
   masks
 }
 
-fn Axis.digits_of(self, code: Str) -> u64 fails LookupError {
+inline fn Axis.digits_of(self, code: Str) -> u64 fails LookupError {
+  @by_code.find(@tree.nodes, @digits, code) else @digits_in_tree(code)
+}
+
+fn Axis.digits_in_tree(self, code: Str) -> u64 fails LookupError {
   @digits[@tree.positions.get(code) else fail :unknown_code(@tree.name, code)]
 }
 
@@ -167,10 +174,15 @@ internal fn Layout.axis(self, name: Str) -> read Axis fails LookupError {
 
 // Packs a record's codes, one for each classification and in the layout's order. A code may be at
 // any level, or "" if the record isn't coded at all in that classification.
-pub fn Layout.key(self, codes: [Str]) -> Key fails LookupError {
+pub inline fn Layout.key(self, codes: [Str]) -> Key fails LookupError {
   if codes.size != @axes.size { fail :wrong_code_count(codes.size) }
   var word: u64 = 0
-  for at, axis in @axes { word |= axis.digits_of(codes[at]) }
+
+  // The first few are written out, as the compiler doesn't unroll the loop.
+  if codes.size > 0 { word |= @axes[0].digits_of(codes[0]) }
+  if codes.size > 1 { word |= @axes[1].digits_of(codes[1]) }
+  if codes.size > 2 { word |= @axes[2].digits_of(codes[2]) }
+  for at in 3..codes.size { word |= @axes[at].digits_of(codes[at]) }
   Key { word }
 }
 

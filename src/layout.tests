@@ -27,6 +27,12 @@ test "a code that was looked up replaces only its own classification's" {
   expect key.coded(layout.code("industry", "")) == layout.key(["N2", ""])
 }
 
+test "a key takes a code from each of any number of classifications" {
+  layout = Layout(["a", "b", "c", "d", "e"].map(name => chain(name, 2)))
+  expect layout.key(["1", "", "2", "1", "2"]).bits() == 0b10_00_11_10_11
+  expect layout.key(["1", "", "2", "3", "4"]) fails :unknown_code("d", "3")
+}
+
 test "all 64 bits can be used" {
   layout = Layout([chain("none", 0), chain("a", 40), chain("b", 24)])
   expect layout.key(["", "40", "24"]).bits() == u64.max_value()
