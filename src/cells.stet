@@ -39,6 +39,42 @@ pub Record is Summand {
   fn cell(self) -> Cell { Cell { key: @key, records: 1, amount: @amount } }
 }
 
+// The most cells that a search passes over before it ignores where it started.
+const max_stride = 1024
+
+// Finds a key's total, and moves the cursor past its cell. Any cursor gives the right answer, but
+// it's quickest if the cell is at the cursor or soon after it.
+internal inline fn total_near(cells: [Cell], key: Key, edit cursor: Size) -> Total {
+  is_there =
+    0 < cursor < cells.size and cells[cursor - 1].key.word < key.word <= cells[cursor].key.word
+
+  if not is_there { cursor = search_from(cells, key, cursor) }
+  cell = cells.get(cursor) else return Total {}
+
+  // Whether the key has a cell can't be predicted, so this is worked out without a branch.
+  found = Int(cell.key == key)
+  cursor += found
+  Total { records: cell.records & -found, amount: cell.amount & i128(-found) }
+}
+
+// How many cells come before the key.
+fn search_from(cells: [Cell], key: Key, guess: Size) -> Size {
+  if 0 < guess <= cells.size and cells[guess - 1].key.word < key.word {
+    var start = guess, stride = 16
+    while stride <= max_stride {
+      ahead = cells[start..].first_items(stride)
+      if ahead.size < stride or ahead[stride - 1].key.word >= key.word {
+        return start + ahead.partition_point(cell => cell.key.word < key.word)
+      }
+
+      start += stride
+      stride *= 4
+    }
+  }
+
+  cells.partition_point(cell => cell.key.word < key.word)
+}
+
 // Makes one list of cells from two, adding up those that have the same key.
 internal fn merged(left: [Cell], right: [Cell]) -> List<Cell> {
   var out = List<Cell>(), i = 0, j = 0

@@ -1,11 +1,22 @@
 // Keeps the tables that have been computed, and builds each new one from the smallest that will do.
-import ./cells { Total }
+import ./cells { Total, total_near }
 import ./keys { Grain, Key }
 import ./layout { ForeignKey, LookupError }
 import ./tables { GrainError, Table }
 
 // The first table is the one that the cube was made from, so it covers all the others.
-pub type Cube { computed: List<Frozen<Table>> } where computed.size > 0
+pub type Cube { computed: List<Frozen<Table>>, last_split: Split? = none } where computed.size > 0
+
+// What the breakdowns of one table by one classification have in common. Callers tend to go through
+// a table in order, so each search starts where the last breakdown's ended.
+type Split {
+  axis: Size,
+  parents: Frozen<Table>,
+  children: Frozen<Table>,
+  parent_cursor: Size = 0,
+  // One for each digit, so the unspecified share's is first.
+  cursors: List<Size> = [0],
+}
 
 pub fn Cube.new(take finest: Table) -> Cube { Cube { computed: [Frozen.of(finest)] } }
 
@@ -83,26 +94,51 @@ pub data Breakdown {
 // unspecified share is counted from its own records, and isn't just what's left over.
 pub fn Cube.breakdown(edit self, grain: Grain, key: Key, classification: Str) -> Breakdown
     fails GrainError | LookupError | ForeignKey {
-  layout = copy @computed[0].layout
-  if not layout.has(key) { fail ForeignKey { key } }
-  axis = layout.axis(classification)
-  finer = @table(axis.one_finer(grain) else fail GrainError.no_finer_level)
-  parent = @table(grain).total(key)
+  if not @computed[0].layout.has(key) { fail ForeignKey { key } }
+  if edit @last_split is some(split) and split.is_for(grain, classification) {
+    return split.breakdown(key)
+  }
 
-  parent_key = key.coarsened(grain)
+  var split = @split(grain, classification)
+  breakdown = split.breakdown(key)
+  @last_split = split
+  breakdown
+}
+
+fn Cube.split(edit self, grain: Grain, classification: Str) -> Split
+    fails GrainError | LookupError {
+  layout = copy @computed[0].layout
+  axis = layout.axis_position(classification)
+  children = @table(layout.axes[axis].one_finer(grain) else fail GrainError.no_finer_level)
+  Split { axis, parents: @table(grain), children }
+}
+
+fn Split.is_for(self, grain: Grain, classification: Str) -> Bool {
+  @parents.grain == grain and @parents.layout.axes[@axis].tree.name == classification
+}
+
+fn Split.breakdown(edit self, key: Key) -> Breakdown {
+  axis = @parents.layout.axes[@axis]
+  (cells, grain) = (@children.cells[..], @children.grain)
+  parent_key = key.coarsened(@parents.grain)
+  parent = total_near(@parents.cells, parent_key, edit @parent_cursor)
+  own = total_near(cells, parent_key, edit @cursors[0])
   node = axis.node_of(parent_key)
   if node.child_count == 0 {
-    itself = Child { code: node.code, key: parent_key, total: finer.total(parent_key) }
-    return Breakdown { parent, children: [itself], unspecified: Total {}, grain: finer.grain }
+    itself = Child { code: node.code, key: parent_key, total: own }
+    return Breakdown { parent, children: [itself], unspecified: Total {}, grain }
   }
 
   // If the grain already divides the node, then this cell is its unspecified share, which stays so.
-  child_count = if axis.divides(node, grain) { 0 } else { node.child_count }
+  child_count = if axis.divides(node, @parents.grain) { 0 } else { node.child_count }
+  @cursors.grow_to(child_count + 1, 0)
+  edit cursors = @cursors[1..]
   children = List.filled_by(child_count, child => {
     at = node.first_child + child
     child_key = parent_key.coded(axis.code_at(at))
-    Child { code: axis.tree.nodes[at].code, key: child_key, total: finer.total(child_key) }
+    total = total_near(cells, child_key, edit cursors[child])
+    Child { code: axis.tree.nodes[at].code, key: child_key, total }
   })
 
-  Breakdown { parent, children, unspecified: finer.total(parent_key), grain: finer.grain }
+  Breakdown { parent, children, unspecified: own, grain }
 }

@@ -106,3 +106,24 @@ test "at every level, the children and the unspecified share add up to their par
     }
   }
 }
+
+test "a breakdown doesn't depend on those before it" (seed: u32) {
+  var rng = random.new(seed)
+  trees = any_trees(edit rng)
+  finest = any_table(edit rng, trees)
+  var cube = Cube(finest)
+  for _ in 0..8 {
+    grain = grain_at(finest.layout, trees.map(tree => rng.below(tree.depth + 1)))
+    name = trees[rng.below(trees.size)].name
+    for _ in 0..8 {
+      key = finest.layout.key(strs(any_codes(edit rng, trees)))
+      split = cube.breakdown(grain, key, name) catch GrainError.no_finer_level { break }
+      var fresh = Cube(finest)
+      expect split == fresh.breakdown(grain, key, name)
+      expect split.parent == cube.table(grain).total(key)
+      for child in split.children {
+        expect child.total == cube.table(split.grain).total(child.key)
+      }
+    }
+  }
+}

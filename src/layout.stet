@@ -2,6 +2,7 @@
 import ./classification { Classification, Node, digit_width }
 import ./code_index { CodeIndex }
 import ./keys { Code, Grain, Key }
+import ./word_map { Entry, WordMap }
 
 const word_bits = 64
 
@@ -15,6 +16,10 @@ internal type Axis {
   // The digits of each of the tree's nodes, in place.
   digits: List<u64>,
   by_code: CodeIndex,
+  // Each node's position, by the complement of its digits, since the root's are 0.
+  by_digits: WordMap,
+  // For each depth, the mask that keeps that many levels.
+  depth_masks: List<u64>,
   // The mask of all its fields.
   span: u64,
 }
@@ -102,8 +107,16 @@ fn Axis.new(tree: Classification, top: BitCount) -> Axis {
     }
   }
 
-  by_code = CodeIndex(tree.nodes, digits)
-  Axis { tree, span: bits_between(edges[edges.size - 1], top), edges, digits, by_code }
+  entries = List.filled_by(digits.size, at => Entry { word: ~digits[at], value: u64(at) })
+  Axis {
+    tree,
+    by_code: CodeIndex(tree.nodes, digits),
+    by_digits: WordMap(entries),
+    depth_masks: edges.map(edge => bits_between(edge, top)),
+    span: bits_between(edges[edges.size - 1], top),
+    edges,
+    digits,
+  }
 }
 
 fn bits_between(bottom: BitCount, top: BitCount) -> u64 { bits_below(top) & ~bits_below(bottom) }
@@ -112,12 +125,9 @@ fn bits_below(edge: BitCount) -> u64 {
   if edge == word_bits { u64.max_value() } else { (u64(1) << edge) - 1 }
 }
 
-// The mask that keeps this many of the classification's levels.
-fn Axis.mask(self, depth: Size) -> u64 { bits_between(@edges[depth], @edges[0]) }
-
 // From the coarsest to the finest. A level with no categories has no mask of its own.
 fn Axis.masks(self) -> List<u64> {
-  var masks = List.filled_by(@edges.size, depth => @mask(depth))
+  var masks = copy @depth_masks
   masks.dedup()
   masks
 }
@@ -130,8 +140,12 @@ fn Axis.digits_in_tree(self, code: Str) -> u64 fails LookupError {
   @digits[@tree.positions.get(code) else fail :unknown_code(@tree.name, code)]
 }
 
-// Follows a key's digits down the tree to the node that they name, if they name one.
-fn Axis.position_of(self, key: Key) -> Size? {
+// The node that a key's digits name, if they name one.
+inline fn Axis.position_of(self, key: Key) -> Size? {
+  if @by_digits.get(~(key.word & @span)) is some(at) { Int(at) } else { @follow_digits(key) }
+}
+
+fn Axis.follow_digits(self, key: Key) -> Size? {
   var at: Size = 0, rest = key.word & @span
   while rest != 0 {
     node = @tree.nodes[at]
@@ -147,29 +161,27 @@ fn Axis.position_of(self, key: Key) -> Size? {
 }
 
 // The node that a key of this layout names.
-internal fn Axis.node_of(self, key: Key) -> read Node {
+internal inline fn Axis.node_of(self, key: Key) -> read Node {
   @tree.nodes[@position_of(key) else panic("the layout has the key")]
 }
 
 // Whether a grain tells the node's children apart.
 internal fn Axis.divides(self, node: Node, grain: Grain) -> Bool {
-  node.child_count > 0 and grain.covers(Grain { mask: @mask(node.depth + 1) })
+  node.child_count > 0 and grain.covers(Grain { mask: @depth_masks[node.depth + 1] })
 }
 
 // The grain that keeps one more level of this classification, if there is one.
 internal fn Axis.one_finer(self, grain: Grain) -> Grain? {
-  masks = @masks()
-  Grain { mask: grain.mask | try masks.first_where(mask => not grain.covers(Grain { mask })) }
+  next = try @depth_masks.first_where(mask => not grain.covers(Grain { mask }))
+  Grain { mask: grain.mask | next }
 }
 
 internal fn Axis.code_at(self, position: Size) -> Code {
   Code { digits: @digits[position], span: @span }
 }
 
-internal fn Layout.axis(self, name: Str) -> read Axis fails LookupError {
-  from self
-
-  @axes.first_where(axis => axis.tree.name == name) else fail :unknown_classification(name)
+internal fn Layout.axis_position(self, name: Str) -> Size fails LookupError {
+  @axes.find_where(axis => axis.tree.name == name) else fail :unknown_classification(name)
 }
 
 // Packs a record's codes, one for each classification and in the layout's order. A code may be at
@@ -188,7 +200,7 @@ pub inline fn Layout.key(self, codes: [Str]) -> Key fails LookupError {
 
 // Looks a code up once, for `Key.coded` to use on any number of records.
 pub fn Layout.code(self, classification: Str, code: Str) -> Code fails LookupError {
-  axis = @axis(classification)
+  axis = @axes[@axis_position(classification)]
   Code { digits: axis.digits_of(code), span: axis.span }
 }
 
@@ -216,9 +228,9 @@ pub fn Layout.grain(self, levels: [(Str, Str)]) -> Grain fails LookupError {
   var mask: u64 = 0
   for at, (name, level) in levels {
     if levels[..at].any(((other, _)) => other == name) { fail :named_twice(name) }
-    axis = @axis(name)
+    axis = @axes[@axis_position(name)]
     index = axis.tree.levels.find_where(each => each == level) else fail :unknown_level(name, level)
-    mask |= axis.mask(index + 1)
+    mask |= axis.depth_masks[index + 1]
   }
 
   Grain { mask }
@@ -229,7 +241,7 @@ pub fn Layout.finest(self) -> Grain { Grain { mask: bits_below(@bits) } }
 
 // Whether a grain keeps whole levels, from the top of each classification down.
 internal fn Layout.has_grain(self, grain: Grain) -> Bool {
-  @finest().covers(grain) and @axes.all(axis => axis.masks().has(grain.mask & axis.span))
+  @finest().covers(grain) and @axes.all(axis => axis.depth_masks.has(grain.mask & axis.span))
 }
 
 // Every combination of levels, from the grand total to the finest.

@@ -60,6 +60,7 @@ pub fn Table.total(self, key: Key) -> Total {
 pub fn Table.labels(self, key: Key) -> List<Label> fails ForeignKey {
   if not @layout.has(key) { fail ForeignKey { key } }
   var labels = List<Label>()
+  labels.reserve_exact(@layout.axes.size)
   for axis in @layout.axes {
     node = axis.node_of(key.coarsened(@grain))
     labels.push(
