@@ -103,9 +103,21 @@ internal fn merged(left: [Cell], right: [Cell]) -> List<Cell> {
 // Puts the pieces end to end, on all cores.
 internal fn joined(take pieces: List<List<Cell>>) -> List<Cell> {
   if pieces.size == 1 { return pieces.remove(0) }
-  var bounds: List<Int> = [0]
-  for at, piece in pieces { bounds.push(bounds[at] + piece.size) }
-  var cells = List.filled(bounds[pieces.size], Cell.empty())
-  parallel.parts(edit cells, bounds, (at, edit part) => part.copy_from(pieces[at]))
+  filled_in_parts(pieces.map(piece => piece.size), (at, edit part) => part.copy_from(pieces[at]))
+}
+
+// Makes one list from parts of these sizes, on all cores. Each starts as empty cells, which are all
+// zeros, so a large list's memory isn't touched until it's filled.
+internal inline fn filled_in_parts(sizes: [Int], fill: pure fn(Int, edit [Cell])) -> List<Cell> {
+  bounds = bounds_of(sizes)
+  var cells = List.filled(bounds[sizes.size], Cell.empty())
+  parallel.parts(edit cells, bounds, fill)
   cells
+}
+
+// Where each part starts, and then where the last one ends.
+internal fn bounds_of(sizes: [Int]) -> List<Int> {
+  var bounds: List<Int> = [0]
+  for at, size in sizes { bounds.push(bounds[at] + size) }
+  bounds
 }

@@ -15,13 +15,14 @@ internal type Axis {
   edges: List<BitCount>,
   // The digits of each of the tree's nodes, in place.
   digits: List<u64>,
+  sorted_digits: List<u64>,
   by_code: CodeIndex,
   // Each node's position, by the complement of its digits, since the root's are 0.
   by_digits: WordMap,
   // For each depth, the mask that keeps that many levels.
   depth_masks: List<u64>,
   // The mask of all its fields.
-  span: u64,
+  internal readonly span: u64,
 }
 
 // The first classification has the highest bits, and the last one ends at bit 0.
@@ -110,6 +111,7 @@ fn Axis.new(tree: Classification, top: BitCount) -> Axis {
   entries = List.filled_by(digits.size, at => Entry { word: ~digits[at], value: u64(at) })
   Axis {
     tree,
+    sorted_digits: digits.sorted(),
     by_code: CodeIndex(tree.nodes, digits),
     by_digits: WordMap(entries),
     depth_masks: edges.map(edge => bits_between(edge, top)),
@@ -253,4 +255,38 @@ pub fn Layout.grains(self) -> List<Grain> {
   }
 
   grains
+}
+
+// What the classification's codes can have in the mask's bits, in order.
+fn Axis.patterns(self, mask: u64) -> List<u64> {
+  if mask & @span == 0 { return [0] }
+  var patterns = @sorted_digits.map(digits => digits & mask)
+  if not patterns.is_sorted() { patterns.sort() }
+  patterns.dedup()
+  patterns
+}
+
+// What the layout's keys can have in the mask's bits, in order.
+internal fn Layout.patterns(self, mask: u64) -> List<u64> {
+  var patterns: List<u64> = [0]
+  for axis in @axes {
+    lows = axis.patterns(mask)
+    for high in patterns.take() {
+      for low in lows { patterns.push(high | low) }
+    }
+  }
+
+  patterns
+}
+
+// It can be as high as 2^64.
+internal fn Layout.pattern_count(self, mask: u64) -> i128 {
+  var count: i128 = 1
+  for axis in @axes { count *= axis.patterns(mask).size }
+  count
+}
+
+// Whether the mask has some of a classification's bits but not all of them.
+internal fn Layout.cuts_an_axis(self, mask: u64) -> Bool {
+  @axes.any(axis => axis.span & mask != 0 and axis.span & ~mask != 0)
 }

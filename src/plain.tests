@@ -38,14 +38,17 @@ pub fn any_records(edit rng: random.Rng, count: Size, mask: u64) -> List<Record>
   for at in 0..count {
     is_repeat = at > 0 and rng.chance(0.3)
     word = if is_repeat { records[rng.below(at)].key.word } else { (rng.next() | shared) & mask }
-    amount = match rng.below(4) {
-      0 => Int.max_value()
-      1 => Int.min_value()
-      else => rng.between(-1000, 1000)
-    }
-
-    records.push(Record { key: Key { word }, amount })
+    records.push(Record { key: Key { word }, amount: any_amount(edit rng) })
   }
 
   records
+}
+
+pub fn any_amount(edit rng: random.Rng) -> Int {
+  match rng.below(5) {
+    0 => Int.max_value()
+    1 => Int.min_value()
+    2 => Int.wrap(rng.next()) >> rng.below(64)
+    else => rng.between(-1000, 1000)
+  }
 }

@@ -1,8 +1,10 @@
 // Classifications that several modules' tests share.
 import random
+import ./cells { Record }
 import ./classification { Classification }
 import ./keys { Grain }
 import ./layout { Layout }
+import ./plain { any_amount }
 import ./tables { Table }
 import ./tally { Tally }
 
@@ -107,4 +109,19 @@ pub fn any_table(edit rng: random.Rng, trees: [Tree]) -> Table {
   }
 
   tally.finish()
+}
+
+// Records of the trees' layout, with amounts of every size.
+pub fn any_coded_records(edit rng: random.Rng, trees: [Tree], count: Size) -> List<Record> {
+  layout = layout_of(trees)
+  List.filled_by(count, _ => Record {
+    key: layout.key(strs(any_codes(edit rng, trees))),
+    amount: any_amount(edit rng),
+  })
+}
+
+// One level of so many categories. The codes are "1", "2" and so on.
+pub fn flat(name: Str, count: Size) -> Classification {
+  codes = List.filled_by(count, at => "{at + 1}")
+  Classification(name, ["1"], List.filled_by(count, at => (codes[at][..], "")))
 }

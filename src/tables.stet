@@ -1,5 +1,6 @@
 // The totals at one grain.
 import ./cells { Cell, Total }
+import ./dense_rollup { rolled_up_densely }
 import ./keys { Grain, Key }
 import ./layout { ForeignKey, Layout }
 import ./rollup { rolled_up }
@@ -81,5 +82,6 @@ pub fn Table.labels(self, key: Key) -> List<Label> fails ForeignKey {
 pub fn Table.coarsened(self, grain: Grain) -> Table fails GrainError {
   if not @layout.has_grain(grain) { fail :foreign }
   if not @grain.covers(grain) { fail :too_fine }
-  Table { layout: @layout, grain, cells: rolled_up(@cells, grain) }
+  cells = rolled_up_densely(@layout, @cells, @grain, grain) else rolled_up(@cells, grain)
+  Table { layout: @layout, grain, cells }
 }

@@ -1,0 +1,24 @@
+// A set of numbers, as a bit for each. Marking the number of each item's cell tells how many cells
+// there are and where each one goes, so items can be added straight into a table with no sorting.
+
+// A word of marks, and how many marks come before it.
+internal type Ranks { marks: u64, before: Size }
+
+internal fn words_for(number_count: Int) -> Int { number_count.ceil_div(64) }
+
+internal inline fn mark(edit marks: [u64], number: Int) {
+  marks[number >> 6] |= u64(1) << (number & 63)
+}
+
+internal simd fn count_marks(marks: [u64]) -> Int { marks.sum(word => word.count_ones()) }
+
+internal simd fn ranks_of(marks: [u64]) -> List<Ranks> {
+  var count: Size = 0
+  marks.map(word => Ranks { marks: word, before: replace(edit count, count + word.count_ones()) })
+}
+
+// How many smaller numbers are marked.
+internal inline fn rank(ranks: [Ranks], number: Int) -> Int {
+  word = ranks[number >> 6]
+  word.before + (word.marks & ((u64(1) << (number & 63)) - 1)).count_ones()
+}

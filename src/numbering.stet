@@ -1,0 +1,77 @@
+// Numbers the patterns that a layout's keys can have in some of their bits, in order and with no
+// gaps. Most words aren't keys, so a set of these numbers is small enough to stay in a core's
+// cache.
+import ./layout { Layout }
+
+// A part's table takes up to 4 MB, though only the entries of real patterns are read.
+const max_part_bits = 20
+
+// A bit for each number takes up to 2 MB.
+internal const max_numbers = 1 << 24
+
+const no_number: u32 = max_numbers
+
+// A pattern's number is the sum of a lookup for its high bits and one for its low bits.
+internal type Numbering {
+  internal readonly size: Size,
+  // Whether no classification is cut in two, so that only real codes' patterns have numbers.
+  internal readonly is_exact: Bool,
+  internal readonly high: Part,
+  internal readonly low: Part,
+}
+
+internal type Part {
+  internal readonly mask: u64,
+  shift: Int where 0 <= it < 64,
+  numbers: List<u32>,
+}
+
+// Returns none if the bits are too far apart or have too many patterns, or if there are too few
+// items for the tables to be worth making.
+internal fn Numbering.of(layout: Layout, mask: u64, item_count: Int) -> Numbering? {
+  low_mask = try low_part_of(layout, mask)
+  high_mask = mask & ~low_mask
+  if (1 << widest_part(mask, low_mask)) / 32 > item_count { return none }
+  if layout.pattern_count(high_mask) * layout.pattern_count(low_mask) > max_numbers { return none }
+
+  (highs, lows) = (layout.patterns(high_mask), layout.patterns(low_mask))
+  Numbering {
+    size: highs.size * lows.size,
+    is_exact: not layout.cuts_an_axis(high_mask) and not layout.cuts_an_axis(low_mask),
+    high: Part(high_mask, highs, lows.size),
+    low: Part(low_mask, lows, 1),
+  }
+}
+
+// Divides the mask between two classifications if it can, and otherwise in the middle.
+fn low_part_of(layout: Layout, mask: u64) -> u64? {
+  var best = mask, low = mask
+  for axis in layout.axes {
+    low &= ~axis.span
+    if widest_part(mask, low) < widest_part(mask, best) { best = low }
+  }
+
+  if widest_part(mask, best) <= max_part_bits { return best }
+  half = mask & ((u64(1) << (mask.trailing_zeros() + width_of(mask) / 2)) - 1)
+  if widest_part(mask, half) <= max_part_bits { half } else { none }
+}
+
+fn widest_part(mask: u64, low: u64) -> Int { max(width_of(low), width_of(mask & ~low)) }
+
+fn width_of(mask: u64) -> Int {
+  if mask == 0 { 0 } else { mask.bit_width() - mask.trailing_zeros() }
+}
+
+fn Part.new(mask: u64, patterns: [u64], stride: Size) -> Part {
+  shift = if mask == 0 { 0 } else { mask.trailing_zeros() }
+  var numbers = List.filled(1 << width_of(mask), no_number)
+  for at, pattern in patterns { numbers[Int(pattern >> shift)] = u32(at * stride) }
+  Part { mask, shift, numbers }
+}
+
+internal inline fn Part.number(self, word: u64) -> Int { @numbers[(word & @mask) >> @shift] }
+
+// It's at least `size` for a pattern that has no number.
+internal inline fn Numbering.number(self, word: u64) -> Int {
+  @high.number(word) + @low.number(word)
+}
