@@ -34,11 +34,12 @@ internal fn CodeIndex.new(nodes: [Node], digits: [u64]) -> CodeIndex {
 // Takes the lists that the index was made from. Returns none for a code that isn't in them, and
 // also for the rare one that was left out, so the caller has to ask the tree before it refuses one.
 internal inline fn CodeIndex.find(self, nodes: [Node], digits: [u64], code: Str) -> u64? {
-  if code.size > max_short_size { return @find_long(nodes, digits, code) }
-  @map.get(short_word(code))
-}
-
-fn CodeIndex.find_long(self, nodes: [Node], digits: [u64], code: Str) -> u64? {
+  if code.size <= max_short_size { return @find_short(code) }
   at = Int(try @map.get(long_word(code)))
   if nodes[at].code == code { digits[at] } else { none }
+}
+
+// Returns none for any long code too.
+internal inline fn CodeIndex.find_short(self, code: Str) -> u64? {
+  if code.size > max_short_size { none } else { @map.get(short_word(code)) }
 }

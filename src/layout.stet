@@ -20,7 +20,7 @@ internal type Axis {
   // Each node's position, by the complement of its digits, since the root's are 0.
   by_digits: WordMap,
   // For each depth, the mask that keeps that many levels.
-  depth_masks: List<u64>,
+  internal readonly depth_masks: List<u64>,
   // The mask of all its fields.
   internal readonly span: u64,
 }
@@ -190,13 +190,24 @@ internal fn Layout.axis_position(self, name: Str) -> Size fails LookupError {
 // any level, or "" if the record isn't coded at all in that classification.
 pub inline fn Layout.key(self, codes: [Str]) -> Key fails LookupError {
   if codes.size != @axes.size { fail :wrong_code_count(codes.size) }
+  @short_key(codes) else @any_key(codes)
+}
+
+// The usual case, which is small enough to go in the caller's loop.
+inline fn Layout.short_key(self, codes: [Str]) -> Key? {
   var word: u64 = 0
 
   // The first few are written out, as the compiler doesn't unroll the loop.
-  if codes.size > 0 { word |= @axes[0].digits_of(codes[0]) }
-  if codes.size > 1 { word |= @axes[1].digits_of(codes[1]) }
-  if codes.size > 2 { word |= @axes[2].digits_of(codes[2]) }
-  for at in 3..codes.size { word |= @axes[at].digits_of(codes[at]) }
+  if codes.size > 0 { word |= try @axes[0].by_code.find_short(codes[0]) }
+  if codes.size > 1 { word |= try @axes[1].by_code.find_short(codes[1]) }
+  if codes.size > 2 { word |= try @axes[2].by_code.find_short(codes[2]) }
+  for at in 3..codes.size { word |= try @axes[at].by_code.find_short(codes[at]) }
+  Key { word }
+}
+
+fn Layout.any_key(self, codes: [Str]) -> Key fails LookupError {
+  var word: u64 = 0
+  for at, axis in @axes { word |= axis.digits_of(codes[at]) }
   Key { word }
 }
 

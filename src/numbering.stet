@@ -1,4 +1,4 @@
-// Numbers the patterns that a layout's keys can have in some of their bits, in order and with no
+// Numbers the patterns that a layout's keys can have in some of their bits, in order and with few
 // gaps. Most words aren't keys, so a set of these numbers is small enough to stay in a core's
 // cache.
 import ./layout { Layout }
@@ -13,17 +13,20 @@ const no_number: u32 = max_numbers
 
 // A pattern's number is the sum of a lookup for its high bits and one for its low bits.
 internal type Numbering {
-  internal readonly size: Size,
+  internal readonly size: Int where 0 <= it <= max_numbers,
   // Whether no classification is cut in two, so that only real codes' patterns have numbers.
   internal readonly is_exact: Bool,
   internal readonly high: Part,
   internal readonly low: Part,
+  // How many of a number's bits come from the low part.
+  low_bits: Int where 0 <= it < 32,
 }
 
 internal type Part {
   internal readonly mask: u64,
   shift: Int where 0 <= it < 64,
   numbers: List<u32>,
+  patterns: List<u64>,
 }
 
 // Returns none if the bits are too far apart or have too many patterns, or if there are too few
@@ -32,15 +35,24 @@ internal fn Numbering.of(layout: Layout, mask: u64, item_count: Int) -> Numberin
   low_mask = try low_part_of(layout, mask)
   high_mask = mask & ~low_mask
   if (1 << widest_part(mask, low_mask)) / 32 > item_count { return none }
-  if layout.pattern_count(high_mask) * layout.pattern_count(low_mask) > max_numbers { return none }
+  if layout.pattern_count(mask) > max_numbers { return none }
 
   (highs, lows) = (layout.patterns(high_mask), layout.patterns(low_mask))
+  low_bits = (lows.size - 1).bit_width()
+  size = ((highs.size - 1) << low_bits) + lows.size
+  if size > max_numbers { return none }
   Numbering {
-    size: highs.size * lows.size,
+    size,
     is_exact: not layout.cuts_an_axis(high_mask) and not layout.cuts_an_axis(low_mask),
-    high: Part(high_mask, highs, lows.size),
+    high: Part(high_mask, highs, 1 << low_bits),
     low: Part(low_mask, lows, 1),
+    low_bits,
   }
+}
+
+// Has no number for any pattern.
+internal fn Numbering.empty() -> Numbering {
+  Numbering { size: 0, is_exact: false, high: Part(0, [], 1), low: Part(0, [], 1), low_bits: 0 }
 }
 
 // Divides the mask between two classifications if it can, and otherwise in the middle.
@@ -66,7 +78,7 @@ fn Part.new(mask: u64, patterns: [u64], stride: Size) -> Part {
   shift = if mask == 0 { 0 } else { mask.trailing_zeros() }
   var numbers = List.filled(1 << width_of(mask), no_number)
   for at, pattern in patterns { numbers[Int(pattern >> shift)] = u32(at * stride) }
-  Part { mask, shift, numbers }
+  Part { mask, shift, numbers, patterns }
 }
 
 internal inline fn Part.number(self, word: u64) -> Int { @numbers[(word & @mask) >> @shift] }
@@ -74,4 +86,9 @@ internal inline fn Part.number(self, word: u64) -> Int { @numbers[(word & @mask)
 // It's at least `size` for a pattern that has no number.
 internal inline fn Numbering.number(self, word: u64) -> Int {
   @high.number(word) + @low.number(word)
+}
+
+// Undoes `number`.
+internal inline fn Numbering.pattern(self, number: Int) -> u64 {
+  @high.patterns[number >> @low_bits] | @low.patterns[number & ((1 << @low_bits) - 1)]
 }

@@ -6,7 +6,9 @@ const many_items = 1 << 20
 test "an exact numbering has a number for each key, and for no other word" {
   layout = small_layout()
   numbering = Numbering.of(layout, 0xff, many_items) else panic("eight bits can be numbered")
-  expect numbering.is_exact and numbering.size == 7 * 6
+
+  // Seven places by six industries, with the places eight apart.
+  expect numbering.is_exact and numbering.size == 6 * 8 + 6
   for word in 0..256 {
     expect (numbering.number(u64(word)) < numbering.size)
       == (layout.key_from_bits(u64(word)) is not none)

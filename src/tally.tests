@@ -1,7 +1,7 @@
 import random
-import ./cells { Total }
-import ./plain { any_mask, any_records, plain_cells }
-import ./samples { any_codes, any_trees, chain, layout_of, small_layout, strs }
+import ./cells { Total, merged }
+import ./plain { any_amount, any_mask, any_records, plain_cells }
+import ./samples { any_codes, any_trees, chain, flat, layout_of, small_layout, strs }
 
 test "records with the same codes share a cell, and partly coded ones have their own" {
   layout = small_layout()
@@ -41,15 +41,32 @@ test "a key that the layout can't have made is refused" {
   expect tally.finish() fails ForeignKey { key: Key { word: 0b11_01_00_00 } }
 }
 
+// One with any shards, which deals its records and adds them up at any size.
+fn any_tally(edit rng: random.Rng, layout: Layout) -> Tally {
+  shift = if rng.chance(0.3) {
+    shard_shift(layout)
+  } else {
+    rng.between(max(layout.bits - 10, 0), min(layout.bits, 63))
+  }
+
+  limits = Limits {
+    arrivals: rng.below(if rng.chance(0.7) { 50 } else { 1000 }),
+    min_batch_bytes: rng.below(800),
+  }
+
+  Tally.with_limits(layout, shift, limits)
+}
+
 test "it agrees with the plain version, whatever the size of a batch" (seed: u32) {
   var rng = random.new(seed)
   trees = any_trees(edit rng)
   layout = layout_of(trees)
-  var tally = Tally.in_batches(layout, rng.below(50)), records = List<Record>()
-  for _ in 0..rng.below(300) {
+  var tally = any_tally(edit rng, layout), records = List<Record>()
+  large_share = [0.0, 0.02, 1.0][rng.below(3)]
+  for _ in 0..rng.below(700) {
     record = Record {
       key: layout.key(strs(any_codes(edit rng, trees))),
-      amount: rng.between(-9, 9),
+      amount: if rng.chance(large_share) { any_amount(edit rng) } else { rng.between(-9, 9) },
     }
 
     tally.add(record.key, record.amount)
@@ -57,6 +74,43 @@ test "it agrees with the plain version, whatever the size of a batch" (seed: u32
   }
 
   expect tally.finish().cells == plain_cells(records, u64.max_value())
+}
+
+test "the lowest foreign key is the one that's refused" (seed: u32) {
+  var rng = random.new(seed)
+  trees = any_trees(edit rng)
+  layout = layout_of(trees)
+  var tally = any_tally(edit rng, layout), foreign = List<u64>()
+  for _ in 0..200 {
+    var key = layout.key(strs(any_codes(edit rng, trees)))
+    if layout.bits > 0 and rng.chance(0.02) { key.word ^= u64(1) << rng.below(layout.bits) }
+    if not layout.has(key) { foreign.push(key.word) }
+    tally.add(key, 1)
+  }
+
+  if foreign.min() is some(lowest) {
+    expect tally.finish() fails ForeignKey { key: Key { word: lowest } }
+  } else {
+    expect tally.finish().cells.sum(cell => cell.records) == 200
+  }
+}
+
+test "amounts at the edges of 32 bits are added exactly" {
+  amount = each((1 << 31) - 1, 1 << 31, -(1 << 31), -(1 << 31) - 1)
+  var tally = Tally(small_layout())
+  for _ in 0..5 { tally.add(Key.blank(), amount) }
+  expect tally.finish().total(Key.blank()) == Total { records: 5, amount: 5 * amount }
+}
+
+test "records don't pile up when there are few cells" {
+  layout = Layout([flat("a", 9)])
+  var tally = Tally.with_limits(layout, 2, Limits { arrivals: 10, min_batch_bytes: 0 })
+  for at in 0..2000 {
+    tally.add(Key { word: u64(at % 10) }, 1)
+    expect tally.batch.bytes <= 4 * 10 * 32
+  }
+
+  expect tally.finish().cells.map(cell => cell.records) == [200; 10]
 }
 
 test "merging two lists of cells is like adding up all their records" (seed: u32) {
