@@ -4,7 +4,7 @@ import ./keys { Key }
 
 // How many items ahead a loop asks for memory. Most of the time would otherwise go on waiting for
 // it.
-internal const read_ahead = 64
+internal const read_ahead = 160
 
 // Amounts are added up in 128 bits, which 2^63 records can't overflow in any order of adding.
 pub data Total { records: Int = 0, amount: i128 = 0 }
@@ -49,6 +49,7 @@ internal inline fn total_near(cells: [Cell], key: Key, edit cursor: Size) -> Tot
     0 < cursor < cells.size and cells[cursor - 1].key.word < key.word <= cells[cursor].key.word
 
   if not is_there { cursor = search_from(cells, key, cursor) }
+  cells.prefetch(cursor + max_stride)
   cell = cells.get(cursor) else return Total {}
 
   // Whether the key has a cell can't be predicted, so this is worked out without a branch.

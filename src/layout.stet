@@ -223,7 +223,7 @@ pub fn Layout.key_from_bits(self, word: u64) -> Key? {
   if @has(key) { key } else { none }
 }
 
-internal fn Layout.has(self, key: Key) -> Bool {
+internal inline fn Layout.has(self, key: Key) -> Bool {
   key.coarsened(@finest()) == key and @axes.all(axis => axis.position_of(key) is not none)
 }
 
