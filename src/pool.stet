@@ -52,7 +52,7 @@ internal fn Pool.size_of(self, list: Int) -> Int {
 // Visits a list's chunks, from the last to the first.
 internal inline fn Pool.each_chunk(self, list: Int, visit: fn([T])) {
   var end: Int = @ends[list]
-  while end > 0 {
+  for _ in 0..@size_of(list).ceil_div(chunk_size) {
     chunk = (end - 1) / chunk_size
     items = @items[chunk * chunk_size..end]
     end = @links[chunk].end
