@@ -60,15 +60,22 @@ A digit numbers a category among its siblings from 1, and 0 means "unspecified".
 Use a key, a code or a grain only with the layout that made it. One that can't belong to the layout is refused when it's tallied, named or made into a table, but one that happens to fit can't be told apart.
 
 ## Speed
-test/national.stet spreads 50 million records over about 400 codes for place, 900 for industry and 90 for age, which fills 22 million cells. On four cores of a 2.7 GHz Xeon:
+test/census.stet spreads 50 million records unevenly over about 4,000 districts, 800 trades and 100 ages, which fills 13 million cells. Build it with `stet build test/census.stet -o tmp/census`, and run `tmp/census 4` for four rounds. On four cores of an AMD EPYC:
 
 | Job | Time |
 |-|-|
-| Tallying, with codes looked up beforehand | 1.7 s |
-| Tallying, with three codes as text for each record | 5 s |
-| All 60 tables, with 58 million cells between them | 0.9 s |
+| Tallying in no order, with three codes as text for each record | 0.85 s |
+| Tallying by district, with codes looked up beforehand | 0.3 s |
+| All 60 tables, with 80 million cells between them | 0.4 s |
+| Labelling and breaking down each cell of district by sector by age band | 0.16 s |
 
-A cell takes 32 bytes, and a cube keeps each table that it has built. A tally takes a few times the memory of its table, however many records it's given. It shares its work among cores by the key's top 10 bits, so list first a classification that the records are spread over.
+A cell takes 32 bytes, and a cube keeps each table that it has built. That's 98% of the run's peak of 2.5 GB. A tally takes about 100 MB or up to about seven times the memory of its table, however many records it's given.
+
+These only affect speed:
+- A tally shares its work among cores by the key's top 10 to 18 bits, so list first a classification that the records are spread over.
+- Codes of up to seven bytes are looked up fastest, and amounts that fit in 32 bits are tallied fastest.
+- Records and cells are added straight into their places, unless the keys are very wide or fill very little of the table. Then they're sorted, which is slower.
+- Breakdowns are fastest when they go through one table in order, by one classification.
 
 ## What's proved, and what's tested
 Proved, for calls that return:
@@ -80,7 +87,8 @@ Proved, for calls that return:
 Only tested, on generated uneven trees and partly coded records:
 - Children and the unspecified share add up exactly to their parent, in every cell of every table.
 - A table is the same from every finer table.
-- Tables agree with a plain version that adds up by code, and the fast sorting and merging agree with a Map. The 50 million records' tables are compared by checksums.
-- A key gives back its codes, and a masked key gives their ancestors.
+- Tables agree with a plain version that adds up by code, and the fast tallying, rolling up, sorting and merging agree with a Map. The 50 million records' tables are compared by checksums.
+- A key gives back its codes, and a masked key gives their ancestors. The fast lookup of codes agrees with a search.
+- A tally refuses a key that names no category, and a breakdown doesn't depend on those before it.
 
 Indexes and sums that aren't proved safe are checked at run time. That totalling builds no strings is by design, and isn't checked.
