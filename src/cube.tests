@@ -1,5 +1,7 @@
 import random
-import ./samples { any_codes, any_table, any_trees, grain_at, layout_of, small_table, strs }
+import ./samples {
+  Shape, any_codes, any_grains, any_table, any_trees, grain_at, layout_of, small_table, strs,
+}
 import ./tally { Tally }
 
 test "a table comes from the finer one with the fewest cells, and not the fewest bits" {
@@ -34,7 +36,7 @@ test "a cube has nothing finer than the table that it was made from" {
 
 test "tables that are asked for in any order agree with adding up by code" (seed: u32) {
   var rng = random.new(seed)
-  trees = any_trees(edit rng)
+  trees = any_trees(edit rng, each(Shape.all))
   layout = layout_of(trees)
   records = List.filled_by(rng.below(60), _ => (any_codes(edit rng, trees), rng.between(-99, 99)))
   var tally = Tally(layout)
@@ -87,10 +89,11 @@ test "a breakdown has every child, and the share that was coded no further" {
 
 test "at every level, the children and the unspecified share add up to their parent" (seed: u32) {
   var rng = random.new(seed)
-  trees = any_trees(edit rng)
+  shape = each(Shape.all)
+  trees = any_trees(edit rng, shape)
   finest = any_table(edit rng, trees)
   var cube = Cube(finest)
-  for parents in cube.tables(finest.layout.grains()) {
+  for parents in cube.tables(any_grains(edit rng, finest.layout, shape)) {
     for tree in trees {
       for cell in parents.cells {
         split = cube.breakdown(parents.grain, cell.key, tree.name) catch GrainError.no_finer_level {
@@ -109,7 +112,7 @@ test "at every level, the children and the unspecified share add up to their par
 
 test "a breakdown doesn't depend on those before it" (seed: u32) {
   var rng = random.new(seed)
-  trees = any_trees(edit rng)
+  trees = any_trees(edit rng, each(Shape.all))
   finest = any_table(edit rng, trees)
   var cube = Cube(finest)
   for _ in 0..8 {

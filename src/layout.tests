@@ -1,5 +1,7 @@
 import random
-import ./samples { any_codes, any_trees, chain, grain_at, layout_of, small_layout, strs }
+import ./samples {
+  Shape, any_codes, any_trees, any_trees_of, chain, grain_at, layout_of, small_layout, strs,
+}
 
 test "a key has a digit for each level, and 0 where a record isn't coded" {
   layout = small_layout()
@@ -47,6 +49,17 @@ test "more than 64 bits are refused with the bits required" {
   expect "{TooWide { bits_required: 65 }}" == "the classifications need 65 bits, and a key has 64"
 }
 
+test "uneven trees are accepted up to 64 bits, and refused beyond that" (seed: u32) {
+  var rng = random.new(seed)
+  bits = each(63, 64, 65, 90)
+  trees = any_trees_of(edit rng, bits)
+  if bits <= 64 {
+    expect layout_of(trees).bits == bits
+  } else {
+    expect layout_of(trees) fails TooWide { bits_required: bits }
+  }
+}
+
 test "names and codes that the layout doesn't have are refused" {
   layout = small_layout()
   expect layout.key(["N3", "Tea"]) fails :unknown_code("place", "N3")
@@ -83,9 +96,18 @@ test "a word is a key only if some codes pack into it" {
   expect keys == (6 + 1) * (5 + 1)
 }
 
+test "following a key's digits down the tree finds what the fast lookup does" (seed: u32) {
+  var rng = random.new(seed)
+  for axis in layout_of(any_trees(edit rng, each(Shape.all))).axes {
+    for at, word in axis.digits {
+      expect axis.follow_digits(Key { word }) == at and axis.position_of(Key { word }) == at
+    }
+  }
+}
+
 test "in any trees, a key gives back its codes, and a masked one their ancestors" (seed: u32) {
   var rng = random.new(seed)
-  trees = any_trees(edit rng)
+  trees = any_trees(edit rng, each(Shape.all))
   layout = layout_of(trees)
   for _ in 0..20 {
     codes = any_codes(edit rng, trees)

@@ -1,5 +1,5 @@
 import random
-import ./samples { any_trees, chain, layout_of, small_layout }
+import ./samples { Shape, any_trees, chain, flat, layout_of, small_layout }
 
 const many_items = 1 << 20
 
@@ -21,9 +21,15 @@ test "a wide classification is cut in two, and a wider one isn't numbered" {
   expect Numbering.of(layout, layout.finest().mask, many_items) is none
 }
 
+test "there's no numbering with more numbers than the limit" {
+  // The first has too many patterns, and the second too many once its gaps are counted.
+  layout = Layout([flat("a", 4096), flat("b", each(4096, 2048))])
+  expect Numbering.of(layout, layout.finest().mask, many_items) is none
+}
+
 test "patterns are numbered in order" (seed: u32) {
   var rng = random.new(seed)
-  layout = layout_of(any_trees(edit rng))
+  layout = layout_of(any_trees(edit rng, each(Shape.all)))
   mask = layout.finest().mask & ((1 << rng.below(20)) - 1)
   numbering = Numbering.of(layout, mask, many_items) else panic("19 bits can be numbered")
   var last = -1

@@ -45,8 +45,69 @@ pub fn any_tree(edit rng: random.Rng, name: Str) -> Tree {
   Tree { name, depth, parents: Map.of_pairs(rows) }
 }
 
-pub fn any_trees(edit rng: random.Rng) -> List<Tree> {
-  ["place", "industry", "age"][..rng.between(1, 3)].map(name => any_tree(edit rng, name))
+// An uneven tree that takes exactly so many bits, and up to `widest` of them at each level. One of
+// a level's families is as large as its field allows, or else just large enough to need it.
+pub fn any_tree_of(edit rng: random.Rng, name: Str, bits: Size, widest: Size) -> Tree {
+  var rows = List<(Text, Text)>(), above: List<Text> = [""], left = bits, depth: Size = 0
+  while left > 0 {
+    width = min(if rng.chance(0.5) { widest } else { rng.between(1, widest) }, left)
+    largest = if rng.chance(0.5) { (1 << width) - 1 } else { 1 << (width - 1) }
+    rng.shuffle(edit above)
+    parents = above.take()
+    for at, parent in parents.first_items(3) {
+      for _ in 0..(if at == 0 { largest } else { rng.below(min(largest, 4) + 1) }) {
+        // Both short codes and long ones.
+        code = if rng.chance(0.9) { "{rows.size}" } else { "category {rows.size}" }
+        rows.push((code, parent))
+        above.push(code)
+      }
+    }
+
+    (left, depth) = (left - width, depth + 1)
+  }
+
+  rng.shuffle(edit rows)
+  Tree { name, depth, parents: Map.of_pairs(rows) }
+}
+
+// Up to six trees that take exactly so many bits between them.
+pub fn any_trees_of(edit rng: random.Rng, bits: Size) -> List<Tree> {
+  cuts = (List.filled_by(rng.below(6), _ => rng.below(bits + 1)) + [0, bits]).sorted()
+  List.filled_by(cuts.size - 1, at => any_tree_of(edit rng, "{at}", cuts[at + 1] - cuts[at], 5))
+}
+
+pub type Shape =
+  | small
+  // One parent has hundreds of children.
+  | large_family
+  // One classification has too many bits to be numbered whole.
+  | wide_tree
+  // A key takes all of the word, or nearly.
+  | full_word
+
+pub fn any_trees(edit rng: random.Rng, shape: Shape) -> List<Tree> {
+  var trees =
+    ["place", "industry", "age"][..rng.between(1, 3)].map(name => any_tree(edit rng, name))
+  at = rng.below(trees.size)
+  extra_bits = rng.below(8)
+  match shape {
+    :small => {}
+    :large_family => trees[at] = any_tree_of(edit rng, "large", 9 + extra_bits, 9)
+    :wide_tree => trees[at] = any_tree_of(edit rng, "wide", 21 + 2 * extra_bits, 4)
+    :full_word => trees = any_trees_of(edit rng, min(61 + extra_bits, 64))
+  }
+
+  trees
+}
+
+// All of a small layout's grains, or a few of a larger one's, each of which covers those before it.
+pub fn any_grains(edit rng: random.Rng, layout: Layout, shape: Shape) -> List<Grain> {
+  if shape is :small { return layout.grains() }
+  var mask: u64 = 0
+  List.filled_by(3, _ => {
+    mask |= grain_at(layout, layout.axes.map(axis => rng.below(axis.tree.levels.size + 1))).mask
+    Grain { mask }
+  })
 }
 
 // A code at any level, or the blank one, from each tree.

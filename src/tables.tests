@@ -1,5 +1,5 @@
 import random
-import ./samples { any_table, any_trees, small_table }
+import ./samples { Shape, any_grains, any_table, any_trees, small_table }
 
 test "a coarser table takes in the records that were only coded that far" {
   finest = small_table([("N1", "Tea", 1), ("N2", "Rice", 2), ("N", "Shop", 4), ("", "Tea", 8)])
@@ -22,8 +22,9 @@ test "a table can't be made finer, or cut through a level" {
 
 test "a table is the same whichever finer table it came from" (seed: u32) {
   var rng = random.new(seed)
-  finest = any_table(edit rng, any_trees(edit rng))
-  tables = finest.layout.grains().map(grain => finest.coarsened(grain))
+  shape = each(Shape.all)
+  finest = any_table(edit rng, any_trees(edit rng, shape))
+  tables = any_grains(edit rng, finest.layout, shape).map(grain => finest.coarsened(grain))
   for finer in tables {
     for coarser in tables {
       if finer.grain.covers(coarser.grain) {

@@ -1,7 +1,9 @@
 import random
 import ./cells { Total, merged }
 import ./plain { any_amount, any_mask, any_records, plain_cells }
-import ./samples { any_codes, any_trees, chain, flat, layout_of, small_layout, strs }
+import ./samples {
+  Shape, any_codes, any_tree_of, any_trees, chain, flat, layout_of, small_layout, strs,
+}
 
 test "records with the same codes share a cell, and partly coded ones have their own" {
   layout = small_layout()
@@ -59,7 +61,7 @@ fn any_tally(edit rng: random.Rng, layout: Layout) -> Tally {
 
 test "it agrees with the plain version, whatever the size of a batch" (seed: u32) {
   var rng = random.new(seed)
-  trees = any_trees(edit rng)
+  trees = any_trees(edit rng, each(Shape.all))
   layout = layout_of(trees)
   var tally = any_tally(edit rng, layout), records = List<Record>()
   large_share = [0.0, 0.02, 1.0][rng.below(3)]
@@ -76,9 +78,24 @@ test "it agrees with the plain version, whatever the size of a batch" (seed: u32
   expect tally.finish().cells == plain_cells(records, u64.max_value())
 }
 
+test "a classification that's too wide to number whole is still packed" (seed: u32) {
+  var rng = random.new(seed)
+  trees = [any_tree_of(edit rng, "a", 30, 3)]
+  layout = layout_of(trees)
+  records = List.filled_by(700, _ => Record {
+    key: layout.key(strs(any_codes(edit rng, trees))),
+    amount: rng.between(-9, 9),
+  })
+
+  var tally = Tally.with_limits(layout, 22, Limits { arrivals: 200, min_batch_bytes: 0 })
+  for record in records { tally.add(record.key, record.amount) }
+  expect tally.batch.numbering.size > 0 and not tally.batch.numbering.is_exact
+  expect tally.finish().cells == plain_cells(records, u64.max_value())
+}
+
 test "the lowest foreign key is the one that's refused" (seed: u32) {
   var rng = random.new(seed)
-  trees = any_trees(edit rng)
+  trees = any_trees(edit rng, each(Shape.all))
   layout = layout_of(trees)
   var tally = any_tally(edit rng, layout), foreign = List<u64>()
   for _ in 0..200 {
