@@ -1,6 +1,7 @@
 // The rows of a table. A list of cells is always in the order of its keys, with no key twice.
 import parallel
-import ./keys { Key }
+import ./figures { Figure, is_ascending, is_table, is_total_in }
+import ./keys { Grain, Key }
 
 // How many items ahead a loop asks for memory. Most of the time would otherwise go on waiting for
 // it.
@@ -45,6 +46,8 @@ const max_stride = 1024
 // Finds a key's total, and moves the cursor past its cell. Any cursor gives the right answer, but
 // it's quickest if the cell is at the cursor or soon after it.
 internal inline fn total_near(cells: [Cell], key: Key, edit cursor: Size) -> Total {
+  claim if is_ascending(cells) { is_total_in(result, cells, key) }
+
   is_there =
     0 < cursor < cells.size and cells[cursor - 1].key.word < key.word <= cells[cursor].key.word
 
@@ -60,6 +63,10 @@ internal inline fn total_near(cells: [Cell], key: Key, edit cursor: Size) -> Tot
 
 // How many cells come before the key.
 fn search_from(cells: [Cell], key: Key, guess: Size) -> Size {
+  claim result <= cells.size
+  claim result == 0 or cells[result - 1].key.word < key.word
+  claim result == cells.size or key.word <= cells[result].key.word
+
   if 0 < guess <= cells.size and cells[guess - 1].key.word < key.word {
     var start = guess, stride = 16
     while stride <= max_stride {
@@ -78,9 +85,32 @@ fn search_from(cells: [Cell], key: Key, guess: Size) -> Size {
 
 // Makes one list of cells from two, adding up those that have the same key.
 internal fn merged(left: [Cell], right: [Cell]) -> List<Cell> {
+  claim every figure: Figure {
+    figure.over(result) == figure.over(left) + figure.over(right)
+  }
+
+  claim every grain: Grain {
+    if is_table(left, grain) and is_table(right, grain) { is_table(result, grain) }
+  }
+
   var out = List<Cell>(), i = 0, j = 0
   out.reserve_exact(left.size + right.size)
   while i < left.size and j < right.size {
+    invariant every figure: Figure {
+      figure.over(out) == figure.over(left[..i]) + figure.over(right[..j])
+    }
+
+    invariant if is_ascending(left) and is_ascending(right) {
+      is_ascending(out) and every cell in out {
+        (i == left.size or cell.key.word < left[i].key.word)
+          and (j == right.size or cell.key.word < right[j].key.word)
+      }
+    }
+
+    invariant every grain: Grain {
+      if is_table(left, grain) and is_table(right, grain) { is_table(out, grain) }
+    }
+
     // Which side is next can't be predicted, so this is worked out without a branch.
     (a, b) = (left[i], right[j])
     left.prefetch(i + read_ahead)
@@ -103,6 +133,8 @@ internal fn merged(left: [Cell], right: [Cell]) -> List<Cell> {
 
 // Puts the pieces end to end, on all cores.
 internal fn joined(take pieces: List<List<Cell>>) -> List<Cell> {
+  claim result == pieces.flat_map(piece => piece)
+
   if pieces.size == 1 { return pieces.remove(0) }
   filled_in_parts(pieces.map(piece => piece.size), (at, edit part) => part.copy_from(pieces[at]))
 }
@@ -118,6 +150,9 @@ internal inline fn filled_in_parts(sizes: [Int], fill: pure fn(Int, edit [Cell])
 
 // Where each part starts, and then where the last one ends.
 internal fn bounds_of(sizes: [Int]) -> List<Int> {
+  claim result.size == sizes.size + 1, result[0] == 0
+  claim every at in 0..sizes.size { result[at + 1] == result[at] + sizes[at] }
+
   var bounds: List<Int> = [0]
   for at, size in sizes { bounds.push(bounds[at] + size) }
   bounds
