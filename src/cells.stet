@@ -26,6 +26,24 @@ internal fn Cell.add(edit self, other: Cell) {
   @amount += other.amount
 }
 
+// Adds a cell into one of a coarser list, which is either empty or already has the right key.
+internal inline fn add_to(edit sums: [Cell], at: Int, cell: Cell, grain: Grain) {
+  spec key = cell.key.coarsened(grain)
+
+  proved require if sums.get(at) is some(sum) { sum.key == key or sum.total() == Total {} }
+  claim 0 <= at < sums.size and sums == (old sums).with_item_at(at, sums[at])
+  claim sums[at].key == key, sums[at].records == (old sums)[at].records + cell.records
+  claim every figure: Figure {
+    if figure.mask & ~grain.mask == 0 {
+      figure.over(sums) == figure.over(old sums) + figure.share(cell)
+    }
+  }
+
+  edit sum = sums[at]
+  sum.key = cell.key.coarsened(grain)
+  sum.add(cell)
+}
+
 // One record, which takes half the memory of a cell while it waits to be added up.
 internal data Record { key: Key, amount: Int }
 

@@ -149,6 +149,43 @@ internal proof fn tables_join<T: Summand + Plain>(
   }
 }
 
+// The cells are still in order once they're masked, though some may then have the same key.
+internal spec fn is_in_order(cells: [Cell], grain: Grain) -> Bool {
+  every j in 0..cells.size {
+    every i in 0..j {
+      cells[i].key.word & grain.mask <= cells[j].key.word & grain.mask
+    }
+  }
+}
+
+// Once they're masked, the cells before this position all come before the others.
+internal spec fn is_boundary(cells: [Cell], at: Int, grain: Grain) -> Bool {
+  0 <= at <= cells.size and every i in 0..at {
+    every j in at..cells.size {
+      cells[i].key.word & grain.mask < cells[j].key.word & grain.mask
+    }
+  }
+}
+
+// So a table can be built a run of cells at a time.
+internal proof fn table_grows(
+  before: [Cell],
+  after: [Cell],
+  cells: [Cell],
+  start: Int,
+  end: Int,
+  grain: Grain,
+) {
+  require is_boundary(cells, start, grain), start <= end <= cells.size, before.is_prefix_of(after)
+  require is_table_of(before, cells[..start], grain)
+  require is_table_of(after[before.size..], cells[start..end], grain)
+
+  claim is_table_of(after, cells[..end], grain)
+
+  tables_join(before, cells[..start], after[before.size..], cells[start..end], grain)
+  prove before + after[before.size..] == after, cells[..start] + cells[start..end] == cells[..end]
+}
+
 // Some items have only one table at each grain.
 internal proof fn table_is_unique(a: [Cell], b: [Cell], grain: Grain) {
   require is_table(a, grain), is_table(b, grain), agree(a, b, grain)

@@ -6,7 +6,15 @@ internal type Ranks { marks: u64, before: Size }
 
 internal fn words_for(number_count: Int) -> Int { number_count.ceil_div(64) }
 
+internal spec fn is_marked(marks: [u64], number: Int) -> Bool {
+  0 <= number < 64 * marks.size and has_bit(marks[number / 64], number % 64)
+}
+
 internal inline fn mark(edit marks: [u64], number: Int) {
+  claim every other: Int {
+    is_marked(marks, other) == (other == number or is_marked(old marks, other))
+  }
+
   marks[number >> 6] |= u64(1) << (number & 63)
 }
 

@@ -1,7 +1,12 @@
 // Adds up unsorted records or cells by key, on one core. It's a radix sort from the top bit down,
 // which adds into an array as soon as the keys of a bucket differ in few enough bits to index one.
-import ./cells { Cell, Summand, read_ahead }
+part proofs/radix
+
+import ./bits { fields_order, is_above, is_within, pairs_order, up_to_highest }
+import ./cells { Cell, Summand, add_to, read_ahead }
+import ./figures { Figure, agree, have_records, is_ascending, is_table, is_table_of, tables_join }
 import ./keys { Grain }
+import ./marks { is_marked, mark, words_for }
 
 // Up to this many items, an insertion sort is quicker than choosing an index.
 const few_items = 12
@@ -18,6 +23,7 @@ internal type Adder {
   // A bit for each slot that's in use, so that collecting them can skip the rest.
   used: List<u64> = [],
 }
+  claim is_clear(@slots, @used)
 
 internal fn Adder.new() -> Adder { Adder {} }
 
@@ -28,6 +34,9 @@ internal fn Adder.add_up<T: Summand + Plain>(
   grain: Grain,
   edit out: List<Cell>,
 ) {
+  proved require have_records(items)
+  claim appends_table(old out, out, items, grain)
+
   if items.size <= few_items { return add_up_by_insertion(items, grain, edit out) }
 
   varying = varying_bits(items) & grain.mask
@@ -37,18 +46,45 @@ internal fn Adder.add_up<T: Summand + Plain>(
   index = Index(varying, min(array_bits, size_bits + 6))
   if index.mask == varying { return @add_up_in_array(items, grain, index, edit out) }
 
-  (sorted, ends) = into_buckets(items, Index(varying, min(bucket_bits, size_bits)))
+  buckets = Index(varying, min(bucket_bits, size_bits))
+  (sorted, ends) = into_buckets(items, buckets)
   var start = 0
-  for end in ends {
+  for at, end in ends {
+    invariant start == buckets.before(items, at).size
+    invariant appends_table(old out, out, buckets.before(items, at), grain)
+
+    spec before = out
+    proof bucket_follows(buckets, items, at)
+
     // allow(may-not-terminate): a bucket's keys vary in fewer bits, and there are only 64.
     if end > start { @add_up(sorted[start..end], grain, edit out) }
+    proof next_bucket(
+      before[old out.size..],
+      out[before.size..],
+      items,
+      grain,
+      buckets,
+      varying,
+      at,
+    )
+    prove out[old out.size..] == before[old out.size..] + out[before.size..]
     start = end
   }
 }
 
 fn add_up_by_insertion<T: Summand + Plain>(items: [T], grain: Grain, edit out: List<Cell>) {
+  proved require have_records(items)
+  claim appends_table(old out, out, items, grain)
+
   start = out.size
-  for item in items {
+  for done, item in items {
+    invariant (old out).is_prefix_of(out), is_table(out[start..], grain)
+    invariant every figure: Figure {
+      if is_within(figure.mask, grain.mask) {
+        figure.over(out) == figure.over(old out) + figure.over(items[..done])
+      }
+    }
+
     cell = Cell { ..item.cell(), key: item.cell().key.coarsened(grain) }
     var at = out.size
     while at > start and out[at - 1].key.word > cell.key.word { at -= 1 }
@@ -67,37 +103,141 @@ fn Adder.add_up_in_array<T: Summand + Plain>(
   index: Index,
   edit out: List<Cell>,
 ) {
-  word_count = index.size().ceil_div(64)
-  @slots.grow_to(index.size(), Cell.empty())
-  @used.grow_to(word_count, 0)
-  edit slots = @slots[..index.size()]
-  edit used = @used[..word_count]
+  proved require have_records(items), items.size > 0
+  proved require is_within(index.mask, grain.mask), vary_within(items, index.mask | ~grain.mask)
+  claim appends_table(old out, out, items, grain)
 
-  for item in items {
+  slot_count = index.size()
+  word_count = words_for(slot_count)
+  @slots.grow_to(slot_count, Cell.empty())
+  @used.grow_to(word_count, 0)
+  add_up_in_slots(
+    items,
+    grain,
+    index,
+    edit @slots[..slot_count],
+    edit @used[..word_count],
+    edit out,
+  )
+}
+
+inline fn add_up_in_slots<T: Summand + Plain>(
+  items: [T],
+  grain: Grain,
+  index: Index,
+  edit slots: [Cell],
+  edit used: [u64],
+  edit out: List<Cell>,
+) {
+  proved require have_records(items), items.size > 0
+  proved require is_within(index.mask, grain.mask), vary_within(items, index.mask | ~grain.mask)
+  proved require slots.size <= 64 * used.size, is_clear(slots, used)
+  claim appends_table(old out, out, items, grain)
+  claim is_clear(slots, used)
+
+  spec rest = items[0].cell().key.word & grain.mask & ~index.mask
+  for done, item in items {
+    invariant index.fills(slots, used, grain, rest)
+    invariant agree(slots, items[..done], grain)
+
     cell = item.cell()
     at = index.of(cell.key.word)
-    slots[at].key = cell.key.coarsened(grain)
-    slots[at].add(cell)
-    used[at >> 6] |= u64(1) << (at & 63)
+    proof index_keeps_order(index, cell.key.word, cell.key.word & grain.mask)
+    prove cell.key.word & grain.mask & ~index.mask == rest
+    proof if at < slots.size {
+      index_tells_apart(index, slots[at].key.word, cell.key.word & grain.mask)
+    }
+
+    spec before = slots
+    prove is_marked(used, at) or at >= slots.size or slots[at] == Cell.empty()
+    add_to(edit slots, at, cell, grain)
+    prove index.admits(slots[at], grain, rest) and index.place(slots[at].key.word) == at
+    mark(edit used, at)
   }
 
-  for word_at in 0..word_count {
+  proof slots_make_table(index, slots, used, grain, rest)
+  collect(edit slots, edit used, edit out)
+}
+
+// Moves out the cells of the marked slots, in order.
+inline fn collect(edit slots: [Cell], edit used: [u64], edit out: List<Cell>) {
+  proved require slots.size <= 64 * used.size
+  proved require every at, slot in slots { is_marked(used, at) == (slot != Cell.empty()) }
+  claim out == old out + in_use(old slots)
+  claim is_clear(slots, used)
+
+  for word_at in 0..used.size {
+    invariant every at in 0..used.size {
+      used[at] == if at < word_at { 0 } else { (old used)[at] }
+    }
+
+    invariant is_collected(old slots, slots, old out, out, 64 * word_at)
+
     var word = replace(edit used[word_at], 0)
+    spec whole = word
+    spec var bit = 0
     while word != 0 {
+      invariant 0 <= bit <= 64, word == from_bit(whole, bit)
+      invariant is_collected(old slots, slots, old out, out, 64 * word_at + bit)
+
+      spec at = 64 * word_at + word.trailing_zeros()
+      proof lowest_bit(whole, bit)
+      proof skip_empty(old slots, slots, old out, out, 64 * word_at + bit, at)
+      prove is_marked(old used, at)
       out.push(replace(edit slots[word_at * 64 + word.trailing_zeros()], Cell.empty()))
+      spec bit = word.trailing_zeros() + 1
       word &= word - 1
     }
+
+    proof lowest_bit(whole, bit)
+    proof skip_empty(old slots, slots, old out, out, 64 * word_at + bit, 64 * word_at + 64)
   }
 }
 
 // Returns the items in the order of their indexes, and where each index's items end.
 fn into_buckets<T: Summand + Plain>(items: [T], index: Index) -> (List<T>, List<Int>) {
+  claim every item in items { index.place(item.cell().key.word) < result.1.size }
+  claim every at, end in result.1 {
+    start = index.before(items, at).size
+    start <= end <= result.0.size and identical(result.0[start..end], index.bucket(items, at))
+  }
+
   var next = List.filled(index.size(), 0), start = 0
-  for item in items { next[index.of(item.cell().key.word)] += 1 }
-  for edit count in next { start += replace(edit count, start) }
+  for done, item in items {
+    invariant every bucket, count in next { count == index.bucket(items[..done], bucket).size }
+    invariant every each in items[..done] { index.place(each.cell().key.word) < next.size }
+
+    next[index.of(item.cell().key.word)] += 1
+  }
+
+  for bucket in 0..next.size {
+    invariant start == index.before(items, bucket).size
+    invariant every each in 0..bucket { next[each] == index.before(items, each).size }
+    invariant every each in bucket..next.size { next[each] == index.bucket(items, each).size }
+
+    proof bucket_follows(index, items, bucket)
+    start += replace(edit next[bucket], start)
+  }
+
+  prove every high in 0..=next.size {
+    every low in 0..high {
+      index.before(items, low).size + index.bucket(items, low).size
+        <= index.before(items, high).size
+    }
+  } by {
+    buckets_are_apart(index, items, low, high)
+  }
 
   var sorted = List.filled(items.size, items[0])
-  for item in items {
+  for done, item in items {
+    invariant every bucket, end in next {
+      first = index.before(items, bucket).size
+      first <= end <= first + index.bucket(items, bucket).size <= sorted.size
+        and identical(sorted[first..end], index.bucket(items[..done], bucket))
+    }
+
+    spec place = index.place(item.cell().key.word)
+    prove index.bucket(items[..done], place).size < index.bucket(items, place).size
     edit at = next[index.of(item.cell().key.word)]
     sorted[at] = item
     at += 1
@@ -108,8 +248,14 @@ fn into_buckets<T: Summand + Plain>(items: [T], index: Index) -> (List<T>, List<
 
 // The bits that are set in some of the keys and clear in others.
 internal fn varying_bits<T: Summand + Plain>(items: [T]) -> u64 {
+  claim vary_within(items, result)
+
   var in_any: u64 = 0, in_all = u64.max_value()
   for at, item in items {
+    invariant every each in items[..at] {
+      is_within(each.cell().key.word, in_any) and is_within(in_all, each.cell().key.word)
+    }
+
     items.prefetch(at + read_ahead)
     in_any |= item.cell().key.word
     in_all &= item.cell().key.word
@@ -118,41 +264,60 @@ internal fn varying_bits<T: Summand + Plain>(items: [T]) -> u64 {
   in_any & ~in_all
 }
 
-// A grain keeps one run of bits for each classification, so a few are usually enough.
-const max_runs = 3
-
-// Gathers some of a key's bits into a small number, keeping their order.
-type Index { mask: u64, runs: [Run; max_runs] }
+// Gathers some of a key's bits into a small number, keeping their order. A grain keeps one run of
+// bits for each classification, so three are usually enough.
+type Index { mask: u64, high: Run, middle: Run, low: Run }
+  claim @mask == @high.mask | (@middle.mask | @low.mask), are_stacked(@high, @middle, @low)
 
 type Run { mask: u64, shift: Int where 0 <= it < 64 }
 
 // Takes the highest bits of `wanted`, up to `max_bits` of them in `max_runs` runs.
 fn Index.new(wanted: u64, max_bits: Int) -> Index {
-  var runs = [Run { mask: 0, shift: 0 }; max_runs], mask: u64 = 0
-  for edit run in runs {
-    left = wanted & ~mask
-    room = max_bits - mask.count_ones()
-    if left == 0 or room == 0 { break }
-    above = left.leading_zeros()
-    width = min((~(left << above)).leading_zeros(), room)
-    run.mask = ((u64(1) << width) - 1) << (64 - above - width)
-    mask |= run.mask
+  claim is_within(result.mask, wanted), is_above(result.mask, wanted & ~result.mask)
+
+  first = top_run(wanted, max_bits)
+  second = top_run(wanted & ~first, max_bits - first.count_ones())
+  third = top_run(wanted & ~(first | second), max_bits - (first | second).count_ones())
+  prove is_above(first, second), is_above(first, third), is_above(second, third) by {
+    runs_descend(wanted, first, second, third)
   }
 
-  // A run moves down over each lower bit that isn't taken.
-  for edit run in runs {
-    if run.mask != 0 {
-      run.shift = (~mask & (run.mask - 1) & ~run.mask).count_ones()
-    }
-  }
-
-  Index { mask, runs }
+  low = Run.onto(third, 0)
+  middle = Run.onto(second, low.of(third))
+  prove is_above(first, middle.of(second)), is_above(first, low.of(third))
+  high = Run.onto(first, middle.of(second) | low.of(third))
+  prove is_above(first, second | third)
+  prove are_stacked(high, middle, low)
+  Index { mask: first | (second | third), high, middle, low }
 }
+
+// The word's highest run of ones, or as much of it as there's room for.
+fn top_run(word: u64, room: Int) -> u64 {
+  claim is_within(result, word), is_above(result, word & ~result)
+
+  reach = up_to_highest(word)
+  word & ~up_to_highest((reach & ~word) | (reach >> room))
+}
+
+// Moves the mask's bits down to just above those that the lower runs have gathered.
+fn Run.onto(mask: u64, gathered: u64) -> Run {
+  proved require is_above(mask, gathered)
+  claim result.mask == mask, result.is_whole(), is_above(result.of(mask), gathered)
+  claim every high: u64 {
+    if is_above(high, mask) { is_above(high, result.of(mask)) }
+  }
+
+  if mask == 0 { return Run { mask, shift: 0 } }
+  proof run_fits(mask, gathered)
+  Run { mask, shift: mask.trailing_zeros() - gathered.bit_width() }
+}
+
+inline fn Run.of(self, word: u64) -> u64 { (word & @mask) >> @shift }
 
 fn Index.size(self) -> Int { 1 << @mask.count_ones() }
 
 inline fn Index.of(self, word: u64) -> Int {
-  var index: u64 = 0
-  for run in @runs { index |= (word & run.mask) >> run.shift }
-  Int(index)
+  claim result == @place(word)
+
+  Int(@high.of(word) | (@middle.of(word) | @low.of(word)))
 }

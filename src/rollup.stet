@@ -1,6 +1,13 @@
 // Adds up a table's cells into a coarser table's, making use of the order that they're already in.
+part proofs/rollup
+
 import parallel
+import ./bits { is_within, up_to_highest }
 import ./cells { Cell, joined, merged }
+import ./figures {
+  agree, have_records, is_ascending, is_boundary, is_in_order, is_table, is_table_of, table_grows,
+  tables_join,
+}
 import ./keys { Grain }
 import ./radix { Adder, varying_bits }
 
@@ -13,6 +20,8 @@ internal fn rolled_up(
   piece_size: Size = default_piece_size,
 ) -> List<Cell> {
   require piece_size > 0
+  proved require is_ascending(cells), have_records(cells)
+  claim is_table_of(result, cells, grain)
 
   joined(in_pieces(cells, grain, piece_size))
 }
@@ -20,6 +29,9 @@ internal fn rolled_up(
 // Splits the cells where the highest bit that differs among them changes. If the grain keeps that
 // bit, one side's results all come before the other's.
 fn in_pieces(cells: [Cell], grain: Grain, piece_size: Size) -> List<List<Cell>> {
+  proved require is_ascending(cells), have_records(cells), piece_size > 0
+  claim is_table_of(result.flat_map(piece => piece), cells, grain)
+
   if cells.size <= piece_size { return [add_up_piece(cells, grain)] }
 
   bit = u64(1) << ((cells[0].key.word ^ cells[cells.size - 1].key.word).bit_width() - 1)
@@ -31,33 +43,77 @@ fn in_pieces(cells: [Cell], grain: Grain, piece_size: Size) -> List<List<Cell>> 
     () => in_pieces(cells[cut..], grain, piece_size),
   )
 
+  proof halves_are_apart(cells, grain, bit, cut)
+  proof if grain.mask & bit != 0 {
+    tables_join(
+      low.flat_map(piece => piece),
+      cells[..cut],
+      high.flat_map(piece => piece),
+      cells[cut..],
+      grain,
+    )
+  }
+
+  prove cells[..cut] + cells[cut..] == cells
   if (grain.mask & bit) != 0 { low + high } else { [merged(joined(low), joined(high))] }
 }
 
 // Masking leaves the bits above the highest one that it drops in order. So only a run of cells that
 // agree in those has to be sorted again.
 fn add_up_piece(cells: [Cell], grain: Grain) -> List<Cell> {
+  proved require is_ascending(cells), have_records(cells)
+  claim is_table_of(result, cells, grain)
+
   varying = varying_bits(cells)
   dropped = varying & ~grain.mask
-  unordered = if dropped == 0 { 0 } else { u64.max_value() >> dropped.leading_zeros() }
+  unordered = up_to_highest(dropped)
+  prove every j in 0..cells.size {
+    every i in 0..j {
+      stay_in_order(cells[i].key.word, cells[j].key.word, grain, varying, unordered)
+    }
+  } by {
+    masking_keeps_order(cells[i].key.word, cells[j].key.word, grain, varying, unordered)
+  }
+
   if (varying & grain.mask & unordered) == 0 { return add_up_neighbors(cells, grain) }
 
   var adder = Adder(), out = List<Cell>(), start = 0
   for at, cell in cells {
+    invariant 0 <= start <= at, is_table_of(out, cells[..start], grain)
+    invariant every i in start..at {
+      is_within(cells[i].key.word ^ cells[start].key.word, unordered)
+    }
+
+    invariant is_boundary(cells, start, grain)
+
     if ((cell.key.word ^ cells[start].key.word) & ~unordered) != 0 {
+      spec before = out
       adder.add_up(cells[start..at], grain, edit out)
+      proof table_grows(before, out, cells, start, at, grain)
+      proof run_ends(cells, at, grain, varying, unordered)
       start = at
     }
   }
 
+  spec before = out
   adder.add_up(cells[start..], grain, edit out)
+  proof table_grows(before, out, cells, start, cells.size, grain)
   out
 }
 
 // For cells that are still in order once they're masked.
 fn add_up_neighbors(cells: [Cell], grain: Grain) -> List<Cell> {
+  proved require is_in_order(cells, grain), have_records(cells)
+  claim is_table_of(result, cells, grain)
+
   var out = List<Cell>()
-  for cell in cells {
+  for at, cell in cells {
+    invariant is_table(out, grain)
+    invariant agree(out, cells[..at], grain)
+    invariant if out.last() is some(last) {
+      at > 0 and last.key == cells[at - 1].key.coarsened(grain)
+    }
+
     key = cell.key.coarsened(grain)
     if edit out.last() is some(last) and last.key == key {
       last.add(cell)

@@ -1,0 +1,40 @@
+// Facts about the bits of words, which several modules' proofs share.
+
+pub spec fn is_within(word: u64, mask: u64) -> Bool { word & ~mask == 0 }
+
+// Each of the first word's bits is higher than all of the second one's.
+pub spec fn is_above(high: u64, low: u64) -> Bool { is_within(low, (high -% 1) & ~high) }
+
+// Words are ordered by their higher field, and then by their lower one.
+internal proof fn fields_order(a: u64, b: u64, high: u64, low: u64) {
+  require is_above(high, low)
+
+  claim (a & (high | low) < b & (high | low))
+    == (a & high < b & high or (a & high == b & high and a & low < b & low))
+}
+
+// The same, for two words that are each put together from a high part and a low one.
+internal proof fn pairs_order(
+  a_high: u64,
+  a_low: u64,
+  b_high: u64,
+  b_low: u64,
+  high: u64,
+  low: u64,
+) {
+  require is_above(high, low)
+  require is_within(a_high, high),
+    is_within(b_high, high),
+    is_within(a_low, low),
+    is_within(b_low, low)
+
+  claim (a_high | a_low < b_high | b_low)
+    == (a_high < b_high or (a_high == b_high and a_low < b_low))
+}
+
+// Every bit from the lowest up to the word's highest.
+internal fn up_to_highest(word: u64) -> u64 {
+  claim is_within(word, result), result & (result +% 1) == 0
+
+  if word == 0 { 0 } else { u64.max_value() >> word.leading_zeros() }
+}
