@@ -1,7 +1,15 @@
 // One classification, such as place or industry: a tree of codes with a name for each level.
 
+part proofs/classification
+
 // A category, or the root, which stands for the whole classification and has the blank code.
-internal data Node { code: Text, depth: Size, first_child: Size = 0, child_count: Size = 0 }
+internal data Node {
+  code: Text,
+  depth: Size,
+  parent: Size = 0,
+  first_child: Size = 0,
+  child_count: Size = 0,
+}
 
 pub type Classification {
   pub readonly name: Text,
@@ -13,6 +21,58 @@ pub type Classification {
   internal readonly positions: Map<Text, Size>,
   // For each level, the most children that any one parent has there.
   internal readonly most_children: List<Size>,
+}
+  claim is_tree(@nodes), is_index(@positions, @nodes)
+  claim @most_children.size == @levels.size, are_largest_families(@most_children, @nodes)
+
+// Each node but the root is among its parent's children, a level below it, and is in no other
+// family.
+internal spec fn is_tree(nodes: [Node]) -> Bool {
+  nodes.size > 0
+    and nodes[0].depth == 0
+    and nodes[0].code == ""
+    and (every at in 1..nodes.size {
+      nodes[at].parent < at and is_child(nodes[nodes[at].parent], nodes[at], at)
+    })
+    and every at, node in nodes {
+      node.first_child + node.child_count <= nodes.size
+        and every child in node.first_child..node.first_child + node.child_count {
+          child > at and nodes[child].parent == at
+        }
+    }
+}
+
+spec fn is_child(parent: Node, node: Node, at: Int) -> Bool {
+  parent.first_child <= at < parent.first_child + parent.child_count
+    and node.depth == parent.depth + 1
+}
+
+spec fn is_index(positions: Map<Text, Size>, nodes: [Node]) -> Bool {
+  (every at, node in nodes { positions.get(node.code) is some(found) and found == at })
+    and every code, at in positions { at < nodes.size and nodes[at].code == code }
+}
+
+// No family is larger than its level's count, and one is as large.
+spec fn are_largest_families(counts: [Size], nodes: [Node]) -> Bool {
+  (every node in nodes {
+    node.depth <= counts.size and node.child_count <= (counts.get(node.depth) else 0)
+  })
+    and every depth, count in counts {
+      count == 0 or any node in nodes { node.depth == depth and node.child_count == count }
+    }
+}
+
+// The codes of the rows that give this parent, in order.
+internal spec fn children_in(rows: [(Str, Str)], parent: Str) -> [Str] {
+  rows.filter(row => row.1 == parent).map(row => row.0)
+}
+
+// The node's children are those that the rows give it.
+internal spec fn has_its_children(nodes: [Node], node: Node, rows: [(Str, Str)]) -> Bool {
+  codes = children_in(rows, node.code)
+  node.child_count == codes.size
+    and node.first_child + node.child_count <= nodes.size
+    and every child in 0..codes.size { nodes[node.first_child + child].code == codes[child] }
 }
 
 pub type TreeError =
@@ -41,8 +101,19 @@ TreeError is Shown {
 // order of their rows.
 pub fn Classification.new(name: Str, levels: [Str], rows: [(Str, Str)]) -> Classification
     fails TreeError {
+  // The tree has every row, and each category has just the children that the rows give it.
+  claim if succeeds {
+    every row in rows { result.positions.has(row.0) }
+  }
+
+  claim if succeeds {
+    every node in result.nodes { has_its_children(result.nodes, node, rows) }
+  }
+
   var level_names = Set<Text>()
-  for level in levels {
+  for at, level in levels {
+    invariant level_names.size == at
+
     if level_names.has(level) { fail :repeated_level(level) }
     level_names.add(level)
   }
@@ -52,7 +123,12 @@ pub fn Classification.new(name: Str, levels: [Str], rows: [(Str, Str)]) -> Class
   var most_children = List<Size>.filled(levels.size, 0)
 
   // Each row adds a node at most once, so this ends.
-  for at in 0..=rows.size {
+  for at in 0..rows.size + 1 {
+    invariant at <= nodes.size, is_tree(nodes), are_from_rows(nodes, rows), have_own_codes(nodes)
+    invariant is_index(positions, nodes[..at])
+    invariant most_children.size == levels.size, are_largest_families(most_children, nodes)
+    invariant is_built_up_to(nodes, at, rows)
+
     if at == nodes.size { break }
     positions[nodes[at].code] = at
     codes = children[nodes[at].code]
@@ -61,10 +137,13 @@ pub fn Classification.new(name: Str, levels: [Str], rows: [(Str, Str)]) -> Class
     depth = nodes[at].depth
     if depth == levels.size { fail :too_deep(codes[0]) }
     most_children[depth] = max(most_children[depth], codes.size)
-    nodes[at].first_child = nodes.size
-    nodes[at].child_count = codes.size
-    for code in codes { nodes.push(Node { code, depth: depth + 1 }) }
+    spec before = nodes
+    add_family(edit nodes, at, codes)
+    proof family_keeps_tree(before, nodes, at, codes, rows)
+    proof family_has_new_codes(before, nodes, at, codes, rows)
   }
+
+  proof nodes_are_few(nodes, rows)
 
   // Every parent exists, so only a cycle can keep a row from being reached.
   for (code, _) in rows {
@@ -74,17 +153,36 @@ pub fn Classification.new(name: Str, levels: [Str], rows: [(Str, Str)]) -> Class
   Classification { name, levels: level_names.keys(), nodes, positions, most_children }
 }
 
+fn add_family(edit nodes: List<Node>, parent: Size, codes: [Text]) {
+  claim adds_family(old nodes, nodes, parent, codes)
+
+  depth = nodes[parent].depth + 1
+  nodes[parent].first_child = nodes.size
+  nodes[parent].child_count = codes.size
+  for code in codes { nodes.push(Node { code, depth, parent }) }
+}
+
 // Has an entry for the root and for every code, even one with no children.
 fn children_by_parent(rows: [(Str, Str)]) -> Map<Text, List<Text>> fails TreeError {
+  claim if succeeds { have_unique_codes(rows) }
+  claim if succeeds {
+    every parent, codes in result { codes == children_in(rows, parent) }
+  }
+
   var children = Map<Text, List<Text>>()
   children[""] = []
-  for (code, _) in rows {
+  for at, (code, _) in rows {
+    invariant have_unique_codes(rows[..at]), every row in rows[..at] { children.has(row.0) }
+    invariant every _, codes in children { codes.is_empty() }
+
     if code.is_empty() { fail :blank_code }
     if children.has(code) { fail :repeated_code(code) }
     children[code] = []
   }
 
-  for (code, parent) in rows {
+  for at, (code, parent) in rows {
+    invariant every each, codes in children { codes == children_in(rows[..at], each) }
+
     edit siblings = children.get(parent) else fail :unknown_parent(parent)
     siblings.push(code)
   }
