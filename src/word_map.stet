@@ -11,11 +11,15 @@ const max_tries = 1000
 internal data Entry { word: u64, value: u64 }
 
 internal type WordMap { multipliers: List<u64>, slots: List<Entry> }
+  where multipliers.size > 0, slots.size > 0
+
+internal spec fn WordMap.entries(self) -> [Entry] { @slots }
 
 // An entry is almost never left out, unless its word is repeated or is 0, which no multiplier
 // moves.
 internal fn WordMap.new(entries: [Entry]) -> WordMap {
   require entries.size > 0
+  claim every entry in result.entries() { entries.has(entry) }
 
   // A free slot holds a copy of a real entry, so no word has to be set aside to mark one.
   slot_count = entries.size + entries.size / 8 + 16
@@ -25,7 +29,13 @@ internal fn WordMap.new(entries: [Entry]) -> WordMap {
   }
 
   var buckets = List.filled(map.multipliers.size, List<Entry>())
-  for entry in entries { buckets[map.bucket_of(entry.word)].push(entry) }
+  for entry in entries {
+    invariant every bucket in buckets {
+      every each in bucket { entries.has(each) }
+    }
+
+    buckets[map.bucket_of(entry.word)].push(entry)
+  }
 
   // The largest buckets go first, while most slots are free.
   buckets.sort_by_int(bucket => -bucket.size)
@@ -47,6 +57,8 @@ fn WordMap.try_to_place(
   multiplier: u64,
   edit is_taken: [Bool],
 ) -> Bool {
+  claim every slot in @slots { (old @slots).has(slot) or bucket.has(slot) }
+
   for at, entry in bucket {
     if replace(edit is_taken[@slot_of(entry.word, multiplier)], true) {
       for earlier in bucket[..at] { is_taken[@slot_of(earlier.word, multiplier)] = false }
@@ -69,6 +81,8 @@ inline fn WordMap.slot_of(self, word: u64, multiplier: u64) -> Int {
 
 // As an entry may have been left out, none means that the caller has to look in a slower way.
 internal inline fn WordMap.get(self, word: u64) -> u64? {
+  claim if result is some(value) { @entries().has(Entry { word, value }) }
+
   entry = @slots[@slot_of(word, @multipliers[@bucket_of(word)])]
   if entry.word == word { entry.value } else { none }
 }
