@@ -38,3 +38,19 @@ internal fn up_to_highest(word: u64) -> u64 {
 
   if word == 0 { 0 } else { u64.max_value() >> word.leading_zeros() }
 }
+
+internal proof fn mask_twice(word: u64, fine: u64, coarse: u64) {
+  require is_within(coarse, fine)
+
+  claim word & fine & coarse == word & coarse
+}
+
+// Two fields can be put in one word, and taken out again.
+internal proof fn fields_join(high: u64, low: u64, high_mask: u64, low_mask: u64) {
+  require is_above(high_mask, low_mask), is_within(high, high_mask), is_within(low, low_mask)
+
+  claim is_within(high | low, high_mask | low_mask), high_mask & low_mask == 0
+  claim (high | low) & high_mask == high,
+    (high | low) & ~high_mask == low,
+    (high | low) & low_mask == low
+}

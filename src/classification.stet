@@ -62,6 +62,15 @@ spec fn are_largest_families(counts: [Size], nodes: [Node]) -> Bool {
     }
 }
 
+// The node itself, if it's no deeper than that.
+internal spec fn Classification.ancestor(self, at: Int, depth: Int) -> Int {
+  require 0 <= at < @nodes.size
+  decreases at
+  claim 0 <= result <= at, depth < 0 or @nodes[result].depth == min(depth, @nodes[at].depth)
+
+  if at == 0 or @nodes[at].depth <= depth { at } else { @ancestor(@nodes[at].parent, depth) }
+}
+
 // The codes of the rows that give this parent, in order.
 internal spec fn children_in(rows: [(Str, Str)], parent: Str) -> [Str] {
   rows.filter(row => row.1 == parent).map(row => row.0)
@@ -102,6 +111,7 @@ TreeError is Shown {
 pub fn Classification.new(name: Str, levels: [Str], rows: [(Str, Str)]) -> Classification
     fails TreeError {
   // The tree has every row, and each category has just the children that the rows give it.
+  claim if succeeds { are_from_rows(result.nodes, rows) }
   claim if succeeds {
     every row in rows { result.positions.has(row.0) }
   }

@@ -1,4 +1,7 @@
 // Gives each level of each classification a field in one word, and turns codes into keys.
+part proofs/layout
+
+import ./bits { fields_join, is_above, is_within, mask_twice }
 import ./classification { Classification, Node, digit_width }
 import ./code_index { CodeIndex }
 import ./keys { Code, Grain, Key }
@@ -24,6 +27,34 @@ internal type Axis {
   // The mask of all its fields.
   internal readonly span: u64,
 }
+  claim are_edges(@edges, @tree.most_children), are_digits(@digits, @tree.nodes, @edges)
+  claim @depth_masks.size == @edges.size, @span == @depth_masks[@edges.size - 1]
+  claim every depth, edge in @edges { @depth_masks[depth] == bits_between(edge, @edges[0]) }
+  claim is_permutation(@sorted_digits, @digits), @by_code.is_for(@tree.nodes, @digits)
+  claim every entry in @by_digits.entries() {
+    entry.value < @digits.size and @digits[entry.value] == ~entry.word
+  }
+
+// Each level's field has room for its largest family.
+spec fn are_edges(edges: [BitCount], counts: [Size]) -> Bool {
+  edges.size == counts.size + 1
+    and (every j in 0..edges.size {
+      every i in 0..j { edges[j] <= edges[i] }
+    })
+    and every level, count in counts { count < 1 << (edges[level] - edges[level + 1]) }
+}
+
+// A node has its parent's digits, and then its place among its siblings.
+spec fn are_digits(digits: [u64], nodes: [Node], edges: [BitCount]) -> Bool {
+  digits.size == nodes.size
+    and digits.first() == 0
+    and every at in 1..nodes.size { has_its_digits(digits, nodes, edges, at) }
+}
+
+internal spec fn Axis.digits_at(self, at: Int) -> u64 { @digits.get(at) else 0 }
+
+// The word's digits in this classification are those of a category, or of the root.
+internal spec fn Axis.names(self, word: u64) -> Bool { @digits.has(word & @span) }
 
 // The first classification has the highest bits, and the last one ends at bit 0.
 pub type Layout { internal readonly axes: List<Axis>, pub readonly bits: BitCount }
@@ -88,7 +119,9 @@ pub fn Layout.new(trees: [Classification]) -> Layout fails TooWide | RepeatedCla
   if bits > word_bits { fail TooWide { bits_required: bits } }
 
   var axes = List<Axis>(), top = bits
-  for tree in trees {
+  for at, tree in trees {
+    invariant top == trees[at..].sum(each => each.bits_required())
+
     axes.push(Axis(tree, top))
     top -= tree.bits()
   }
@@ -98,14 +131,26 @@ pub fn Layout.new(trees: [Classification]) -> Layout fails TooWide | RepeatedCla
 
 // Lays the tree's fields out downward from just below bit `top`.
 fn Axis.new(tree: Classification, top: BitCount) -> Axis {
-  var edges: List<BitCount> = [top]
-  for level, count in tree.most_children { edges.push(edges[level] - digit_width(count)) }
+  proved require tree.bits_required() <= top
+  claim identical(result.tree, tree), 0 <= tree.bits_required()
+  claim result.span == bits_between(top - tree.bits_required(), top)
 
-  var digits = List<u64>.filled(tree.nodes.size, 0)
-  for at, node in tree.nodes {
-    for child in 0..node.child_count {
-      digits[node.first_child + child] = digits[at] | (u64(child + 1) << edges[node.depth + 1])
-    }
+  var edges: List<BitCount> = [top]
+  for level, count in tree.most_children {
+    invariant are_edges(edges, tree.most_children[..level]), edges[0] == top
+    invariant edges[level] == top - tree.most_children[..level].sum(each => digit_width(each))
+
+    edges.push(edges[level] - digit_width(count))
+  }
+
+  var digits: List<u64> = [0]
+  for at in 1..tree.nodes.size {
+    invariant digits.size == at, digits[0] == 0
+    invariant every done in 1..at { has_its_digits(digits, tree.nodes, edges, done) }
+
+    node = tree.nodes[at]
+    digit = u64(at - tree.nodes[node.parent].first_child + 1)
+    digits.push(digits[node.parent] | (digit << edges[node.depth]))
   }
 
   entries = List.filled_by(digits.size, at => Entry { word: ~digits[at], value: u64(at) })
@@ -135,6 +180,9 @@ fn Axis.masks(self) -> List<u64> {
 }
 
 inline fn Axis.digits_of(self, code: Str) -> u64 fails LookupError {
+  claim succeeds == @tree.positions.has(code)
+  claim if succeeds { result == @digits[@tree.positions[code]] }
+
   @by_code.find(@tree.nodes, @digits, code) else @digits_in_tree(code)
 }
 
@@ -144,17 +192,25 @@ fn Axis.digits_in_tree(self, code: Str) -> u64 fails LookupError {
 
 // The node that a key's digits name, if they name one.
 inline fn Axis.position_of(self, key: Key) -> Size? {
+  claim if result is some(at) { @digits.get(at) == key.word & @span } else { not @names(key.word) }
+
   if @by_digits.get(~(key.word & @span)) is some(at) { Int(at) } else { @follow_digits(key) }
 }
 
 fn Axis.follow_digits(self, key: Key) -> Size? {
+  claim if result is some(at) { @digits.get(at) == key.word & @span } else { not @names(key.word) }
+
   var at: Size = 0, rest = key.word & @span
   while rest != 0 {
+    invariant @leads_to(at, key.word & @span), rest == key.word & @span & ~@mask_of(at)
+
+    proof if @digits.find(key.word & @span) is some(end) { next_digit_is_child(self, at, end) }
     node = @tree.nodes[at]
     if node.child_count == 0 { return none }
     edge = @edges[node.depth + 1]
     digit = rest >> edge
     if not 1 <= digit <= node.child_count { return none }
+    proof child_leads_on(self, at, key.word & @span)
     at = node.first_child + Int(digit) - 1
     rest &= bits_below(edge)
   }
