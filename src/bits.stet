@@ -54,3 +54,7 @@ internal proof fn fields_join(high: u64, low: u64, high_mask: u64, low_mask: u64
     (high | low) & ~high_mask == low,
     (high | low) & low_mask == low
 }
+
+internal proof fn above_is_apart(high: u64, low: u64) {
+  claim if is_above(high, low) { high & low == 0 }
+}

@@ -1,9 +1,9 @@
 // Gives each level of each classification a field in one word, and turns codes into keys.
-part proofs/layout
+part proofs/digits, proofs/layout
 
-import ./bits { fields_join, is_above, is_within, mask_twice }
+import ./bits { above_is_apart, fields_join, is_above, is_within, mask_twice }
 import ./classification { Classification, Node, digit_width }
-import ./code_index { CodeIndex }
+import ./code_index { CodeIndex, short_code_is_listed }
 import ./keys { Code, Grain, Key }
 import ./word_map { Entry, WordMap }
 
@@ -58,6 +58,52 @@ internal spec fn Axis.names(self, word: u64) -> Bool { @digits.has(word & @span)
 
 // The first classification has the highest bits, and the last one ends at bit 0.
 pub type Layout { internal readonly axes: List<Axis>, pub readonly bits: BitCount }
+  claim are_side_by_side(@axes), span_of(@axes) == bits_below(@bits)
+
+spec fn are_side_by_side(axes: [Axis]) -> Bool {
+  every j in 0..axes.size {
+    every i in 0..j {
+      is_above(axes[i].span, axes[j].span) and axes[i].tree.name != axes[j].tree.name
+    }
+  }
+}
+
+spec fn span_of(axes: [Axis]) -> u64 {
+  last = axes.last() else return 0
+  span_of(axes[..axes.size - 1]) | last.span
+}
+
+// Some codes pack into this word.
+internal spec fn Layout.names(self, word: u64) -> Bool {
+  is_within(word, @finest().mask) and every axis in @axes { axis.names(word) }
+}
+
+// The word has each code's digits in its own classification's fields, and nothing else.
+internal spec fn packs(axes: [Axis], codes: [Str], word: u64) -> Bool {
+  codes.size == axes.size
+    and is_within(word, span_of(axes))
+    and every at, axis in axes { axis.has_digits(codes[at], word & axis.span) }
+}
+
+internal spec fn Axis.has_digits(self, code: Str, digits: u64) -> Bool {
+  @tree.positions.get(code) is some(at) and digits == @digits_at(at)
+}
+
+// The mask keeps just the levels that these pairs ask for.
+internal spec fn Layout.keeps(self, levels: [(Str, Str)], mask: u64) -> Bool {
+  is_within(mask, @finest().mask) and every axis in @axes {
+    mask & axis.span == axis.depth_masks[depth_in(levels, axis.tree)]
+  }
+}
+
+// How many of a classification's levels are kept by these pairs of a name and a level.
+internal spec fn depth_in(levels: [(Str, Str)], tree: Classification) -> Int {
+  claim 0 <= result <= tree.levels.size
+
+  (name, level) = levels.last() else return 0
+  if name != tree.name { return depth_in(levels[..levels.size - 1], tree) }
+  (tree.levels.find_where(each => each == level) else -1) + 1
+}
 
 pub data TooWide { bits_required: Int }
 
@@ -106,6 +152,11 @@ pub fn Layout.new(trees: [Classification]) -> Layout fails TooWide | RepeatedCla
   }
 
   claim if succeeds { result.bits == required }
+  claim if succeeds {
+    result.axes.size == trees.size
+      and every at, axis in result.axes { identical(axis.tree, trees[at]) }
+  }
+
   claim fails == (is_name_repeated or required > 64)
   claim if not is_name_repeated and required > 64 { fails TooWide { bits_required: required } }
 
@@ -120,9 +171,14 @@ pub fn Layout.new(trees: [Classification]) -> Layout fails TooWide | RepeatedCla
 
   var axes = List<Axis>(), top = bits
   for at, tree in trees {
-    invariant top == trees[at..].sum(each => each.bits_required())
+    invariant top == trees[at..].sum(each => each.bits_required()), 0 <= top <= bits
+    invariant axes.size == at, every done, axis in axes { identical(axis.tree, trees[done]) }
+    invariant are_side_by_side(axes), span_of(axes) == bits_between(top, bits)
 
+    spec above = axes
     axes.push(Axis(tree, top))
+    proof fields_meet(top - tree.bits_required(), top, bits)
+    proof span_is_above(above, axes[at].span)
     top -= tree.bits()
   }
 
@@ -245,60 +301,123 @@ internal fn Layout.axis_position(self, name: Str) -> Size fails LookupError {
 // Packs a record's codes, one for each classification and in the layout's order. A code may be at
 // any level, or "" if the record isn't coded at all in that classification.
 pub inline fn Layout.key(self, codes: [Str]) -> Key fails LookupError {
+  claim succeeds
+    == (codes.size == @axes.size and every at, axis in @axes { axis.tree.positions.has(codes[at]) })
+  claim if succeeds { packs(@axes, codes, result.word) }
+
   if codes.size != @axes.size { fail :wrong_code_count(codes.size) }
   @short_key(codes) else @any_key(codes)
 }
 
 // The usual case, which is small enough to go in the caller's loop.
 inline fn Layout.short_key(self, codes: [Str]) -> Key? {
+  proved require codes.size == @axes.size
+  claim if result is some(key) { packs(@axes, codes, key.word) }
+
   var word: u64 = 0
 
   // The first few are written out, as the compiler doesn't unroll the loop.
-  if codes.size > 0 { word |= try @axes[0].by_code.find_short(codes[0]) }
-  if codes.size > 1 { word |= try @axes[1].by_code.find_short(codes[1]) }
-  if codes.size > 2 { word |= try @axes[2].by_code.find_short(codes[2]) }
-  for at in 3..codes.size { word |= try @axes[at].by_code.find_short(codes[at]) }
+  if codes.size > 0 { word = try @with_short_code(word, codes, 0) }
+  if codes.size > 1 { word = try @with_short_code(word, codes, 1) }
+  if codes.size > 2 { word = try @with_short_code(word, codes, 2) }
+  for at in 3..codes.size {
+    invariant packs(@axes[..min(at, codes.size)], codes[..min(at, codes.size)], word)
+
+    word = try @with_short_code(word, codes, at)
+  }
+
   Key { word }
 }
 
+inline fn Layout.with_short_code(self, word: u64, codes: [Str], at: Int) -> u64? {
+  proved require 0 <= at < codes.size,
+    codes.size == @axes.size,
+    packs(@axes[..at], codes[..at], word)
+  claim if result is some(next) { packs(@axes[..at + 1], codes[..at + 1], next) }
+
+  digits = try @axes[at].by_code.find_short(codes[at])
+  proof short_code_is_listed(@axes[at].by_code, @axes[at].tree.nodes, @axes[at].digits, codes[at])
+  proof packs_next(self, codes, at, word, digits)
+  word | digits
+}
+
 fn Layout.any_key(self, codes: [Str]) -> Key fails LookupError {
+  proved require codes.size == @axes.size
+  claim succeeds == every at, axis in @axes { axis.tree.positions.has(codes[at]) }
+  claim if succeeds { packs(@axes, codes, result.word) }
+
   var word: u64 = 0
-  for at, axis in @axes { word |= axis.digits_of(codes[at]) }
+  for at, axis in @axes {
+    invariant packs(@axes[..at], codes[..at], word)
+
+    digits = axis.digits_of(codes[at])
+    proof packs_next(self, codes, at, word, digits)
+    word |= digits
+  }
+
   Key { word }
 }
 
 // Looks a code up once, for `Key.coded` to use on any number of records.
 pub fn Layout.code(self, classification: Str, code: Str) -> Code fails LookupError {
+  claim if succeeds {
+    any axis in @axes {
+      axis.tree.name == classification
+        and result.span == axis.span
+        and axis.has_digits(code, result.digits)
+    }
+  }
+
   axis = @axes[@axis_position(classification)]
   Code { digits: axis.digits_of(code), span: axis.span }
 }
 
 // Undoes `Key.bits`, for a key that was stored. Returns none if no codes pack into this word.
 pub fn Layout.key_from_bits(self, word: u64) -> Key? {
+  claim result == if @names(word) { Key { word } } else { none }
+
   key = Key { word }
   if @has(key) { key } else { none }
 }
 
 internal inline fn Layout.has(self, key: Key) -> Bool {
+  claim result == @names(key.word)
+
   key.coarsened(@finest()) == key and @axes.all(axis => axis.position_of(key) is not none)
 }
 
 // Undoes `key`, giving a code for each classification.
 pub fn Layout.codes(self, key: Key) -> List<Str> fails ForeignKey {
+  claim succeeds == @names(key.word)
+  claim if succeeds { packs(@axes, result, key.word) }
+
   if not @has(key) { fail ForeignKey { key } }
   var codes = List<Str>()
-  for axis in @axes { codes.push(axis.node_of(key).code) }
+  for at, axis in @axes {
+    invariant codes.size == at,
+      every done, code in codes { @axes[done].has_digits(code, key.word & @axes[done].span) }
+
+    codes.push(axis.node_of(key).code)
+  }
+
   codes
 }
 
 // Takes pairs of a classification and one of its levels. One that's left out is totalled over, so
 // `[]` is the grain of the grand total.
 pub fn Layout.grain(self, levels: [(Str, Str)]) -> Grain fails LookupError {
+  claim if succeeds { @keeps(levels, result.mask) }
+
   var mask: u64 = 0
+  prove every axis in @axes { axis.depth_masks[0] == 0 }
   for at, (name, level) in levels {
+    invariant @keeps(levels[..at], mask)
+
     if levels[..at].any(((other, _)) => other == name) { fail :named_twice(name) }
-    axis = @axes[@axis_position(name)]
+    position = @axis_position(name)
+    axis = @axes[position]
     index = axis.tree.levels.find_where(each => each == level) else fail :unknown_level(name, level)
+    proof keeps_next(self, levels[..at + 1], mask, position)
     mask |= axis.depth_masks[index + 1]
   }
 

@@ -1,228 +1,125 @@
-// Why each category has digits of its own, which start with those of its ancestors.
+// Why the classifications' fields can be filled in and compared one at a time.
 part of layout
 
-spec fn has_its_digits(digits: [u64], nodes: [Node], edges: [BitCount], at: Int) -> Bool {
-  if not 0 <= at < min(digits.size, nodes.size) { return false }
-  node = nodes[at]
-  if node.parent >= at or node.depth >= edges.size { return false }
-  digit = at - nodes[node.parent].first_child + 1
-  1 <= digit <= nodes[node.parent].child_count
-    and edges[node.depth] < word_bits
-    and digits[at] == digits[node.parent] | (u64(digit) <<% edges[node.depth])
-}
+proof fn span_is_above(axes: [Axis], low: u64) {
+  claim is_above(span_of(axes), low) == every axis in axes { is_above(axis.span, low) }
 
-// The mask of the levels down to this node's.
-internal spec fn Axis.mask_of(self, at: Int) -> u64 {
-  require 0 <= at < @tree.nodes.size
-
-  @depth_masks[@tree.nodes[at].depth]
-}
-
-// The word starts with this node's digits.
-spec fn Axis.leads_to(self, at: Int, word: u64) -> Bool {
-  0 <= at < @tree.nodes.size and word & @mask_of(at) == @digits[at]
-}
-
-proof fn fields_meet(bottom: BitCount, middle: BitCount, top: BitCount) {
-  require bottom <= middle <= top
-
-  claim bits_between(bottom, top)
-    == bits_between(middle, top) | bits_between(bottom, middle) by bits
-  claim is_above(bits_between(middle, top), bits_between(bottom, middle)) by bits
-}
-
-internal proof fn masks_grow(axis: Axis, coarse: Int, fine: Int) {
-  require 0 <= coarse <= fine < axis.depth_masks.size
-
-  claim is_within(axis.depth_masks[coarse], axis.depth_masks[fine])
-  claim is_within(axis.depth_masks[fine], axis.span), axis.depth_masks[0] == 0
-
-  fields_meet(axis.edges[fine], axis.edges[coarse], axis.edges[0])
-  fields_meet(axis.edges[axis.edges.size - 1], axis.edges[fine], axis.edges[0])
-}
-
-proof fn digit_fits(digit: u64, bottom: BitCount, top: BitCount) {
-  require bottom <= top, bottom < word_bits, digit < 1 << (top - bottom)
-
-  claim is_within(digit <<% bottom, bits_between(bottom, top)),
-      (digit <<% bottom) >> bottom == digit by {
-    cases bottom
-  }
-
-  prove digit <= bits_below(top - bottom)
-}
-
-// What a node's digits have beyond its parent's is its place among its siblings.
-spec fn Axis.extends_parent(self, at: Int) -> Bool {
-  require 0 < at < @tree.nodes.size
-
-  node = @tree.nodes[at]
-  @leads_to(node.parent, @digits[at])
-    and @digits[at] != @digits[node.parent]
-    and @edges[node.depth] < word_bits
-    and (@digits[at] & ~@mask_of(node.parent)) >> @edges[node.depth]
-      == at - @tree.nodes[node.parent].first_child + 1
-}
-
-proof fn digits_extend(axis: Axis, at: Int) {
-  require 0 <= at < axis.tree.nodes.size
-  decreases at
-
-  claim is_within(axis.digits[at], axis.mask_of(at)), at == 0 or axis.extends_parent(at)
-
-  if at > 0 {
-    node = axis.tree.nodes[at]
-    digits_extend(axis, node.parent)
-    prove has_its_digits(axis.digits, axis.tree.nodes, axis.edges, at)
-    digit = u64(at - axis.tree.nodes[node.parent].first_child + 1)
-    prove digit <= axis.tree.most_children[node.depth - 1]
-    digit_extends(
-      axis.digits[node.parent],
-      digit,
-      axis.edges[node.depth],
-      axis.edges[node.depth - 1],
-      axis.edges[0],
-    )
+  if axes.last() is some(last) {
+    rest = span_of(axes[..axes.size - 1])
+    span_is_above(axes[..axes.size - 1], low)
+    prove is_above(rest | last.span, low)
+      == (is_above(rest, low) and is_above(last.span, low)) by bits
   }
 }
 
-proof fn digit_extends(parent: u64, digit: u64, bottom: BitCount, middle: BitCount, top: BitCount) {
-  spec child = parent | (digit <<% bottom)
+proof fn span_has_each(axes: [Axis], at: Int) {
+  require 0 <= at < axes.size
 
-  require bottom <= middle <= top, bottom < word_bits, 0 < digit < 1 << (middle - bottom)
-  require is_within(parent, bits_between(middle, top))
+  claim is_within(axes[at].span, span_of(axes))
 
-  claim is_within(child, bits_between(bottom, top)), child & bits_between(middle, top) == parent
-  claim child != parent, (child & ~bits_between(middle, top)) >> bottom == digit
-
-  digit_fits(digit, bottom, middle)
-  fields_meet(bottom, middle, top)
-  fields_join(parent, digit <<% bottom, bits_between(middle, top), bits_between(bottom, middle))
+  if at < axes.size - 1 { span_has_each(axes[..axes.size - 1], at) }
 }
 
-// A node's digits fit in the mask of its own level, and of any finer one.
-internal proof fn digits_fit(axis: Axis, at: Int, depth: Int) {
-  require 0 <= at < axis.tree.nodes.size, axis.tree.nodes[at].depth <= depth < axis.depth_masks.size
+// A classification's fields are in the layout's bits, and apart from every other one's.
+internal proof fn span_is_apart(layout: Layout, at: Int) {
+  require 0 <= at < layout.axes.size
 
-  claim is_within(axis.digits_at(at), axis.depth_masks[depth]),
-    is_within(axis.digits_at(at), axis.span)
-
-  digits_extend(axis, at)
-  masks_grow(axis, axis.tree.nodes[at].depth, depth)
-}
-
-internal proof fn mask_gives_ancestor(axis: Axis, at: Int, depth: Int) {
-  require 0 <= at < axis.tree.nodes.size, 0 <= depth < axis.depth_masks.size
-  decreases at
-
-  claim axis.digits_at(at) & axis.depth_masks[depth]
-    == axis.digits_at(axis.tree.ancestor(at, depth))
-
-  node = axis.tree.nodes[at]
-  if node.depth <= depth {
-    digits_fit(axis, at, depth)
-  } else {
-    digits_extend(axis, at)
-    mask_gives_ancestor(axis, node.parent, depth)
-    masks_grow(axis, depth, node.depth - 1)
-    mask_twice(axis.digits[at], axis.mask_of(node.parent), axis.depth_masks[depth])
+  claim is_within(layout.axes[at].span, layout.finest().mask)
+  claim every other, axis in layout.axes {
+    other == at or axis.span & layout.axes[at].span == 0
+  } by {
+    above_is_apart(axis.span, layout.axes[at].span)
+    above_is_apart(layout.axes[at].span, axis.span)
   }
+
+  span_has_each(layout.axes, at)
 }
 
-internal proof fn digits_differ(axis: Axis, a: Int, b: Int) {
-  require 0 <= a < axis.tree.nodes.size, 0 <= b < axis.tree.nodes.size
-  decreases a
+proof fn spans_agree(axes: [Axis], a: u64, b: u64) {
+  require every axis in axes { a & axis.span == b & axis.span }
 
-  claim (axis.digits_at(a) == axis.digits_at(b)) == (a == b)
+  claim a & span_of(axes) == b & span_of(axes)
 
-  (x, y) = (axis.tree.nodes[a], axis.tree.nodes[b])
-  digits_extend(axis, a)
-  digits_extend(axis, b)
-  if x.depth > y.depth { digits_fit(axis, b, x.depth - 1) }
-  if y.depth > x.depth { digits_fit(axis, a, y.depth - 1) }
-  if a > 0 and b > 0 { digits_differ(axis, x.parent, y.parent) }
+  if axes.size > 0 { spans_agree(axes[..axes.size - 1], a, b) }
 }
 
-// Digits that start with a node's, and have more, go on with those of one of its children.
-internal proof fn descendant_has_child(axis: Axis, at: Int, end: Int) {
-  spec depth = axis.tree.nodes[at].depth + 1
-  spec child = axis.tree.ancestor(end, depth)
+// Words are equal if they are in each classification.
+internal proof fn words_agree(layout: Layout, a: u64, b: u64) {
+  require is_within(a, layout.finest().mask), is_within(b, layout.finest().mask)
+  require every axis in layout.axes { a & axis.span == b & axis.span }
 
-  require 0 <= at < axis.tree.nodes.size, 0 <= end < axis.tree.nodes.size
-  require axis.digits_at(end) & axis.mask_of(at) == axis.digits_at(at), end != at
+  claim a == b
 
-  claim depth <= axis.tree.nodes[end].depth < axis.depth_masks.size,
-    child > 0,
-    axis.tree.nodes[child].parent == at
-  claim axis.digits_at(end) & axis.depth_masks[depth] == axis.digits_at(child)
-
-  mask_gives_ancestor(axis, end, depth - 1)
-  digits_differ(axis, at, axis.tree.ancestor(end, depth - 1))
-  prove depth <= axis.tree.nodes[end].depth
-  mask_gives_ancestor(axis, end, depth)
-  digits_extend(axis, child)
-  masks_grow(axis, depth - 1, depth)
-  mask_twice(axis.digits[end], axis.depth_masks[depth], axis.mask_of(at))
-  digits_differ(axis, at, axis.tree.nodes[child].parent)
+  spans_agree(layout.axes, a, b)
 }
 
-proof fn next_digit_is_child(axis: Axis, at: Int, end: Int) {
-  spec node = axis.tree.nodes[at]
-  spec rest = axis.digits[end] & ~axis.mask_of(at)
+// Setting bits in one classification's fields leaves the others' alone.
+internal proof fn one_axis_changes(layout: Layout, at: Int, word: u64, added: u64) {
+  require 0 <= at < layout.axes.size, is_within(added, layout.axes[at].span)
 
-  require 0 <= end < axis.tree.nodes.size, axis.leads_to(at, axis.digits[end]), rest != 0
+  claim (word | added) & layout.axes[at].span == (word & layout.axes[at].span) | added
+  claim is_within(word | added, layout.finest().mask) == is_within(word, layout.finest().mask)
+  claim every other, axis in layout.axes {
+    other == at or (word | added) & axis.span == word & axis.span
+  }
 
-  claim node.child_count > 0, axis.edges[node.depth + 1] < word_bits
-  claim 1 <= rest >> axis.edges[node.depth + 1] <= node.child_count
-
-  descendant_has_child(axis, at, end)
-  digits_extend(axis, axis.tree.ancestor(end, node.depth + 1))
-  digits_fit(axis, end, axis.tree.nodes[end].depth)
-  next_field(
-    axis.digits[end],
-    axis.edges[axis.edges.size - 1],
-    axis.edges[node.depth + 1],
-    axis.edges[node.depth],
-    axis.edges[0],
-  )
+  span_is_apart(layout, at)
 }
 
-// What's left of a word below `middle` is a digit from `bottom` up, and then the rest.
-proof fn next_field(word: u64, end: BitCount, bottom: BitCount, middle: BitCount, top: BitCount) {
-  spec rest = word & ~bits_between(middle, top)
-  spec field = word & bits_between(bottom, top) & ~bits_between(middle, top)
+proof fn packs_next(layout: Layout, codes: [Str], at: Int, word: u64, digits: u64) {
+  require 0 <= at < codes.size, codes.size == layout.axes.size
+  require packs(layout.axes[..at], codes[..at], word), layout.axes[at].has_digits(codes[at], digits)
 
-  require end <= bottom <= middle <= top,
-    bottom < word_bits,
-    is_within(word, bits_between(end, top))
+  claim packs(layout.axes[..at + 1], codes[..at + 1], word | digits)
 
-  claim rest >> bottom == field >> bottom, (rest >> bottom) <<% bottom == field
-  claim rest & bits_below(bottom) == word & ~bits_between(bottom, top) by bits
-  claim word & bits_between(bottom, top) == (word & bits_between(middle, top)) | field by bits
-
-  prove field == rest & ~bits_below(bottom) by bits
-  shift_drops_low_bits(rest, bottom)
+  axis = layout.axes[at]
+  digits_fit(axis, axis.tree.positions[codes[at]], axis.depth_masks.size - 1)
+  span_is_above(layout.axes[..at], axis.span)
+  fields_join(word, digits, span_of(layout.axes[..at]), axis.span)
+  one_axis_changes(layout, at, word, digits)
 }
 
-proof fn shift_drops_low_bits(word: u64, edge: BitCount) {
-  require edge < word_bits
+proof fn unnamed_is_dropped(levels: [(Str, Str)], tree: Classification) {
+  require every pair in levels { pair.0 != tree.name }
 
-  claim word >> edge == (word & ~bits_below(edge)) >> edge by { cases edge }
-  claim (word >> edge) <<% edge == word & ~bits_below(edge) by { cases edge }
+  claim depth_in(levels, tree) == 0
 }
 
-proof fn child_leads_on(axis: Axis, at: Int, word: u64) {
-  spec node = axis.tree.nodes[at]
-  spec edge = axis.edges[node.depth + 1]
-  spec rest = word & ~axis.mask_of(at)
-  spec child = node.first_child + Int(rest >> edge) - 1
+proof fn keeps_next(layout: Layout, levels: [(Str, Str)], mask: u64, at: Int) {
+  spec axis = layout.axes[at]
+  spec earlier = levels[..levels.size - 1]
 
-  require axis.leads_to(at, word), is_within(word, axis.span), node.child_count > 0
-  require edge < word_bits, 1 <= rest >> edge <= node.child_count
+  require 0 <= at < layout.axes.size, levels.size > 0, levels[levels.size - 1].0 == axis.tree.name
+  require layout.keeps(earlier, mask), every pair in earlier { pair.0 != axis.tree.name }
 
-  claim axis.leads_to(child, word), rest & bits_below(edge) == word & ~axis.mask_of(child)
+  claim layout.keeps(levels, mask | axis.depth_masks[depth_in(levels, axis.tree)])
 
-  prove axis.tree.nodes[child].parent == at,
-    has_its_digits(axis.digits, axis.tree.nodes, axis.edges, child)
-  next_field(word, axis.edges[axis.edges.size - 1], edge, axis.edges[node.depth], axis.edges[0])
+  unnamed_is_dropped(earlier, axis.tree)
+  masks_grow(axis, 0, depth_in(levels, axis.tree))
+  one_axis_changes(layout, at, mask, axis.depth_masks[depth_in(levels, axis.tree)])
+}
+
+// Masking a word gives, in each classification, the digits of the ancestor of the node that it
+// names.
+internal proof fn masked_field(axis: Axis, word: u64, mask: u64, at: Int, depth: Int) {
+  require 0 <= at < axis.tree.nodes.size, word & axis.span == axis.digits_at(at)
+  require axis.depth_masks.get(depth) == mask & axis.span
+
+  claim word & mask & axis.span == axis.digits_at(axis.tree.ancestor(at, depth))
+
+  mask_gives_ancestor(axis, at, depth)
+  prove word & mask & axis.span == (word & axis.span) & (mask & axis.span) by bits
+}
+
+internal proof fn masked_key_is_named(layout: Layout, word: u64, grain: Grain) {
+  require layout.names(word), layout.has_grain(grain)
+
+  claim layout.names(word & grain.mask)
+
+  prove every axis in layout.axes { axis.names(word & grain.mask) } by {
+    if axis.digits.find(word & axis.span) is some(at)
+        and axis.depth_masks.find(grain.mask & axis.span) is some(depth) {
+      masked_field(axis, word, grain.mask, at, depth)
+    }
+  }
 }
