@@ -58,3 +58,9 @@ internal proof fn fields_join(high: u64, low: u64, high_mask: u64, low_mask: u64
 internal proof fn above_is_apart(high: u64, low: u64) {
   claim if is_above(high, low) { high & low == 0 }
 }
+
+internal spec fn are_increasing(words: [u64]) -> Bool {
+  every j in 0..words.size {
+    every i in 0..j { words[i] < words[j] }
+  }
+}

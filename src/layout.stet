@@ -1,7 +1,9 @@
 // Gives each level of each classification a field in one word, and turns codes into keys.
 part proofs/digits, proofs/layout
 
-import ./bits { above_is_apart, fields_join, is_above, is_within, mask_twice }
+import ./bits {
+  above_is_apart, are_increasing, fields_join, is_above, is_within, mask_twice, pairs_order,
+}
 import ./classification { Classification, Node, digit_width }
 import ./code_index { CodeIndex, short_code_is_listed }
 import ./keys { Code, Grain, Key }
@@ -445,24 +447,75 @@ pub fn Layout.grains(self) -> List<Grain> {
 
 // What the classification's codes can have in the mask's bits, in order.
 fn Axis.patterns(self, mask: u64) -> List<u64> {
+  claim are_increasing(result)
+  claim every digits in @digits { result.has(digits & mask) }
+  claim every pattern in result { @can_have(mask, pattern) }
+
+  prove every at, digits in @digits { is_within(digits, @span) } by {
+    digits_fit(self, at, @edges.size - 1)
+  }
+
+  prove every digits in @digits { @can_have(mask, digits & mask) }
   if mask & @span == 0 { return [0] }
-  var patterns = @sorted_digits.map(digits => digits & mask)
-  if not patterns.is_sorted() { patterns.sort() }
-  patterns.dedup()
-  patterns
+  in_order(@sorted_digits.map(digits => digits & mask))
+}
+
+// Sorts the words, and drops any that's repeated.
+fn in_order(take words: List<u64>) -> List<u64> {
+  claim are_increasing(result), every word: u64 { result.has(word) == words.has(word) }
+
+  if not words.is_sorted() { words.sort() }
+  words.dedup()
+  words
 }
 
 // What the layout's keys can have in the mask's bits, in order.
 internal fn Layout.patterns(self, mask: u64) -> List<u64> {
+  claim are_increasing(result), every pattern in result { is_pattern(@axes, mask, pattern) }
+  claim every word: u64 {
+    if @names(word) { result.has(word & mask) }
+  }
+
   var patterns: List<u64> = [0]
-  for axis in @axes {
+  for at, axis in @axes {
+    invariant are_patterns(@axes[..at], mask, patterns)
+
     lows = axis.patterns(mask)
-    for high in patterns.take() {
-      for low in lows { patterns.push(high | low) }
-    }
+    proof span_is_above(@axes[..at], axis.span)
+    next = combined(patterns, lows)
+    proof patterns_grow(self, at, mask, patterns, lows, next)
+    patterns = next
   }
 
   patterns
+}
+
+// It's in the mask's bits, and names a node of each classification that the mask keeps whole.
+internal spec fn is_pattern(axes: [Axis], mask: u64, pattern: u64) -> Bool {
+  is_within(pattern, mask)
+    and every axis in axes { not is_within(axis.span, mask) or axis.names(pattern) }
+}
+
+// Each of the high patterns with each of the low ones.
+fn combined(highs: [u64], lows: [u64]) -> List<u64> {
+  claim are_pairs(result, highs, lows)
+  claim if keep_order(highs, lows) { are_increasing(result) }
+
+  var pairs = List<u64>()
+  for i, high in highs {
+    invariant are_pairs(pairs, highs[..i], lows)
+    invariant if keep_order(highs, lows) { are_increasing(pairs) }
+
+    spec before = pairs
+    for j, low in lows {
+      invariant pairs.size == before.size + j, before.is_prefix_of(pairs)
+      invariant every k in 0..j { pairs[before.size + k] == high | lows[k] }
+
+      pairs.push(high | low)
+    }
+  }
+
+  pairs
 }
 
 // It can be as high as 2^64.

@@ -1,7 +1,10 @@
 // Numbers the patterns that a layout's keys can have in some of their bits, in order and with few
 // gaps. Most words aren't keys, so a set of these numbers is small enough to stay in a core's
 // cache.
-import ./layout { Layout }
+part proofs/numbering
+
+import ./bits { are_increasing, fields_order, is_above, is_within, mask_twice }
+import ./layout { Layout, is_pattern }
 
 // A part's table takes up to 4 MB, though only the entries of real patterns are read.
 const max_part_bits = 20
@@ -21,6 +24,8 @@ internal type Numbering {
   // How many of a number's bits come from the low part.
   low_bits: Int where 0 <= it < 32,
 }
+  claim is_above(@high.mask, @low.mask), @low.patterns.size <= 1 << @low_bits
+  claim @high.counts_by(1 << @low_bits), @low.counts_by(1)
 
 internal type Part {
   internal readonly mask: u64,
@@ -29,9 +34,37 @@ internal type Part {
   patterns: List<u64>,
 }
 
+internal spec fn Numbering.mask(self) -> u64 { @high.mask | @low.mask }
+
+internal spec fn Numbering.number_of(self, word: u64) -> Int {
+  claim result >= 0
+
+  @high.number_of(word) + @low.number_of(word)
+}
+
+internal spec fn Numbering.has(self, word: u64) -> Bool { @number_of(word) < @size }
+
+// A word that has a number names a node of each classification that's in the numbered bits.
+internal spec fn Numbering.vouches_for(self, layout: Layout) -> Bool {
+  every word: u64 {
+    if @has(word) {
+      every axis in layout.axes { axis.span & @mask() == 0 or axis.names(word) }
+    }
+  }
+}
+
 // Returns none if the bits are too far apart or have too many patterns, or if there are too few
 // items for the tables to be worth making.
 internal fn Numbering.of(layout: Layout, mask: u64, item_count: Int) -> Numbering? {
+  claim if result is some(numbering) { numbering.mask() == mask and numbering.size > 0 }
+  claim if result is some(numbering) {
+    every word: u64 {
+      if layout.names(word) { numbering.has(word) }
+    }
+  }
+
+  claim if result is some(numbering) and numbering.is_exact { numbering.vouches_for(layout) }
+
   low_mask = try low_part_of(layout, mask)
   high_mask = mask & ~low_mask
   if (1 << widest_part(mask, low_mask)) / 32 > item_count { return none }
@@ -41,13 +74,23 @@ internal fn Numbering.of(layout: Layout, mask: u64, item_count: Int) -> Numberin
   low_bits = (lows.size - 1).bit_width()
   size = ((highs.size - 1) << low_bits) + lows.size
   if size > max_numbers { return none }
-  Numbering {
+  numbering = Numbering {
     size,
     is_exact: not layout.cuts_an_axis(high_mask) and not layout.cuts_an_axis(low_mask),
     high: Part(high_mask, highs, 1 << low_bits),
     low: Part(low_mask, lows, 1),
     low_bits,
   }
+
+  prove layout.names(0)
+  prove every word: u64 {
+    numbering.has(word) == (highs.has(word & high_mask) and lows.has(word & low_mask))
+  } by {
+    number_is_made_of_parts(numbering, word)
+  }
+
+  proof if numbering.is_exact { whole_axes_are_vouched_for(numbering, layout) }
+  numbering
 }
 
 // Has no number for any pattern.
@@ -57,9 +100,13 @@ internal fn Numbering.empty() -> Numbering {
 
 // Divides the mask between two classifications if it can, and otherwise in the middle.
 fn low_part_of(layout: Layout, mask: u64) -> u64? {
-  var best = mask, low = mask
+  claim if result is some(part) { is_within(part, mask) and is_above(mask & ~part, part) }
+
+  var best = mask
   for axis in layout.axes {
-    low &= ~axis.span
+    invariant is_within(best, mask), is_above(mask & ~best, best)
+
+    low = mask & (axis.span -% 1) & ~axis.span
     if widest_part(mask, low) < widest_part(mask, best) { best = low }
   }
 
@@ -75,20 +122,49 @@ fn width_of(mask: u64) -> Int {
 }
 
 fn Part.new(mask: u64, patterns: [u64], stride: Size) -> Part {
+  proved require are_increasing(patterns), every pattern in patterns { is_within(pattern, mask) }
+  claim result.mask == mask, result.patterns == patterns, result.counts_by(stride)
+
   shift = if mask == 0 { 0 } else { mask.trailing_zeros() }
   var numbers = List.filled(1 << width_of(mask), no_number)
-  for at, pattern in patterns { numbers[Int(pattern >> shift)] = u32(at * stride) }
+  for at, pattern in patterns {
+    invariant every word: u64 {
+      (numbers.get(Int.wrap((word & mask) >> shift)) else no_number)
+        == position_in(patterns[..at], word & mask, stride)
+    }
+
+    prove every word: u64 {
+      ((word & mask) >> shift == pattern >> shift) == (word & mask == pattern)
+    } by {
+      shift_loses_nothing(word & mask, pattern, mask, shift)
+    }
+
+    numbers[Int(pattern >> shift)] = u32(at * stride)
+  }
+
   Part { mask, shift, numbers, patterns }
 }
 
-internal inline fn Part.number(self, word: u64) -> Int { @numbers[(word & @mask) >> @shift] }
+internal inline fn Part.number(self, word: u64) -> Int {
+  claim result == @number_of(word)
+
+  @numbers[(word & @mask) >> @shift]
+}
 
 // It's at least `size` for a pattern that has no number.
 internal inline fn Numbering.number(self, word: u64) -> Int {
+  claim result == @number_of(word)
+
   @high.number(word) + @low.number(word)
 }
 
 // Undoes `number`.
 internal inline fn Numbering.pattern(self, number: Int) -> u64 {
+  claim every word: u64 {
+    if @has(word) and @number_of(word) == number { result == word & @mask() }
+  } by {
+    number_gives_pattern(self, word)
+  }
+
   @high.patterns[number >> @low_bits] | @low.patterns[number & ((1 << @low_bits) - 1)]
 }
