@@ -1,5 +1,6 @@
 // The rows of a table. A list of cells is always in the order of its keys, with no key twice.
 import parallel
+import ./bits { is_within }
 import ./figures { Figure, is_ascending, is_table, is_total_in }
 import ./keys { Grain, Key }
 
@@ -28,20 +29,31 @@ internal fn Cell.add(edit self, other: Cell) {
 
 // Adds a cell into one of a coarser list, which is either empty or already has the right key.
 internal inline fn add_to(edit sums: [Cell], at: Int, cell: Cell, grain: Grain) {
-  spec key = cell.key.coarsened(grain)
-
-  proved require if sums.get(at) is some(sum) { sum.key == key or sum.total() == Total {} }
-  claim 0 <= at < sums.size and sums == (old sums).with_item_at(at, sums[at])
-  claim sums[at].key == key, sums[at].records == (old sums)[at].records + cell.records
-  claim every figure: Figure {
-    if figure.mask & ~grain.mask == 0 {
-      figure.over(sums) == figure.over(old sums) + figure.share(cell)
-    }
-  }
+  claim is_added_at(old sums, sums, at, cell, grain)
 
   edit sum = sums[at]
   sum.key = cell.key.coarsened(grain)
   sum.add(cell)
+}
+
+internal spec fn is_added_at(
+  before: [Cell],
+  after: [Cell],
+  at: Int,
+  cell: Cell,
+  grain: Grain,
+) -> Bool {
+  0 <= at < before.size
+    and after.size == before.size
+    and after == before.with_item_at(at, after[at])
+    and after[at].key == cell.key.coarsened(grain)
+    and after[at].records == before[at].records + cell.records
+    and every figure: Figure {
+      if is_within(figure.mask, grain.mask)
+          and (before[at].key == after[at].key or before[at].total() == Total {}) {
+        figure.over(after) == figure.over(before) + figure.share(cell)
+      }
+    }
 }
 
 // One record, which takes half the memory of a cell while it waits to be added up.
@@ -154,22 +166,30 @@ internal fn joined(take pieces: List<List<Cell>>) -> List<Cell> {
   claim result == pieces.flat_map(piece => piece)
 
   if pieces.size == 1 { return pieces.remove(0) }
-  filled_in_parts(pieces.map(piece => piece.size), (at, edit part) => part.copy_from(pieces[at]))
+  bounds = bounds_of(pieces.map(piece => piece.size))
+  filled_in_parts(bounds, (at, edit part) => part.copy_from(pieces[at]))
 }
 
-// Makes one list from parts of these sizes, on all cores. Each starts as empty cells, which are all
+// Makes one list from the bounds' parts, on all cores. Each starts as empty cells, which are all
 // zeros, so a large list's memory isn't touched until it's filled.
-internal inline fn filled_in_parts(sizes: [Int], fill: pure fn(Int, edit [Cell])) -> List<Cell> {
-  bounds = bounds_of(sizes)
-  var cells = List.filled(bounds[sizes.size], Cell.empty())
+internal inline fn filled_in_parts(bounds: [Int], fill: pure fn(Int, edit [Cell])) -> List<Cell> {
+  var cells = List.filled(bounds[bounds.size - 1], Cell.empty())
   parallel.parts(edit cells, bounds, fill)
   cells
+}
+
+// They cut a list of this size into parts.
+internal spec fn are_bounds(bounds: [Int], size: Int) -> Bool {
+  bounds.first() == 0 and bounds.last() == size and every j in 0..bounds.size {
+    0 <= bounds[j] <= size and every i in 0..j { bounds[i] <= bounds[j] }
+  }
 }
 
 // Where each part starts, and then where the last one ends.
 internal fn bounds_of(sizes: [Int]) -> List<Int> {
   claim result.size == sizes.size + 1, result[0] == 0
   claim every at in 0..sizes.size { result[at + 1] == result[at] + sizes[at] }
+  claim if every size in sizes { size >= 0 } { are_bounds(result, result[sizes.size]) }
 
   var bounds: List<Int> = [0]
   for at, size in sizes { bounds.push(bounds[at] + size) }

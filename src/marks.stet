@@ -1,6 +1,8 @@
 // A set of numbers, as a bit for each. Marking the number of each item's cell tells how many cells
 // there are and where each one goes, so items can be added straight into a table with no sorting.
 
+part proofs/marks
+
 // A word of marks, and how many marks come before it.
 internal type Ranks { marks: u64, before: Size }
 
@@ -8,6 +10,16 @@ internal fn words_for(number_count: Int) -> Int { number_count.ceil_div(64) }
 
 internal spec fn is_marked(marks: [u64], number: Int) -> Bool {
   0 <= number < 64 * marks.size and has_bit(marks[number / 64], number % 64)
+}
+
+internal spec fn marks_below(marks: [u64], end: Int) -> Int {
+  claim result >= 0
+
+  if end <= 0 { 0 } else { marks_below(marks, end - 1) + Int(is_marked(marks, end - 1)) }
+}
+
+internal spec fn are_ranks(ranks: [Ranks], marks: [u64]) -> Bool {
+  every number in 0..64 * marks.size { rank_of(ranks, number) == marks_below(marks, number) }
 }
 
 internal inline fn mark(edit marks: [u64], number: Int) {
@@ -18,15 +30,41 @@ internal inline fn mark(edit marks: [u64], number: Int) {
   marks[number >> 6] |= u64(1) << (number & 63)
 }
 
-internal simd fn count_marks(marks: [u64]) -> Int { marks.sum(word => word.count_ones()) }
+internal simd fn count_marks(marks: [u64]) -> Int {
+  claim result == marks_below(marks, 64 * marks.size)
+
+  proof words_are_counted(marks, marks.size)
+  marks.sum(word => word.count_ones())
+}
 
 internal simd fn ranks_of(marks: [u64]) -> List<Ranks> {
-  var count: Size = 0
-  marks.map(word => Ranks { marks: word, before: replace(edit count, count + word.count_ones()) })
+  claim are_ranks(result, marks)
+
+  var ranks = List<Ranks>(), count: Size = 0
+  ranks.reserve_exact(marks.size)
+  for at, word in marks {
+    invariant ranks.size == at, count == marks_below(marks, 64 * at)
+    invariant every i, each in ranks {
+      each.marks == marks[i] and each.before == marks_below(marks, 64 * i)
+    }
+
+    proof bits_are_counted(marks, at, 64)
+    ranks.push(Ranks { marks: word, before: replace(edit count, count + word.count_ones()) })
+  }
+
+  prove every number in 0..64 * marks.size {
+    rank_of(ranks, number) == marks_below(marks, number)
+  } by {
+    bits_are_counted(marks, number / 64, number % 64)
+  }
+
+  ranks
 }
 
 // How many smaller numbers are marked.
 internal inline fn rank(ranks: [Ranks], number: Int) -> Int {
+  claim result == rank_of(ranks, number)
+
   word = ranks[number >> 6]
   word.before + (word.marks & ((u64(1) << (number & 63)) - 1)).count_ones()
 }

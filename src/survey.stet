@@ -118,7 +118,7 @@ internal fn Survey.is_mostly_sorted(self) -> Bool {
 
 // Takes what the survey was made from.
 internal fn Survey.add_up(self, batch: Batch, earlier: [Cell]) -> List<Cell> {
-  filled_in_parts(@sizes(), (at, edit out) => {
+  filled_in_parts(bounds_of(@sizes()), (at, edit out) => {
     if @findings[at] is :sorted(cells) { return out.copy_from(cells) }
     Shard { number, start, end } = @shards[at]
     ranks = ranks_of(@marks[@mark_bounds[at]..@mark_bounds[at + 1]])
