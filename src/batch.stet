@@ -5,7 +5,7 @@ import ./cells { Record }
 import ./keys { Key }
 import ./layout { Layout }
 import ./numbering { Numbering }
-import ./pool { Pool, block_size }
+import ./pool { Pool, block_size, prefetch_next }
 
 // How many cores can deal records at once.
 const hand_count = 4
@@ -128,11 +128,18 @@ internal fn Batch.size_of(self, shard: Int) -> Int {
 }
 
 internal inline fn Batch.each_packed_chunk(self, shard: Int, visit: fn([Packed])) {
-  for hand in @hands { hand.packed.each_chunk(shard, visit) }
+  for hand in @hands { each_chunk(hand.packed.chunks(shard), visit) }
 }
 
 internal inline fn Batch.each_wide_chunk(self, shard: Int, visit: fn([Record])) {
-  for hand in @hands { hand.wide.each_chunk(shard, visit) }
+  for hand in @hands { each_chunk(hand.wide.chunks(shard), visit) }
+}
+
+inline fn each_chunk<T: Plain>(chunks: [[T]], visit: fn([T])) {
+  for at, chunk in chunks {
+    prefetch_next(chunks, at)
+    visit(chunk)
+  }
 }
 
 internal inline fn Batch.key(self, shard: Int, number: Int) -> Key {

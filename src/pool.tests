@@ -1,9 +1,7 @@
 import random
 
 fn items_of(pool: Pool<Int>, list: Int) -> List<Int> {
-  var items = List<Int>()
-  pool.each_chunk(list, chunk => { items = chunk + items })
-  items
+  pool.chunks(list).flat_map(chunk => copy chunk)
 }
 
 test "a pool holds what separate lists would, before and after it's cleared" (seed: u32) {
