@@ -1,11 +1,15 @@
 // Records that are waiting to be added up. They're dealt into shards by the top bits of their keys,
 // which lets each core add up whole shards by itself.
+part proofs/batch
+
 import parallel
-import ./cells { Record }
+import ./bits { shift_keeps_order }
+import ./cells { Record, Summand, are_bounds }
+import ./figures { Figure }
 import ./keys { Key }
 import ./layout { Layout }
-import ./numbering { Numbering }
-import ./pool { Pool, block_size, prefetch_next }
+import ./numbering { Numbering, pattern_undoes_number }
+import ./pool { Pool, block_size, list_in, max_items, max_lists, prefetch_next }
 
 // How many cores can deal records at once.
 const hand_count = 4
@@ -29,20 +33,64 @@ const few_keys = 1 << 18
 // A record in half the space. The number is that of its key's bits below the shard's.
 internal data Packed { number: u32, amount: i32 }
 
+const packed_bytes = 8
+
 // The records that one core has dealt, with a list in each pool for each shard.
 type Hand { packed: Pool<Packed>, wide: Pool<Record> }
 
-internal type Batch {
+// How a key is split into a shard and a number.
+internal type Packing {
   // A key's shard is in its bits from this one up.
   internal readonly shift: Int where 0 <= it < 64,
-  internal readonly shard_count: Size,
+  internal readonly shard_count: Int where 1 <= it <= max_lists,
   internal readonly numbering: Numbering,
+}
+  claim @numbering.size == 0 or @numbering.mask() == (u64(1) << @shift) - 1
+
+internal type Batch {
+  internal readonly packing: Packing,
   hands: List<Hand> = [],
   internal readonly bytes: Int = 0,
 }
+  claim every hand in @hands { hand.is_dealt_by(@packing) }
+  // So its counts and positions fit in 32 bits.
+  claim @count() <= max_items, packed_bytes * @count() <= @bytes
+
+internal spec fn Batch.all_records(self) -> [Record] { records_of(@hands, @packing) }
+
+internal spec fn Batch.count(self) -> Int { @hands.sum(hand => hand.count()) }
+
+internal spec fn Batch.packed_in(self, shard: Int) -> [Packed] { packed_in(@hands, shard) }
+
+internal spec fn Batch.wide_in(self, shard: Int) -> [Record] { wide_in(@hands, shard) }
+
+internal spec fn Packing.is_for(self, layout: Layout) -> Bool {
+  layout.finest().mask >> @shift < @shard_count
+    and (not @numbering.is_exact or @numbering.vouches_for(layout))
+}
+
+// The record that was packed.
+internal spec fn Packing.unpacked(self, shard: Int, item: Packed) -> Record {
+  Record {
+    key: Key { word: (u64.wrap(shard) <<% @shift) | @numbering.pattern_of(item.number) },
+    amount: item.amount,
+  }
+}
+
+internal spec fn Packing.all_unpacked(self, shard: Int, items: [Packed]) -> [Record] {
+  items.map(item => @unpacked(shard, item))
+}
+
+internal spec fn Batch.records_in(self, shard: Int) -> [Record] {
+  @packing.all_unpacked(shard, @packed_in(shard)) + @wide_in(shard)
+}
 
 internal fn Batch.new(layout: Layout, shift: Int) -> Batch {
-  Batch { shift, shard_count: 1 << (layout.bits - shift), numbering: Numbering.empty() }
+  claim result.packing.is_for(layout) by { cases shift }
+  claim result.all_records() == [], result.count() == 0
+
+  shard_count = 1 << (layout.bits - shift)
+  Batch { packing: Packing { shift, shard_count, numbering: Numbering.empty() } }
 }
 
 // Chooses where shards end. That's between levels, and between classifications if it can be.
@@ -67,103 +115,220 @@ internal fn shard_shift(layout: Layout) -> Int {
   shift
 }
 
-// Takes records whose keys are no wider than the layout's.
 internal fn Batch.deal(edit self, layout: Layout, records: [Record]) {
+  proved require @packing.is_for(layout),
+    every record in records { record.key.word <= layout.finest().mask }
+  proved require @count() + records.size <= max_items
+  claim @packing.is_for(layout), @count() == (old self).count() + records.size
+  claim every figure: Figure {
+    figure.over(@all_records()) == figure.over((old self).all_records()) + figure.over(records)
+  }
+
   // The first records show whether there are enough to be worth numbering.
   if @hands.is_empty()
-      and Numbering.of(layout, (u64(1) << @shift) - 1, records.size) is some(numbering) {
-    @numbering = numbering
+      and Numbering.of(layout, (u64(1) << @packing.shift) - 1, records.size) is some(numbering) {
+    @packing.numbering = numbering
+  }
+
+  prove every record in records { record.key.word >> @packing.shift < @packing.shard_count } by {
+    shift_keeps_order(record.key.word, layout.finest().mask, @packing.shift)
   }
 
   share = max(records.size.ceil_div(hand_count), min_share)
-  while @hands.size * share < records.size {
-    @hands.push(Hand { packed: Pool(@shard_count), wide: Pool(@shard_count) })
-  }
+  add_hands(edit @hands, records.size.ceil_div(share), @packing)
+  wide_count = deal_shares(edit @hands, records, share, @packing)
+  @bytes += packed_bytes * (records.size + wide_count)
+}
 
-  var wide_counts = List.filled(@hands.size, 0)
-  edit hands = @hands[..]
-  parallel.each_index(records.size.ceil_div(share), at => {
-    wide_counts[at] = hands[at].deal(records.chunk_up_to(at, share), @shift, @numbering)
+fn add_hands(edit hands: List<Hand>, count: Int, packing: Packing) {
+  proved require every hand in hands { hand.is_dealt_by(packing) }
+  claim hands.size >= count, have_dealt(old hands, hands, [], packing)
+
+  while hands.size < count {
+    invariant have_dealt(old hands, hands, [], packing)
+
+    hands.push(Hand { packed: Pool(packing.shard_count), wide: Pool(packing.shard_count) })
+  }
+}
+
+// Gives each hand a share of the records, and returns how many couldn't be packed.
+fn deal_shares(edit hands: [Hand], records: [Record], share: Size, packing: Packing) -> Int {
+  require share > 0
+  proved require records.size.ceil_div(share) <= hands.size,
+    every hand in hands { hand.is_dealt_by(packing) }
+  proved require hands.sum(hand => hand.count()) + records.size <= max_items
+  proved require every record in records { record.key.word >> packing.shift < packing.shard_count }
+  claim result >= 0, have_dealt(old hands, hands, records, packing)
+
+  cuts = List.filled_by(hands.size + 1, at => min(at * share, records.size))
+  prove are_bounds(cuts, records.size)
+  prove every hand in hands { hand.count() + records.size <= max_items }
+  var wide_counts = List<Size>.filled(hands.size, 0)
+  parallel.each_index(hands.size, at => {
+    invariant every each in at..hands.size { identical(hands[each], (old hands)[each]) }
+    invariant every each in 0..at {
+      hands[each].has_dealt((old hands)[each], records[cuts[each]..cuts[each + 1]], packing)
+    }
+
+    wide_counts[at] = hands[at].deal(records[cuts[at]..cuts[at + 1]], packing)
   })
 
-  @bytes += 8 * (records.size + wide_counts.sum())
+  proof shares_add_up(old hands, hands, records, cuts, packing, hands.size)
+  wide_counts.sum(count => Int(count))
 }
 
 // Returns how many records couldn't be packed.
-simd fn Hand.deal(edit self, records: [Record], shift: Int, numbering: Numbering) -> Int {
-  require 0 <= shift < 64
+simd fn Hand.deal(edit self, records: [Record], packing: Packing) -> Size {
+  proved require @can_take(records, packing)
+  claim @has_dealt(old self, records, packing)
 
   // The hands are side by side, so cores that changed them in place would fight over cache lines.
-  var packed = replace(edit @packed, Pool(0)), wide = replace(edit @wide, Pool(0))
-  var items = [Packed { number: 0, amount: 0 }; block_size], wide_count = 0
-  for block in records.chunks(block_size) {
-    if pack(block, numbering, edit items[..block.size]) {
-      packed.push_block(items[..block.size], at => Int(block[at].key.word >> shift))
+  var hand = replace(edit self, Hand { packed: Pool(0), wide: Pool(0) })
+  var items = [Packed { number: 0, amount: 0 }; block_size], wide_count: Size = 0, start = 0
+  while start < records.size {
+    invariant wide_count <= start <= records.size,
+      hand.has_dealt(old self, records[..start], packing)
+
+    block = records[start..min(start + block_size, records.size)]
+    if pack(block, packing, edit items[..block.size]) {
+      hand.push_packed(items[..block.size], block, packing)
     } else {
-      wide.push_block(block, at => Int(block[at].key.word >> shift))
+      hand.push_wide(block, packing)
       wide_count += block.size
     }
+
+    prove records[..start + block.size] == records[..start] + block
+    start += block.size
   }
 
-  self = Hand { packed, wide }
+  self = hand
   wide_count
 }
 
-// Returns false if one of the records doesn't fit.
-inline fn pack(records: [Record], numbering: Numbering, edit items: [Packed]) -> Bool {
-  require items.size == records.size
+inline fn Hand.push_packed(edit self, items: [Packed], records: [Record], packing: Packing) {
+  proved require @can_take(records, packing), packing.packs(records, items)
+  claim @has_dealt(old self, records, packing)
 
+  shift = packing.shift
+  @packed.push_block(items, at => Int(records[at].key.word >> shift))
+  prove packing.logged(@packed.log) == packing.logged(old @packed.log) + records
+}
+
+inline fn Hand.push_wide(edit self, records: [Record], packing: Packing) {
+  proved require @can_take(records, packing)
+  claim @has_dealt(old self, records, packing)
+
+  shift = packing.shift
+  @wide.push_block(records, at => Int(records[at].key.word >> shift))
+  prove logged(@wide.log) == logged(old @wide.log) + records
+}
+
+// Returns false if one of the records doesn't fit.
+inline fn pack(records: [Record], packing: Packing, edit items: [Packed]) -> Bool {
+  require items.size == records.size
+  claim if result { packing.packs(records, items) }
+
+  numbering = packing.numbering
   for at, record in records {
+    invariant packing.packs(records[..at], items[..at])
+
     records.prefetch(at + block_size)
     number = numbering.number(record.key.word)
     if number >= numbering.size { return false }
     items[at] = Packed { number: u32(number), amount: i32.of(record.amount) else return false }
+    proof record_unpacks(packing, record, items[at])
   }
 
   true
 }
 
 internal fn Batch.size_of(self, shard: Int) -> Int {
-  @hands.sum(hand => hand.packed.size_of(shard) + hand.wide.size_of(shard))
-}
+  proved require 0 <= shard < @packing.shard_count
+  claim result == @records_in(shard).size
 
-internal inline fn Batch.each_packed_chunk(self, shard: Int, visit: fn([Packed])) {
-  for hand in @hands { each_chunk(hand.packed.chunks(shard), visit) }
-}
+  var size = 0
+  for at, hand in @hands {
+    invariant size == packed_in(@hands[..at], shard).size + wide_in(@hands[..at], shard).size
 
-internal inline fn Batch.each_wide_chunk(self, shard: Int, visit: fn([Record])) {
-  for hand in @hands { each_chunk(hand.wide.chunks(shard), visit) }
-}
-
-inline fn each_chunk<T: Plain>(chunks: [[T]], visit: fn([T])) {
-  for at, chunk in chunks {
-    prefetch_next(chunks, at)
-    visit(chunk)
+    size += hand.packed.size_of(shard) + hand.wide.size_of(shard)
   }
+
+  size
 }
 
-internal inline fn Batch.key(self, shard: Int, number: Int) -> Key {
+internal fn Batch.packed_chunks(self, shard: Int) -> List<[Packed]> {
+  proved require 0 <= shard < @packing.shard_count
+  claim result.flat_map(chunk => chunk) == @packed_in(shard)
+
+  var chunks = List<[Packed]>()
+  for at, hand in @hands {
+    invariant chunks.flat_map(chunk => chunk) == packed_in(@hands[..at], shard)
+
+    chunks.append(hand.packed.chunks(shard))
+  }
+
+  chunks
+}
+
+internal fn Batch.wide_chunks(self, shard: Int) -> List<[Record]> {
+  proved require 0 <= shard < @packing.shard_count
+  claim result.flat_map(chunk => chunk) == @wide_in(shard)
+
+  var chunks = List<[Record]>()
+  for at, hand in @hands {
+    invariant chunks.flat_map(chunk => chunk) == wide_in(@hands[..at], shard)
+
+    chunks.append(hand.wide.chunks(shard))
+  }
+
+  chunks
+}
+
+internal inline fn Packing.key(self, shard: Int, number: u32) -> Key {
+  claim result == @unpacked(shard, Packed { number, amount: 0 }).key
+
   Key { word: (u64(shard) << @shift) | @numbering.pattern(number) }
 }
 
 internal fn Batch.records(self, shard: Int) -> List<Record> {
+  proved require 0 <= shard < @packing.shard_count
+  claim result == @records_in(shard)
+
   var records = List<Record>()
   records.reserve_exact(@size_of(shard))
-  @each_wide_chunk(shard, chunk => records.extend(chunk))
-  @each_packed_chunk(shard, chunk => {
-    for item in chunk {
-      records.push(Record { key: @key(shard, item.number), amount: item.amount })
+  packed = @packed_chunks(shard)
+  for at, chunk in packed {
+    invariant records == @packing.all_unpacked(shard, packed[..at].flat_map(each => each))
+
+    prefetch_next(packed, at)
+    spec before = records
+    for done, item in chunk {
+      invariant records == before + @packing.all_unpacked(shard, chunk[..done])
+
+      records.push(Record { key: @packing.key(shard, item.number), amount: item.amount })
     }
-  })
+  }
+
+  spec unpacked = records
+  wide = @wide_chunks(shard)
+  for at, chunk in wide {
+    invariant records == unpacked + wide[..at].flat_map(each => each)
+
+    prefetch_next(wide, at)
+    records.extend(chunk)
+  }
 
   records
 }
 
 internal fn Batch.clear(edit self) {
+  claim @all_records() == [], @count() == 0, identical(@packing, old @packing)
+
   for edit hand in @hands {
     hand.packed.clear()
     hand.wide.clear()
   }
 
+  prove every hand in @hands { hand.count() == 0 and hand.records(@packing) == [] }
   @bytes = 0
 }

@@ -64,3 +64,9 @@ internal spec fn are_increasing(words: [u64]) -> Bool {
     every i in 0..j { words[i] < words[j] }
   }
 }
+
+internal proof fn shift_keeps_order(a: u64, b: u64, shift: Int) {
+  require 0 <= shift < 64
+
+  claim if a <= b { a >> shift <= b >> shift } by { cases shift }
+}

@@ -42,6 +42,11 @@ internal spec fn Numbering.number_of(self, word: u64) -> Int {
   @high.number_of(word) + @low.number_of(word)
 }
 
+internal spec fn Numbering.pattern_of(self, number: u32) -> u64 {
+  (@high.patterns.get(Int(number) >> @low_bits) else 0)
+    | (@low.patterns.get(Int(number) & ((1 << @low_bits) - 1)) else 0)
+}
+
 internal spec fn Numbering.has(self, word: u64) -> Bool { @number_of(word) < @size }
 
 // A word that has a number names a node of each classification that's in the numbered bits.
@@ -159,12 +164,8 @@ internal inline fn Numbering.number(self, word: u64) -> Int {
 }
 
 // Undoes `number`.
-internal inline fn Numbering.pattern(self, number: Int) -> u64 {
-  claim every word: u64 {
-    if @has(word) and @number_of(word) == number { result == word & @mask() }
-  } by {
-    number_gives_pattern(self, word)
-  }
+internal inline fn Numbering.pattern(self, number: u32) -> u64 {
+  claim result == @pattern_of(number)
 
-  @high.patterns[number >> @low_bits] | @low.patterns[number & ((1 << @low_bits) - 1)]
+  @high.patterns[Int(number) >> @low_bits] | @low.patterns[Int(number) & ((1 << @low_bits) - 1)]
 }

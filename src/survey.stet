@@ -7,6 +7,7 @@ import ./keys { Grain }
 import ./layout { ForeignKey, Layout }
 import ./marks { Ranks, count_marks, each_placed, mark, rank, ranks_of, words_for }
 import ./numbering { Numbering }
+import ./pool { prefetch_next }
 import ./radix { Adder }
 
 // With more words of marks than this for each item, a shard is sorted instead.
@@ -32,7 +33,7 @@ type Sum { number: u32 = 0, records: u32 = 0, amount: Int = 0 }
 
 internal fn Survey.new(batch: Batch, earlier: [Cell]) -> Survey {
   shards = shards_of(batch, earlier)
-  words = words_for(batch.numbering.size)
+  words = words_for(batch.packing.numbering.size)
   mark_bounds = bounds_of(shards.map(shard => {
     item_count = batch.size_of(shard.number) + shard.end - shard.start
     if words <= max_words_per_item * item_count { words } else { 0 }
@@ -53,10 +54,12 @@ internal fn Survey.new(batch: Batch, earlier: [Cell]) -> Survey {
 
 fn shards_of(batch: Batch, earlier: [Cell]) -> List<Shard> {
   var shards = List<Shard>(), start = 0
-  for number in 0..batch.shard_count {
+  for number in 0..batch.packing.shard_count {
     var end = start
-    if earlier.get(start) is some(first) and first.key.word >> batch.shift == number {
-      end += earlier[start..].partition_point(cell => cell.key.word >> batch.shift == number)
+    if earlier.get(start) is some(first) and first.key.word >> batch.packing.shift == number {
+      end += earlier[start..].partition_point(
+        cell => cell.key.word >> batch.packing.shift == number
+      )
     }
 
     if end > start or batch.size_of(number) > 0 { shards.push(Shard { number, start, end }) }
@@ -68,13 +71,13 @@ fn shards_of(batch: Batch, earlier: [Cell]) -> List<Shard> {
 
 // Returns false if a key has no number, which only a foreign one can lack.
 simd fn mark_shard(batch: Batch, shard: Int, earlier: [Cell], edit marks: [u64]) -> Bool {
-  batch.each_packed_chunk(shard, chunk => {
+  each_chunk(batch.packed_chunks(shard), chunk => {
     each_placed(chunk, item => item.number, (_, number) => mark(edit marks, number))
   })
 
-  var has_all = mark_items(earlier, batch.numbering, edit marks)
-  batch.each_wide_chunk(shard, chunk => {
-    has_all &= mark_items(chunk, batch.numbering, edit marks)
+  var has_all = mark_items(earlier, batch.packing.numbering, edit marks)
+  each_chunk(batch.wide_chunks(shard), chunk => {
+    has_all &= mark_items(chunk, batch.packing.numbering, edit marks)
   })
 
   has_all
@@ -123,15 +126,18 @@ internal fn Survey.add_up(self, batch: Batch, earlier: [Cell]) -> List<Cell> {
     Shard { number, start, end } = @shards[at]
     ranks = ranks_of(@marks[@mark_bounds[at]..@mark_bounds[at + 1]])
     write_packed(batch, number, ranks, edit out)
-    add_items(earlier[start..end], batch.numbering, ranks, edit out)
-    batch.each_wide_chunk(number, chunk => add_items(chunk, batch.numbering, ranks, edit out))
+    add_items(earlier[start..end], batch.packing.numbering, ranks, edit out)
+    each_chunk(
+      batch.wide_chunks(number),
+      chunk => add_items(chunk, batch.packing.numbering, ranks, edit out),
+    )
   })
 }
 
 // A cell with no packed records gets its key later, from its other items.
 simd fn write_packed(batch: Batch, shard: Int, ranks: [Ranks], edit out: [Cell]) {
   var sums = List.filled(out.size, Sum {})
-  batch.each_packed_chunk(shard, chunk => {
+  each_chunk(batch.packed_chunks(shard), chunk => {
     each_placed(
       chunk,
       item => rank(ranks, item.number),
@@ -147,7 +153,11 @@ simd fn write_packed(batch: Batch, shard: Int, ranks: [Ranks], edit out: [Cell])
   })
 
   for at, sum in sums {
-    out[at] = Cell { key: batch.key(shard, sum.number), records: sum.records, amount: sum.amount }
+    out[at] = Cell {
+      key: batch.packing.key(shard, sum.number),
+      records: sum.records,
+      amount: sum.amount,
+    }
   }
 }
 
@@ -179,4 +189,11 @@ internal fn Survey.check(self, layout: Layout, numbering: Numbering, cells: [Cel
       if not layout.has(cell.key) { fail ForeignKey { key: cell.key } }
     }
   })
+}
+
+inline fn each_chunk<T: Plain>(chunks: [[T]], visit: fn([T])) {
+  for at, chunk in chunks {
+    prefetch_next(chunks, at)
+    visit(chunk)
+  }
 }

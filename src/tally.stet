@@ -78,6 +78,6 @@ pub fn Tally.finish(take self) -> Table fails ForeignKey {
   @batch.deal(@layout, @arrivals.take())
   survey = Survey(@batch, @cells)
   cells = survey.add_up(@batch, @cells)
-  survey.check(@layout, @batch.numbering, cells)
+  survey.check(@layout, @batch.packing.numbering, cells)
   Table(@layout, @layout.finest(), cells)
 }

@@ -89,7 +89,7 @@ test "a classification that's too wide to number whole is still packed" (seed: u
 
   var tally = Tally.with_limits(layout, 22, Limits { arrivals: 200, min_batch_bytes: 0 })
   for record in records { tally.add(record.key, record.amount) }
-  expect tally.batch.numbering.size > 0 and not tally.batch.numbering.is_exact
+  expect tally.batch.packing.numbering.size > 0 and not tally.batch.packing.numbering.is_exact
   expect tally.finish().cells == plain_cells(records, u64.max_value())
 }
 

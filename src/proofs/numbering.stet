@@ -60,6 +60,14 @@ proof fn number_gives_pattern(numbering: Numbering, word: u64) {
   number_is_made_of_parts(numbering, word)
 }
 
+internal proof fn pattern_undoes_number(numbering: Numbering, word: u64) {
+  require numbering.has(word)
+
+  claim numbering.pattern_of(u32(numbering.number_of(word))) == word & numbering.mask()
+
+  number_gives_pattern(numbering, word)
+}
+
 internal proof fn low_part_is_enough(numbering: Numbering, word: u64) {
   claim if numbering.high.mask == 0 and numbering.has(word) {
     numbering.number_of(word) == numbering.low.number_of(word)
