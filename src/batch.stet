@@ -4,7 +4,7 @@ part proofs/batch
 
 import parallel
 import ./bits { shift_keeps_order }
-import ./cells { Record, Summand, are_bounds }
+import ./cells { Cell, Record, Summand, are_bounds }
 import ./figures { Figure }
 import ./keys { Key }
 import ./layout { Layout }
@@ -67,6 +67,13 @@ internal spec fn Batch.wide_in(self, shard: Int) -> [Record] { wide_in(@hands, s
 internal spec fn Packing.is_for(self, layout: Layout) -> Bool {
   layout.finest().mask >> @shift < @shard_count
     and (not @numbering.is_exact or @numbering.vouches_for(layout))
+}
+
+// Each of the cells is in this shard, and has a number.
+internal spec fn Packing.numbers_all(self, cells: [Cell], shard: Int) -> Bool {
+  every cell in cells {
+    cell.key.word >> @shift == shard and @numbering.has(cell.key.word)
+  }
 }
 
 // The record that was packed.

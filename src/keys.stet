@@ -31,6 +31,9 @@ pub fn Key.coded(self, code: Code) -> Key {
 // The key of the cell that this one falls in at a grain.
 pub fn Key.coarsened(self, grain: Grain) -> Key { Key { word: @word & grain.mask } }
 
+// Keeps every bit, in any layout.
+internal inline fn Grain.whole() -> Grain { Grain { mask: u64.max_value() } }
+
 // Whether this grain keeps every level that the other keeps, as it does if they're equal.
 pub fn Grain.covers(self, other: Grain) -> Bool {
   claim result == ((@mask | other.mask) == @mask)

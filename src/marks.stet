@@ -69,16 +69,29 @@ internal inline fn rank(ranks: [Ranks], number: Int) -> Int {
   word.before + (word.marks & ((u64(1) << (number & 63)) - 1)).count_ones()
 }
 
-// Calls `apply` with each item and its place. A processor may hold back every read until it knows
-// where the earlier writes go, so several places are found before any is written to.
-internal inline fn each_placed<T: Plain>(items: [T], place_of: fn(T) -> Int, apply: fn(T, Int)) {
+// Calls `apply` with each index, its item and that item's place. A processor may hold back every
+// read until it knows where the earlier writes go, so several places are found before any is
+// written to.
+internal inline fn each_placed<T: Plain>(
+  items: [T],
+  place_of: pure fn(T) -> Int,
+  apply: fn(Int, T, Int),
+) {
   whole = items.size - items.size % 8
-  for at in 0..whole by 8 {
+  var at = 0
+  while at < whole {
+    invariant at % 8 == 0, 0 <= at <= whole
+
     eight = items[at..at + 8]
     (a, b, c, d) = (place_of(eight[0]), place_of(eight[1]), place_of(eight[2]), place_of(eight[3]))
     (e, f, g, h) = (place_of(eight[4]), place_of(eight[5]), place_of(eight[6]), place_of(eight[7]))
-    for k, place in [a, b, c, d, e, f, g, h] { apply(eight[k], place) }
+    for k, place in [a, b, c, d, e, f, g, h] {
+      prove place == place_of(items[at + k]) by { cases k }
+      apply(at + k, eight[k], place)
+    }
+
+    at += 8
   }
 
-  for item in items[whole..] { apply(item, place_of(item)) }
+  for last in whole..items.size { apply(last, items[last], place_of(items[last])) }
 }

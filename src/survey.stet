@@ -2,13 +2,11 @@
 // counts a shard's cells and finds their order, so that the second pass can write them in place.
 import parallel
 import ./batch { Batch }
-import ./cells { Cell, Summand, bounds_of, filled_in_parts, merged }
-import ./keys { Grain }
+import ./cells { Cell, bounds_of, filled_in_parts }
 import ./layout { ForeignKey, Layout }
-import ./marks { Ranks, count_marks, each_placed, mark, rank, ranks_of, words_for }
+import ./marks { count_marks, words_for }
 import ./numbering { Numbering }
-import ./pool { prefetch_next }
-import ./radix { Adder }
+import ./shard { mark_shard, sort_shard, write_shard }
 
 // With more words of marks than this for each item, a shard is sorted instead.
 const max_words_per_item = 2
@@ -26,10 +24,6 @@ internal type Survey {
   marks: List<u64>,
   mark_bounds: List<Int>,
 }
-
-// The total of one cell's packed records, in half the space of a cell. A batch has too few records
-// to overflow it.
-type Sum { number: u32 = 0, records: u32 = 0, amount: Int = 0 }
 
 internal fn Survey.new(batch: Batch, earlier: [Cell]) -> Survey {
   shards = shards_of(batch, earlier)
@@ -69,43 +63,6 @@ fn shards_of(batch: Batch, earlier: [Cell]) -> List<Shard> {
   shards
 }
 
-// Returns false if a key has no number, which only a foreign one can lack.
-simd fn mark_shard(batch: Batch, shard: Int, earlier: [Cell], edit marks: [u64]) -> Bool {
-  each_chunk(batch.packed_chunks(shard), chunk => {
-    each_placed(chunk, item => item.number, (_, number) => mark(edit marks, number))
-  })
-
-  var has_all = mark_items(earlier, batch.packing.numbering, edit marks)
-  each_chunk(batch.wide_chunks(shard), chunk => {
-    has_all &= mark_items(chunk, batch.packing.numbering, edit marks)
-  })
-
-  has_all
-}
-
-simd fn mark_items<T: Summand + Plain>(
-  items: [T],
-  numbering: Numbering,
-  edit marks: [u64],
-) -> Bool {
-  var has_all = true
-  each_placed(
-    items,
-    item => numbering.number(item.cell().key.word),
-    (_, number) => {
-      if number < numbering.size { mark(edit marks, number) } else { has_all = false }
-    },
-  )
-
-  has_all
-}
-
-fn sort_shard(batch: Batch, shard: Int, earlier: [Cell]) -> List<Cell> {
-  var adder = Adder(), cells = List<Cell>()
-  adder.add_up(batch.records(shard), Grain { mask: u64.max_value() }, edit cells)
-  if earlier.is_empty() { cells } else { merged(earlier, cells) }
-}
-
 // How many cells each shard will have.
 internal fn Survey.sizes(self) -> List<Int> {
   @findings.map(finding => match finding {
@@ -124,57 +81,9 @@ internal fn Survey.add_up(self, batch: Batch, earlier: [Cell]) -> List<Cell> {
   filled_in_parts(bounds_of(@sizes()), (at, edit out) => {
     if @findings[at] is :sorted(cells) { return out.copy_from(cells) }
     Shard { number, start, end } = @shards[at]
-    ranks = ranks_of(@marks[@mark_bounds[at]..@mark_bounds[at + 1]])
-    write_packed(batch, number, ranks, edit out)
-    add_items(earlier[start..end], batch.packing.numbering, ranks, edit out)
-    each_chunk(
-      batch.wide_chunks(number),
-      chunk => add_items(chunk, batch.packing.numbering, ranks, edit out),
-    )
+    marks = @marks[@mark_bounds[at]..@mark_bounds[at + 1]]
+    write_shard(batch, number, earlier[start..end], marks, edit out)
   })
-}
-
-// A cell with no packed records gets its key later, from its other items.
-simd fn write_packed(batch: Batch, shard: Int, ranks: [Ranks], edit out: [Cell]) {
-  var sums = List.filled(out.size, Sum {})
-  each_chunk(batch.packed_chunks(shard), chunk => {
-    each_placed(
-      chunk,
-      item => rank(ranks, item.number),
-      (item, place) => {
-        edit sum = sums[place]
-        sum = Sum {
-          number: item.number,
-          records: sum.records + 1,
-          amount: sum.amount + item.amount,
-        }
-      },
-    )
-  })
-
-  for at, sum in sums {
-    out[at] = Cell {
-      key: batch.packing.key(shard, sum.number),
-      records: sum.records,
-      amount: sum.amount,
-    }
-  }
-}
-
-simd fn add_items<T: Summand + Plain>(
-  items: [T],
-  numbering: Numbering,
-  ranks: [Ranks],
-  edit out: [Cell],
-) {
-  each_placed(
-    items,
-    item => rank(ranks, numbering.number(item.cell().key.word)),
-    (item, place) => {
-      out[place].key = item.cell().key
-      out[place].add(item.cell())
-    },
-  )
 }
 
 // Fails with the lowest key that the layout doesn't have, among the cells that `add_up` made.
@@ -189,11 +98,4 @@ internal fn Survey.check(self, layout: Layout, numbering: Numbering, cells: [Cel
       if not layout.has(cell.key) { fail ForeignKey { key: cell.key } }
     }
   })
-}
-
-inline fn each_chunk<T: Plain>(chunks: [[T]], visit: fn([T])) {
-  for at, chunk in chunks {
-    prefetch_next(chunks, at)
-    visit(chunk)
-  }
 }
