@@ -329,7 +329,7 @@ internal fn Batch.records(self, shard: Int) -> List<Record> {
 }
 
 internal fn Batch.clear(edit self) {
-  claim @all_records() == [], @count() == 0, identical(@packing, old @packing)
+  claim @all_records() == [], @count() == 0, @bytes == 0, identical(@packing, old @packing)
 
   for edit hand in @hands {
     hand.packed.clear()

@@ -1,12 +1,16 @@
 // Adds a batch of records to the earlier batches' cells, in two passes over each shard. The survey
 // counts a shard's cells and finds their order, so that the second pass can write them in place.
+part proofs/survey
+
 import parallel
-import ./batch { Batch }
-import ./cells { Cell, bounds_of, filled_in_parts }
+import ./batch { Batch, Packing, shard_has_its_records, word_splits }
+import ./bits { is_within, shift_keeps_order }
+import ./cells { Cell, Record, are_bounds, bounds_of, filled_in_parts }
+import ./figures { Figure, figure_needs_item, is_table, item_is_counted }
+import ./keys { Grain, Key }
 import ./layout { ForeignKey, Layout }
-import ./marks { count_marks, words_for }
-import ./numbering { Numbering }
-import ./shard { mark_shard, sort_shard, write_shard }
+import ./marks { count_marks, marks_below, words_for }
+import ./shard { is_marking, is_shard, is_sum, mark_shard, sort_shard, write_shard }
 
 // With more words of marks than this for each item, a shard is sorted instead.
 const max_words_per_item = 2
@@ -25,7 +29,21 @@ internal type Survey {
   mark_bounds: List<Int>,
 }
 
+// It was made from this batch and these cells.
+internal spec fn Survey.is_of(self, batch: Batch, earlier: [Cell]) -> Bool {
+  are_shards(@shards, batch, earlier)
+    and @findings.size == @shards.size
+    and @mark_bounds.size == @shards.size + 1
+    and are_bounds(@mark_bounds, @marks.size)
+    and every at, finding in @findings {
+      finding.is_of(batch, @shards[at], earlier, @marks[@mark_bounds[at]..@mark_bounds[at + 1]])
+    }
+}
+
 internal fn Survey.new(batch: Batch, earlier: [Cell]) -> Survey {
+  proved require are_in_shards(earlier, batch.packing)
+  claim result.is_of(batch, earlier)
+
   shards = shards_of(batch, earlier)
   words = words_for(batch.packing.numbering.size)
   mark_bounds = bounds_of(shards.map(shard => {
@@ -34,28 +52,49 @@ internal fn Survey.new(batch: Batch, earlier: [Cell]) -> Survey {
   }))
 
   var marks = List.filled(mark_bounds[shards.size], u64(0))
-  findings = parallel.map_parts(edit marks, mark_bounds, (at, edit part) => {
-    Shard { number, start, end } = shards[at]
-    if part.size > 0 and mark_shard(batch, number, earlier[start..end], edit part) {
-      Finding.marked(count_marks(part))
-    } else {
-      Finding.sorted(sort_shard(batch, number, earlier[start..end]))
-    }
-  })
-
+  findings = parallel.map_parts(
+    edit marks,
+    mark_bounds,
+    (at, edit part) => shards[at].survey(batch, earlier, edit part),
+  )
   Survey { shards, findings, marks, mark_bounds }
 }
 
+fn Shard.survey(self, batch: Batch, earlier: [Cell], edit marks: [u64]) -> Finding {
+  proved require @is_of(batch, earlier)
+  claim if every word in old marks { word == 0 } { result.is_of(batch, self, earlier, marks) }
+
+  if marks.size > 0 and mark_shard(batch, @number, earlier[@start..@end], edit marks) {
+    :marked(count_marks(marks))
+  } else {
+    :sorted(sort_shard(batch, @number, earlier[@start..@end]))
+  }
+}
+
 fn shards_of(batch: Batch, earlier: [Cell]) -> List<Shard> {
+  proved require are_in_shards(earlier, batch.packing)
+  claim are_shards(result, batch, earlier)
+
+  shift = batch.packing.shift
+  prove every j in 0..earlier.size {
+    every i in 0..j { earlier[i].key.word >> shift <= earlier[j].key.word >> shift }
+  } by {
+    shift_keeps_order(earlier[i].key.word, earlier[j].key.word, shift)
+  }
+
   var shards = List<Shard>(), start = 0
   for number in 0..batch.packing.shard_count {
+    invariant 0 <= start <= earlier.size,
+      start == earlier.size or earlier[start].key.word >> shift >= number
+    invariant are_in_turn(shards, batch, earlier),
+      comes_next(shards, shards.size, number, start, batch)
+
     var end = start
-    if earlier.get(start) is some(first) and first.key.word >> batch.packing.shift == number {
-      end += earlier[start..].partition_point(
-        cell => cell.key.word >> batch.packing.shift == number
-      )
+    if earlier.get(start) is some(first) and first.key.word >> shift == number {
+      end += earlier[start..].partition_point(cell => cell.key.word >> shift == number)
     }
 
+    prove Shard { number, start, end }.is_of(batch, earlier)
     if end > start or batch.size_of(number) > 0 { shards.push(Shard { number, start, end }) }
     start = end
   }
@@ -64,11 +103,13 @@ fn shards_of(batch: Batch, earlier: [Cell]) -> List<Shard> {
 }
 
 // How many cells each shard will have.
-internal fn Survey.sizes(self) -> List<Int> {
-  @findings.map(finding => match finding {
+internal fn Survey.sizes(self) -> List<Int> { @findings.map(finding => finding.size()) }
+
+fn Finding.size(self) -> Int {
+  match self {
     :marked(size) => size
     :sorted(cells) => cells.size
-  })
+  }
 }
 
 internal fn Survey.is_mostly_sorted(self) -> Bool {
@@ -76,26 +117,75 @@ internal fn Survey.is_mostly_sorted(self) -> Bool {
     > @sizes().sum()
 }
 
-// Takes what the survey was made from.
 internal fn Survey.add_up(self, batch: Batch, earlier: [Cell]) -> List<Cell> {
-  filled_in_parts(bounds_of(@sizes()), (at, edit out) => {
-    if @findings[at] is :sorted(cells) { return out.copy_from(cells) }
-    Shard { number, start, end } = @shards[at]
-    marks = @marks[@mark_bounds[at]..@mark_bounds[at + 1]]
-    write_shard(batch, number, earlier[start..end], marks, edit out)
-  })
+  proved require @is_of(batch, earlier)
+  claim is_sum(
+    result,
+    batch.packing.select(batch.all_records(), 0, batch.packing.shard_count),
+    earlier,
+  )
+  claim @has_made(result, batch.packing)
+
+  bounds = bounds_of(@sizes())
+  cells = filled_in_parts(bounds, (at, edit out) => @write(at, batch, earlier, edit out))
+  prove every at in 0..@shards.size {
+    @shards[at].has_cells(cells[bounds[at]..bounds[at + 1]], batch, earlier)
+  }
+
+  proof shards_join(cells, bounds, @shards, batch, earlier)
+  prove every at in 0..bounds.size { bounds[at] == @bound(at) }
+  cells
+}
+
+fn Survey.write(self, at: Int, batch: Batch, earlier: [Cell], edit out: [Cell]) {
+  proved require @is_of(batch, earlier), 0 <= at < @shards.size
+  claim if out.size == @findings[at].size() {
+    @shards[at].has_cells(out, batch, earlier) and @has_made_shard(at, out, batch.packing)
+  }
+
+  if @findings[at] is :sorted(cells) { return out.copy_from(cells) }
+  Shard { number, start, end } = @shards[at]
+  marks = @marks[@mark_bounds[at]..@mark_bounds[at + 1]]
+  write_shard(batch, number, earlier[start..end], marks, edit out)
 }
 
 // Fails with the lowest key that the layout doesn't have, among the cells that `add_up` made.
-internal fn Survey.check(self, layout: Layout, numbering: Numbering, cells: [Cell])
-    fails ForeignKey {
+internal fn Survey.check(self, layout: Layout, packing: Packing, cells: [Cell]) fails ForeignKey {
+  proved require @has_made(cells, packing), packing.is_for(layout)
+  proved require every cell in cells { cell.key.word <= layout.finest().mask }
+  claim succeeds == every cell in cells { layout.names(cell.key.word) }
+
   bounds = bounds_of(@sizes())
-  parallel.each_index(@shards.size, at => {
-    // An exact numbering has vouched for all but the shard's own bits, which any one cell has.
-    is_vouched_for = numbering.is_exact and @findings[at] is :marked(_)
-    end = if is_vouched_for { bounds[at] + 1 } else { bounds[at + 1] }
-    for cell in cells[bounds[at]..end] {
-      if not layout.has(cell.key) { fail ForeignKey { key: cell.key } }
-    }
+  prove every at in 0..bounds.size { bounds[at] == @bound(at) }
+  foreign = parallel.filled_by(@shards.size, at => {
+    @foreign_key(at, layout, packing, cells[bounds[at]..bounds[at + 1]])
   })
+
+  for at, found in foreign {
+    invariant every i in 0..bounds[at] { layout.names(cells[i].key.word) }
+
+    prove (found is none)
+      == every cell in cells[bounds[at]..bounds[at + 1]] { layout.names(cell.key.word) }
+    if found is some(key) { fail ForeignKey { key } }
+  }
+}
+
+// The first of a shard's keys that the layout doesn't have.
+fn Survey.foreign_key(self, at: Int, layout: Layout, packing: Packing, cells: [Cell]) -> Key? {
+  proved require @has_made_shard(at, cells, packing), packing.is_for(layout)
+  proved require every cell in cells { cell.key.word <= layout.finest().mask }
+  claim (result is none) == every cell in cells { layout.names(cell.key.word) }
+
+  // An exact numbering has vouched for all but the shard's own bits, which any one cell has.
+  if packing.numbering.is_exact
+      and @findings[at] is :marked(_)
+      and layout.has((try cells.first()).key) {
+    prove every cell in cells { layout.names(cell.key.word) } by {
+      shard_is_vouched_for(layout, packing, cells[0].key.word, cell.key.word)
+    }
+
+    return none
+  }
+
+  cells.first_where(cell => not layout.has(cell.key))?.key
 }
