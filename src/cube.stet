@@ -2,10 +2,11 @@
 import ./cells { Total, total_near }
 import ./keys { Grain, Key }
 import ./layout { ForeignKey, LookupError }
-import ./tables { GrainError, Table }
+import ./tables { GrainError, Table, sources_chain }
 
 // The first table is the one that the cube was made from, so it covers all the others.
 pub type Cube { computed: List<Frozen<Table>>, last_split: Split? = none } where computed.size > 0
+  claim every each in @computed { each.comes_from(@computed[0]) }
 
 // What the breakdowns of one table by one classification have in common. Callers tend to go through
 // a table in order, so each search starts where the last breakdown's ended.
@@ -18,7 +19,13 @@ type Split {
   cursors: List<Size> = [0],
 }
 
-pub fn Cube.new(take finest: Table) -> Cube { Cube { computed: [Frozen.of(finest)] } }
+pub spec fn Cube.finest(self) -> Table { @computed[0] }
+
+pub fn Cube.new(take finest: Table) -> Cube {
+  claim identical(result.finest(), finest)
+
+  Cube { computed: [Frozen.of(finest)] }
+}
 
 // The table that `table` would build this grain from: of those that keep all its levels, the one
 // with the fewest cells.
@@ -56,6 +63,9 @@ pub fn Cube.table(edit self, grain: Grain) -> Frozen<Table> fails GrainError {
     result.grain == grain and any each in @computed { identical(each, result) }
   }
 
+  claim if succeeds { result.comes_from(@finest()) }
+  claim identical(@finest(), (old self).finest())
+
   claim before Table.coarsened(source, _) {
     every each in old @computed {
       each.grain != grain and if each.grain.covers(grain) { source.cells.size <= each.cells.size }
@@ -65,6 +75,7 @@ pub fn Cube.table(edit self, grain: Grain) -> Frozen<Table> fails GrainError {
   if @computed.first_where(each => each.grain == grain) is some(known) { return known }
   source = @source_for(grain) else fail :too_fine
   built = Frozen.of(source.coarsened(grain))
+  proof sources_chain(@computed[0], source, built)
   @computed.push(built)
   built
 }
@@ -72,8 +83,28 @@ pub fn Cube.table(edit self, grain: Grain) -> Frozen<Table> fails GrainError {
 // Returns the tables in the order asked for, but builds the finer ones first, so that the coarser
 // ones can come from them.
 pub fn Cube.tables(edit self, grains: [Grain]) -> List<Frozen<Table>> fails GrainError {
-  for grain in grains.sorted_by(grain => -grain.mask.count_ones()) { _ = @table(grain) }
-  grains.map(grain => @table(grain))
+  claim if succeeds {
+    result.size == grains.size
+      and every at, each in result { each.grain == grains[at] and each.comes_from(@finest()) }
+  }
+
+  claim identical(@finest(), (old self).finest())
+
+  for grain in grains.sorted_by(grain => -grain.mask.count_ones()) {
+    invariant identical(@finest(), (old self).finest())
+
+    _ = @table(grain)
+  }
+
+  var found = List<Frozen<Table>>()
+  for done, grain in grains {
+    invariant identical(@finest(), (old self).finest()), found.size == done
+    invariant every at, each in found { each.grain == grains[at] and each.comes_from(@finest()) }
+
+    found.push(@table(grain))
+  }
+
+  found
 }
 
 pub data Child { code: Text, key: Key, total: Total }

@@ -14,7 +14,8 @@ import ./radix { Adder, varying_bits }
 // The most cells that one core adds up at a time, which take 1 MB and so stay in its cache.
 const default_piece_size = 1 << 15
 
-internal fn rolled_up(
+// Without `inline`, the prover proves this by itself, but reports a gap in Stet for the package.
+internal inline fn rolled_up(
   cells: [Cell],
   grain: Grain,
   piece_size: Size = default_piece_size,

@@ -1,5 +1,37 @@
 // The rules in NOTES.md that compare several calls. Each is proved of the package's real functions.
+import ./figures { is_table_of, is_total_of, table_is_unique }
+import ./keys { Grain, Key }
 import ./layout { Layout, depth_in, digits_differ, masked_field, packs, words_agree }
+import ./tables { Table }
+import ./tally { Tally }
+
+// A table is the same whichever finer table it came from, and however that one was made.
+pub proof fn table_ignores_its_source(finest: Table, a: Table, b: Table, grain: Grain) {
+  require a.comes_from(finest), b.comes_from(finest)
+
+  claim if a.coarsened(grain) returns first { first.comes_from(finest) }
+  claim if a.coarsened(grain) returns first and b.coarsened(grain) returns second {
+    first.cells == second.cells
+  }
+
+  if a.coarsened(grain) returns first and b.coarsened(grain) returns second {
+    table_is_unique(first.cells, second.cells, grain)
+  }
+}
+
+// In every table, a cell's total is that of the records which were added with a key that falls in
+// it.
+pub proof fn record_is_counted_once(tally: Tally, built: Table, key: Key) {
+  claim if tally.finish() returns finest and built.comes_from(finest) {
+    is_table_of(built.cells, tally.added, built.grain)
+      and is_total_of(
+        built.total(key),
+        tally.added,
+        built.grain.mask,
+        key.coarsened(built.grain).word,
+      )
+  }
+}
 
 // Different codes never share a key.
 pub proof fn codes_have_their_own_key(layout: Layout, a: [Str], b: [Str]) {

@@ -1,8 +1,9 @@
 // The totals at one grain.
 import ./cells { Cell, Total }
 import ./dense_rollup { rolled_up_densely }
+import ./figures { is_table, is_table_of, is_total_of, key_is_shared, lookup_is_total }
 import ./keys { Grain, Key }
-import ./layout { ForeignKey, Layout }
+import ./layout { ForeignKey, Layout, masked_key_is_named, span_is_apart }
 import ./rollup { rolled_up }
 
 pub type Table {
@@ -12,6 +13,8 @@ pub type Table {
   // its siblings.
   pub readonly cells: List<Cell>,
 }
+  claim is_table(@cells, @grain), @layout.has_grain(@grain)
+  claim every cell in @cells { @layout.names(cell.key.word) }
 
 pub type GrainError = too_fine | no_finer_level | foreign
 
@@ -45,16 +48,27 @@ Label is Shown {
   }
 }
 
-internal fn Table.new(take layout: Frozen<Layout>, grain: Grain, take cells: List<Cell>) -> Table {
-  Table { layout, grain, cells }
+internal fn Table.finest(take layout: Frozen<Layout>, take cells: List<Cell>) -> Table {
+  proved require is_table(cells, layout.finest()),
+    every cell in cells { layout.names(cell.key.word) }
+
+  prove every at, axis in layout.axes { layout.finest().mask & axis.span == axis.span } by {
+    span_is_apart(layout, at)
+  }
+
+  Table { grain: layout.finest(), layout, cells }
 }
 
 // The total of the cell that a record with this key falls in. So in a table of districts, a
 // province's key finds only that province's unspecified share.
 pub fn Table.total(self, key: Key) -> Total {
+  claim is_total_of(result, @cells, @grain.mask, key.coarsened(@grain).word)
+
   wanted = key.coarsened(@grain)
   at = @cells.partition_point(cell => cell.key.word < wanted.word)
-  if @cells.get(at) is some(cell) and cell.key == wanted { cell.total() } else { Total {} }
+  total = if @cells.get(at) is some(cell) and cell.key == wanted { cell.total() } else { Total {} }
+  proof lookup_is_total(total, @cells, @cells, @grain, wanted)
+  total
 }
 
 // Names the cell that a key falls in, with a label for each classification.
@@ -78,10 +92,33 @@ pub fn Table.labels(self, key: Key) -> List<Label> fails ForeignKey {
   labels
 }
 
+// It's the one table that the source's cells add up to at its grain.
+pub spec fn Table.comes_from(self, source: Table) -> Bool {
+  identical(@layout, source.layout)
+    and source.grain.covers(@grain)
+    and is_table_of(@cells, source.cells, @grain)
+}
+
+internal proof fn sources_chain(first: Table, second: Table, third: Table) {
+  require second.comes_from(first), third.comes_from(second)
+
+  claim third.comes_from(first)
+}
+
 // Adds this table up into a coarser one.
 pub fn Table.coarsened(self, grain: Grain) -> Table fails GrainError {
+  claim succeeds == (@layout.has_grain(grain) and @grain.covers(grain))
+  claim if succeeds { result.grain == grain and result.comes_from(self) }
+
   if not @layout.has_grain(grain) { fail :foreign }
   if not @grain.covers(grain) { fail :too_fine }
   cells = rolled_up_densely(@layout, @cells, @grain, grain) else rolled_up(@cells, grain)
+  prove every at, cell in cells { @layout.names(cell.key.word) } by {
+    key_is_shared(cells, @cells, grain, at)
+    prove every each in @cells { @layout.names(each.key.word & grain.mask) } by {
+      masked_key_is_named(@layout, each.key.word, grain)
+    }
+  }
+
   Table { layout: @layout, grain, cells }
 }

@@ -123,5 +123,5 @@ pub fn Tally.finish(take self) -> Table fails ForeignKey {
   proof sum_has_every_record(cells, @added, @batch, @cells, @max_word)
   proof table_has_its_records_keys(cells, @added, @layout)
   survey.check(@layout, @batch.packing, cells)
-  Table(@layout, @layout.finest(), cells)
+  Table.finest(@layout, cells)
 }
