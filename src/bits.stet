@@ -70,3 +70,21 @@ internal proof fn shift_keeps_order(a: u64, b: u64, shift: Int) {
 
   claim if a <= b { a >> shift <= b >> shift } by { cases shift }
 }
+
+internal proof fn halves_agree(a: u64, b: u64, mask: u64) {
+  require a & mask == b & mask, a & ~mask == b & ~mask
+
+  claim a == b
+}
+
+internal proof fn mask_is_squeezed(mask: u64, a: u64, b: u64) {
+  require is_within(mask, a), is_within(mask, b), is_within(a & b, mask)
+
+  claim a & b == mask
+}
+
+internal proof fn union_is_within(word: u64, a: u64, b: u64, mask: u64) {
+  claim if is_within(word, a | b) and is_within(a, mask) and is_within(b, mask) {
+    is_within(word, mask)
+  }
+}

@@ -1,12 +1,21 @@
 // Keeps the tables that have been computed, and builds each new one from the smallest that will do.
-import ./cells { Total, total_near }
+part proofs/cube
+
+import ./bits { halves_agree, is_within, union_is_within }
+import ./cells { Cell, Total }
+import ./classification { Node }
+import ./figures { Figure, is_total_of }
 import ./keys { Grain, Key }
-import ./layout { ForeignKey, LookupError }
-import ./tables { GrainError, Table, sources_chain }
+import ./layout {
+  Axis, ForeignKey, Layout, LookupError, digits_differ, digits_fit, masked_field, masks_grow,
+  one_axis_changes,
+}
+import ./tables { GrainError, Table, sources_chain, sources_meet }
 
 // The first table is the one that the cube was made from, so it covers all the others.
 pub type Cube { computed: List<Frozen<Table>>, last_split: Split? = none } where computed.size > 0
   claim every each in @computed { each.comes_from(@computed[0]) }
+  claim if @last_split is some(split) { split.comes_from(@computed[0]) }
 
 // What the breakdowns of one table by one classification have in common. Callers tend to go through
 // a table in order, so each search starts where the last breakdown's ended.
@@ -18,6 +27,10 @@ type Split {
   // One for each digit, so the unspecified share's is first.
   cursors: List<Size> = [0],
 }
+  claim @parents.comes_from(@children), @axis < @parents.layout.axes.size
+  claim any level in 0..@parents.layout.axes[@axis].depth_masks.size {
+    @parents.layout.axes[@axis].adds_level(@parents.grain, @children.grain, level)
+  }
 
 pub spec fn Cube.finest(self) -> Table { @computed[0] }
 
@@ -121,10 +134,36 @@ pub data Breakdown {
   grain: Grain,
 }
 
+pub spec fn Breakdown.adds_up(self) -> Bool {
+  @unspecified.records + @children.sum(child => child.total.records) == @parent.records
+    and @unspecified.amount + @children.sum(child => child.total.amount) == @parent.amount
+}
+
+// Each of its totals is that of the source's cells which fall under the same key.
+pub spec fn Breakdown.is_read_from(self, source: Table, grain: Grain, key: Key) -> Bool {
+  word = key.coarsened(grain).word
+  is_total_of(@parent, source.cells, grain.mask, word)
+    and (@unspecified == Total {} or is_total_of(@unspecified, source.cells, @grain.mask, word))
+    and every child in @children {
+      child.key.word & grain.mask == word
+        and is_total_of(child.total, source.cells, @grain.mask, child.key.word)
+    }
+}
+
 // Splits the cell that a key falls in at this grain by the next level of one classification. The
 // unspecified share is counted from its own records, and isn't just what's left over.
 pub fn Cube.breakdown(edit self, grain: Grain, key: Key, classification: Str) -> Breakdown
     fails GrainError | LookupError | ForeignKey {
+  claim if succeeds {
+    result.adds_up() and result.is_read_from(@finest(), grain, key)
+  }
+
+  claim identical(@finest(), (old self).finest())
+  claim if can_split((old self).finest(), grain, classification)
+      and @finest().layout.names(key.word) {
+    succeeds
+  }
+
   if not @computed[0].layout.has(key) { fail ForeignKey { key } }
   if edit @last_split is some(split) and split.is_for(grain, classification) {
     return split.breakdown(key)
@@ -136,12 +175,61 @@ pub fn Cube.breakdown(edit self, grain: Grain, key: Key, classification: Str) ->
   breakdown
 }
 
+// The table has the grain, and every level of the classification, of which the grain lacks one.
+pub spec fn can_split(finest: Table, grain: Grain, classification: Str) -> Bool {
+  finest.layout.has_grain(grain) and finest.grain.covers(grain) and any axis in finest.layout.axes {
+    axis.tree.name == classification
+      and is_within(axis.span, finest.grain.mask)
+      and not is_within(axis.span, grain.mask)
+  }
+}
+
 fn Cube.split(edit self, grain: Grain, classification: Str) -> Split
     fails GrainError | LookupError {
-  layout = copy @computed[0].layout
-  axis = layout.axis_position(classification)
-  children = @table(layout.axes[axis].one_finer(grain) else fail GrainError.no_finer_level)
-  Split { axis, parents: @table(grain), children }
+  claim if succeeds {
+    result.comes_from(@finest()) and result.is_for(grain, classification)
+  }
+
+  claim identical(@finest(), (old self).finest())
+  claim if can_split((old self).finest(), grain, classification) { succeeds }
+
+  (axis, finer) = next_grain(@computed[0], grain, classification)
+  children = @table(finer)
+  parents = @table(grain)
+  proof sources_meet(@computed[0], children, parents)
+  Split { axis, parents, children }
+}
+
+// Returns the classification's position, and the grain that keeps one more of its levels.
+fn next_grain(finest: Table, grain: Grain, classification: Str) -> (Size, Grain)
+    fails GrainError | LookupError {
+  claim if can_split(finest, grain, classification) {
+    succeeds and finest.layout.has_grain(result.1) and finest.grain.covers(result.1)
+  }
+
+  claim if succeeds {
+    finest.layout.axes.get(result.0) is some(axis)
+      and axis.tree.name == classification
+      and result.1.covers(grain)
+      and if finest.layout.has_grain(grain) {
+        any level in 0..axis.depth_masks.size { axis.adds_level(grain, result.1, level) }
+      }
+  }
+
+  layout = finest.layout
+  at = layout.axis_position(classification)
+  axis = layout.axes[at]
+  finer = axis.one_finer(grain) else fail GrainError.no_finer_level
+  prove every level in 0..axis.depth_masks.size {
+    if layout.has_grain(grain) and axis.adds_level(grain, finer, level) {
+      layout.has_grain(finer) and is_within(finer.mask, grain.mask | axis.span)
+    }
+  } by {
+    finer_grain_is_whole(layout, at, grain, finer, level)
+  }
+
+  proof union_is_within(finer.mask, grain.mask, axis.span, finest.grain.mask)
+  (at, finer)
 }
 
 fn Split.is_for(self, grain: Grain, classification: Str) -> Bool {
@@ -149,27 +237,54 @@ fn Split.is_for(self, grain: Grain, classification: Str) -> Bool {
 }
 
 fn Split.breakdown(edit self, key: Key) -> Breakdown {
+  claim identical(@parents, old @parents), identical(@children, old @children)
+  claim result.adds_up(),
+    result.is_read_from(@children, @parents.grain, key),
+    result.grain == @children.grain
+
   axis = @parents.layout.axes[@axis]
-  (cells, grain) = (@children.cells[..], @children.grain)
+  grain = @children.grain
   parent_key = key.coarsened(@parents.grain)
-  parent = total_near(@parents.cells, parent_key, edit @parent_cursor)
-  own = total_near(cells, parent_key, edit @cursors[0])
-  node = axis.node_of(parent_key)
-  if node.child_count == 0 {
-    itself = Child { code: node.code, key: parent_key, total: own }
-    return Breakdown { parent, children: [itself], unspecified: Total {}, grain }
-  }
+  parent = @parents.total_near(parent_key, edit @parent_cursor)
+  own = @children.total_near(parent_key, edit @cursors[0])
+  position = axis.position_of(parent_key) else panic("the layout has the key")
+  node = axis.tree.nodes[position]
 
   // If the grain already divides the node, then this cell is its unspecified share, which stays so.
   child_count = if axis.divides(node, @parents.grain) { 0 } else { node.child_count }
-  @cursors.grow_to(child_count + 1, 0)
-  edit cursors = @cursors[1..]
-  children = List.filled_by(child_count, child => {
-    at = node.first_child + child
-    child_key = parent_key.coded(axis.code_at(at))
-    total = total_near(cells, child_key, edit cursors[child])
-    Child { code: axis.tree.nodes[at].code, key: child_key, total }
-  })
+  spec words = family_of(axis, position, parent_key, child_count)
+  proof family_is_whole(old self, position, parent_key, child_count)
+  if node.child_count == 0 {
+    itself = Child { code: node.code, key: parent_key, total: own }
+    proof totals_add_up(parent, own, [], @children, @parents.grain, words)
+    return Breakdown { parent, children: [itself], unspecified: Total {}, grain }
+  }
 
+  @cursors.grow_to(child_count + 1, 0)
+  children = children_of(axis, node, parent_key, @children, edit @cursors[1..child_count + 1])
+  proof totals_add_up(parent, own, children, @children, @parents.grain, words)
   Breakdown { parent, children, unspecified: own, grain }
+}
+
+// Looks up one of the node's children for each cursor.
+inline fn children_of(
+  axis: Axis,
+  node: Node,
+  parent_key: Key,
+  source: Table,
+  edit cursors: [Size],
+) -> List<Child> {
+  claim result.size == cursors.size
+  claim every at, child in result {
+    child.key.word == child_word(axis, parent_key, node.first_child + at)
+      and axis.has_digits(child.code, child.key.word & axis.span)
+      and is_total_of(child.total, source.cells, source.grain.mask, child.key.word)
+  }
+
+  List.filled_by(cursors.size, child => {
+    at = node.first_child + child
+    key = parent_key.coded(axis.code_at(at))
+    total = source.total_near(key, edit cursors[child])
+    Child { code: axis.tree.nodes[at].code, key, total }
+  })
 }

@@ -2,7 +2,8 @@
 part proofs/digits, proofs/layout
 
 import ./bits {
-  above_is_apart, are_increasing, fields_join, is_above, is_within, mask_twice, pairs_order,
+  above_is_apart, are_increasing, fields_join, is_above, is_within, mask_is_squeezed, mask_twice,
+  pairs_order,
 }
 import ./classification { Classification, Node, digit_width }
 import ./code_index { CodeIndex, short_code_is_listed }
@@ -249,7 +250,7 @@ fn Axis.digits_in_tree(self, code: Str) -> u64 fails LookupError {
 }
 
 // The node that a key's digits name, if they name one.
-inline fn Axis.position_of(self, key: Key) -> Size? {
+internal inline fn Axis.position_of(self, key: Key) -> Size? {
   claim if result is some(at) { @digits.get(at) == key.word & @span } else { not @names(key.word) }
 
   if @by_digits.get(~(key.word & @span)) is some(at) { Int(at) } else { @follow_digits(key) }
@@ -286,10 +287,37 @@ internal fn Axis.divides(self, node: Node, grain: Grain) -> Bool {
   node.child_count > 0 and grain.covers(Grain { mask: @depth_masks[node.depth + 1] })
 }
 
+// The finer grain keeps this level of the classification, and the coarser one stops just above it.
+internal spec fn Axis.adds_level(self, coarse: Grain, fine: Grain, level: Int) -> Bool {
+  0 <= level < @depth_masks.size - 1
+    and coarse.mask & @span == @depth_masks[level]
+    and fine.mask == coarse.mask | @depth_masks[level + 1]
+}
+
 // The grain that keeps one more level of this classification, if there is one.
 internal fn Axis.one_finer(self, grain: Grain) -> Grain? {
-  next = try @depth_masks.first_where(mask => not grain.covers(Grain { mask }))
-  Grain { mask: grain.mask | next }
+  claim (result is none) == is_within(@span, grain.mask)
+  claim if result is some(finer) { finer.covers(grain) }
+  claim if result is some(finer) and @depth_masks.has(grain.mask & @span) {
+    any level in 0..@depth_masks.size { @adds_level(grain, finer, level) }
+  }
+
+  prove every depth, mask in @depth_masks { is_within(mask, @span) and @depth_masks[0] == 0 } by {
+    masks_grow(self, 0, depth)
+  }
+
+  next = try @depth_masks.find_where(mask => not grain.covers(Grain { mask }))
+  finer = Grain { mask: grain.mask | @depth_masks[next] }
+  proof if @depth_masks.find(grain.mask & @span) is some(kept) {
+    if next <= kept { masks_grow(self, next, kept) } else { masks_grow(self, kept, next - 1) }
+    prove kept < next,
+      is_within(@depth_masks[next - 1], grain.mask),
+      is_within(@depth_masks[next - 1], @span)
+    mask_is_squeezed(@depth_masks[next - 1], grain.mask, @span)
+    prove @adds_level(grain, finer, next - 1)
+  }
+
+  finer
 }
 
 internal fn Axis.code_at(self, position: Size) -> Code {

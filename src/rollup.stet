@@ -9,13 +9,12 @@ import ./figures {
   tables_join,
 }
 import ./keys { Grain }
-import ./radix { Adder, varying_bits }
+import ./radix { Adder, vary_within, varying_bits }
 
 // The most cells that one core adds up at a time, which take 1 MB and so stay in its cache.
 const default_piece_size = 1 << 15
 
-// Without `inline`, the prover proves this by itself, but reports a gap in Stet for the package.
-internal inline fn rolled_up(
+internal fn rolled_up(
   cells: [Cell],
   grain: Grain,
   piece_size: Size = default_piece_size,
@@ -30,8 +29,10 @@ internal inline fn rolled_up(
 // Splits the cells where the highest bit that differs among them changes. If the grain keeps that
 // bit, one side's results all come before the other's.
 fn in_pieces(cells: [Cell], grain: Grain, piece_size: Size) -> List<List<Cell>> {
-  proved require is_ascending(cells), have_records(cells), piece_size > 0
-  claim is_table_of(result.flat_map(piece => piece), cells, grain)
+  // This isn't a `proved require`, as the prover can't follow one through a parallel recursion.
+  spec is_ready = is_table(cells, Grain.whole()) and piece_size > 0
+
+  claim if is_ready { is_table_of(result.flat_map(piece => piece), cells, grain) }
 
   if cells.size <= piece_size { return [add_up_piece(cells, grain)] }
 
@@ -44,8 +45,8 @@ fn in_pieces(cells: [Cell], grain: Grain, piece_size: Size) -> List<List<Cell>> 
     () => in_pieces(cells[cut..], grain, piece_size),
   )
 
-  proof halves_are_apart(cells, grain, bit, cut)
-  proof if grain.mask & bit != 0 {
+  proof if is_ready { halves_are_apart(cells, grain, bit, cut) }
+  proof if is_ready and grain.mask & bit != 0 {
     tables_join(
       low.flat_map(piece => piece),
       cells[..cut],
@@ -62,54 +63,54 @@ fn in_pieces(cells: [Cell], grain: Grain, piece_size: Size) -> List<List<Cell>> 
 // Masking leaves the bits above the highest one that it drops in order. So only a run of cells that
 // agree in those has to be sorted again.
 fn add_up_piece(cells: [Cell], grain: Grain) -> List<Cell> {
-  proved require is_ascending(cells), have_records(cells)
-  claim is_table_of(result, cells, grain)
+  spec is_ready = is_table(cells, Grain.whole())
+
+  claim if is_ready { is_table_of(result, cells, grain) }
 
   varying = varying_bits(cells)
-  dropped = varying & ~grain.mask
-  unordered = up_to_highest(dropped)
-  prove every j in 0..cells.size {
-    every i in 0..j {
-      stay_in_order(cells[i].key.word, cells[j].key.word, grain, varying, unordered)
-    }
-  } by {
-    masking_keeps_order(cells[i].key.word, cells[j].key.word, grain, varying, unordered)
-  }
-
+  unordered = up_to_highest(varying & ~grain.mask)
+  proof if is_ready { masked_cells_stay_in_order(cells, grain, varying, unordered) }
   if (varying & grain.mask & unordered) == 0 { return add_up_neighbors(cells, grain) }
+  if cells.any(cell => cell.records <= 0) { panic("each of a table's cells has records") }
 
   var adder = Adder(), out = List<Cell>(), start = 0
   for at, cell in cells {
-    invariant 0 <= start <= at, is_table_of(out, cells[..start], grain)
-    invariant every i in start..at {
-      is_within(cells[i].key.word ^ cells[start].key.word, unordered)
-    }
+    invariant 0 <= start <= at,
+      every i in start..at {
+        is_within(cells[i].key.word ^ cells[start].key.word, unordered)
+      }
 
-    invariant is_boundary(cells, start, grain)
+    invariant if is_ready {
+      is_table_of(out, cells[..start], grain) and is_boundary(cells, start, grain)
+    }
 
     if ((cell.key.word ^ cells[start].key.word) & ~unordered) != 0 {
       spec before = out
       adder.add_up(cells[start..at], grain, edit out)
-      proof table_grows(before, out, cells, start, at, grain)
-      proof run_ends(cells, at, grain, varying, unordered)
+      proof if is_ready {
+        table_grows(before, out, cells, start, at, grain)
+        run_ends(cells, at, grain, varying, unordered)
+      }
+
       start = at
     }
   }
 
   spec before = out
   adder.add_up(cells[start..], grain, edit out)
-  proof table_grows(before, out, cells, start, cells.size, grain)
+  proof if is_ready { table_grows(before, out, cells, start, cells.size, grain) }
   out
 }
 
 // For cells that are still in order once they're masked.
 fn add_up_neighbors(cells: [Cell], grain: Grain) -> List<Cell> {
-  proved require is_in_order(cells, grain), have_records(cells)
-  claim is_table_of(result, cells, grain)
+  spec is_ready = is_in_order(cells, grain) and have_records(cells)
+
+  claim if is_ready { is_table_of(result, cells, grain) }
 
   var out = List<Cell>()
   for at, cell in cells {
-    invariant is_table(out, grain)
+    invariant if is_ready { is_table(out, grain) }
     invariant agree(out, cells[..at], grain)
     invariant if out.last() is some(last) {
       at > 0 and last.key == cells[at - 1].key.coarsened(grain)

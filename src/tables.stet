@@ -1,5 +1,5 @@
 // The totals at one grain.
-import ./cells { Cell, Total }
+import ./cells { Cell, Total, total_near }
 import ./dense_rollup { rolled_up_densely }
 import ./figures { is_table, is_table_of, is_total_of, key_is_shared, lookup_is_total }
 import ./keys { Grain, Key }
@@ -71,6 +71,15 @@ pub fn Table.total(self, key: Key) -> Total {
   total
 }
 
+// Takes a key of this table's own grain, and a cursor that makes a search in order quick.
+internal inline fn Table.total_near(self, key: Key, edit cursor: Size) -> Total {
+  claim is_total_of(result, @cells, @grain.mask, key.word)
+
+  total = total_near(@cells, key, edit cursor)
+  proof lookup_is_total(total, @cells, @cells, @grain, key)
+  total
+}
+
 // Names the cell that a key falls in, with a label for each classification.
 pub fn Table.labels(self, key: Key) -> List<Label> fails ForeignKey {
   if not @layout.has(key) { fail ForeignKey { key } }
@@ -103,6 +112,12 @@ internal proof fn sources_chain(first: Table, second: Table, third: Table) {
   require second.comes_from(first), third.comes_from(second)
 
   claim third.comes_from(first)
+}
+
+internal proof fn sources_meet(source: Table, finer: Table, coarser: Table) {
+  require finer.comes_from(source), coarser.comes_from(source), finer.grain.covers(coarser.grain)
+
+  claim coarser.comes_from(finer)
 }
 
 // Adds this table up into a coarser one.

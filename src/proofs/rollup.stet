@@ -42,15 +42,33 @@ proof fn masking_keeps_order(a: u64, b: u64, grain: Grain, varying: u64, unorder
   claim stay_in_order(a, b, grain, varying, unordered) by bits
 }
 
-proof fn run_ends(cells: [Cell], at: Int, grain: Grain, varying: u64, unordered: u64) {
-  require every j in 0..cells.size {
+spec fn all_stay_in_order(cells: [Cell], grain: Grain, varying: u64, unordered: u64) -> Bool {
+  every j in 0..cells.size {
     every i in 0..j {
       stay_in_order(cells[i].key.word, cells[j].key.word, grain, varying, unordered)
     }
   }
+}
 
-  require 0 < at < cells.size,
-    cells[at - 1].key.word & ~unordered != cells[at].key.word & ~unordered
+proof fn masked_cells_stay_in_order(cells: [Cell], grain: Grain, varying: u64, unordered: u64) {
+  require is_ascending(cells),
+    vary_within(cells, varying),
+    unordered == up_to_highest(varying & ~grain.mask)
+
+  claim all_stay_in_order(cells, grain, varying, unordered)
+
+  prove every j in 0..cells.size {
+    every i in 0..j {
+      stay_in_order(cells[i].key.word, cells[j].key.word, grain, varying, unordered)
+    }
+  } by {
+    masking_keeps_order(cells[i].key.word, cells[j].key.word, grain, varying, unordered)
+  }
+}
+
+proof fn run_ends(cells: [Cell], at: Int, grain: Grain, varying: u64, unordered: u64) {
+  require all_stay_in_order(cells, grain, varying, unordered), 0 < at < cells.size
+  require cells[at - 1].key.word & ~unordered != cells[at].key.word & ~unordered
 
   claim is_boundary(cells, at, grain)
 }
