@@ -11,6 +11,8 @@ import ./layout { Layout }
 import ./numbering { Numbering, pattern_undoes_number }
 import ./pool { Pool, block_size, list_in, max_items, max_lists, prefetch_next }
 
+must only panic explicitly
+
 // How many cores can deal records at once.
 const hand_count = 4
 
@@ -45,6 +47,7 @@ internal type Packing {
   internal readonly shard_count: Int where 1 <= it <= max_lists,
   internal readonly numbering: Numbering,
 }
+  claim (@shard_count - 1) << @shift <= u64.max_value()
   claim @numbering.size == 0 or @numbering.mask() == (u64(1) << @shift) - 1
 
 internal type Batch {
@@ -52,9 +55,9 @@ internal type Batch {
   hands: List<Hand> = [],
   internal readonly bytes: Int = 0,
 }
-  claim every hand in @hands { hand.is_dealt_by(@packing) }
+  claim @hands.size <= hand_count, every hand in @hands { hand.is_dealt_by(@packing) }
   // So its counts and positions fit in 32 bits.
-  claim @count() <= max_items, packed_bytes * @count() <= @bytes
+  claim @count() <= max_items, packed_bytes * @count() <= @bytes <= 2 * packed_bytes * @count()
 
 internal spec fn Batch.all_records(self) -> [Record] { records_of(@hands, @packing) }
 
@@ -92,20 +95,28 @@ internal spec fn Batch.records_in(self, shard: Int) -> [Record] {
   @packing.all_unpacked(shard, @packed_in(shard)) + @wide_in(shard)
 }
 
+internal spec fn is_shard_shift(shift: Int, layout: Layout) -> Bool {
+  0 <= shift < 64 and 0 <= layout.bits - shift <= max_shard_bits
+}
+
 internal fn Batch.new(layout: Layout, shift: Int) -> Batch {
+  proved require is_shard_shift(shift, layout)
   claim result.packing.is_for(layout) by { cases shift }
   claim result.all_records() == [], result.count() == 0
 
   shard_count = 1 << (layout.bits - shift)
+  prove (shard_count - 1) << shift <= u64.max_value() by { cases shift }
   Batch { packing: Packing { shift, shard_count, numbering: Numbering.empty() } }
 }
 
 // Chooses where shards end. That's between levels, and between classifications if it can be.
 internal fn shard_shift(layout: Layout) -> Int {
+  claim is_shard_shift(result, layout)
+
   var shift = max(layout.bits - min_shard_bits, 0), above: u64 = 0
   for axis in layout.axes {
     for mask in axis.depth_masks {
-      bits = (above | mask).count_ones()
+      bits = layout.bits - min((above | mask).trailing_zeros(), layout.bits)
       if bits > max_shard_bits or layout.pattern_count(above | mask) > max_used_shards {
         return shift
       }
@@ -149,9 +160,10 @@ internal fn Batch.deal(edit self, layout: Layout, records: [Record]) {
 
 fn add_hands(edit hands: List<Hand>, count: Int, packing: Packing) {
   proved require every hand in hands { hand.is_dealt_by(packing) }
-  claim hands.size >= count, have_dealt(old hands, hands, [], packing)
+  claim hands.size == max(old hands.size, count), have_dealt(old hands, hands, [], packing)
 
   while hands.size < count {
+    invariant old hands.size <= hands.size <= max(old hands.size, count)
     invariant have_dealt(old hands, hands, [], packing)
 
     hands.push(Hand { packed: Pool(packing.shard_count), wide: Pool(packing.shard_count) })
@@ -160,18 +172,19 @@ fn add_hands(edit hands: List<Hand>, count: Int, packing: Packing) {
 
 // Gives each hand a share of the records, and returns how many couldn't be packed.
 fn deal_shares(edit hands: [Hand], records: [Record], share: Size, packing: Packing) -> Int {
-  require share > 0
+  require share > 0, hands.size <= hand_count
   proved require records.size.ceil_div(share) <= hands.size,
     every hand in hands { hand.is_dealt_by(packing) }
   proved require hands.sum(hand => hand.count()) + records.size <= max_items
   proved require every record in records { record.key.word >> packing.shift < packing.shard_count }
-  claim result >= 0, have_dealt(old hands, hands, records, packing)
+  claim 0 <= result <= records.size, have_dealt(old hands, hands, records, packing)
 
   cuts = List.filled_by(hands.size + 1, at => min(at * share, records.size))
   prove are_bounds(cuts, records.size)
   prove every hand in hands { hand.count() + records.size <= max_items }
   var wide_counts = List<Size>.filled(hands.size, 0)
   parallel.each_index(hands.size, at => {
+    invariant every each in 0..at { wide_counts[each] <= cuts[each + 1] - cuts[each] }
     invariant every each in at..hands.size { identical(hands[each], (old hands)[each]) }
     invariant every each in 0..at {
       hands[each].has_dealt((old hands)[each], records[cuts[each]..cuts[each + 1]], packing)
@@ -181,12 +194,20 @@ fn deal_shares(edit hands: [Hand], records: [Record], share: Size, packing: Pack
   })
 
   proof shares_add_up(old hands, hands, records, cuts, packing, hands.size)
-  wide_counts.sum(count => Int(count))
+  var wide_count = 0
+  for at, count in wide_counts {
+    invariant 0 <= wide_count <= cuts[at]
+
+    wide_count += count
+  }
+
+  wide_count
 }
 
 // Returns how many records couldn't be packed.
 simd fn Hand.deal(edit self, records: [Record], packing: Packing) -> Size {
   proved require @can_take(records, packing)
+  claim result <= records.size
   claim @has_dealt(old self, records, packing)
 
   // The hands are side by side, so cores that changed them in place would fight over cache lines.
@@ -249,12 +270,13 @@ inline fn pack(records: [Record], packing: Packing, edit items: [Packed]) -> Boo
   true
 }
 
-internal fn Batch.size_of(self, shard: Int) -> Int {
+internal fn Batch.size_of(self, shard: Int) -> Size {
   proved require 0 <= shard < @packing.shard_count
   claim result == @records_in(shard).size
 
   var size = 0
   for at, hand in @hands {
+    invariant size <= at << 33
     invariant size == packed_in(@hands[..at], shard).size + wide_in(@hands[..at], shard).size
 
     size += hand.packed.size_of(shard) + hand.wide.size_of(shard)
@@ -292,6 +314,7 @@ internal fn Batch.wide_chunks(self, shard: Int) -> List<[Record]> {
 }
 
 internal inline fn Packing.key(self, shard: Int, number: u32) -> Key {
+  proved require 0 <= shard < @shard_count, @numbering.has_pattern(number)
   claim result == @unpacked(shard, Packed { number, amount: 0 }).key
 
   Key { word: (u64(shard) << @shift) | @numbering.pattern(number) }
@@ -304,6 +327,11 @@ internal fn Batch.records(self, shard: Int) -> List<Record> {
   var records = List<Record>()
   records.reserve_exact(@size_of(shard))
   packed = @packed_chunks(shard)
+  proof shard_has_its_records(self, shard)
+  prove every chunk in packed {
+    every item in chunk { @packing.fits(shard, item) }
+  }
+
   for at, chunk in packed {
     invariant records == @packing.all_unpacked(shard, packed[..at].flat_map(each => each))
 

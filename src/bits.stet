@@ -88,3 +88,10 @@ internal proof fn union_is_within(word: u64, a: u64, b: u64, mask: u64) {
     is_within(word, mask)
   }
 }
+
+// How many bits there are from the word's lowest to its highest.
+internal fn width_of(word: u64) -> Int {
+  claim 0 <= result <= 64
+
+  if word == 0 { 0 } else { word.bit_width() - word.trailing_zeros() }
+}

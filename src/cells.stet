@@ -187,11 +187,18 @@ internal spec fn are_bounds(bounds: [Int], size: Int) -> Bool {
 
 // Where each part starts, and then where the last one ends.
 internal fn bounds_of(sizes: [Int]) -> List<Int> {
-  claim result.size == sizes.size + 1, result[0] == 0
+  proved require every size in sizes { size >= 0 }
+  claim result.size == sizes.size + 1,
+    result[sizes.size] <= 1 << 56,
+    are_bounds(result, result[sizes.size])
   claim every at in 0..sizes.size { result[at + 1] == result[at] + sizes[at] }
-  claim if every size in sizes { size >= 0 } { are_bounds(result, result[sizes.size]) }
 
   var bounds: List<Int> = [0]
-  for at, size in sizes { bounds.push(bounds[at] + size) }
+  for at, size in sizes {
+    invariant bounds.size == at + 1, bounds[at] <= 1 << 56, are_bounds(bounds, bounds[at])
+
+    bounds.push(Size.of(i128(bounds[at]) + size) else panic("the parts fit in memory"))
+  }
+
   bounds
 }

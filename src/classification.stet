@@ -2,6 +2,8 @@
 
 part proofs/classification
 
+must only panic explicitly
+
 // A category, or the root, which stands for the whole classification and has the blank code.
 internal data Node {
   code: Text,
@@ -164,6 +166,7 @@ pub fn Classification.new(name: Str, levels: [Str], rows: [(Str, Str)]) -> Class
 }
 
 fn add_family(edit nodes: List<Node>, parent: Size, codes: [Text]) {
+  proved require parent < nodes.size, nodes[parent].depth < 1 << 56
   claim adds_family(old nodes, nodes, parent, codes)
 
   depth = nodes[parent].depth + 1
@@ -174,6 +177,10 @@ fn add_family(edit nodes: List<Node>, parent: Size, codes: [Text]) {
 
 // Has an entry for the root and for every code, even one with no children.
 fn children_by_parent(rows: [(Str, Str)]) -> Map<Text, List<Text>> fails TreeError {
+  claim if succeeds {
+    result.has("") and every row in rows { result.has(row.0) }
+  }
+
   claim if succeeds { have_unique_codes(rows) }
   claim if succeeds {
     every parent, codes in result { codes == children_in(rows, parent) }

@@ -2,6 +2,8 @@
 import ./classification { Node }
 import ./word_map { Entry, WordMap, spreader }
 
+must only panic explicitly
+
 const max_short_size = 7
 
 // A short code's word leads to its digits. A long code's word is only a hash, so it leads to the
@@ -78,11 +80,10 @@ internal fn CodeIndex.new(nodes: [Node], digits: [u64]) -> CodeIndex {
 // Takes the lists that the index was made from. Returns none for a code that isn't in them, and
 // also for the rare one that was left out, so the caller has to ask the tree before it refuses one.
 internal inline fn CodeIndex.find(self, nodes: [Node], digits: [u64], code: Str) -> u64? {
-  claim if @is_for(nodes, digits) and result is some(found) {
-    is_listed(nodes, digits, code, found)
-  }
+  proved require @is_for(nodes, digits), digits.size == nodes.size
+  claim if result is some(found) { is_listed(nodes, digits, code, found) }
 
-  proof if @is_for(nodes, digits) { short_code_is_listed(self, nodes, digits, code) }
+  proof short_code_is_listed(self, nodes, digits, code)
   if code.size <= max_short_size { return @find_short(code) }
   at = Int(try @map.get(long_word(code)))
   if nodes[at].code == code { digits[at] } else { none }

@@ -12,6 +12,8 @@ import ./layout {
 }
 import ./tables { GrainError, Table, sources_chain, sources_meet }
 
+must only panic explicitly
+
 // The first table is the one that the cube was made from, so it covers all the others.
 pub type Cube { computed: List<Frozen<Table>>, last_split: Split? = none } where computed.size > 0
   claim every each in @computed { each.comes_from(@computed[0]) }
@@ -26,7 +28,7 @@ type Split {
   parent_cursor: Size = 0,
   // One for each digit, so the unspecified share's is first.
   cursors: List<Size> = [0],
-}
+} where cursors.size > 0
   claim @parents.comes_from(@children), @axis < @parents.layout.axes.size
   claim any level in 0..@parents.layout.axes[@axis].depth_masks.size {
     @parents.layout.axes[@axis].adds_level(@parents.grain, @children.grain, level)
@@ -274,6 +276,7 @@ inline fn children_of(
   source: Table,
   edit cursors: [Size],
 ) -> List<Child> {
+  proved require node.first_child + cursors.size <= axis.tree.nodes.size
   claim result.size == cursors.size
   claim every at, child in result {
     child.key.word == child_word(axis, parent_key, node.first_child + at)

@@ -10,6 +10,8 @@ import ./code_index { CodeIndex, short_code_is_listed }
 import ./keys { Code, Grain, Key }
 import ./word_map { Entry, WordMap }
 
+must only panic explicitly
+
 const word_bits = 64
 
 type BitCount = Int where 0 <= it <= word_bits
@@ -169,7 +171,7 @@ pub fn Layout.new(trees: [Classification]) -> Layout fails TooWide | RepeatedCla
     }
   }
 
-  bits = trees.sum(tree => tree.bits())
+  bits = Int.of(trees.sum(tree => i128(tree.bits()))) else panic("the levels fit in memory")
   if bits > word_bits { fail TooWide { bits_required: bits } }
 
   var axes = List<Axis>(), top = bits
@@ -239,6 +241,10 @@ fn Axis.masks(self) -> List<u64> {
 }
 
 inline fn Axis.digits_of(self, code: Str) -> u64 fails LookupError {
+  claim if succeeds { is_within(result, @span) } by {
+    if @tree.positions.get(code) is some(at) { digits_fit(self, at, @edges.size - 1) }
+  }
+
   claim succeeds == @tree.positions.has(code)
   claim if succeeds { result == @digits[@tree.positions[code]] }
 
@@ -284,6 +290,8 @@ internal inline fn Axis.node_of(self, key: Key) -> read Node {
 
 // Whether a grain tells the node's children apart.
 internal fn Axis.divides(self, node: Node, grain: Grain) -> Bool {
+  require node.child_count == 0 or node.depth + 1 < @depth_masks.size
+
   node.child_count > 0 and grain.covers(Grain { mask: @depth_masks[node.depth + 1] })
 }
 
@@ -321,6 +329,9 @@ internal fn Axis.one_finer(self, grain: Grain) -> Grain? {
 }
 
 internal fn Axis.code_at(self, position: Size) -> Code {
+  require position < @tree.nodes.size
+
+  proof digits_fit(self, position, @edges.size - 1)
   Code { digits: @digits[position], span: @span }
 }
 
@@ -549,7 +560,10 @@ fn combined(highs: [u64], lows: [u64]) -> List<u64> {
 // It can be as high as 2^64.
 internal fn Layout.pattern_count(self, mask: u64) -> i128 {
   var count: i128 = 1
-  for axis in @axes { count *= axis.patterns(mask).size }
+  for axis in @axes {
+    count = count.checked_mul(axis.patterns(mask).size) else panic("each pattern is a word")
+  }
+
   count
 }
 

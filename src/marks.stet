@@ -19,7 +19,8 @@ internal spec fn marks_below(marks: [u64], end: Int) -> Int {
 }
 
 internal spec fn are_ranks(ranks: [Ranks], marks: [u64]) -> Bool {
-  every number in 0..64 * marks.size { rank_of(ranks, number) == marks_below(marks, number) }
+  ranks.size == marks.size
+    and every number in 0..64 * marks.size { rank_of(ranks, number) == marks_below(marks, number) }
 }
 
 internal inline fn mark(edit marks: [u64], number: Int) {
@@ -30,7 +31,7 @@ internal inline fn mark(edit marks: [u64], number: Int) {
   marks[number >> 6] |= u64(1) << (number & 63)
 }
 
-internal simd fn count_marks(marks: [u64]) -> Int {
+internal simd fn count_marks(marks: [u64]) -> Size {
   claim result == marks_below(marks, 64 * marks.size)
 
   proof words_are_counted(marks, marks.size)

@@ -3,8 +3,12 @@
 // cache.
 part proofs/numbering
 
-import ./bits { are_increasing, fields_order, is_above, is_within, mask_twice }
+import ./bits {
+  are_increasing, fields_order, is_above, is_within, mask_twice, shift_keeps_order, width_of,
+}
 import ./layout { Layout, is_pattern }
+
+must only panic explicitly
 
 // A part's table takes up to 4 MB, though only the entries of real patterns are read.
 const max_part_bits = 20
@@ -33,6 +37,7 @@ internal type Part {
   numbers: List<u32>,
   patterns: List<u64>,
 }
+  claim every word: u64 { (word & @mask) >> @shift < @numbers.size }
 
 internal spec fn Numbering.mask(self) -> u64 { @high.mask | @low.mask }
 
@@ -40,6 +45,11 @@ internal spec fn Numbering.number_of(self, word: u64) -> Int {
   claim result >= 0
 
   @high.number_of(word) + @low.number_of(word)
+}
+
+internal spec fn Numbering.has_pattern(self, number: u32) -> Bool {
+  Int(number) >> @low_bits < @high.patterns.size
+    and Int(number) & ((1 << @low_bits) - 1) < @low.patterns.size
 }
 
 internal spec fn Numbering.pattern_of(self, number: u32) -> u64 {
@@ -76,11 +86,12 @@ internal fn Numbering.of(layout: Layout, mask: u64, item_count: Int) -> Numberin
   if layout.pattern_count(mask) > max_numbers { return none }
 
   (highs, lows) = (layout.patterns(high_mask), layout.patterns(low_mask))
+  prove layout.names(0), highs.has(0), lows.has(0)
   low_bits = (lows.size - 1).bit_width()
-  size = ((highs.size - 1) << low_bits) + lows.size
+  size = (i128(highs.size - 1) << low_bits) + lows.size
   if size > max_numbers { return none }
   numbering = Numbering {
-    size,
+    size: Int(size),
     is_exact: not layout.cuts_an_axis(high_mask) and not layout.cuts_an_axis(low_mask),
     high: Part(high_mask, highs, 1 << low_bits),
     low: Part(low_mask, lows, 1),
@@ -105,6 +116,7 @@ internal fn Numbering.empty() -> Numbering {
 
 // Divides the mask between two classifications if it can, and otherwise in the middle.
 fn low_part_of(layout: Layout, mask: u64) -> u64? {
+  claim if result is some(part) { widest_part(mask, part) <= max_part_bits }
   claim if result is some(part) { is_within(part, mask) and is_above(mask & ~part, part) }
 
   var best = mask
@@ -122,16 +134,17 @@ fn low_part_of(layout: Layout, mask: u64) -> u64? {
 
 fn widest_part(mask: u64, low: u64) -> Int { max(width_of(low), width_of(mask & ~low)) }
 
-fn width_of(mask: u64) -> Int {
-  if mask == 0 { 0 } else { mask.bit_width() - mask.trailing_zeros() }
-}
-
 fn Part.new(mask: u64, patterns: [u64], stride: Size) -> Part {
   proved require are_increasing(patterns), every pattern in patterns { is_within(pattern, mask) }
+  proved require width_of(mask) <= max_part_bits, (patterns.size - 1) * stride <= max_numbers
   claim result.mask == mask, result.patterns == patterns, result.counts_by(stride)
 
   shift = if mask == 0 { 0 } else { mask.trailing_zeros() }
   var numbers = List.filled(1 << width_of(mask), no_number)
+  prove every word: u64 { (word & mask) >> shift < numbers.size } by {
+    shifted_word_fits(word, mask, shift)
+  }
+
   for at, pattern in patterns {
     invariant every word: u64 {
       (numbers.get(Int.wrap((word & mask) >> shift)) else no_number)
@@ -144,6 +157,7 @@ fn Part.new(mask: u64, patterns: [u64], stride: Size) -> Part {
       shift_loses_nothing(word & mask, pattern, mask, shift)
     }
 
+    prove pattern & mask == pattern, (pattern & mask) >> shift < numbers.size
     numbers[Int(pattern >> shift)] = u32(at * stride)
   }
 
@@ -165,6 +179,7 @@ internal inline fn Numbering.number(self, word: u64) -> Int {
 
 // Undoes `number`.
 internal inline fn Numbering.pattern(self, number: u32) -> u64 {
+  proved require @has_pattern(number)
   claim result == @pattern_of(number)
 
   @high.patterns[Int(number) >> @low_bits] | @low.patterns[Int(number) & ((1 << @low_bits) - 1)]

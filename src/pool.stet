@@ -130,6 +130,7 @@ fn Chains.size_of(self, list: Int) -> Int {
 
 internal fn Pool.size_of(self, list: Int) -> Int {
   proved require 0 <= list < @list_count()
+  claim 0 <= result < 1 << 32
   claim result == list_in(@log, list).size
 
   @chains.size_of(list)

@@ -7,14 +7,22 @@ import ./figures { Figure, have_records, is_table }
 import ./keys { Grain }
 import ./marks {
   Ranks, are_ranks, each_placed, is_marked, mark, marks_below, number_with_rank, rank,
-  ranks_are_in_order, ranks_of,
+  rank_is_below_count, ranks_are_in_order, ranks_of,
 }
-import ./numbering { Numbering, numbers_are_in_order }
-import ./pool { prefetch_next }
+import ./numbering { Numbering, numbers_are_in_order, pattern_undoes_number }
+import ./pool { max_items, prefetch_next }
 import ./radix { Adder }
+
+must only panic explicitly
 
 // The total of one cell's packed records, in half the space of a cell.
 type Sum { number: u32 = 0, records: u32 = 0, amount: Int = 0 }
+
+// It has at most this many records, and no more than their 32-bit amounts can come to. That's how
+// it's proved not to overflow, given that a batch has at most `max_items` records.
+spec fn Sum.is_at_most(self, count: Int) -> Bool {
+  @records <= count and -(1 << 31) * Int(@records) <= @amount <= (1 << 31) * Int(@records)
+}
 
 // The earlier cells are a table, and are all in this one of the batch's shards.
 internal spec fn is_shard(batch: Batch, shard: Int, earlier: [Cell]) -> Bool {
@@ -55,12 +63,14 @@ internal fn sort_shard(batch: Batch, shard: Int, earlier: [Cell]) -> List<Cell> 
 // Returns false if a key has no number, which only a foreign one can lack.
 internal simd fn mark_shard(batch: Batch, shard: Int, earlier: [Cell], edit marks: [u64]) -> Bool {
   proved require is_shard(batch, shard, earlier)
+  proved require batch.packing.numbering.size <= 64 * marks.size
   claim if result and every word in old marks { word == 0 } {
     is_marking(marks, batch, shard, earlier)
   }
 
   numbering = batch.packing.numbering
   packed = batch.packed_chunks(shard)
+  proof shard_has_its_records(batch, shard)
   for at, chunk in packed {
     invariant marks_packed(old marks, marks, packed[..at].flat_map(each => each))
 
@@ -83,6 +93,7 @@ internal simd fn mark_shard(batch: Batch, shard: Int, earlier: [Cell], edit mark
 }
 
 inline fn mark_packed(items: [Packed], edit marks: [u64]) {
+  proved require every item in items { item.number < 64 * marks.size }
   claim marks_packed(old marks, marks, items)
 
   each_placed(
@@ -101,6 +112,7 @@ simd fn mark_items<T: Summand + Plain>(
   numbering: Numbering,
   edit marks: [u64],
 ) -> Bool {
+  require numbering.size <= 64 * marks.size
   claim if result { marks_items(old marks, marks, numbering, items) }
 
   var has_all = true
@@ -126,15 +138,14 @@ internal simd fn write_shard(
   marks: [u64],
   edit out: [Cell],
 ) {
-  spec is_ready = old out.size == marks_below(marks, 64 * marks.size)
-
   proved require is_shard(batch, shard, earlier), is_marking(marks, batch, shard, earlier)
-  claim if is_ready {
-    is_sum(out, batch.records_in(shard), earlier) and batch.packing.numbers_all(out, shard)
-  }
+  proved require out.size == marks_below(marks, 64 * marks.size)
+  claim is_sum(out, batch.records_in(shard), earlier), batch.packing.numbers_all(out, shard)
 
   order = Order { packing: batch.packing, shard, ranks: ranks_of(marks), marks }
+  proof shard_has_its_records(batch, shard)
   proof shard_is_in_order(order, batch)
+  proof if out.size > 0 { zero_has_a_pattern(marks, batch, shard, earlier) }
   write_packed(batch.packed_chunks(shard), order, edit out)
   spec packed = out
   wide = batch.wide_chunks(shard)
@@ -148,7 +159,7 @@ internal simd fn write_shard(
   prove order.adds(empty_cells(out.size), out, batch.records_in(shard))
   spec records = out
   add_items(earlier, order, edit out)
-  proof if is_ready { places_make_table(order, batch, earlier, records, out) }
+  proof places_make_table(order, batch, earlier, records, out)
 }
 
 // Where each of a shard's keys goes among its cells.
@@ -160,10 +171,15 @@ simd fn write_packed(chunks: [[Packed]], order: Order, edit out: [Cell]) {
   spec items = chunks.flat_map(each => each)
 
   proved require every item in items { order.has_packed(item) }
+  proved require items.size <= max_items,
+    out.size == order.size(),
+    0 <= order.shard < order.packing.shard_count
+  proved require out.is_empty() or order.packing.numbering.has_pattern(0)
   claim order.adds(empty_cells(out.size), out, order.unpacked(items))
 
   var sums = List.filled(out.size, Sum {})
   for at, chunk in chunks {
+    invariant order.are_small(sums, chunks[..at].flat_map(each => each).size)
     invariant order.adds(
       empty_cells(out.size),
       order.cells(sums),
@@ -171,7 +187,8 @@ simd fn write_packed(chunks: [[Packed]], order: Order, edit out: [Cell]) {
     )
 
     prefetch_next(chunks, at)
-    add_packed(chunk, order, edit sums)
+    prove chunks[..at + 1].flat_map(each => each).size <= items.size
+    add_packed(chunk, order, edit sums, proof_only(chunks[..at].flat_map(each => each).size))
     prove order.unpacked(chunks[..at + 1].flat_map(each => each))
       == order.unpacked(chunks[..at].flat_map(each => each)) + order.unpacked(chunk)
   }
@@ -189,8 +206,12 @@ simd fn write_packed(chunks: [[Packed]], order: Order, edit out: [Cell]) {
   prove out == order.cells(sums)
 }
 
-inline fn add_packed(items: [Packed], order: Order, edit sums: [Sum]) {
+inline fn add_packed(items: [Packed], order: Order, edit sums: [Sum], so_far: ProofOnly<Int>) {
   proved require order.has_placed(order.cells(sums)), every item in items { order.has_packed(item) }
+  proved require order.are_small(sums, so_far),
+    so_far + items.size <= max_items,
+    sums.size == order.size()
+  claim order.are_small(sums, so_far + items.size)
   claim order.adds(order.cells(old sums), order.cells(sums), order.unpacked(items))
 
   ranks = order.ranks[..]
@@ -199,23 +220,32 @@ inline fn add_packed(items: [Packed], order: Order, edit sums: [Sum]) {
     item => rank(ranks, item.number),
     (done, item, place) => {
       invariant 0 <= done <= items.size
+      invariant order.are_small(sums, so_far + done)
       invariant order.adds(order.cells(old sums), order.cells(sums), order.unpacked(items[..done]))
 
       prove item == items[done],
         order.has_packed(item),
         place == marks_below(order.marks, item.number)
+      proof packed_has_a_place(order, item)
       spec before = sums
-      edit sum = sums[place]
-      sum = Sum { number: item.number, records: sum.records + 1, amount: sum.amount + item.amount }
+      add_to_sum(edit sums, place, item)
       proof packed_is_added(order, old sums, before, sums, items, done)
     },
   )
+}
+
+fn add_to_sum(edit sums: [Sum], place: Int, item: Packed) {
+  proved require sums.get(place) is some(before) and before.is_at_most(max_items)
+
+  edit sum = sums[place]
+  sum = Sum { number: item.number, records: sum.records + 1, amount: sum.amount + item.amount }
 }
 
 simd fn add_items<T: Summand + Plain>(items: [T], order: Order, edit out: [Cell]) {
   proved require order.has_placed(out),
     have_records(items),
     every item in items { order.has(item.cell().key.word) }
+  proved require out.size == order.size()
   claim order.adds(old out, out, items)
 
   ranks = order.ranks[..]
@@ -227,6 +257,7 @@ simd fn add_items<T: Summand + Plain>(items: [T], order: Order, edit out: [Cell]
       invariant 0 <= done <= items.size, order.adds(old out, out, items[..done])
 
       prove identical(item, items[done]), place == order.place(item.cell().key.word)
+      proof rank_is_below_count(order.marks, numbering.number_of(item.cell().key.word))
       spec before = out
       add_to(edit out, place, item.cell(), Grain.whole())
       proof item_is_added(order, old out, before, out, items, done)

@@ -12,6 +12,8 @@ import ./layout { ForeignKey, Layout }
 import ./marks { count_marks, marks_below, words_for }
 import ./shard { is_marking, is_shard, is_sum, mark_shard, sort_shard, write_shard }
 
+must only panic explicitly
+
 // With more words of marks than this for each item, a shard is sorted instead.
 const max_words_per_item = 2
 
@@ -62,6 +64,7 @@ internal fn Survey.new(batch: Batch, earlier: [Cell]) -> Survey {
 
 fn Shard.survey(self, batch: Batch, earlier: [Cell], edit marks: [u64]) -> Finding {
   proved require @is_of(batch, earlier)
+  proved require marks.is_empty() or batch.packing.numbering.size <= 64 * marks.size
   claim if every word in old marks { word == 0 } { result.is_of(batch, self, earlier, marks) }
 
   if marks.size > 0 and mark_shard(batch, @number, earlier[@start..@end], edit marks) {
@@ -103,18 +106,20 @@ fn shards_of(batch: Batch, earlier: [Cell]) -> List<Shard> {
 }
 
 // How many cells each shard will have.
-internal fn Survey.sizes(self) -> List<Int> { @findings.map(finding => finding.size()) }
+fn Survey.sizes(self) -> List<Int> { @findings.map(finding => finding.size()) }
 
-fn Finding.size(self) -> Int {
+fn Finding.size(self) -> Size {
   match self {
     :marked(size) => size
     :sorted(cells) => cells.size
   }
 }
 
+internal fn Survey.cell_count(self) -> Size { bounds_of(@sizes())[@findings.size] }
+
 internal fn Survey.is_mostly_sorted(self) -> Bool {
-  2 * @findings.sum(finding => if finding is :sorted(cells) { cells.size } else { 0 })
-    > @sizes().sum()
+  sorted = @findings.sum(finding => if finding is :sorted(cells) { i128(cells.size) } else { 0 })
+  sorted > @cell_count() / 2
 }
 
 internal fn Survey.add_up(self, batch: Batch, earlier: [Cell]) -> List<Cell> {
@@ -139,9 +144,8 @@ internal fn Survey.add_up(self, batch: Batch, earlier: [Cell]) -> List<Cell> {
 
 fn Survey.write(self, at: Int, batch: Batch, earlier: [Cell], edit out: [Cell]) {
   proved require @is_of(batch, earlier), 0 <= at < @shards.size
-  claim if out.size == @findings[at].size() {
-    @shards[at].has_cells(out, batch, earlier) and @has_made_shard(at, out, batch.packing)
-  }
+  proved require out.size == @findings[at].size()
+  claim @shards[at].has_cells(out, batch, earlier), @has_made_shard(at, out, batch.packing)
 
   if @findings[at] is :sorted(cells) { return out.copy_from(cells) }
   Shard { number, start, end } = @shards[at]

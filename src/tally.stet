@@ -3,7 +3,7 @@
 // they arrive, and all the other work is shared among cores.
 part proofs/tally
 
-import ./batch { Batch, shard_shift }
+import ./batch { Batch, is_shard_shift, shard_shift }
 import ./bits { shift_keeps_order }
 import ./cells { Cell, Record, Summand, read_ahead }
 import ./figures {
@@ -14,6 +14,8 @@ import ./layout { ForeignKey, Layout }
 import ./shard { is_sum }
 import ./survey { Survey, are_in_shards }
 import ./tables { Table }
+
+must only panic explicitly
 
 const cell_bytes = 32
 
@@ -59,6 +61,7 @@ pub fn Tally.new(layout: Layout) -> Tally {
 }
 
 internal fn Tally.with_limits(layout: Layout, shift: Int, limits: Limits) -> Tally {
+  proved require is_shard_shift(shift, layout)
   claim identical(result.layout, layout), result.added == []
 
   Tally {
@@ -94,7 +97,7 @@ fn Tally.make_room(edit self) {
   // Adding up rewrites every cell, so it's put off until it would save memory, unless the survey
   // has had to do most of the work already.
   survey = Survey(@batch, @cells)
-  table_bytes = cell_bytes * survey.sizes().sum()
+  table_bytes = min(cell_bytes * survey.cell_count(), max_batch_bytes)
   if @batch.bytes >= min(2 * table_bytes, max_batch_bytes) or survey.is_mostly_sorted() {
     cells = survey.add_up(@batch, @cells)
     proof sum_has_every_record(cells, @added, @batch, @cells, @max_word)

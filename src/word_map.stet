@@ -2,6 +2,8 @@
 // bucket, and each bucket has a multiplier that was chosen to send its words to slots of their own.
 import random
 
+must only panic explicitly
+
 // 2^64 divided by the golden ratio.
 internal const spreader: u64 = 0x9e37_79b9_7f4a_7c15
 
@@ -57,6 +59,7 @@ fn WordMap.try_to_place(
   multiplier: u64,
   edit is_taken: [Bool],
 ) -> Bool {
+  require bucket.size > 0, is_taken.size == @slots.size
   claim every slot in @slots { (old @slots).has(slot) or bucket.has(slot) }
 
   for at, entry in bucket {

@@ -5,7 +5,10 @@ part of batch
 // The item is what its own record packs into, in this shard.
 internal spec fn Packing.fits(self, shard: Int, item: Packed) -> Bool {
   word = @unpacked(shard, item).key.word
-  word >> @shift == shard and @numbering.has(word) and @numbering.number_of(word) == item.number
+  word >> @shift == shard
+    and @numbering.has(word)
+    and @numbering.has_pattern(item.number)
+    and @numbering.number_of(word) == item.number
 }
 
 spec fn Packing.packs(self, records: [Record], items: [Packed]) -> Bool {

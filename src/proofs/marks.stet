@@ -49,6 +49,14 @@ proof fn ranks_grow(marks: [u64], low: Int, high: Int) {
   if low + 1 < high { ranks_grow(marks, low, high - 1) }
 }
 
+internal proof fn rank_is_below_count(marks: [u64], number: Int) {
+  require is_marked(marks, number)
+
+  claim marks_below(marks, number) < marks_below(marks, 64 * marks.size)
+
+  ranks_grow(marks, number, 64 * marks.size)
+}
+
 internal proof fn ranks_are_in_order(marks: [u64], a: Int, b: Int) {
   require is_marked(marks, a), is_marked(marks, b)
 

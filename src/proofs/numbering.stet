@@ -24,6 +24,16 @@ proof fn shift_loses_nothing(a: u64, b: u64, mask: u64, shift: Int) {
   claim (a >> shift == b >> shift) == (a == b) by { cases shift }
 }
 
+proof fn shifted_word_fits(word: u64, mask: u64, shift: Int) {
+  require shift == if mask == 0 { 0 } else { mask.trailing_zeros() },
+    width_of(mask) <= max_part_bits
+
+  claim (word & mask) >> shift < 1 << width_of(mask)
+
+  shift_keeps_order(word & mask, mask, shift)
+  prove (mask >> shift).bit_width() == width_of(mask) by { cases shift }
+}
+
 proof fn number_is_made_of_parts(numbering: Numbering, word: u64) {
   spec high = numbering.high.patterns.find(word & numbering.high.mask)
   spec low = numbering.low.patterns.find(word & numbering.low.mask)
@@ -63,6 +73,7 @@ proof fn number_gives_pattern(numbering: Numbering, word: u64) {
 internal proof fn pattern_undoes_number(numbering: Numbering, word: u64) {
   require numbering.has(word)
 
+  claim numbering.has_pattern(u32(numbering.number_of(word))), numbering.has_pattern(0)
   claim numbering.pattern_of(u32(numbering.number_of(word))) == word & numbering.mask()
 
   number_gives_pattern(numbering, word)

@@ -107,6 +107,41 @@ spec fn Order.adds<T: Summand + Plain>(self, before: [Cell], after: [Cell], item
     }
 }
 
+spec fn Order.size(self) -> Int { marks_below(@marks, 64 * @marks.size) }
+
+spec fn Order.are_small(self, sums: [Sum], count: Int) -> Bool {
+  every sum in sums {
+    sum.is_at_most(count) and @packing.numbering.has_pattern(sum.number)
+  }
+}
+
+proof fn packed_has_a_place(order: Order, item: Packed) {
+  require order.has_packed(item)
+
+  claim marks_below(order.marks, item.number) < order.size(),
+    order.packing.numbering.has_pattern(item.number)
+
+  rank_is_below_count(order.marks, item.number)
+  pattern_undoes_number(order.packing.numbering, order.packing.unpacked(order.shard, item).key.word)
+}
+
+// So a sum with no records can be unpacked too.
+proof fn zero_has_a_pattern(marks: [u64], batch: Batch, shard: Int, earlier: [Cell]) {
+  require is_marking(marks, batch, shard, earlier), marks_below(marks, 64 * marks.size) > 0
+
+  claim batch.packing.numbering.has_pattern(0)
+
+  prove is_marked(marks, number_with_rank(marks, 0, 64 * marks.size))
+
+  if earlier.first() is some(cell) {
+    pattern_undoes_number(batch.packing.numbering, cell.key.word)
+  }
+
+  if batch.records_in(shard).first() is some(record) {
+    pattern_undoes_number(batch.packing.numbering, record.key.word)
+  }
+}
+
 proof fn places_are_in_order(order: Order, a: u64, b: u64) {
   require order.has(a), order.has(b)
 
