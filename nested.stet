@@ -3,6 +3,8 @@
 
 pub module
 
+must only panic explicitly
+
 import ./src/cells
 import ./src/classification
 import ./src/cube

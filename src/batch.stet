@@ -11,8 +11,6 @@ import ./layout { Layout }
 import ./numbering { Numbering, pattern_undoes_number }
 import ./pool { Pool, block_size, list_in, max_items, max_lists, prefetch_next }
 
-must only panic explicitly
-
 // How many cores can deal records at once.
 const hand_count = 4
 

@@ -95,3 +95,15 @@ internal fn width_of(word: u64) -> Int {
 
   if word == 0 { 0 } else { word.bit_width() - word.trailing_zeros() }
 }
+
+internal fn highest_bit(word: u64) -> u64 { word & ~(up_to_highest(word) >> 1) }
+
+internal proof fn widths_join(a: u64, b: u64) {
+  claim (a | b).bit_width() == max(a.bit_width(), b.bit_width())
+}
+
+internal proof fn unions_are_within(a: u64, b: u64, a_mask: u64, b_mask: u64) {
+  require is_within(a, a_mask), is_within(b, b_mask)
+
+  claim is_within(a | b, a_mask | b_mask), a | b <= a_mask | b_mask
+}

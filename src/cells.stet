@@ -11,9 +11,16 @@ internal const read_ahead = 160
 // Amounts are added up in 128 bits, which 2^63 records can't overflow in any order of adding.
 pub data Total { records: Int = 0, amount: i128 = 0 }
 
-pub fn Total.plus(self, other: Total) -> Total {
-  Total { records: @records + other.records, amount: @amount + other.amount }
+pub inline fn Total.plus(self, other: Total) -> Total {
+  claim result.records == @records + other.records, result.amount == @amount + other.amount
+
+  Total {
+    records: @records.checked_add(other.records) else too_many_records(),
+    amount: @amount.checked_add(other.amount) else too_many_records(),
+  }
 }
+
+fn too_many_records() -> never { panic("a total has fewer than 2^63 records") }
 
 // The fields are side by side, and not in a Total, so that a cell takes 32 bytes with no padding.
 pub data Cell { key: Key, records: Int, amount: i128 }
@@ -22,13 +29,18 @@ pub fn Cell.total(self) -> Total { Total { records: @records, amount: @amount } 
 
 internal fn Cell.empty() -> Cell { Cell { key: Key.blank(), records: 0, amount: 0 } }
 
-internal fn Cell.add(edit self, other: Cell) {
-  @records += other.records
-  @amount += other.amount
+internal inline fn Cell.add(edit self, other: Cell) {
+  claim @key == old @key,
+    @records == old @records + other.records,
+    @amount == old @amount + other.amount
+
+  sum = @total().plus(other.total())
+  (@records, @amount) = (sum.records, sum.amount)
 }
 
 // Adds a cell into one of a coarser list, which is either empty or already has the right key.
 internal inline fn add_to(edit sums: [Cell], at: Int, cell: Cell, grain: Grain) {
+  proved require 0 <= at < sums.size
   claim is_added_at(old sums, sums, at, cell, grain)
 
   edit sum = sums[at]
@@ -88,7 +100,12 @@ internal inline fn total_near(cells: [Cell], key: Key, edit cursor: Size) -> Tot
   // Whether the key has a cell can't be predicted, so this is worked out without a branch.
   found = Int(cell.key == key)
   cursor += found
-  Total { records: cell.records & -found, amount: cell.amount & i128(-found) }
+  total_if(cell, found)
+}
+
+// The cell's total if the flag is 1, and nothing if it's 0.
+inline fn total_if(cell: Cell, flag: Int) -> Total {
+  Total { records: cell.records & -flag, amount: cell.amount & i128(-flag) }
 }
 
 // How many cells come before the key.
@@ -146,11 +163,8 @@ internal fn merged(left: [Cell], right: [Cell]) -> List<Cell> {
     left.prefetch(i + read_ahead)
     right.prefetch(j + read_ahead)
     (from_a, from_b) = (Int(a.key.word <= b.key.word), Int(b.key.word <= a.key.word))
-    out.push(Cell {
-      key: Key { word: min(a.key.word, b.key.word) },
-      records: (a.records & -from_a) + (b.records & -from_b),
-      amount: (a.amount & i128(-from_a)) + (b.amount & i128(-from_b)),
-    })
+    Total { records, amount } = total_if(a, from_a).plus(total_if(b, from_b))
+    out.push(Cell { key: Key { word: min(a.key.word, b.key.word) }, records, amount })
 
     i += from_a
     j += from_b
@@ -167,15 +181,21 @@ internal fn joined(take pieces: List<List<Cell>>) -> List<Cell> {
 
   if pieces.size == 1 { return pieces.remove(0) }
   bounds = bounds_of(pieces.map(piece => piece.size))
-  filled_in_parts(bounds, (at, edit part) => part.copy_from(pieces[at]))
+  var cells = cells_for(bounds)
+  parallel.parts(edit cells, bounds, (at, edit part) => copy_piece(pieces, at, edit part))
+  cells
 }
 
-// Makes one list from the bounds' parts, on all cores. Each starts as empty cells, which are all
-// zeros, so a large list's memory isn't touched until it's filled.
-internal inline fn filled_in_parts(bounds: [Int], fill: pure fn(Int, edit [Cell])) -> List<Cell> {
-  var cells = List.filled(bounds[bounds.size - 1], Cell.empty())
-  parallel.parts(edit cells, bounds, fill)
-  cells
+fn copy_piece(pieces: [List<Cell>], at: Int, edit part: [Cell]) {
+  proved require pieces.get(at)?.size == part.size
+
+  part.copy_from(pieces[at])
+}
+
+// A list for several cores to fill in parts. Empty cells are all zeros, so a large list's memory
+// isn't touched until it's filled.
+internal inline fn cells_for(bounds: [Int]) -> List<Cell> {
+  List.filled(bounds[bounds.size - 1], Cell.empty())
 }
 
 // They cut a list of this size into parts.
@@ -188,6 +208,8 @@ internal spec fn are_bounds(bounds: [Int], size: Int) -> Bool {
 // Where each part starts, and then where the last one ends.
 internal fn bounds_of(sizes: [Int]) -> List<Int> {
   proved require every size in sizes { size >= 0 }
+  claim result.size > 0, result[result.size - 1] >= 0
+  claim every k in 1..result.size { 0 <= result[k - 1] <= result[k] <= result[result.size - 1] }
   claim result.size == sizes.size + 1,
     result[sizes.size] <= 1 << 56,
     are_bounds(result, result[sizes.size])

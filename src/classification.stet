@@ -2,8 +2,6 @@
 
 part proofs/classification
 
-must only panic explicitly
-
 // A category, or the root, which stands for the whole classification and has the blank code.
 internal data Node {
   code: Text,

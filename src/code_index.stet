@@ -2,8 +2,6 @@
 import ./classification { Node }
 import ./word_map { Entry, WordMap, spreader }
 
-must only panic explicitly
-
 const max_short_size = 7
 
 // A short code's word leads to its digits. A long code's word is only a hash, so it leads to the

@@ -12,8 +12,6 @@ import ./layout {
 }
 import ./tables { GrainError, Table, sources_chain, sources_meet }
 
-must only panic explicitly
-
 // The first table is the one that the cube was made from, so it covers all the others.
 pub type Cube { computed: List<Frozen<Table>>, last_split: Split? = none } where computed.size > 0
   claim every each in @computed { each.comes_from(@computed[0]) }

@@ -8,16 +8,17 @@ part proofs/dense_rollup
 import parallel
 import ./bits { fields_order, is_above, is_within, up_to_highest }
 import ./cells {
-  Cell, Total, add_to, are_bounds, bounds_of, filled_in_parts, is_added_at, merged, read_ahead,
+  Cell, Total, add_to, are_bounds, bounds_of, cells_for, is_added_at, merged, read_ahead,
 }
 import ./figures {
-  agree, have_records, is_boundary, is_in_order, is_table, is_table_of, table_grows,
+  agree, have_records, is_boundary, is_in_order, is_table, is_table_of, last_cell_grows,
+  table_grows,
 }
 import ./keys { Grain }
 import ./layout { Layout }
 import ./marks {
-  count_marks, is_marked, mark, marks_below, number_with_rank, rank, ranks_are_in_order, ranks_of,
-  words_for,
+  count_marks, is_marked, mark, marks_below, number_with_rank, rank, rank_is_below_count,
+  ranks_are_in_order, ranks_of, words_for,
 }
 import ./numbering { Numbering, low_part_is_enough, max_numbers, numbers_are_in_order }
 
@@ -27,6 +28,7 @@ const default_piece_size = 1 << 14
 const max_marks_per_cell = 256
 
 type Plan { grain: Grain, group_mask: u64, within_group: Numbering, piece_size: Size }
+  claim @piece_size > 0, @piece_size * @within_group.size <= max_numbers
   claim is_above(@group_mask, @within_group.mask()),
     @grain.mask == @group_mask | @within_group.mask()
 
@@ -96,7 +98,7 @@ fn Plan.roll_up(self, cells: [Cell]) -> List<Cell> {
 
   var places = List.filled(cells.size, u32(0))
   sizes = parallel.map_parts(edit places, cuts, (at, edit part) => {
-    @find_places(cells[cuts[at]..cuts[at + 1]], edit part)
+    @find_places(piece(cells, cuts, at), edit part)
   })
 
   roll_up_into_places(cells, cuts, places, sizes, @grain)
@@ -106,13 +108,17 @@ fn roll_up_groups(cells: [Cell], cuts: [Int], grain: Grain) -> List<Cell> {
   proved require have_records(cells), is_in_order(cells, grain), are_cuts(cuts, cells, grain)
   claim is_table_of(result, cells, grain)
 
-  sizes =
-    parallel.filled_by(cuts.size - 1, at => count_groups(cells[cuts[at]..cuts[at + 1]], grain.mask))
+  sizes = parallel.filled_by(cuts.size - 1, at => count_groups(piece(cells, cuts, at), grain.mask))
   bounds = bounds_of(sizes)
-  built = filled_in_parts(
-    bounds,
-    (at, edit out) => add_up_groups(cells[cuts[at]..cuts[at + 1]], grain, edit out),
-  )
+  var built = cells_for(bounds)
+  parallel.parts(edit built, bounds, (at, edit out) => {
+    invariant every done in 0..at {
+      is_table_of(built[bounds[done]..bounds[done + 1]], cells[cuts[done]..cuts[done + 1]], grain)
+    }
+
+    add_up_groups(piece(cells, cuts, at), grain, edit out)
+  })
+
   proof parts_join(built, bounds, cells, cuts, grain, sizes.size)
   built
 }
@@ -134,12 +140,20 @@ fn roll_up_into_places(
   claim is_table_of(result, cells, grain)
 
   bounds = bounds_of(sizes)
-  built = filled_in_parts(bounds, (at, edit out) => {
-    add_into(cells[cuts[at]..cuts[at + 1]], places[cuts[at]..cuts[at + 1]], grain, edit out)
+  var built = cells_for(bounds)
+  parallel.parts(edit built, bounds, (at, edit out) => {
+    add_into(piece(cells, cuts, at), piece(places, cuts, at), grain, edit out)
   })
 
   proof parts_join(built, bounds, cells, cuts, grain, sizes.size)
   built
+}
+
+fn piece<T: Plain>(items: [T], cuts: [Int], at: Int) -> [T] {
+  from items
+  proved require 0 <= at < cuts.size - 1, 0 <= cuts[at] <= cuts[at + 1] <= items.size
+
+  items[cuts[at]..cuts[at + 1]]
 }
 
 // Cuts the cells into pieces, between groups. Returns where each piece starts, and the last one
@@ -147,9 +161,12 @@ fn roll_up_into_places(
 fn Plan.cuts(self, cells: [Cell]) -> List<Int> {
   proved require @suits(cells)
   claim are_cuts(result, cells, @grain)
+  claim every at in 1..result.size { @is_piece(cells, result[at - 1], result[at]) }
 
   var cuts: List<Int> = [0], end = 0
   while end < cells.size {
+    decreases cells.size - end
+    invariant every at in 1..cuts.size { @is_piece(cells, cuts[at - 1], cuts[at]) }
     invariant are_bounds(cuts, end), every cut in cuts { is_boundary(cells, cut, @grain) }
 
     start = min(end + @piece_size, cells.size)
@@ -164,6 +181,7 @@ fn Plan.cuts(self, cells: [Cell]) -> List<Int> {
     near = cells[start..].first_items(reach)
     end = start + near.partition_point(cell => cell.key.word & @group_mask == group)
     proof group_ends(self, cells, end)
+    prove every at in start - 1..end { cells[at].key.word & @group_mask == group }
     cuts.push(end)
   }
 
@@ -171,6 +189,7 @@ fn Plan.cuts(self, cells: [Cell]) -> List<Int> {
 }
 
 simd fn count_groups(cells: [Cell], group_mask: u64) -> Int {
+  proved require cells.size > 0
   claim result == group_count(cells, group_mask)
 
   var count = 1, group = cells[0].key.word & group_mask
@@ -187,20 +206,18 @@ simd fn count_groups(cells: [Cell], group_mask: u64) -> Int {
 
 // Each group becomes one cell. Where one ends can't be predicted, so there's no branch for that.
 simd fn add_up_groups(cells: [Cell], grain: Grain, edit out: [Cell]) {
-  claim if have_records(cells)
-      and is_in_order(cells, grain)
-      and out.size == group_count(cells, grain.mask) {
-    is_table_of(out, cells, grain)
-  }
+  proved require cells.size > 0
+  proved require have_records(cells),
+    is_in_order(cells, grain),
+    out.size == group_count(cells, grain.mask)
+  claim is_table_of(out, cells, grain)
 
   var sum = Cell { ..Cell.empty(), key: cells[0].key.coarsened(grain) }, place = 0
   for at, cell in cells {
     invariant place + 1 == group_count(cells[..max(at, 1)], grain.mask), place >= 0
     invariant sum.key == cells[max(at - 1, 0)].key.coarsened(grain)
     invariant if at == 0 { sum.total() == Total {} } else { out.get(place) == sum }
-    invariant if at > 0 and have_records(cells) and is_in_order(cells, grain) {
-      is_table_of(out[..place + 1], cells[..at], grain)
-    }
+    invariant if at > 0 { is_table_of(out[..place + 1], cells[..at], grain) }
 
     spec before = out[..(if at == 0 { 0 } else { place + 1 })]
     cells.prefetch(at + read_ahead)
@@ -209,17 +226,17 @@ simd fn add_up_groups(cells: [Cell], grain: Grain, edit out: [Cell]) {
     place += is_new
     sum = Cell { key, records: sum.records & (is_new - 1), amount: sum.amount & i128(is_new - 1) }
     sum.add(cell)
+    proof group_counts_grow(cells, at + 1, grain.mask)
     out[place] = sum
-    proof if have_records(cells) and is_in_order(cells, grain) {
-      last_cell_grows(before, out[..place + 1], cells[..at + 1], grain)
-    }
+    proof last_cell_grows(before, out[..place + 1], cells[..at + 1], grain)
   }
 }
 
 // Finds which of the new cells each cell goes into, and returns how many there are.
 simd fn Plan.find_places(self, cells: [Cell], edit places: [u32]) -> Int {
-  require places.size == cells.size
+  proved require places.size == cells.size
   proved require @suits(cells)
+  proved require @is_piece(cells, 0, cells.size)
   claim result >= 0, are_places(places, cells, @grain, result)
 
   numbering = @within_group
@@ -253,6 +270,7 @@ simd fn Plan.find_places(self, cells: [Cell], edit places: [u32]) -> Int {
 
 // Neighbors share a word of marks, and each would wait for the last, so four runs take turns.
 inline fn marks_of(numbers: [u32], number_count: Int) -> List<u64> {
+  proved require number_count >= 0, every number in numbers { number < number_count }
   claim every number in numbers { is_marked(result, number) }
   claim are_only_for(result, numbers)
 
@@ -278,11 +296,10 @@ inline fn marks_of(numbers: [u32], number_count: Int) -> List<u64> {
 }
 
 simd fn add_into(cells: [Cell], places: [u32], grain: Grain, edit out: [Cell]) {
-  spec is_ready = have_records(cells)
-    and are_places(places, cells, grain, old out.size)
-    and every cell in old out { cell == Cell.empty() }
+  spec is_ready = every cell in old out { cell == Cell.empty() }
 
-  require places.size == cells.size
+  proved require places.size == cells.size
+  proved require have_records(cells), are_places(places, cells, grain, out.size)
   claim if is_ready { is_table_of(out, cells, grain) }
 
   for at, cell in cells {
@@ -312,13 +329,17 @@ inline fn Plan.number(
     }
   }
 
+  proved require @is_piece(cells, 0, cells.size)
+
   claim are_in_key_order(numbers, cells, @grain)
+  claim 0 <= result <= max_numbers, every number in numbers { number < result }
 
   var group = cells[0].key.word & @group_mask, base = 0
   for at, cell in cells {
     invariant group == cells[max(at - 1, 0)].key.word & @group_mask
     invariant every i in 0..at { @leads_up_to(cells[i], numbers[i], group, base) }
     invariant @has_numbered(cells, numbers, at)
+    invariant 0 <= base <= (min(max(at, 1), @piece_size) - 1) * @within_group.size
 
     cells.prefetch(at + read_ahead)
     is_new = Int(replace(edit group, cell.key.word & @group_mask) != group)

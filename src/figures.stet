@@ -186,6 +186,28 @@ internal proof fn table_grows(
   prove before + after[before.size..] == after, cells[..start] + cells[start..end] == cells[..end]
 }
 
+// The last of the cells has either been added to the table's last, or started a new one.
+internal proof fn last_cell_grows(before: [Cell], after: [Cell], cells: [Cell], grain: Grain) {
+  spec cell = cells[cells.size - 1]
+  spec sum = after[after.size - 1]
+  spec last = before[before.size - 1]
+
+  require cells.size > 0, after.size > 0, cell.records > 0, sum.key == cell.key.coarsened(grain)
+  require is_table_of(before, cells[..cells.size - 1], grain)
+  require if after.size == before.size {
+    after == before.with_item_at(before.size - 1, sum)
+      and sum.key == last.key
+      and sum.records == last.records + cell.records
+      and sum.amount == last.amount + cell.amount
+  } else {
+    after == before + [sum]
+      and sum.total() == cell.total()
+      and (before.size == 0 or last.key.word < sum.key.word)
+  }
+
+  claim is_table_of(after, cells, grain)
+}
+
 // Some items have only one table at each grain.
 internal proof fn table_is_unique(a: [Cell], b: [Cell], grain: Grain) {
   require is_table(a, grain), is_table(b, grain), agree(a, b, grain)

@@ -10,8 +10,6 @@ import ./code_index { CodeIndex, short_code_is_listed }
 import ./keys { Code, Grain, Key }
 import ./word_map { Entry, WordMap }
 
-must only panic explicitly
-
 const word_bits = 64
 
 type BitCount = Int where 0 <= it <= word_bits
@@ -559,6 +557,8 @@ fn combined(highs: [u64], lows: [u64]) -> List<u64> {
 
 // It can be as high as 2^64.
 internal fn Layout.pattern_count(self, mask: u64) -> i128 {
+  claim result >= 0
+
   var count: i128 = 1
   for axis in @axes {
     count = count.checked_mul(axis.patterns(mask).size) else panic("each pattern is a word")

@@ -24,6 +24,7 @@ internal spec fn are_ranks(ranks: [Ranks], marks: [u64]) -> Bool {
 }
 
 internal inline fn mark(edit marks: [u64], number: Int) {
+  proved require 0 <= number < 64 * marks.size
   claim every other: Int {
     is_marked(marks, other) == (other == number or is_marked(old marks, other))
   }
@@ -64,6 +65,7 @@ internal simd fn ranks_of(marks: [u64]) -> List<Ranks> {
 
 // How many smaller numbers are marked.
 internal inline fn rank(ranks: [Ranks], number: Int) -> Int {
+  proved require 0 <= number < 64 * ranks.size
   claim result == rank_of(ranks, number)
 
   word = ranks[number >> 6]
@@ -78,21 +80,14 @@ internal inline fn each_placed<T: Plain>(
   place_of: pure fn(T) -> Int,
   apply: fn(Int, T, Int),
 ) {
-  whole = items.size - items.size % 8
   var at = 0
-  while at < whole {
-    invariant at % 8 == 0, 0 <= at <= whole
-
+  while at + 8 <= items.size {
     eight = items[at..at + 8]
     (a, b, c, d) = (place_of(eight[0]), place_of(eight[1]), place_of(eight[2]), place_of(eight[3]))
     (e, f, g, h) = (place_of(eight[4]), place_of(eight[5]), place_of(eight[6]), place_of(eight[7]))
-    for k, place in [a, b, c, d, e, f, g, h] {
-      prove place == place_of(items[at + k]) by { cases k }
-      apply(at + k, eight[k], place)
-    }
-
+    for k, place in [a, b, c, d, e, f, g, h] { apply(at + k, eight[k], place) }
     at += 8
   }
 
-  for last in whole..items.size { apply(last, items[last], place_of(items[last])) }
+  for last in at..items.size { apply(last, items[last], place_of(items[last])) }
 }

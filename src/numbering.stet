@@ -8,8 +8,6 @@ import ./bits {
 }
 import ./layout { Layout, is_pattern }
 
-must only panic explicitly
-
 // A part's table takes up to 4 MB, though only the entries of real patterns are read.
 const max_part_bits = 20
 

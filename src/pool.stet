@@ -2,8 +2,6 @@
 // they aren't copied as they grow, they get huge pages, and the system gets their memory back.
 part proofs/pool
 
-must only panic explicitly
-
 const chunk_size = 128
 
 // The most items that can be pushed at once.

@@ -2,7 +2,10 @@
 // which adds into an array as soon as the keys of a bucket differ in few enough bits to index one.
 part proofs/radix
 
-import ./bits { fields_order, is_above, is_within, pairs_order, up_to_highest }
+import ./bits {
+  fields_order, is_above, is_within, pairs_order, unions_are_within, up_to_highest, width_of,
+  widths_join,
+}
 import ./cells { Cell, Summand, add_to, read_ahead }
 import ./figures { Figure, agree, have_records, is_ascending, is_table, is_table_of, tables_join }
 import ./keys { Grain }
@@ -131,7 +134,7 @@ inline fn add_up_in_slots<T: Summand + Plain>(
 ) {
   proved require have_records(items), items.size > 0
   proved require is_within(index.mask, grain.mask), vary_within(items, index.mask | ~grain.mask)
-  proved require slots.size <= 64 * used.size, is_clear(slots, used)
+  proved require slots.size == index.size(), slots.size <= 64 * used.size, is_clear(slots, used)
   claim appends_table(old out, out, items, grain)
   claim is_clear(slots, used)
 
@@ -162,7 +165,10 @@ inline fn add_up_in_slots<T: Summand + Plain>(
 // Moves out the cells of the marked slots, in order.
 inline fn collect(edit slots: [Cell], edit used: [u64], edit out: List<Cell>) {
   proved require slots.size <= 64 * used.size
-  proved require every at, slot in slots { is_marked(used, at) == (slot != Cell.empty()) }
+  proved require every at in 0..64 * used.size {
+    is_marked(used, at) == (at < slots.size and slots[at] != Cell.empty())
+  }
+
   claim out == old out + in_use(old slots)
   claim is_clear(slots, used)
 
@@ -196,6 +202,7 @@ inline fn collect(edit slots: [Cell], edit used: [u64], edit out: List<Cell>) {
 
 // Returns the items in the order of their indexes, and where each index's items end.
 fn into_buckets<T: Summand + Plain>(items: [T], index: Index) -> (List<T>, List<Int>) {
+  require items.size > 0
   claim every item in items { index.place(item.cell().key.word) < result.1.size }
   claim every at, end in result.1 {
     start = index.before(items, at).size
@@ -266,18 +273,20 @@ internal fn varying_bits<T: Summand + Plain>(items: [T]) -> u64 {
 
 // Gathers some of a key's bits into a small number, keeping their order. A grain keeps one run of
 // bits for each classification, so three are usually enough.
-type Index { mask: u64, high: Run, middle: Run, low: Run }
+type Index { mask: u64, high: Run, middle: Run, low: Run, last: u64 where it < 1 << array_bits }
   claim @mask == @high.mask | (@middle.mask | @low.mask), are_stacked(@high, @middle, @low)
+  claim @last == @high.of(@high.mask) | (@middle.of(@middle.mask) | @low.of(@low.mask))
 
 type Run { mask: u64, shift: Int where 0 <= it < 64 }
 
 // Takes the highest bits of `wanted`, up to `max_bits` of them in `max_runs` runs.
 fn Index.new(wanted: u64, max_bits: Int) -> Index {
+  require 0 <= max_bits <= array_bits
   claim is_within(result.mask, wanted), is_above(result.mask, wanted & ~result.mask)
 
   first = top_run(wanted, max_bits)
-  second = top_run(wanted & ~first, max_bits - first.count_ones())
-  third = top_run(wanted & ~(first | second), max_bits - (first | second).count_ones())
+  second = top_run(wanted & ~first, max_bits - width_of(first))
+  third = top_run(wanted & ~(first | second), max_bits - width_of(first) - width_of(second))
   prove is_above(first, second), is_above(first, third), is_above(second, third) by {
     runs_descend(wanted, first, second, third)
   }
@@ -288,13 +297,20 @@ fn Index.new(wanted: u64, max_bits: Int) -> Index {
   high = Run.onto(first, middle.of(second) | low.of(third))
   prove is_above(first, second | third)
   prove are_stacked(high, middle, low)
-  Index { mask: first | (second | third), high, middle, low }
+  last = high.of(first) | (middle.of(second) | low.of(third))
+  proof widths_join(middle.of(second), low.of(third))
+  proof widths_join(high.of(first), middle.of(second) | low.of(third))
+  prove last.bit_width() <= array_bits
+  Index { mask: first | (second | third), high, middle, low, last }
 }
 
 // The word's highest run of ones, or as much of it as there's room for.
 fn top_run(word: u64, room: Int) -> u64 {
+  require 0 <= room <= array_bits
+  claim width_of(result) <= room
   claim is_within(result, word), is_above(result, word & ~result)
 
+  proof top_run_is_narrow(word, room)
   reach = up_to_highest(word)
   word & ~up_to_highest((reach & ~word) | (reach >> room))
 }
@@ -302,6 +318,7 @@ fn top_run(word: u64, room: Int) -> u64 {
 // Moves the mask's bits down to just above those that the lower runs have gathered.
 fn Run.onto(mask: u64, gathered: u64) -> Run {
   proved require is_above(mask, gathered)
+  claim result.of(mask).bit_width() <= gathered.bit_width() + width_of(mask)
   claim result.mask == mask, result.is_whole(), is_above(result.of(mask), gathered)
   claim every high: u64 {
     if is_above(high, mask) { is_above(high, result.of(mask)) }
@@ -314,10 +331,11 @@ fn Run.onto(mask: u64, gathered: u64) -> Run {
 
 inline fn Run.of(self, word: u64) -> u64 { (word & @mask) >> @shift }
 
-fn Index.size(self) -> Int { 1 << @mask.count_ones() }
+fn Index.size(self) -> Int { Int(@last) + 1 }
 
 inline fn Index.of(self, word: u64) -> Int {
-  claim result == @place(word)
+  claim result == @place(word), 0 <= result <= @last
 
+  proof place_is_in_range(self, word)
   Int(@high.of(word) | (@middle.of(word) | @low.of(word)))
 }

@@ -2,11 +2,11 @@
 part proofs/rollup
 
 import parallel
-import ./bits { is_within, up_to_highest }
+import ./bits { highest_bit, is_within, up_to_highest }
 import ./cells { Cell, joined, merged }
 import ./figures {
-  agree, have_records, is_ascending, is_boundary, is_in_order, is_table, is_table_of, table_grows,
-  tables_join,
+  have_records, is_ascending, is_boundary, is_in_order, is_table, is_table_of, last_cell_grows,
+  table_grows, tables_join,
 }
 import ./keys { Grain }
 import ./radix { Adder, vary_within, varying_bits }
@@ -36,7 +36,7 @@ fn in_pieces(cells: [Cell], grain: Grain, piece_size: Size) -> List<List<Cell>> 
 
   if cells.size <= piece_size { return [add_up_piece(cells, grain)] }
 
-  bit = u64(1) << ((cells[0].key.word ^ cells[cells.size - 1].key.word).bit_width() - 1)
+  bit = highest_bit(cells[0].key.word ^ cells[cells.size - 1].key.word)
   cut = cells.partition_point(cell => (cell.key.word & bit) == 0)
 
   // allow(may-not-terminate): each side's keys differ only in lower bits, and there are only 64.
@@ -110,18 +110,20 @@ fn add_up_neighbors(cells: [Cell], grain: Grain) -> List<Cell> {
 
   var out = List<Cell>()
   for at, cell in cells {
-    invariant if is_ready { is_table(out, grain) }
-    invariant agree(out, cells[..at], grain)
+    invariant if is_ready { is_table_of(out, cells[..at], grain) }
     invariant if out.last() is some(last) {
       at > 0 and last.key == cells[at - 1].key.coarsened(grain)
     }
 
+    spec before = out
     key = cell.key.coarsened(grain)
     if edit out.last() is some(last) and last.key == key {
       last.add(cell)
     } else {
       out.push(Cell { ..cell, key })
     }
+
+    proof if is_ready { last_cell_grows(before, out, cells[..at + 1], grain) }
   }
 
   out

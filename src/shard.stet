@@ -13,8 +13,6 @@ import ./numbering { Numbering, numbers_are_in_order, pattern_undoes_number }
 import ./pool { max_items, prefetch_next }
 import ./radix { Adder }
 
-must only panic explicitly
-
 // The total of one cell's packed records, in half the space of a cell.
 type Sum { number: u32 = 0, records: u32 = 0, amount: Int = 0 }
 
@@ -259,6 +257,7 @@ simd fn add_items<T: Summand + Plain>(items: [T], order: Order, edit out: [Cell]
       prove identical(item, items[done]), place == order.place(item.cell().key.word)
       proof rank_is_below_count(order.marks, numbering.number_of(item.cell().key.word))
       spec before = out
+      prove 0 <= place < out.size
       add_to(edit out, place, item.cell(), Grain.whole())
       proof item_is_added(order, old out, before, out, items, done)
     },

@@ -5,14 +5,12 @@ part proofs/survey
 import parallel
 import ./batch { Batch, Packing, shard_has_its_records, word_splits }
 import ./bits { is_within, shift_keeps_order }
-import ./cells { Cell, Record, are_bounds, bounds_of, filled_in_parts }
+import ./cells { Cell, Record, are_bounds, bounds_of, cells_for }
 import ./figures { Figure, figure_needs_item, is_table, item_is_counted }
 import ./keys { Grain, Key }
 import ./layout { ForeignKey, Layout }
 import ./marks { count_marks, marks_below, words_for }
 import ./shard { is_marking, is_shard, is_sum, mark_shard, sort_shard, write_shard }
-
-must only panic explicitly
 
 // With more words of marks than this for each item, a shard is sorted instead.
 const max_words_per_item = 2
@@ -132,7 +130,16 @@ internal fn Survey.add_up(self, batch: Batch, earlier: [Cell]) -> List<Cell> {
   claim @has_made(result, batch.packing)
 
   bounds = bounds_of(@sizes())
-  cells = filled_in_parts(bounds, (at, edit out) => @write(at, batch, earlier, edit out))
+  var cells = cells_for(bounds)
+  parallel.parts(edit cells, bounds, (at, edit out) => {
+    invariant every done in 0..at {
+      part = cells[bounds[done]..bounds[done + 1]]
+      @shards[done].has_cells(part, batch, earlier) and @has_made_shard(done, part, batch.packing)
+    }
+
+    @write(at, batch, earlier, edit out)
+  })
+
   prove every at in 0..@shards.size {
     @shards[at].has_cells(cells[bounds[at]..bounds[at + 1]], batch, earlier)
   }

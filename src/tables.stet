@@ -6,8 +6,6 @@ import ./keys { Grain, Key }
 import ./layout { ForeignKey, Layout, masked_key_is_named, span_is_apart }
 import ./rollup { rolled_up }
 
-must only panic explicitly
-
 pub type Table {
   pub readonly layout: Frozen<Layout>,
   pub readonly grain: Grain,

@@ -15,8 +15,6 @@ import ./shard { is_sum }
 import ./survey { Survey, are_in_shards }
 import ./tables { Table }
 
-must only panic explicitly
-
 const cell_bytes = 32
 
 // With these limits, a batch is proved to have too few records to overflow its 32-bit counts.

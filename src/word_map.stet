@@ -2,8 +2,6 @@
 // bucket, and each bucket has a multiplier that was chosen to send its words to slots of their own.
 import random
 
-must only panic explicitly
-
 // 2^64 divided by the golden ratio.
 internal const spreader: u64 = 0x9e37_79b9_7f4a_7c15
 

@@ -20,7 +20,16 @@ proof fn groups_are_in_order(cells: [Cell], from: Grain, grain: Grain, unordered
 
 // The pieces between the cuts share no key at this grain.
 spec fn are_cuts(cuts: [Int], cells: [Cell], grain: Grain) -> Bool {
-  are_bounds(cuts, cells.size) and every cut in cuts { is_boundary(cells, cut, grain) }
+  are_bounds(cuts, cells.size)
+    and (every at in 1..cuts.size { cuts[at - 1] < cuts[at] })
+    and every cut in cuts { is_boundary(cells, cut, grain) }
+}
+
+// Only a piece's first `piece_size` cells can start a group.
+spec fn Plan.is_piece(self, cells: [Cell], start: Int, end: Int) -> Bool {
+  0 <= start < end <= cells.size and every at in start + @piece_size..end {
+    cells[at].key.word & @group_mask == cells[at - 1].key.word & @group_mask
+  }
 }
 
 proof fn group_ends(plan: Plan, cells: [Cell], end: Int) {
@@ -74,26 +83,12 @@ spec fn group_count(cells: [Cell], mask: u64) -> Int {
     + Int(cells[cells.size - 2].key.word & mask != cells[cells.size - 1].key.word & mask)
 }
 
-// The last of the cells has either been added to the table's last, or started a new one.
-proof fn last_cell_grows(before: [Cell], after: [Cell], cells: [Cell], grain: Grain) {
-  spec cell = cells[cells.size - 1]
-  spec sum = after[after.size - 1]
-  spec last = before[before.size - 1]
+proof fn group_counts_grow(cells: [Cell], end: Int, mask: u64) {
+  require 0 <= end <= cells.size
 
-  require cells.size > 0, after.size > 0, cell.records > 0, sum.key == cell.key.coarsened(grain)
-  require is_table_of(before, cells[..cells.size - 1], grain)
-  require if after.size == before.size {
-    after == before.with_item_at(before.size - 1, sum)
-      and sum.key == last.key
-      and sum.records == last.records + cell.records
-      and sum.amount == last.amount + cell.amount
-  } else {
-    after == before + [sum]
-      and sum.total() == cell.total()
-      and (before.size == 0 or last.key.word < sum.key.word)
-  }
+  claim group_count(cells[..end], mask) <= group_count(cells, mask)
 
-  claim is_table_of(after, cells, grain)
+  if end < cells.size { group_counts_grow(cells[..cells.size - 1], end, mask) }
 }
 
 spec fn are_in_key_order(numbers: [u32], cells: [Cell], grain: Grain) -> Bool {
@@ -106,9 +101,11 @@ spec fn are_in_key_order(numbers: [u32], cells: [Cell], grain: Grain) -> Bool {
 
 // They're in the order of the keys, and use every place in a table of this size.
 spec fn are_places(places: [u32], cells: [Cell], grain: Grain, size: Int) -> Bool {
-  are_in_key_order(places, cells, grain) and every place in 0..size {
-    any each in places { each == place }
-  }
+  are_in_key_order(places, cells, grain)
+    and (every place in places { place < size })
+    and every place in 0..size {
+      any each in places { each == place }
+    }
 }
 
 spec fn are_only_for(marks: [u64], numbers: [u32]) -> Bool {
@@ -154,6 +151,7 @@ proof fn ranks_are_places(
     ranks_are_in_order(marks, a, b)
   }
 
+  prove every i, number in numbers { places[i] < size } by { rank_is_below_count(marks, number) }
   prove every place in 0..size {
     any each in places { each == place }
   } by {

@@ -45,6 +45,7 @@ proof fn run_fits(mask: u64, gathered: u64) {
   claim 0 <= shift < 64 by bits
   claim is_above(mask >> shift, gathered) by { cases shift }
   claim (mask >> shift) <<% shift == mask by { cases shift }
+  claim (mask >> shift).bit_width() == mask.bit_width() - shift by { cases shift }
 }
 
 proof fn run_keeps_order(run: Run, a: u64, b: u64) {
@@ -53,6 +54,39 @@ proof fn run_keeps_order(run: Run, a: u64, b: u64) {
   claim (a & run.mask < b & run.mask) == (run.of(a) < run.of(b))
   claim (a & run.mask == b & run.mask) == (run.of(a) == run.of(b))
   claim is_within(run.of(a), run.of(run.mask)), is_within(run.of(b), run.of(run.mask))
+}
+
+proof fn top_run_is_narrow(word: u64, room: Int) {
+  spec reach = up_to_highest(word)
+
+  require 0 <= room <= array_bits
+
+  claim width_of(word & ~up_to_highest((reach & ~word) | (reach >> room))) <= room by { cases room }
+}
+
+proof fn place_is_in_range(index: Index, word: u64) {
+  claim 0 <= index.place(word) <= index.last
+
+  run_keeps_order(index.high, word, word)
+  run_keeps_order(index.middle, word, word)
+  run_keeps_order(index.low, word, word)
+  prove is_within(
+    index.high.of(word) | (index.middle.of(word) | index.low.of(word)),
+    index.last,
+  ) by {
+    unions_are_within(
+      index.middle.of(word),
+      index.low.of(word),
+      index.middle.of(index.middle.mask),
+      index.low.of(index.low.mask),
+    )
+    unions_are_within(
+      index.high.of(word),
+      index.middle.of(word) | index.low.of(word),
+      index.high.of(index.high.mask),
+      index.middle.of(index.middle.mask) | index.low.of(index.low.mask),
+    )
+  }
 }
 
 proof fn index_keeps_order(index: Index, a: u64, b: u64) {

@@ -4,7 +4,7 @@ part of rollup
 // If the grain keeps the highest bit that differs, those that lack it still come first.
 proof fn halves_are_apart(cells: [Cell], grain: Grain, bit: u64, cut: Int) {
   require is_ascending(cells), cells.size > 1, 0 <= cut <= cells.size
-  require bit == u64(1) << ((cells[0].key.word ^ cells[cells.size - 1].key.word).bit_width() - 1)
+  require bit == highest_bit(cells[0].key.word ^ cells[cells.size - 1].key.word)
   require cut == 0 or cells[cut - 1].key.word & bit == 0
   require cut == cells.size or cells[cut].key.word & bit != 0
 
@@ -23,7 +23,7 @@ spec fn is_on_its_side(word: u64, middle: u64, bit: u64, grain: Grain) -> Bool {
 }
 
 proof fn word_is_on_its_side(first: u64, last: u64, word: u64, bit: u64, grain: Grain) {
-  require first <= word <= last, first != last, bit == u64(1) << ((first ^ last).bit_width() - 1)
+  require first <= word <= last, first != last, bit == highest_bit(first ^ last)
 
   claim is_on_its_side(word, last & ~(bit -% 1), bit, grain) by bits
 }
