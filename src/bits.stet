@@ -107,3 +107,9 @@ internal proof fn unions_are_within(a: u64, b: u64, a_mask: u64, b_mask: u64) {
 
   claim is_within(a | b, a_mask | b_mask), a | b <= a_mask | b_mask
 }
+
+internal proof fn shift_narrows(word: u64, shift: Int) {
+  require 0 <= shift < 64
+
+  claim (word >> shift).bit_width() == max(word.bit_width() - shift, 0) by bits
+}

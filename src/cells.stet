@@ -1,6 +1,6 @@
 // The rows of a table. A list of cells is always in the order of its keys, with no key twice.
 import parallel
-import ./bits { is_within }
+import ./bits { is_within, mask_twice }
 import ./figures { Figure, is_ascending, is_table, is_total_in }
 import ./keys { Grain, Key }
 
@@ -46,6 +46,32 @@ internal inline fn add_to(edit sums: [Cell], at: Int, cell: Cell, grain: Grain) 
   edit sum = sums[at]
   sum.key = cell.key.coarsened(grain)
   sum.add(cell)
+  proof cell_is_added(old sums, sums, at, cell, grain)
+}
+
+proof fn cell_is_added(before: [Cell], after: [Cell], at: Int, cell: Cell, grain: Grain) {
+  require 0 <= at < before.size,
+    after.size == before.size,
+    after == before.with_item_at(at, after[at])
+  require after[at].key == cell.key.coarsened(grain)
+  require after[at].records == before[at].records + cell.records,
+    after[at].amount == before[at].amount + cell.amount
+
+  claim is_added_at(before, after, at, cell, grain)
+
+  prove every figure: Figure {
+    figure.over(after) == figure.over(before) - figure.share(before[at]) + figure.share(after[at])
+  } by {
+    sum_with(before, at, after[at], each => figure.share(each.cell()))
+  }
+
+  prove every figure: Figure {
+    if is_within(figure.mask, grain.mask) {
+      after[at].key.word & figure.mask == cell.key.word & figure.mask
+    }
+  } by {
+    mask_twice(cell.key.word, grain.mask, figure.mask)
+  }
 }
 
 internal spec fn is_added_at(
@@ -195,6 +221,8 @@ fn copy_piece(pieces: [List<Cell>], at: Int, edit part: [Cell]) {
 // A list for several cores to fill in parts. Empty cells are all zeros, so a large list's memory
 // isn't touched until it's filled.
 internal inline fn cells_for(bounds: [Int]) -> List<Cell> {
+  require bounds.size > 0, bounds[bounds.size - 1] >= 0
+
   List.filled(bounds[bounds.size - 1], Cell.empty())
 }
 

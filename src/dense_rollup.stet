@@ -27,8 +27,8 @@ const default_piece_size = 1 << 14
 // With more marks than this for each cell, sorting is quicker.
 const max_marks_per_cell = 256
 
-type Plan { grain: Grain, group_mask: u64, within_group: Numbering, piece_size: Size }
-  claim @piece_size > 0, @piece_size * @within_group.size <= max_numbers
+type Plan { grain: Grain, group_mask: u64, within_group: Numbering, piece_size: Size where it > 0 }
+  claim @piece_size * @within_group.size <= max_numbers
   claim is_above(@group_mask, @within_group.mask()),
     @grain.mask == @group_mask | @within_group.mask()
 

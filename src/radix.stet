@@ -3,10 +3,10 @@
 part proofs/radix
 
 import ./bits {
-  fields_order, is_above, is_within, pairs_order, unions_are_within, up_to_highest, width_of,
-  widths_join,
+  fields_order, is_above, is_within, mask_twice, pairs_order, shift_narrows, unions_are_within,
+  up_to_highest, width_of, widths_join,
 }
-import ./cells { Cell, Summand, add_to, read_ahead }
+import ./cells { Cell, Summand, Total, add_to, is_added_at, read_ahead }
 import ./figures { Figure, agree, have_records, is_ascending, is_table, is_table_of, tables_join }
 import ./keys { Grain }
 import ./marks { is_marked, mark, words_for }
@@ -145,17 +145,11 @@ inline fn add_up_in_slots<T: Summand + Plain>(
 
     cell = item.cell()
     at = index.of(cell.key.word)
-    proof index_keeps_order(index, cell.key.word, cell.key.word & grain.mask)
-    prove cell.key.word & grain.mask & ~index.mask == rest
-    proof if at < slots.size {
-      index_tells_apart(index, slots[at].key.word, cell.key.word & grain.mask)
-    }
-
-    spec before = slots
-    prove is_marked(used, at) or at >= slots.size or slots[at] == Cell.empty()
+    spec (old_slots, old_used) = (slots, used)
     add_to(edit slots, at, cell, grain)
-    prove index.admits(slots[at], grain, rest) and index.place(slots[at].key.word) == at
     mark(edit used, at)
+    proof rest_is_shared(items[0].cell().key.word, cell.key.word, index.mask, grain.mask)
+    proof slot_takes_cell(index, old_slots, old_used, slots, used, cell, grain)
   }
 
   proof slots_make_table(index, slots, used, grain, rest)

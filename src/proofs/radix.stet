@@ -45,7 +45,7 @@ proof fn run_fits(mask: u64, gathered: u64) {
   claim 0 <= shift < 64 by bits
   claim is_above(mask >> shift, gathered) by { cases shift }
   claim (mask >> shift) <<% shift == mask by { cases shift }
-  claim (mask >> shift).bit_width() == mask.bit_width() - shift by { cases shift }
+  claim (mask >> shift).bit_width() == mask.bit_width() - shift by { shift_narrows(mask, shift) }
 }
 
 proof fn run_keeps_order(run: Run, a: u64, b: u64) {
@@ -221,6 +221,39 @@ proof fn index_tells_apart(index: Index, a: u64, b: u64) {
   prove if a & ~index.mask == b & ~index.mask {
     (a & index.mask < b & index.mask) == (a < b) and (a & index.mask == b & index.mask) == (a == b)
   } by bits
+}
+
+proof fn rest_is_shared(a: u64, b: u64, indexed: u64, kept: u64) {
+  require is_within(a ^ b, indexed | ~kept)
+
+  claim a & kept & ~indexed == b & kept & ~indexed by bits
+}
+
+proof fn slot_takes_cell(
+  index: Index,
+  old_slots: [Cell],
+  old_used: [u64],
+  slots: [Cell],
+  used: [u64],
+  cell: Cell,
+  grain: Grain,
+) {
+  spec word = cell.key.word & grain.mask
+  spec at = index.place(cell.key.word)
+
+  require cell.records > 0, is_within(index.mask, grain.mask), used.size == old_used.size
+  require index.fills(old_slots, old_used, grain, word & ~index.mask),
+    is_added_at(old_slots, slots, at, cell, grain)
+  require every other in 0..64 * used.size {
+    is_marked(used, other) == (other == at or is_marked(old_used, other))
+  }
+
+  claim index.fills(slots, used, grain, word & ~index.mask)
+  claim old_slots[at].key == slots[at].key or old_slots[at].total() == Total {}
+
+  mask_twice(cell.key.word, grain.mask, index.mask)
+  index_keeps_order(index, cell.key.word, word)
+  index_tells_apart(index, old_slots[at].key.word, word)
 }
 
 spec fn is_clear(slots: [Cell], used: [u64]) -> Bool {
