@@ -252,6 +252,7 @@ inline fn Hand.push_wide(edit self, records: [Record], packing: Packing) {
 // Returns false if one of the records doesn't fit.
 inline fn pack(records: [Record], packing: Packing, edit items: [Packed]) -> Bool {
   require items.size == records.size
+  claim never allocates
   claim if result { packing.packs(records, items) }
 
   numbering = packing.numbering

@@ -1,4 +1,7 @@
 import random
+import sim
+import ./classification { Classification }
+import ./layout { Layout }
 import ./samples {
   Shape, any_codes, any_grains, any_table, any_trees, grain_at, layout_of, small_table, strs,
 }
@@ -129,4 +132,31 @@ test "a breakdown doesn't depend on those before it" (seed: u32) {
       }
     }
   }
+}
+
+// Two trees of ten categories with ten children each. Every name and code is padded to this size.
+fn padded_layout(size: Size) -> Layout {
+  codes = List.filled_by(110, at => "{at}".pad_start(size))
+  rows = List.filled_by(110, at => (codes[at][..], if at < 10 { "" } else { codes[at % 10][..] }))
+  names = ["a", "b"].map(name => name.pad_start(size))
+  Layout(names.map(name => Classification(name, strs(names), rows)))
+}
+
+// The bytes that it takes to pack, tally and roll up a record for each pair of codes.
+fn bytes_to_total(layout: Layout) -> Int {
+  nodes = layout.axes[0].tree.nodes
+  var tally: Tally? = Tally(layout)
+  sim.bytes_allocated(() => {
+    var own = tally.take() else panic("it's only taken once")
+    for a in nodes {
+      for b in nodes { own.add(layout.key([a.code[..], b.code]), 1) }
+    }
+
+    var cube = Cube(own.finish())
+    _ = cube.tables(layout.grains())
+  })
+}
+
+test "totalling copies no code or name, as it takes the same memory however long they are" {
+  expect bytes_to_total(padded_layout(200)) == bytes_to_total(padded_layout(3))
 }

@@ -190,6 +190,7 @@ fn Plan.cuts(self, cells: [Cell]) -> List<Int> {
 
 simd fn count_groups(cells: [Cell], group_mask: u64) -> Int {
   proved require cells.size > 0
+  claim never allocates
   claim result == group_count(cells, group_mask)
 
   var count = 1, group = cells[0].key.word & group_mask
@@ -210,6 +211,7 @@ simd fn add_up_groups(cells: [Cell], grain: Grain, edit out: [Cell]) {
   proved require have_records(cells),
     is_in_order(cells, grain),
     out.size == group_count(cells, grain.mask)
+  claim never allocates
   claim is_table_of(out, cells, grain)
 
   var sum = Cell { ..Cell.empty(), key: cells[0].key.coarsened(grain) }, place = 0
@@ -300,6 +302,7 @@ simd fn add_into(cells: [Cell], places: [u32], grain: Grain, edit out: [Cell]) {
 
   proved require places.size == cells.size
   proved require have_records(cells), are_places(places, cells, grain, out.size)
+  claim never allocates
   claim if is_ready { is_table_of(out, cells, grain) }
 
   for at, cell in cells {

@@ -22,6 +22,7 @@ pub fn Key.bits(self) -> u64 { @word }
 
 // Replaces the key's code in one classification.
 pub fn Key.coded(self, code: Code) -> Key {
+  claim never allocates
   claim result.word & code.span == code.digits
   claim result.word & ~code.span == @word & ~code.span
 

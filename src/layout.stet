@@ -351,6 +351,7 @@ pub inline fn Layout.key(self, codes: [Str]) -> Key fails LookupError {
 // The usual case, which is small enough to go in the caller's loop.
 inline fn Layout.short_key(self, codes: [Str]) -> Key? {
   proved require codes.size == @axes.size
+  claim never allocates
   claim if result is some(key) { packs(@axes, codes, key.word) }
 
   var word: u64 = 0
@@ -420,6 +421,7 @@ pub fn Layout.key_from_bits(self, word: u64) -> Key? {
 }
 
 internal inline fn Layout.has(self, key: Key) -> Bool {
+  claim never allocates
   claim result == @names(key.word)
 
   key.coarsened(@finest()) == key and @axes.all(axis => axis.position_of(key) is not none)

@@ -92,6 +92,7 @@ internal simd fn mark_shard(batch: Batch, shard: Int, earlier: [Cell], edit mark
 
 inline fn mark_packed(items: [Packed], edit marks: [u64]) {
   proved require every item in items { item.number < 64 * marks.size }
+  claim never allocates
   claim marks_packed(old marks, marks, items)
 
   each_placed(
@@ -111,6 +112,7 @@ simd fn mark_items<T: Summand + Plain>(
   edit marks: [u64],
 ) -> Bool {
   require numbering.size <= 64 * marks.size
+  claim never allocates
   claim if result { marks_items(old marks, marks, numbering, items) }
 
   var has_all = true
@@ -209,6 +211,7 @@ inline fn add_packed(items: [Packed], order: Order, edit sums: [Sum], so_far: Pr
   proved require order.are_small(sums, so_far),
     so_far + items.size <= max_items,
     sums.size == order.size()
+  claim never allocates
   claim order.are_small(sums, so_far + items.size)
   claim order.adds(order.cells(old sums), order.cells(sums), order.unpacked(items))
 
@@ -244,6 +247,7 @@ simd fn add_items<T: Summand + Plain>(items: [T], order: Order, edit out: [Cell]
     have_records(items),
     every item in items { order.has(item.cell().key.word) }
   proved require out.size == order.size()
+  claim never allocates
   claim order.adds(old out, out, items)
 
   ranks = order.ranks[..]

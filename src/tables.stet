@@ -62,6 +62,7 @@ internal fn Table.finest(take layout: Frozen<Layout>, take cells: List<Cell>) ->
 // The total of the cell that a record with this key falls in. So in a table of districts, a
 // province's key finds only that province's unspecified share.
 pub fn Table.total(self, key: Key) -> Total {
+  claim never allocates
   claim is_total_of(result, @cells, @grain.mask, key.coarsened(@grain).word)
 
   wanted = key.coarsened(@grain)

@@ -1,5 +1,6 @@
 import random
-import ./samples { Shape, any_grains, any_table, any_trees, small_table }
+import sim
+import ./samples { Shape, any_grains, any_table, any_trees, flat, small_table }
 
 test "a coarser table takes in the records that were only coded that far" {
   finest = small_table([("N1", "Tea", 1), ("N2", "Rice", 2), ("N", "Shop", 4), ("", "Tea", 8)])
@@ -47,4 +48,16 @@ test "a label tells an unspecified share from a branch that ends early" {
   expect provinces.labels(finest.layout.key(["N1", "Tea"])) == [:category("N"), :all]
   expect provinces.labels(Key.blank()) == [:unspecified(""), :all]
   expect provinces.labels(Key { word: 0x100 }) fails ForeignKey { .. }
+}
+
+test "rolling up builds no string for a cell, as it takes less than a byte for each" {
+  layout = Layout([flat("a", 9), flat("b", 2000)])
+  words = layout.patterns(layout.finest().mask)
+  finest = Table.finest(
+    Frozen.of(layout),
+    words.map(word => Cell { key: Key { word }, records: 1, amount: 1 }),
+  )
+  grain = layout.grain([("a", "1")])
+  expect sim.bytes_allocated(() => { _ = finest.coarsened(grain) }) < words.size
+  expect sim.bytes_allocated(() => { _ = rolled_up(finest.cells, grain) }) < words.size
 }

@@ -1,5 +1,7 @@
 import random
+import sim
 import ./cells { Total, merged }
+import ./classification { Classification }
 import ./plain { any_amount, any_mask, any_records, plain_cells }
 import ./samples {
   Shape, any_codes, any_tree_of, any_trees, chain, flat, layout_of, small_layout, strs,
@@ -137,4 +139,19 @@ test "merging two lists of cells is like adding up all their records" (seed: u32
   cut = rng.below(records.size + 1)
   halves = [plain_cells(records[..cut], mask), plain_cells(records[cut..], mask)]
   expect merged(halves[0], halves[1]) == plain_cells(records, mask)
+}
+
+test "totalling builds no string for a record, as more records take less than a byte each" {
+  code = each("short", "a code that's too long to be a word")
+  amount = each(1, 1 << 40)
+  layout = Layout([Classification("a", ["level"], [(code, "")])])
+  var tally = Tally.with_limits(layout, 1, Limits { arrivals: 8000, min_batch_bytes: 0 })
+
+  // The first batch grows the tally's buffers.
+  for _ in 0..8001 { tally.add(layout.key([code]), amount) }
+  bytes = sim.bytes_allocated(() => {
+    for _ in 0..16_000 { tally.add(layout.key([code]), amount) }
+  })
+
+  expect bytes < 16_000
 }
