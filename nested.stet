@@ -10,6 +10,7 @@ import ./src/classification
 import ./src/cube
 import ./src/keys
 import ./src/layout
+import ./src/rules
 import ./src/tables
 import ./src/tally
 

@@ -110,6 +110,8 @@ TreeError is Shown {
 // order of their rows.
 pub fn Classification.new(name: Str, levels: [Str], rows: [(Str, Str)]) -> Classification
     fails TreeError {
+  claim if succeeds { result.name == name and result.levels.size == levels.size }
+
   // The tree has every row, and each category has just the children that the rows give it.
   claim if succeeds { are_from_rows(result.nodes, rows) }
   claim if succeeds {

@@ -113,6 +113,54 @@ test "at every level, the children and the unspecified share add up to their par
   }
 }
 
+test "a breakdown lists the tree's children in order, with the totals of their records" (
+  seed: u32,
+) {
+  var rng = random.new(seed)
+  trees = any_trees(edit rng, each(Shape.all))
+  layout = layout_of(trees)
+  records = List.filled_by(60, _ => (any_codes(edit rng, trees), rng.between(-99, 99)))
+  var tally = Tally(layout)
+  for (codes, amount) in records { tally.add(layout.key(strs(codes)), amount) }
+
+  var cube = Cube(tally.finish())
+  axis = rng.below(trees.size)
+  tree = trees[axis]
+  depth = rng.below(tree.depth + 1)
+  grain = grain_at(layout, List.filled_by(trees.size, at => if at == axis { depth } else { 0 }))
+  var totals = Map<Text, Total>()
+  for (codes, amount) in records {
+    edit total = totals.get_or_insert(tree.ancestor(codes[axis], depth + 1), Total {})
+    total = Total { records: total.records + 1, amount: total.amount + amount }
+  }
+
+  for (codes, _) in records[..5] {
+    split = cube.breakdown(
+      grain,
+      layout.key(strs(codes)),
+      tree.name,
+    ) catch GrainError.no_finer_level {
+      break
+    }
+
+    parent = tree.ancestor(codes[axis], depth)
+    children = tree.parents.keys().filter(code => tree.parents[code] == parent)
+    is_unspecified = depth > 0 and parent == tree.ancestor(parent, depth - 1)
+    listed: List<Text> = if children.is_empty() {
+      [parent]
+    } else if is_unspecified {
+      []
+    } else {
+      children
+    }
+
+    expect split.children.map(child => (child.code, child.total))
+      == listed.map(code => (code, totals.get(code) else Total {}))
+    expect split.unspecified
+      == if children.is_empty() { Total {} } else { totals.get(parent) else Total {} }
+  }
+}
+
 test "a breakdown doesn't depend on those before it" (seed: u32) {
   var rng = random.new(seed)
   trees = any_trees(edit rng, each(Shape.all))

@@ -1,5 +1,7 @@
 // The rules in NOTES.md that compare several calls. Each is proved of the package's real functions.
-import ./figures { is_table_of, is_total_of, table_is_unique }
+import ./cells { Record }
+import ./classification { Classification, has_its_children }
+import ./figures { Figure, table_is_unique }
 import ./keys { Grain, Key }
 import ./layout { Layout, depth_in, digits_differ, masked_field, packs, words_agree }
 import ./tables { Table }
@@ -22,14 +24,49 @@ pub proof fn table_ignores_its_source(finest: Table, a: Table, b: Table, grain: 
 // In every table, a cell's total is that of the records which were added with a key that falls in
 // it.
 pub proof fn record_is_counted_once(tally: Tally, built: Table, key: Key) {
+  spec own =
+    tally.added.filter(record => record.key.coarsened(built.grain) == key.coarsened(built.grain))
+
   claim if tally.finish() returns finest and built.comes_from(finest) {
-    is_table_of(built.cells, tally.added, built.grain)
-      and is_total_of(
-        built.total(key),
-        tally.added,
-        built.grain.mask,
-        key.coarsened(built.grain).word,
-      )
+    built.total(key).records == own.size
+      and built.total(key).amount == own.sum(record => record.amount)
+  }
+
+  figures_count_records(tally.added, built.grain, key)
+}
+
+proof fn figures_count_records(records: [Record], grain: Grain, key: Key) {
+  spec own = records.filter(record => record.key.coarsened(grain) == key.coarsened(grain))
+  spec count = Figure { mask: grain.mask, word: key.coarsened(grain).word }
+
+  claim count.over(records) == own.size
+  claim Figure { ..count, is_amount: true }.over(records) == own.sum(record => record.amount)
+
+  if records.size > 0 {
+    figures_count_records(records[..records.size - 1], grain, key)
+  }
+}
+
+// A level's count, which decides the width of its field, is the most rows that give one parent at
+// the level above.
+pub proof fn field_fits_largest_family(name: Str, levels: [Str], rows: [(Str, Str)]) {
+  claim if Classification(name, levels, rows) returns tree {
+    tree.most_children.size == levels.size and every depth, most in tree.most_children {
+      (every node in tree.nodes {
+        node.depth != depth or rows.count(row => row.1 == node.code) <= most
+      })
+        and (most == 0 or any node in tree.nodes {
+          node.depth == depth and rows.count(row => row.1 == node.code) == most
+        })
+    }
+  }
+
+  if Classification(name, levels, rows) returns tree {
+    prove every node in tree.nodes {
+      node.child_count == rows.count(row => row.1 == node.code)
+    } by {
+      prove has_its_children(tree.nodes, node, rows)
+    }
   }
 }
 
