@@ -3,7 +3,6 @@
 part proofs/batch
 
 import parallel
-import ./bits { shift_keeps_order }
 import ./cells { Cell, Record, Summand, are_bounds }
 import ./figures { Figure }
 import ./keys { Key }
@@ -99,11 +98,10 @@ internal spec fn is_shard_shift(shift: Int, layout: Layout) -> Bool {
 
 internal fn Batch.new(layout: Layout, shift: Int) -> Batch {
   proved require is_shard_shift(shift, layout)
-  claim result.packing.is_for(layout) by { cases shift }
+  claim result.packing.is_for(layout)
   claim result.all_records() == [], result.count() == 0
 
   shard_count = 1 << (layout.bits - shift)
-  prove (shard_count - 1) << shift <= u64.max_value() by { cases shift }
   Batch { packing: Packing { shift, shard_count, numbering: Numbering.empty() } }
 }
 
@@ -146,10 +144,6 @@ internal fn Batch.deal(edit self, layout: Layout, records: [Record]) {
     @packing.numbering = numbering
   }
 
-  prove every record in records { record.key.word >> @packing.shift < @packing.shard_count } by {
-    shift_keeps_order(record.key.word, layout.finest().mask, @packing.shift)
-  }
-
   share = max(records.size.ceil_div(hand_count), min_share)
   add_hands(edit @hands, records.size.ceil_div(share), @packing)
   wide_count = deal_shares(edit @hands, records, share, @packing)
@@ -161,7 +155,6 @@ fn add_hands(edit hands: List<Hand>, count: Int, packing: Packing) {
   claim hands.size == max(old hands.size, count), have_dealt(old hands, hands, [], packing)
 
   while hands.size < count {
-    invariant old hands.size <= hands.size <= max(old hands.size, count)
     invariant have_dealt(old hands, hands, [], packing)
 
     hands.push(Hand { packed: Pool(packing.shard_count), wide: Pool(packing.shard_count) })
@@ -178,15 +171,9 @@ fn deal_shares(edit hands: [Hand], records: [Record], share: Size, packing: Pack
   claim 0 <= result <= records.size, have_dealt(old hands, hands, records, packing)
 
   cuts = List.filled_by(hands.size + 1, at => min(at * share, records.size))
-  prove are_bounds(cuts, records.size)
-  prove every hand in hands { hand.count() + records.size <= max_items }
   var wide_counts = List<Size>.filled(hands.size, 0)
   parallel.each_index(hands.size, at => {
     invariant every each in 0..at { wide_counts[each] <= cuts[each + 1] - cuts[each] }
-    invariant every each in at..hands.size { identical(hands[each], (old hands)[each]) }
-    invariant every each in 0..at {
-      hands[each].has_dealt((old hands)[each], records[cuts[each]..cuts[each + 1]], packing)
-    }
 
     wide_counts[at] = hands[at].deal(records[cuts[at]..cuts[at + 1]], packing)
   })
@@ -223,7 +210,6 @@ simd fn Hand.deal(edit self, records: [Record], packing: Packing) -> Size {
       wide_count += block.size
     }
 
-    prove records[..start + block.size] == records[..start] + block
     start += block.size
   }
 
@@ -257,8 +243,6 @@ inline fn pack(records: [Record], packing: Packing, edit items: [Packed]) -> Boo
 
   numbering = packing.numbering
   for at, record in records {
-    invariant packing.packs(records[..at], items[..at])
-
     records.prefetch(at + block_size)
     number = numbering.number(record.key.word)
     if number >= numbering.size { return false }
@@ -275,7 +259,6 @@ internal fn Batch.size_of(self, shard: Int) -> Size {
 
   var size = 0
   for at, hand in @hands {
-    invariant size <= at << 33
     invariant size == packed_in(@hands[..at], shard).size + wide_in(@hands[..at], shard).size
 
     size += hand.packed.size_of(shard) + hand.wide.size_of(shard)
@@ -289,11 +272,7 @@ internal fn Batch.packed_chunks(self, shard: Int) -> List<[Packed]> {
   claim result.flat_map(chunk => chunk) == @packed_in(shard)
 
   var chunks = List<[Packed]>()
-  for at, hand in @hands {
-    invariant chunks.flat_map(chunk => chunk) == packed_in(@hands[..at], shard)
-
-    chunks.append(hand.packed.chunks(shard))
-  }
+  for hand in @hands { chunks.append(hand.packed.chunks(shard)) }
 
   chunks
 }
@@ -303,11 +282,7 @@ internal fn Batch.wide_chunks(self, shard: Int) -> List<[Record]> {
   claim result.flat_map(chunk => chunk) == @wide_in(shard)
 
   var chunks = List<[Record]>()
-  for at, hand in @hands {
-    invariant chunks.flat_map(chunk => chunk) == wide_in(@hands[..at], shard)
-
-    chunks.append(hand.wide.chunks(shard))
-  }
+  for hand in @hands { chunks.append(hand.wide.chunks(shard)) }
 
   chunks
 }
@@ -327,9 +302,6 @@ internal fn Batch.records(self, shard: Int) -> List<Record> {
   records.reserve_exact(@size_of(shard))
   packed = @packed_chunks(shard)
   proof shard_has_its_records(self, shard)
-  prove every chunk in packed {
-    every item in chunk { @packing.fits(shard, item) }
-  }
 
   for at, chunk in packed {
     invariant records == @packing.all_unpacked(shard, packed[..at].flat_map(each => each))
@@ -363,6 +335,5 @@ internal fn Batch.clear(edit self) {
     hand.wide.clear()
   }
 
-  prove every hand in @hands { hand.count() == 0 and hand.records(@packing) == [] }
   @bytes = 0
 }

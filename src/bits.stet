@@ -68,7 +68,7 @@ internal spec fn are_increasing(words: [u64]) -> Bool {
 internal proof fn shift_keeps_order(a: u64, b: u64, shift: Int) {
   require 0 <= shift < 64
 
-  claim if a <= b { a >> shift <= b >> shift } by { cases shift }
+  claim if a <= b { a >> shift <= b >> shift }
 }
 
 internal proof fn halves_agree(a: u64, b: u64, mask: u64) {

@@ -1,6 +1,6 @@
 // The rows of a table. A list of cells is always in the order of its keys, with no key twice.
 import parallel
-import ./bits { is_within, mask_twice }
+import ./bits { is_within }
 import ./figures { Figure, is_ascending, is_table, is_total_in }
 import ./keys { Grain, Key }
 
@@ -60,17 +60,9 @@ proof fn cell_is_added(before: [Cell], after: [Cell], at: Int, cell: Cell, grain
   claim is_added_at(before, after, at, cell, grain)
 
   prove every figure: Figure {
-    figure.over(after) == figure.over(before) - figure.share(before[at]) + figure.share(after[at])
-  } by {
-    sum_with(before, at, after[at], each => figure.share(each.cell()))
-  }
-
-  prove every figure: Figure {
     if is_within(figure.mask, grain.mask) {
       after[at].key.word & figure.mask == cell.key.word & figure.mask
     }
-  } by {
-    mask_twice(cell.key.word, grain.mask, figure.mask)
   }
 }
 
@@ -245,8 +237,6 @@ internal fn bounds_of(sizes: [Int]) -> List<Int> {
 
   var bounds: List<Int> = [0]
   for at, size in sizes {
-    invariant bounds.size == at + 1, bounds[at] <= 1 << 56, are_bounds(bounds, bounds[at])
-
     bounds.push(Size.of(i128(bounds[at]) + size) else panic("the parts fit in memory"))
   }
 

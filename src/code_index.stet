@@ -16,6 +16,7 @@ proof fn short_words_differ(a: [u8], b: [u8]) {
 
   claim a == b
 
+  // The word gives back the size and each byte.
   short_word_holds_code(a)
   short_word_holds_code(b)
 }
@@ -99,6 +100,8 @@ internal proof fn short_code_is_listed(index: CodeIndex, nodes: [Node], digits: 
 
   if code.size <= max_short_size {
     short_word_holds_code(code)
+
+    // No other short code has the same word.
     prove every node in nodes {
       if node.code.size <= max_short_size and short_word(node.code) == short_word(code) {
         node.code == code

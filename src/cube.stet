@@ -103,19 +103,10 @@ pub fn Cube.tables(edit self, grains: [Grain]) -> List<Frozen<Table>> fails Grai
 
   claim identical(@finest(), (old self).finest())
 
-  for grain in grains.sorted_by(grain => -grain.mask.count_ones()) {
-    invariant identical(@finest(), (old self).finest())
-
-    _ = @table(grain)
-  }
+  for grain in grains.sorted_by(grain => -grain.mask.count_ones()) { _ = @table(grain) }
 
   var found = List<Frozen<Table>>()
-  for done, grain in grains {
-    invariant identical(@finest(), (old self).finest()), found.size == done
-    invariant every at, each in found { each.grain == grains[at] and each.comes_from(@finest()) }
-
-    found.push(@table(grain))
-  }
+  for grain in grains { found.push(@table(grain)) }
 
   found
 }

@@ -7,9 +7,7 @@ part proofs/dense_rollup
 
 import parallel
 import ./bits { fields_order, is_above, is_within, up_to_highest }
-import ./cells {
-  Cell, Total, add_to, are_bounds, bounds_of, cells_for, is_added_at, merged, read_ahead,
-}
+import ./cells { Cell, Total, add_to, are_bounds, bounds_of, cells_for, merged, read_ahead }
 import ./figures {
   agree, have_records, is_boundary, is_in_order, is_table, is_table_of, last_cell_grows,
   table_grows,
@@ -17,8 +15,8 @@ import ./figures {
 import ./keys { Grain }
 import ./layout { Layout }
 import ./marks {
-  count_marks, is_marked, mark, marks_below, number_with_rank, rank, rank_is_below_count,
-  ranks_are_in_order, ranks_of, words_for,
+  count_marks, is_marked, mark, marks_below, number_with_rank, rank, ranks_are_in_order, ranks_of,
+  words_for,
 }
 import ./numbering { Numbering, low_part_is_enough, max_numbers, numbers_are_in_order }
 
@@ -181,7 +179,6 @@ fn Plan.cuts(self, cells: [Cell]) -> List<Int> {
     near = cells[start..].first_items(reach)
     end = start + near.partition_point(cell => cell.key.word & @group_mask == group)
     proof group_ends(self, cells, end)
-    prove every at in start - 1..end { cells[at].key.word & @group_mask == group }
     cuts.push(end)
   }
 
@@ -219,7 +216,6 @@ simd fn add_up_groups(cells: [Cell], grain: Grain, edit out: [Cell]) {
     invariant place + 1 == group_count(cells[..max(at, 1)], grain.mask), place >= 0
     invariant sum.key == cells[max(at - 1, 0)].key.coarsened(grain)
     invariant if at == 0 { sum.total() == Total {} } else { out.get(place) == sum }
-    invariant if at > 0 { is_table_of(out[..place + 1], cells[..at], grain) }
 
     spec before = out[..(if at == 0 { 0 } else { place + 1 })]
     cells.prefetch(at + read_ahead)
@@ -228,7 +224,6 @@ simd fn add_up_groups(cells: [Cell], grain: Grain, edit out: [Cell]) {
     place += is_new
     sum = Cell { key, records: sum.records & (is_new - 1), amount: sum.amount & i128(is_new - 1) }
     sum.add(cell)
-    proof group_counts_grow(cells, at + 1, grain.mask)
     out[place] = sum
     proof last_cell_grows(before, out[..place + 1], cells[..at + 1], grain)
   }
@@ -258,13 +253,7 @@ simd fn Plan.find_places(self, cells: [Cell], edit places: [u32]) -> Int {
   spec numbers = places
   marks = marks_of(places, number_count)
   ranks = ranks_of(marks)
-  for at in 0..places.size {
-    invariant every i, number in numbers {
-      places[i] == if i < at { marks_below(marks, number) } else { number }
-    }
-
-    places[at] = u32(rank(ranks, places[at]))
-  }
+  for at in 0..places.size { places[at] = u32(rank(ranks, places[at])) }
 
   proof ranks_are_places(places, numbers, marks, cells, @grain)
   count_marks(marks)
@@ -288,11 +277,7 @@ inline fn marks_of(numbers: [u32], number_count: Int) -> List<u64> {
     }
   }
 
-  for at in 4 * quarter..numbers.size {
-    invariant are_only_for(marks, numbers), every i in 0..at { is_marked(marks, numbers[i]) }
-
-    mark(edit marks, numbers[at])
-  }
+  for at in 4 * quarter..numbers.size { mark(edit marks, numbers[at]) }
 
   marks
 }
@@ -309,9 +294,7 @@ simd fn add_into(cells: [Cell], places: [u32], grain: Grain, edit out: [Cell]) {
     invariant if is_ready { are_added(out, cells, places, grain, at) }
 
     cells.prefetch(at + read_ahead)
-    spec before = out
     add_to(edit out, places[at], cell, grain)
-    proof if is_ready { next_is_added(before, out, cells, places, grain, at) }
   }
 
   proof if is_ready { all_are_added(out, cells, places, grain) }

@@ -104,7 +104,6 @@ internal proof fn lookup_is_total<T: Summand + Plain>(
     figure_is_cell(cells, grain, at, amount)
   } else {
     figure_needs_item(count, cells)
-    figure_needs_item(amount, cells)
   }
 }
 
@@ -145,7 +144,6 @@ internal proof fn tables_join<T: Summand + Plain>(
   if low.size > 0 and high.size > 0 {
     key_is_shared(low, low_items, grain, low.size - 1)
     key_is_shared(high, high_items, grain, 0)
-    prove low[low.size - 1].key.word < high[0].key.word
   }
 }
 
@@ -183,7 +181,6 @@ internal proof fn table_grows(
   claim is_table_of(after, cells[..end], grain)
 
   tables_join(before, cells[..start], after[before.size..], cells[start..end], grain)
-  prove before + after[before.size..] == after, cells[..start] + cells[start..end] == cells[..end]
 }
 
 // The last of the cells has either been added to the table's last, or started a new one.
@@ -215,9 +212,7 @@ internal proof fn table_is_unique(a: [Cell], b: [Cell], grain: Grain) {
   claim a == b
 
   prove every i in 0..a.size { b.has(a[i]) } by { cell_is_shared(a, b, grain, i) }
-  prove every i in 0..b.size { a.has(b[i]) } by { cell_is_shared(b, a, grain, i) }
-
-  same_members_sorted(a, b, (x, y) => x.key.word < y.key.word)
+  prove every i in 0..b.size { a.has(b[i]) }
 }
 
 proof fn cell_is_shared(a: [Cell], b: [Cell], grain: Grain, at: Int) {
@@ -233,6 +228,5 @@ proof fn cell_is_shared(a: [Cell], b: [Cell], grain: Grain, at: Int) {
     figure_is_cell(a, grain, at, amount)
     figure_is_cell(b, grain, other, count)
     figure_is_cell(b, grain, other, amount)
-    prove a[at] == b[other]
   }
 }

@@ -196,7 +196,6 @@ fn Axis.new(tree: Classification, top: BitCount) -> Axis {
 
   var edges: List<BitCount> = [top]
   for level, count in tree.most_children {
-    invariant are_edges(edges, tree.most_children[..level]), edges[0] == top
     invariant edges[level] == top - tree.most_children[..level].sum(each => digit_width(each))
 
     edges.push(edges[level] - digit_width(count))
@@ -320,7 +319,6 @@ internal fn Axis.one_finer(self, grain: Grain) -> Grain? {
       is_within(@depth_masks[next - 1], grain.mask),
       is_within(@depth_masks[next - 1], @span)
     mask_is_squeezed(@depth_masks[next - 1], grain.mask, @span)
-    prove @adds_level(grain, finer, next - 1)
   }
 
   finer
@@ -388,8 +386,6 @@ fn Layout.any_key(self, codes: [Str]) -> Key fails LookupError {
 
   var word: u64 = 0
   for at, axis in @axes {
-    invariant packs(@axes[..at], codes[..at], word)
-
     digits = axis.digits_of(codes[at])
     proof packs_next(self, codes, at, word, digits)
     word |= digits
@@ -520,7 +516,6 @@ internal fn Layout.patterns(self, mask: u64) -> List<u64> {
     invariant are_patterns(@axes[..at], mask, patterns)
 
     lows = axis.patterns(mask)
-    proof span_is_above(@axes[..at], axis.span)
     next = combined(patterns, lows)
     proof patterns_grow(self, at, mask, patterns, lows, next)
     patterns = next
@@ -541,10 +536,7 @@ fn combined(highs: [u64], lows: [u64]) -> List<u64> {
   claim if keep_order(highs, lows) { are_increasing(result) }
 
   var pairs = List<u64>()
-  for i, high in highs {
-    invariant are_pairs(pairs, highs[..i], lows)
-    invariant if keep_order(highs, lows) { are_increasing(pairs) }
-
+  for high in highs {
     spec before = pairs
     for j, low in lows {
       invariant pairs.size == before.size + j, before.is_prefix_of(pairs)

@@ -96,11 +96,8 @@ internal fn Numbering.of(layout: Layout, mask: u64, item_count: Int) -> Numberin
     low_bits,
   }
 
-  prove layout.names(0)
   prove every word: u64 {
     numbering.has(word) == (highs.has(word & high_mask) and lows.has(word & low_mask))
-  } by {
-    number_is_made_of_parts(numbering, word)
   }
 
   proof if numbering.is_exact { whole_axes_are_vouched_for(numbering, layout) }
@@ -119,8 +116,6 @@ fn low_part_of(layout: Layout, mask: u64) -> u64? {
 
   var best = mask
   for axis in layout.axes {
-    invariant is_within(best, mask), is_above(mask & ~best, best)
-
     low = mask & (axis.span -% 1) & ~axis.span
     if widest_part(mask, low) < widest_part(mask, best) { best = low }
   }

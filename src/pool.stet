@@ -61,21 +61,13 @@ internal inline fn Pool.push_block(edit self, items: [T], list_of: pure fn(Int) 
   var places = [u32(0); block_size]
   spec var written = @items
   for at, item in items {
-    invariant @chains.ends.size == old @chains.ends.size, @log.size == @chains.count()
     invariant @log.size == old @log.size + at, identical(@log[..old @log.size], old @log)
-    invariant every done in 0..at {
-      identical(@log[old @log.size + done], (list_of(done), items[done]))
-    }
 
     invariant written.size == @items.size,
       @items.size == @chains.capacity(),
       @chains.arrange(written, @log)
     invariant every done in 0..at {
       @chains.holds(places[done]) and identical(written[places[done]], items[done])
-    }
-
-    invariant every place, each in written {
-      identical(each, @items[place]) or any done in 0..at { places[done] == place }
     }
 
     list = list_of(at)
@@ -104,6 +96,7 @@ inline fn Chains.push(edit self, list: Int) -> u32 {
   claim @follow(old self, list, result), @count() == (old self).count() + 1
   claim @capacity() == (old self).capacity() + if result % chunk_size == 0 { chunk_size } else { 0 }
 
+  // Each list leaves less than a chunk unused, so the pool is never much larger than its items.
   proof sum_bounds(@ends, end => room_after(end), 0, chunk_size)
   var place = @ends[list]
   if place % chunk_size == 0 {

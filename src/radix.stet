@@ -7,7 +7,7 @@ import ./bits {
   up_to_highest, width_of, widths_join,
 }
 import ./cells { Cell, Summand, Total, add_to, is_added_at, read_ahead }
-import ./figures { Figure, agree, have_records, is_ascending, is_table, is_table_of, tables_join }
+import ./figures { Figure, agree, have_records, is_table, is_table_of, tables_join }
 import ./keys { Grain }
 import ./marks { is_marked, mark, words_for }
 
@@ -70,7 +70,6 @@ internal fn Adder.add_up<T: Summand + Plain>(
       varying,
       at,
     )
-    prove out[old out.size..] == before[old out.size..] + out[before.size..]
     start = end
   }
 }
@@ -304,7 +303,6 @@ fn top_run(word: u64, room: Int) -> u64 {
   claim width_of(result) <= room
   claim is_within(result, word), is_above(result, word & ~result)
 
-  proof top_run_is_narrow(word, room)
   reach = up_to_highest(word)
   word & ~up_to_highest((reach & ~word) | (reach >> room))
 }

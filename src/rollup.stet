@@ -75,11 +75,13 @@ fn add_up_piece(cells: [Cell], grain: Grain) -> List<Cell> {
 
   var adder = Adder(), out = List<Cell>(), start = 0
   for at, cell in cells {
+    // The cells from `start` are one run.
     invariant 0 <= start <= at,
       every i in start..at {
         is_within(cells[i].key.word ^ cells[start].key.word, unordered)
       }
 
+    // Those before it are done, and share no key with the rest.
     invariant if is_ready {
       is_table_of(out, cells[..start], grain) and is_boundary(cells, start, grain)
     }

@@ -220,7 +220,6 @@ inline fn add_packed(items: [Packed], order: Order, edit sums: [Sum], so_far: Pr
     items,
     item => rank(ranks, item.number),
     (done, item, place) => {
-      invariant 0 <= done <= items.size
       invariant order.are_small(sums, so_far + done)
       invariant order.adds(order.cells(old sums), order.cells(sums), order.unpacked(items[..done]))
 
@@ -261,7 +260,6 @@ simd fn add_items<T: Summand + Plain>(items: [T], order: Order, edit out: [Cell]
       prove identical(item, items[done]), place == order.place(item.cell().key.word)
       proof rank_is_below_count(order.marks, numbering.number_of(item.cell().key.word))
       spec before = out
-      prove 0 <= place < out.size
       add_to(edit out, place, item.cell(), Grain.whole())
       proof item_is_added(order, old out, before, out, items, done)
     },

@@ -4,7 +4,7 @@ part proofs/survey
 
 import parallel
 import ./batch { Batch, Packing, shard_has_its_records, word_splits }
-import ./bits { is_within, shift_keeps_order }
+import ./bits { is_within }
 import ./cells { Cell, Record, are_bounds, bounds_of, cells_for }
 import ./figures { Figure, figure_needs_item, is_table, item_is_counted }
 import ./keys { Grain, Key }
@@ -79,8 +79,6 @@ fn shards_of(batch: Batch, earlier: [Cell]) -> List<Shard> {
   shift = batch.packing.shift
   prove every j in 0..earlier.size {
     every i in 0..j { earlier[i].key.word >> shift <= earlier[j].key.word >> shift }
-  } by {
-    shift_keeps_order(earlier[i].key.word, earlier[j].key.word, shift)
   }
 
   var shards = List<Shard>(), start = 0
@@ -95,7 +93,6 @@ fn shards_of(batch: Batch, earlier: [Cell]) -> List<Shard> {
       end += earlier[start..].partition_point(cell => cell.key.word >> shift == number)
     }
 
-    prove Shard { number, start, end }.is_of(batch, earlier)
     if end > start or batch.size_of(number) > 0 { shards.push(Shard { number, start, end }) }
     start = end
   }
@@ -140,10 +137,6 @@ internal fn Survey.add_up(self, batch: Batch, earlier: [Cell]) -> List<Cell> {
     @write(at, batch, earlier, edit out)
   })
 
-  prove every at in 0..@shards.size {
-    @shards[at].has_cells(cells[bounds[at]..bounds[at + 1]], batch, earlier)
-  }
-
   proof shards_join(cells, bounds, @shards, batch, earlier)
   prove every at in 0..bounds.size { bounds[at] == @bound(at) }
   cells
@@ -175,8 +168,6 @@ internal fn Survey.check(self, layout: Layout, packing: Packing, cells: [Cell]) 
   for at, found in foreign {
     invariant every i in 0..bounds[at] { layout.names(cells[i].key.word) }
 
-    prove (found is none)
-      == every cell in cells[bounds[at]..bounds[at + 1]] { layout.names(cell.key.word) }
     if found is some(key) { fail ForeignKey { key } }
   }
 }

@@ -4,11 +4,8 @@
 part proofs/tally
 
 import ./batch { Batch, is_shard_shift, shard_shift }
-import ./bits { shift_keeps_order }
 import ./cells { Cell, Record, Summand, read_ahead }
-import ./figures {
-  Figure, figure_needs_item, have_records, is_table, is_table_of, item_is_counted, key_is_shared,
-}
+import ./figures { Figure, have_records, is_table, is_table_of, item_is_counted, key_is_shared }
 import ./keys { Grain, Key }
 import ./layout { ForeignKey, Layout }
 import ./shard { is_sum }

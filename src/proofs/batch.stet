@@ -37,10 +37,7 @@ proof fn record_unpacks(packing: Packing, record: Record, item: Packed) {
 internal proof fn word_splits(word: u64, shift: Int, low: u64) {
   require 0 <= shift < 64, low == (u64(1) << shift) - 1
 
-  claim (word >> shift) <<% shift == word & ~low,
-      ((word >> shift) <<% shift) | (word & low) == word by {
-    cases shift
-  }
+  claim (word >> shift) <<% shift == word & ~low, ((word >> shift) <<% shift) | (word & low) == word
 }
 
 spec fn Packing.logged(self, log: [(Int, Packed)]) -> [Record] {

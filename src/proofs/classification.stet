@@ -93,7 +93,8 @@ proof fn family_has_new_codes(
   claim have_own_codes(after)
 
   children_are_rows(rows, before[at].code)
-  prove every i in 1..before.size { before[before[i].parent].code != before[at].code }
+
+  // None of the new children is in the tree already.
   prove every i in 0..before.size { not has_row(rows, before[i].code, before[at].code) }
 }
 

@@ -212,19 +212,6 @@ proof fn level_has_family(
     }
   } by {
     key_is_in_family(axis, at, parent, coarse, fine, level, cell.key.word, own)
-    prove cell.key.word == words[if own == at { 0 } else { own - node.first_child + 1 }]
-  }
-}
-
-// A cell counts toward just one of some different words, if it has one of them.
-proof fn cell_is_under_one_word(words: [u64], cell: Cell, mask: u64, is_amount: Bool) {
-  require are_different(words), cell.key.word & mask == cell.key.word
-
-  claim words.sum(word => Figure { mask, word, is_amount }.share(cell))
-    == if words.has(cell.key.word) { Figure { mask: 0, word: 0, is_amount }.share(cell) } else { 0 }
-
-  if words.size > 0 {
-    cell_is_under_one_word(words[..words.size - 1], cell, mask, is_amount)
   }
 }
 
@@ -236,12 +223,6 @@ proof fn figures_add_up(words: [u64], source: Table, coarse: Grain, is_amount: B
 
   claim words.sum(word => Figure { mask, word, is_amount }.over(source.cells))
     == parent.over(source.cells)
-
-  prove every cell in source.cells {
-    parent.share(cell) == words.sum(word => Figure { mask, word, is_amount }.share(cell))
-  } by {
-    cell_is_under_one_word(words, cell, mask, is_amount)
-  }
 
   sum_by_rows_or_columns(
     words,

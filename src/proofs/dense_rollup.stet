@@ -10,12 +10,6 @@ proof fn groups_are_in_order(cells: [Cell], from: Grain, grain: Grain, unordered
 
   claim is_in_order(cells, Grain { mask: group_mask })
   claim is_above(group_mask, grain.mask & unordered) by bits
-
-  prove every a: u64 {
-    every b: u64 {
-      if a <= b and a & from.mask == a and b & from.mask == b { a & group_mask <= b & group_mask }
-    }
-  }
 }
 
 // The pieces between the cuts share no key at this grain.
@@ -45,7 +39,6 @@ proof fn group_ends(plan: Plan, cells: [Cell], end: Int) {
     }
   } by {
     prove cells[i].key.word & plan.group_mask < cells[j].key.word & plan.group_mask
-    fields_order(cells[i].key.word, cells[j].key.word, plan.group_mask, plan.within_group.mask())
   }
 }
 
@@ -70,7 +63,6 @@ proof fn parts_join(
   if count > 0 {
     at = count - 1
     parts_join(built, bounds, cells, cuts, grain, at)
-    prove built[..bounds[count]][bounds[at]..] == built[bounds[at]..bounds[at + 1]]
     table_grows(built[..bounds[at]], built[..bounds[count]], cells, cuts[at], cuts[at + 1], grain)
   }
 }
@@ -81,14 +73,6 @@ spec fn group_count(cells: [Cell], mask: u64) -> Int {
   if cells.size <= 1 { return cells.size }
   group_count(cells[..cells.size - 1], mask)
     + Int(cells[cells.size - 2].key.word & mask != cells[cells.size - 1].key.word & mask)
-}
-
-proof fn group_counts_grow(cells: [Cell], end: Int, mask: u64) {
-  require 0 <= end <= cells.size
-
-  claim group_count(cells[..end], mask) <= group_count(cells, mask)
-
-  if end < cells.size { group_counts_grow(cells[..cells.size - 1], end, mask) }
 }
 
 spec fn are_in_key_order(numbers: [u32], cells: [Cell], grain: Grain) -> Bool {
@@ -151,7 +135,6 @@ proof fn ranks_are_places(
     ranks_are_in_order(marks, a, b)
   }
 
-  prove every i, number in numbers { places[i] < size } by { rank_is_below_count(marks, number) }
   prove every place in 0..size {
     any each in places { each == place }
   } by {
@@ -210,21 +193,6 @@ spec fn are_added(out: [Cell], cells: [Cell], places: [u32], grain: Grain, end: 
           or (sum.records > 0 and sum.key == cell.key.coarsened(grain))
       }
     }
-}
-
-proof fn next_is_added(
-  before: [Cell],
-  after: [Cell],
-  cells: [Cell],
-  places: [u32],
-  grain: Grain,
-  at: Int,
-) {
-  require have_records(cells), are_in_key_order(places, cells, grain), 0 <= at < cells.size
-  require are_added(before, cells, places, grain, at),
-    is_added_at(before, after, places[at], cells[at], grain)
-
-  claim are_added(after, cells, places, grain, at + 1)
 }
 
 proof fn all_are_added(out: [Cell], cells: [Cell], places: [u32], grain: Grain) {

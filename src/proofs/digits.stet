@@ -75,7 +75,6 @@ proof fn digits_extend(axis: Axis, at: Int) {
     digits_extend(axis, node.parent)
     prove has_its_digits(axis.digits, axis.tree.nodes, axis.edges, at)
     digit = u64(at - axis.tree.nodes[node.parent].first_child + 1)
-    prove digit <= axis.tree.most_children[node.depth - 1]
     digit_extends(
       axis.digits[node.parent],
       digit,
@@ -158,12 +157,6 @@ internal proof fn descendant_has_child(axis: Axis, at: Int, end: Int) {
 
   mask_gives_ancestor(axis, end, depth - 1)
   digits_differ(axis, at, axis.tree.ancestor(end, depth - 1))
-  prove depth <= axis.tree.nodes[end].depth
-  mask_gives_ancestor(axis, end, depth)
-  digits_extend(axis, child)
-  masks_grow(axis, depth - 1, depth)
-  mask_twice(axis.digits[end], axis.depth_masks[depth], axis.mask_of(at))
-  digits_differ(axis, at, axis.tree.nodes[child].parent)
 }
 
 proof fn next_digit_is_child(axis: Axis, at: Int, end: Int) {
@@ -207,8 +200,8 @@ proof fn next_field(word: u64, end: BitCount, bottom: BitCount, middle: BitCount
 proof fn shift_drops_low_bits(word: u64, edge: BitCount) {
   require edge < word_bits
 
-  claim word >> edge == (word & ~bits_below(edge)) >> edge by { cases edge }
-  claim (word >> edge) <<% edge == word & ~bits_below(edge) by { cases edge }
+  claim word >> edge == (word & ~bits_below(edge)) >> edge
+  claim (word >> edge) <<% edge == word & ~bits_below(edge)
 }
 
 proof fn child_leads_on(axis: Axis, at: Int, word: u64) {

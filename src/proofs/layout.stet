@@ -108,7 +108,6 @@ internal proof fn masked_field(axis: Axis, word: u64, mask: u64, at: Int, depth:
   claim word & mask & axis.span == axis.digits_at(axis.tree.ancestor(at, depth))
 
   mask_gives_ancestor(axis, at, depth)
-  prove word & mask & axis.span == (word & axis.span) & (mask & axis.span) by bits
 }
 
 internal proof fn masked_key_is_named(layout: Layout, word: u64, grain: Grain) {

@@ -41,29 +41,16 @@ proof fn words_are_counted(marks: [u64], end: Int) {
   }
 }
 
-proof fn ranks_grow(marks: [u64], low: Int, high: Int) {
-  require is_marked(marks, low), low < high
-
-  claim marks_below(marks, low) < marks_below(marks, high)
-
-  if low + 1 < high { ranks_grow(marks, low, high - 1) }
-}
-
 internal proof fn rank_is_below_count(marks: [u64], number: Int) {
   require is_marked(marks, number)
 
   claim marks_below(marks, number) < marks_below(marks, 64 * marks.size)
-
-  ranks_grow(marks, number, 64 * marks.size)
 }
 
 internal proof fn ranks_are_in_order(marks: [u64], a: Int, b: Int) {
   require is_marked(marks, a), is_marked(marks, b)
 
   claim (marks_below(marks, a) < marks_below(marks, b)) == (a < b)
-
-  if a < b { ranks_grow(marks, a, b) }
-  if b < a { ranks_grow(marks, b, a) }
 }
 
 // The marked number that has this rank, among those below `end`.

@@ -63,8 +63,6 @@ proof fn number_gives_pattern(numbering: Numbering, word: u64) {
     numbering.high.patterns.get(number >> numbering.low_bits) == word & numbering.high.mask
       and numbering.low.patterns.get(number & ((1 << numbering.low_bits) - 1))
         == word & numbering.low.mask
-  } by {
-    cases numbering.low_bits
   }
 
   number_is_made_of_parts(numbering, word)
@@ -84,7 +82,6 @@ internal proof fn low_part_is_enough(numbering: Numbering, word: u64) {
     numbering.number_of(word) == numbering.low.number_of(word)
   }
 
-  number_is_made_of_parts(numbering, word)
   if numbering.high.patterns.find(0) is some(at) { prove at == 0 or numbering.high.patterns[0] < 0 }
 }
 

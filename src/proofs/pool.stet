@@ -99,11 +99,4 @@ proof fn chunk_is_slice<T: Plain>(pool: Pool<T>, list: Int, end: Int) {
     pool.items[chunk * chunk_size..end],
     list_in(pool.log, list)[link.size..size_at(pool.chains.links, end)],
   )
-
-  prove is_linked(pool.chains.ends, pool.chains.links, pool.chains.owners, chunk)
-  prove every place in chunk * chunk_size..end {
-    pool.chains.holds(place)
-      and pool.chains.owner(place) == list
-      and pool.chains.index(place) == link.size + place - chunk * chunk_size
-  }
 }

@@ -44,7 +44,7 @@ proof fn run_fits(mask: u64, gathered: u64) {
 
   claim 0 <= shift < 64 by bits
   claim is_above(mask >> shift, gathered) by { cases shift }
-  claim (mask >> shift) <<% shift == mask by { cases shift }
+  claim (mask >> shift) <<% shift == mask
   claim (mask >> shift).bit_width() == mask.bit_width() - shift by { shift_narrows(mask, shift) }
 }
 
@@ -54,14 +54,6 @@ proof fn run_keeps_order(run: Run, a: u64, b: u64) {
   claim (a & run.mask < b & run.mask) == (run.of(a) < run.of(b))
   claim (a & run.mask == b & run.mask) == (run.of(a) == run.of(b))
   claim is_within(run.of(a), run.of(run.mask)), is_within(run.of(b), run.of(run.mask))
-}
-
-proof fn top_run_is_narrow(word: u64, room: Int) {
-  spec reach = up_to_highest(word)
-
-  require 0 <= room <= array_bits
-
-  claim width_of(word & ~up_to_highest((reach & ~word) | (reach >> room))) <= room by { cases room }
 }
 
 proof fn place_is_in_range(index: Index, word: u64) {
@@ -74,12 +66,6 @@ proof fn place_is_in_range(index: Index, word: u64) {
     index.high.of(word) | (index.middle.of(word) | index.low.of(word)),
     index.last,
   ) by {
-    unions_are_within(
-      index.middle.of(word),
-      index.low.of(word),
-      index.middle.of(index.middle.mask),
-      index.low.of(index.low.mask),
-    )
     unions_are_within(
       index.high.of(word),
       index.middle.of(word) | index.low.of(word),
@@ -150,7 +136,6 @@ proof fn index_orders_keys(index: Index, varying: u64, grain: Grain, a: u64, b: 
   claim if index.place(a) < index.place(b) { a & grain.mask < b & grain.mask }
 
   index_keeps_order(index, b, a)
-  prove if a & index.mask < b & index.mask { a & grain.mask < b & grain.mask } by bits
 }
 
 proof fn next_bucket<T: Summand + Plain>(
@@ -275,21 +260,6 @@ proof fn slots_make_table(index: Index, slots: [Cell], used: [u64], grain: Grain
   } by {
     index_tells_apart(index, slots[i].key.word, slots[j].key.word)
   }
-
-  in_use_ascends(slots)
-}
-
-proof fn in_use_ascends(slots: [Cell]) {
-  require every j in 0..slots.size {
-    every i in 0..j {
-      slots[i] == Cell.empty() or slots[j] == Cell.empty() or slots[i].key.word < slots[j].key.word
-    }
-  }
-
-  claim is_ascending(in_use(slots))
-  claim every figure: Figure { figure.over(in_use(slots)) == figure.over(slots) }
-
-  if slots.size > 0 { in_use_ascends(slots[..slots.size - 1]) }
 }
 
 // The slots before `end` have been moved to `out`, and the others are as they were.

@@ -52,9 +52,6 @@ proof fn packed_are_marked(before: [u64], after: [u64], batch: Batch, shard: Int
   claim marks_items(before, after, batch.packing.numbering, records)
 
   shard_has_its_records(batch, shard)
-  prove every at, item in batch.packed_in(shard) {
-    batch.packing.numbering.number_of(records[at].key.word) == item.number
-  }
 }
 
 spec fn Order.has(self, word: u64) -> Bool {
@@ -122,7 +119,6 @@ proof fn packed_has_a_place(order: Order, item: Packed) {
     order.packing.numbering.has_pattern(item.number)
 
   rank_is_below_count(order.marks, item.number)
-  pattern_undoes_number(order.packing.numbering, order.packing.unpacked(order.shard, item).key.word)
 }
 
 // So a sum with no records can be unpacked too.
@@ -132,10 +128,6 @@ proof fn zero_has_a_pattern(marks: [u64], batch: Batch, shard: Int, earlier: [Ce
   claim batch.packing.numbering.has_pattern(0)
 
   prove is_marked(marks, number_with_rank(marks, 0, 64 * marks.size))
-
-  if earlier.first() is some(cell) {
-    pattern_undoes_number(batch.packing.numbering, cell.key.word)
-  }
 
   if batch.records_in(shard).first() is some(record) {
     pattern_undoes_number(batch.packing.numbering, record.key.word)

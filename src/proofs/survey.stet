@@ -124,12 +124,6 @@ proof fn shard_joins(
     sum_has_no_new_key(cells, batch.records_in(shard), earlier, at)
   }
 
-  prove every low in done {
-    every high in cells { low.key.word < high.key.word }
-  } by {
-    shift_keeps_order(high.key.word, low.key.word, packing.shift)
-  }
-
   prove every figure: Figure {
     figure.over(done + cells)
       == figure.over(packing.select(batch.all_records(), 0, shard + 1))
@@ -181,10 +175,7 @@ proof fn first_shards_join(
     (done, next) = (cells[..bounds[at]], cells[bounds[at]..bounds[at + 1]])
     first_shards_join(cells, bounds, shards, batch, earlier, at)
     empty_shards_join(done, earlier[..start], batch, next_number(shards, at), number)
-    unfold shards[at].has_cells(next, batch, earlier)
     shard_joins(done, earlier[..start], next, earlier[start..end], batch, number)
-    prove done + next == cells[..bounds[count]],
-      earlier[..start] + earlier[start..end] == earlier[..end]
   }
 }
 
@@ -221,5 +212,5 @@ proof fn shard_is_vouched_for(layout: Layout, packing: Packing, first: u64, word
     if span & low == 0 { word & span == first & span }
   }
 
-  prove is_within(word, layout.finest().mask) by { cases layout.bits }
+  prove is_within(word, layout.finest().mask)
 }

@@ -7,7 +7,6 @@ proof fn keys_were_added<T: Summand + Plain>(items: [T], added: [Record], max_wo
 
   claim every at, item in items { item.cell().key.word <= max_word } by {
     item_is_counted(items, at, u64.max_value())
-    figure_needs_item(Figure { mask: u64.max_value(), word: item.cell().key.word }, added)
   }
 }
 
@@ -22,14 +21,8 @@ proof fn keys_are_in_range(tally: Tally) {
   claim are_in_shards(tally.cells, tally.batch.packing)
 
   counts_are_not_negative(tally.arrivals)
-  counts_are_not_negative(tally.batch.all_records())
-  counts_are_not_negative(tally.cells)
   keys_were_added(tally.arrivals, tally.added, tally.max_word)
   keys_were_added(tally.cells, tally.added, tally.max_word)
-  packing = tally.batch.packing
-  prove every cell in tally.cells { cell.key.word >> packing.shift < packing.shard_count } by {
-    shift_keeps_order(cell.key.word, tally.max_word, packing.shift)
-  }
 }
 
 // No record is beyond the last shard.
@@ -56,11 +49,6 @@ proof fn sum_has_every_record(
 
   counts_are_not_negative(earlier)
   keys_were_added(records, added, max_word)
-  prove every record in records { record.key.word >> packing.shift < packing.shard_count } by {
-    shift_keeps_order(record.key.word, max_word, packing.shift)
-  }
-
-  prove packing.select(records, 0, packing.shard_count) == records
 }
 
 proof fn table_has_its_records_keys(cells: [Cell], records: [Record], layout: Layout) {
@@ -82,9 +70,5 @@ proof fn table_has_its_records_keys(cells: [Cell], records: [Record], layout: La
     any cell in cells { record.key == cell.key }
   } by {
     key_is_shared(records, cells, Grain.whole(), at)
-  }
-
-  prove every word: u64 {
-    if word <= layout.finest().mask { word & layout.finest().mask == word }
   }
 }
