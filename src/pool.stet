@@ -93,6 +93,7 @@ internal inline fn Pool.push_block(edit self, items: [T], list_of: pure fn(Int) 
 // Gives a list one more place.
 inline fn Chains.push(edit self, list: Int) -> u32 {
   proved require 0 <= list < @ends.size, @count() < max_items
+  claim never panics
   claim @follow(old self, list, result), @count() == (old self).count() + 1
   claim @capacity() == (old self).capacity() + if result % chunk_size == 0 { chunk_size } else { 0 }
 

@@ -236,6 +236,7 @@ inline fn add_packed(items: [Packed], order: Order, edit sums: [Sum], so_far: Pr
 
 fn add_to_sum(edit sums: [Sum], place: Int, item: Packed) {
   proved require sums.get(place) is some(before) and before.is_at_most(max_items)
+  claim never panics
 
   edit sum = sums[place]
   sum = Sum { number: item.number, records: sum.records + 1, amount: sum.amount + item.amount }
