@@ -2,7 +2,7 @@
 
 A Stet package that packs classifications, such as place, industry and age, into one 64-bit key with a field for each level. Every level of subtotal is reached by masking off digits, and each table is built from the smallest finer one already computed. Trees may be uneven, and records may be partly coded.
 
-Add it to a program with `stet add DIR office/nested`, where DIR is this folder.
+Add it to a program with `stet add DIR office/nested`, where DIR is this folder. The first time on a machine, that takes a few minutes, as it proves the package's indexes and sums.
 
 ```stet
 import office/nested { Classification, Cube, Layout, Tally }
@@ -78,17 +78,30 @@ These only affect speed:
 - Breakdowns are fastest when they go through one table in order, by one classification.
 
 ## What's proved, and what's tested
-Proved, for calls that return:
-- Masking a key by a finer grain and then a coarser one gives the same key as masking it by the coarser one alone.
-- A field's width is the fewest bits that hold a given number of children and "unspecified". Counting a tree's children is only tested.
-- Classifications with different names are refused exactly when their fields come to more than 64 bits, and the refusal gives that sum.
-- Given a grain of its own layout, a cube returns a table of that grain whenever it has one as fine. It builds a table only if it hasn't already, and then from the finer table with the fewest cells.
+The proofs are about the code that runs, fast paths included, for any layout and any records. They cover the calls that return. src/figures.stet says what a table of some records is, src/rules.stet has the rules that compare calls, and the other claims are on their functions and types.
 
-Only tested, on generated uneven trees and partly coded records:
-- Children and the unspecified share add up exactly to their parent, in every cell of every table.
-- A table is the same from every finer table.
-- Tables agree with a plain version that adds up by code, and the fast tallying, rolling up, sorting and merging agree with a Map. The 50 million records' tables are compared by checksums.
-- A key gives back its codes, and a masked key gives their ancestors. The fast lookup of codes agrees with a search.
-- A tally refuses a key that names no category, and a breakdown doesn't depend on those before it.
+Proved:
+- **A breakdown adds up.** Its children and its unspecified share come exactly to its parent, in records and in amount. The parent's total, and each child's, is that of the cube's records under its key. Which children are listed, with which codes and in which order, is only tested.
+- **A table is the same whichever finer table it came from,** by any number of steps.
+- **Each record is counted once.** In a tally's table, and in any that comes from it, a key's total is the count and the sum of the records that fall in its cell. Cells are in order, and each has records.
+- **Different codes never share a key,** and a key gives back its codes.
+- **Masking a key gives the key of its codes' ancestors,** at the levels that were given to `layout.grain`.
+- **Classifications with different names are refused exactly when their fields come to more than 64 bits,** and the refusal gives that sum. A field has the fewest bits that hold "unspecified" and the most rows that give any one parent at the level above. A tree that's accepted is the one in its rows.
+- **A cube builds a table only if it hasn't already, and then from the finer table with the fewest cells.** That `cube.tables` builds the finer ones first is only tested.
+- **Valid work is accepted.** `layout.key` takes any codes of its trees. A tally finishes exactly when every key that it took names categories of its layout. A table can be coarsened to any grain of its layout that it covers, and a cube returns any such table. A cube of the finest table breaks down any of its layout's keys, by any classification that the grain doesn't yet divide fully.
+- **No index is out of range and nothing overflows,** apart from the checks below. That includes a batch's 32-bit counts and positions.
 
-Indexes and sums that aren't proved safe are checked at run time. That totalling builds no strings is by design, and isn't checked.
+Checked at run time, with a panic:
+- A total fits its type, which it does with fewer than 2^63 records. So do a few other counts, such as those of a layout's bits and of its keys.
+- A key that was accepted still names a category once it's masked, and the cells that are about to be sorted have records.
+
+Two recursions, each at most 64 deep, aren't proved to end or to fit the stack.
+
+Only tested:
+- Valid rows make a classification, and valid names make a code or a grain. Bad input gets the right failure, though that's proved for `TooWide`.
+- A key that's made by `key.coded` is the one that `layout.key` gives.
+- A cell's labels, and that `layout.grains()` lists every combination.
+- **Totalling builds no strings.** The compiler checks that packing short codes, and the loops that add records and cells straight into their places, allocate nothing. For the rest, tests measure that totalling takes the same memory however long the codes and names are, and that a tally or a rollup into few cells takes less than a byte for each record or cell.
+- **It copes with tens of millions of records.** Two scripts total 50 million, and compare the tables by checksums. Nothing fails if they get slower.
+
+Generated tests also compare the package with plain versions that add up by code or in a Map. Their layouts have uneven trees, families of up to 511, classifications too wide to number whole, and keys of up to 64 bits.
