@@ -9,18 +9,46 @@ fn any_code(edit rng: random.Rng) -> Text {
   List.filled_by(rng.below(20), _ => ["\0", "\0", "a", "é"][rng.below(4)]).join("")
 }
 
-test "it finds what a search of the codes does" (seed: u32) {
-  var rng = random.new(seed)
-
-  // Every tree starts with its root.
+// Every tree starts with its root.
+fn any_codes(edit rng: random.Rng) -> List<Text> {
   var codes: List<Text> = [""]
   for _ in 0..rng.below(100) { codes.push_unique(any_code(edit rng)) }
+  codes
+}
+
+fn layout_of(codes: [Text]) -> Layout {
+  rows = List.filled_by(codes.size - 1, at => (codes[at + 1][..], ""))
+  Layout([Classification("a", ["level"], rows)])
+}
+
+// Its word has so few bits that it can only reach a few slots. If those are taken, its whole bucket
+// is left out.
+fn is_only_zeros(code: Str) -> Bool { code.size > 0 and code.bytes.all(byte => byte == 0) }
+
+test "it finds what a search of the codes does" (seed: u32) {
+  var rng = random.new(seed)
+  has_zeros = each(false, true)
+  codes = any_codes(edit rng).filter(code => has_zeros or not is_only_zeros(code))
   nodes = nodes_of(codes)
   digits = List.filled_by(nodes.size, _ => rng.next())
   index = CodeIndex(nodes, digits)
   for code in codes + List.filled_by(100, _ => any_code(edit rng)) {
-    expect index.find(nodes, digits, code) == codes.find(code).map(at => digits[at])
+    found = index.find(nodes, digits, code)
+    expect found == codes.find(code).map(at => digits[at]) or (has_zeros and found is none)
   }
+
+  layout = layout_of(codes)
+  for at, code in codes { expect layout.key([code[..]]).bits() == at }
+}
+
+test "a code that was left out is still packed" {
+  var rng = random.new(522780193)
+  codes = any_codes(edit rng)
+  layout = layout_of(codes)
+  expect codes.has("\0".repeat(7))
+  expect CodeIndex(nodes_of(codes), List.filled(codes.size, u64(0))).find_short("\0".repeat(7))
+    is none
+  for at, code in codes { expect layout.key([code[..]]).bits() == at }
 }
 
 test "long codes with the same word aren't taken for each other" {
