@@ -3,7 +3,7 @@ import sim
 import ./classification { Classification }
 import ./layout { Layout }
 import ./samples {
-  Shape, any_codes, any_grains, any_table, any_trees, grain_at, layout_of, small_table, strs,
+  Shape, any_codes, any_grains, any_table, any_trees, chain, grain_at, layout_of, small_table, strs,
 }
 import ./tally { Tally }
 
@@ -35,6 +35,14 @@ test "a cube has nothing finer than the table that it was made from" {
   finest = small_table([("N1", "Tea", 1)])
   var cube = Cube(finest.coarsened(finest.layout.grain([("place", "province")])))
   expect cube.table(finest.grain) fails :too_fine
+}
+
+test "a grain from a wider layout is refused as foreign, and not as the end of a tree" {
+  var cube = Cube(small_table([("N1", "Tea", 1)]))
+  wider = Layout([chain("place", 9)]).finest()
+  expect cube.breakdown(wider, Key.blank(), "place") fails GrainError.foreign
+  expect cube.table(wider) fails :foreign
+  expect cube.tables([wider]) fails :foreign
 }
 
 test "tables that are asked for in any order agree with adding up by code" (seed: u32) {
