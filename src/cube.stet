@@ -66,10 +66,12 @@ pub fn Cube.source_for(self, grain: Grain) -> Frozen<Table>? {
 
 // Computes a table the first time that it's asked for, and shares it after that.
 pub fn Cube.table(edit self, grain: Grain) -> Frozen<Table> fails GrainError {
-  spec is_own_grain = every each in old @computed { each.layout.has_grain(grain) }
-
-  claim if is_own_grain {
-    succeeds == any each in old @computed { each.grain.covers(grain) }
+  claim if not @finest().layout.has_grain(grain) {
+    fails GrainError.foreign
+  } else if not @finest().grain.covers(grain) {
+    fails GrainError.too_fine
+  } else {
+    succeeds
   }
 
   claim if succeeds {
@@ -155,6 +157,12 @@ pub fn Cube.breakdown(edit self, grain: Grain, key: Key, classification: Str) ->
     succeeds
   }
 
+  // Callers take `no_finer_level` for the bottom of a tree, so nothing else may fail with it.
+  claim if fails GrainError.no_finer_level { ends_at(@finest().layout, grain, classification) }
+  claim if @finest().layout.names(key.word) and not @finest().layout.has_grain(grain) {
+    fails GrainError.foreign
+  }
+
   if not @computed[0].layout.has(key) { fail ForeignKey { key } }
   if edit @last_split is some(split) and split.is_for(grain, classification) {
     return split.breakdown(key)
@@ -172,6 +180,13 @@ pub spec fn can_split(finest: Table, grain: Grain, classification: Str) -> Bool 
     axis.tree.name == classification
       and is_within(axis.span, finest.grain.mask)
       and not is_within(axis.span, grain.mask)
+  }
+}
+
+// The grain is one of the layout's, and keeps every level of the classification.
+pub spec fn ends_at(layout: Layout, grain: Grain, classification: Str) -> Bool {
+  layout.has_grain(grain) and any axis in layout.axes {
+    axis.tree.name == classification and is_within(axis.span, grain.mask)
   }
 }
 
