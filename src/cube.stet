@@ -88,6 +88,7 @@ pub fn Cube.table(edit self, grain: Grain) -> Frozen<Table> fails GrainError {
   }
 
   if @computed.first_where(each => each.grain == grain) is some(known) { return known }
+  if not @computed[0].layout.has_grain(grain) { fail :foreign }
   source = @source_for(grain) else fail :too_fine
   built = Frozen.of(source.coarsened(grain))
   proof sources_chain(@computed[0], source, built)
@@ -198,6 +199,8 @@ fn Cube.split(edit self, grain: Grain, classification: Str) -> Split
 
   claim identical(@finest(), (old self).finest())
   claim if can_split((old self).finest(), grain, classification) { succeeds }
+  claim if fails GrainError.no_finer_level { ends_at(@finest().layout, grain, classification) }
+  claim if not @finest().layout.has_grain(grain) { fails GrainError.foreign }
 
   (axis, finer) = next_grain(@computed[0], grain, classification)
   children = @table(finer)
@@ -217,17 +220,19 @@ fn next_grain(finest: Table, grain: Grain, classification: Str) -> (Size, Grain)
     finest.layout.axes.get(result.0) is some(axis)
       and axis.tree.name == classification
       and result.1.covers(grain)
-      and if finest.layout.has_grain(grain) {
-        any level in 0..axis.depth_masks.size { axis.adds_level(grain, result.1, level) }
-      }
+      and any level in 0..axis.depth_masks.size { axis.adds_level(grain, result.1, level) }
   }
 
+  claim if fails GrainError.no_finer_level { ends_at(finest.layout, grain, classification) }
+  claim if not finest.layout.has_grain(grain) { fails GrainError.foreign }
+
   layout = finest.layout
+  if not layout.has_grain(grain) { fail GrainError.foreign }
   at = layout.axis_position(classification)
   axis = layout.axes[at]
   finer = axis.one_finer(grain) else fail GrainError.no_finer_level
   prove every level in 0..axis.depth_masks.size {
-    if layout.has_grain(grain) and axis.adds_level(grain, finer, level) {
+    if axis.adds_level(grain, finer, level) {
       layout.has_grain(finer) and is_within(finer.mask, grain.mask | axis.span)
     }
   } by {
