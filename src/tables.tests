@@ -21,6 +21,14 @@ test "a table can't be made finer, or cut through a level" {
   expect finest.coarsened(Grain { mask: each(0x80, 0x30, 0x1ff) }) fails :foreign
 }
 
+test "a key from a wider layout doesn't get another cell's total" {
+  finest = small_table([("N1", "Tea", 120)])
+  wider = Layout([flat("age", 2), finest.layout.axes[0].tree, finest.layout.axes[1].tree])
+  key = wider.key(["2", "N1", "Tea"])
+  total: Total? = finest.total(key) catch ForeignKey { .. } { none }
+  expect total is none
+}
+
 test "a table is the same whichever finer table it came from" (seed: u32) {
   var rng = random.new(seed)
   shape = each(Shape.all)
