@@ -61,9 +61,12 @@ internal fn Table.finest(take layout: Frozen<Layout>, take cells: List<Cell>) ->
 
 // The total of the cell that a record with this key falls in. So in a table of districts, a
 // province's key finds only that province's unspecified share.
-pub fn Table.total(self, key: Key) -> Total {
+pub fn Table.total(self, key: Key) -> Total fails ForeignKey {
   claim never allocates
-  claim is_total_of(result, @cells, @grain.mask, key.coarsened(@grain).word)
+  claim succeeds == @layout.names(key.word)
+  claim if succeeds {
+    is_total_of(result, @cells, @grain.mask, key.coarsened(@grain).word)
+  }
 
   wanted = key.coarsened(@grain)
   at = @cells.partition_point(cell => cell.key.word < wanted.word)
@@ -83,6 +86,8 @@ internal inline fn Table.total_near(self, key: Key, edit cursor: Size) -> Total 
 
 // Names the cell that a key falls in, with a label for each classification.
 pub fn Table.labels(self, key: Key) -> List<Label> fails ForeignKey {
+  claim succeeds == @layout.names(key.word)
+
   if not @layout.has(key) { fail ForeignKey { key } }
   var labels = List<Label>()
   labels.reserve_exact(@layout.axes.size)
