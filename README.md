@@ -57,7 +57,7 @@ A digit numbers a category among its siblings from 1, and 0 means "unspecified".
 | `table.cells`, `table.total(key)`, `table.labels(key)` | Read the cells that have records, find one, or name one. Each has a count of `records` and an `amount`. |
 | `cube.breakdown(grain, key, name)` | Split a cell into its children in one classification and its unspecified share. |
 
-Use a key, a code or a grain only with the layout that made it. One that can't belong to the layout is refused when it's tallied, named or made into a table, but one that happens to fit can't be told apart.
+Use a key, a code or a grain only with the layout that made it. One that can't belong to the layout is refused when it's tallied, looked up, named, broken down or made into a table, but one that happens to fit can't be told apart.
 
 ## Speed
 test/census.stet spreads 50 million records unevenly over about 4,000 districts, 800 trades and 100 ages, which fills 13 million cells. Build it with `stet build test/census.stet -o tmp/census`, and run `tmp/census 4` for four rounds. On four cores of an AMD EPYC:

@@ -27,7 +27,9 @@ pub proof fn record_is_counted_once(tally: Tally, built: Table, key: Key) {
   spec own =
     tally.added.filter(record => record.key.coarsened(built.grain) == key.coarsened(built.grain))
 
-  claim if tally.finish() returns finest and built.comes_from(finest) {
+  claim if tally.finish() returns finest
+      and built.comes_from(finest)
+      and finest.layout.names(key.word) {
     built.total(key).records == own.size
       and built.total(key).amount == own.sum(record => record.amount)
   }

@@ -68,6 +68,7 @@ pub fn Table.total(self, key: Key) -> Total fails ForeignKey {
     is_total_of(result, @cells, @grain.mask, key.coarsened(@grain).word)
   }
 
+  if not @layout.has(key) { fail ForeignKey { key } }
   wanted = key.coarsened(@grain)
   at = @cells.partition_point(cell => cell.key.word < wanted.word)
   total = if @cells.get(at) is some(cell) and cell.key == wanted { cell.total() } else { Total {} }

@@ -24,9 +24,7 @@ test "a table can't be made finer, or cut through a level" {
 test "a key from a wider layout doesn't get another cell's total" {
   finest = small_table([("N1", "Tea", 120)])
   wider = Layout([flat("age", 2), finest.layout.axes[0].tree, finest.layout.axes[1].tree])
-  key = wider.key(["2", "N1", "Tea"])
-  total: Total? = finest.total(key) catch ForeignKey { .. } { none }
-  expect total is none
+  expect finest.total(wider.key(["2", "N1", "Tea"])) fails ForeignKey { .. }
 }
 
 test "a table is the same whichever finer table it came from" (seed: u32) {
