@@ -155,3 +155,24 @@ test "totalling builds no string for a record, as more records take less than a 
 
   expect bytes < 16_000
 }
+
+// The bytes that it takes to finish a tally of some rare keys, and many records of a common one.
+fn bytes_to_finish(layout: Layout, rare: [Key], common: Key, count: Size) -> Int {
+  var tally: Tally? = Tally(layout)
+  edit filling = tally else panic("it was just made")
+  for key in rare { filling.add(key, 1) }
+  for _ in 0..count { filling.add(common, 1) }
+  sim.bytes_allocated(() => {
+    _ = (tally.take() else panic("it's only taken once")).finish()
+  })
+}
+
+test "a few rare keys don't multiply the memory that a common key's records take" {
+  layout = Layout([chain("a", 64)])
+  rare = List.filled_by(63, at => layout.key(["{at + 1}"[..]]))
+  common = layout.key(["64"])
+  alone = bytes_to_finish(layout, [], common, 100_000)
+
+  // Sorting may take a second copy of the records, at 16 bytes each, but not a third.
+  expect bytes_to_finish(layout, rare, common, 100_000) - alone < 2 * 16 * 100_000
+}
