@@ -6,6 +6,7 @@ import ./plain { any_amount, any_mask, any_records, plain_cells }
 import ./samples {
   Shape, any_codes, any_tree_of, any_trees, chain, flat, layout_of, small_layout, strs,
 }
+import ./shard { sort_shard }
 
 test "records with the same codes share a cell, and partly coded ones have their own" {
   layout = small_layout()
@@ -175,4 +176,27 @@ test "a few rare keys don't multiply the memory that a common key's records take
 
   // Sorting may take a second copy of the records, at 16 bytes each, but not a third.
   expect bytes_to_finish(layout, rare, common, 100_000) - alone < 2 * 16 * 100_000
+}
+
+test "a record takes the same few bytes to sort, whichever keys share its shard" (seed: u32) {
+  var rng = random.new(seed)
+  trees = any_trees(edit rng, each(Shape.all))
+  layout = layout_of(trees)
+  common = layout.key(strs(any_codes(edit rng, trees)))
+
+  // Each differs from the common key in some of its lower bits. A foreign one is sorted too.
+  rare = List.filled_by(rng.below(40), _ => Key {
+    word: common.word ^ ((rng.next() & layout.finest().mask) >> rng.below(64)),
+  })
+
+  amount = if rng.chance(0.5) { 1 } else { 1 << 40 }
+  bytes = [1000, 2000].map(count => {
+    var batch = Batch(layout, shard_shift(layout))
+    batch.deal(layout, (rare + List.filled(count, common)).map(key => Record { key, amount }))
+    shard = Int(common.word >> batch.packing.shift)
+    sim.bytes_allocated(() => { _ = sort_shard(batch, shard, []) })
+  })
+
+  // Two copies of each, and a little for the lists of chunks.
+  expect bytes[1] - bytes[0] <= (2 * 16 + 2) * 1000
 }
