@@ -69,7 +69,7 @@ test/census.stet spreads 50 million records unevenly over about 4,000 districts,
 | All 60 tables, with 80 million cells between them | 0.4 s |
 | Labelling and breaking down each cell of district by sector by age band | 0.16 s |
 
-A cell takes 32 bytes, and a cube keeps each table that it has built. That's 98% of the run's peak of 2.5 GB. A tally takes about 100 MB or up to about seven times the memory of its table, however many records it's given.
+A cell takes 32 bytes, and a cube keeps each table that it has built. That's 98% of the run's peak of 2.5 GB. However many records it's given, a tally has been measured at 100 to 250 MB, plus up to five times the memory of its table.
 
 These only affect speed:
 - A tally shares its work among cores by the key's top 10 to 18 bits, so list first a classification that the records are spread over.

@@ -30,15 +30,17 @@ internal type Adder {
 
 internal fn Adder.new() -> Adder { Adder {} }
 
-// Appends a cell for each key that the items have at this grain, in the order of the keys.
+// Appends a cell for each key that the items have at this grain, in the order of the keys. Each
+// level of the sort moves the items between their own space and the spare one, and overwrites both.
 internal fn Adder.add_up<T: Summand + Plain>(
   edit self,
-  items: [T],
+  edit items: [T],
+  edit spare: [T],
   grain: Grain,
   edit out: List<Cell>,
 ) {
-  proved require have_records(items)
-  claim appends_table(old out, out, items, grain)
+  proved require have_records(items), spare.size == items.size
+  claim appends_table(old out, out, old items, grain)
 
   if items.size <= few_items { return add_up_by_insertion(items, grain, edit out) }
 
@@ -50,21 +52,26 @@ internal fn Adder.add_up<T: Summand + Plain>(
   if index.mask == varying { return @add_up_in_array(items, grain, index, edit out) }
 
   buckets = Index(varying, min(bucket_bits, size_bits))
-  (sorted, ends) = into_buckets(items, buckets)
+  ends = into_buckets(items, buckets, edit spare)
+  spec sorted = spare
   var start = 0
   for at, end in ends {
-    invariant start == buckets.before(items, at).size
-    invariant appends_table(old out, out, buckets.before(items, at), grain)
+    invariant start == buckets.before(old items, at).size
+    invariant appends_table(old out, out, buckets.before(old items, at), grain)
+    invariant start <= spare.size, every i in start..spare.size { identical(spare[i], sorted[i]) }
 
     spec before = out
-    proof bucket_follows(buckets, items, at)
+    proof bucket_follows(buckets, old items, at)
 
     // allow(may-not-terminate): a bucket's keys vary in fewer bits, and there are only 64.
-    if end > start { @add_up(sorted[start..end], grain, edit out) }
+    if end > start {
+      @add_up(edit spare[start..end], edit items[start..end], grain, edit out)
+    }
+
     proof next_bucket(
       before[old out.size..],
       out[before.size..],
-      items,
+      old items,
       grain,
       buckets,
       varying,
@@ -193,13 +200,13 @@ inline fn collect(edit slots: [Cell], edit used: [u64], edit out: List<Cell>) {
   }
 }
 
-// Returns the items in the order of their indexes, and where each index's items end.
-fn into_buckets<T: Summand + Plain>(items: [T], index: Index) -> (List<T>, List<Int>) {
-  require items.size > 0
-  claim every item in items { index.place(item.cell().key.word) < result.1.size }
-  claim every at, end in result.1 {
+// Writes the items in the order of their indexes, and returns where each index's items end.
+fn into_buckets<T: Summand + Plain>(items: [T], index: Index, edit sorted: [T]) -> List<Int> {
+  require sorted.size == items.size
+  claim every item in items { index.place(item.cell().key.word) < result.size }
+  claim every at, end in result {
     start = index.before(items, at).size
-    start <= end <= result.0.size and identical(result.0[start..end], index.bucket(items, at))
+    start <= end <= sorted.size and identical(sorted[start..end], index.bucket(items, at))
   }
 
   var next = List.filled(index.size(), 0), start = 0
@@ -228,7 +235,6 @@ fn into_buckets<T: Summand + Plain>(items: [T], index: Index) -> (List<T>, List<
     buckets_are_apart(index, items, low, high)
   }
 
-  var sorted = List.filled(items.size, items[0])
   for done, item in items {
     invariant every bucket, end in next {
       first = index.before(items, bucket).size
@@ -243,7 +249,7 @@ fn into_buckets<T: Summand + Plain>(items: [T], index: Index) -> (List<T>, List<
     at += 1
   }
 
-  (sorted, next)
+  next
 }
 
 // The bits that are set in some of the keys and clear in others.

@@ -9,15 +9,19 @@ test "an index has the highest bits that were wanted, side by side" {
   expect Index(0, 14).size() == 1
 }
 
+fn added_up<T: Summand + Plain>(edit adder: Adder, take items: List<T>, mask: u64) -> List<Cell> {
+  var spare = items.reversed(), cells = List<Cell>()
+  adder.add_up(edit items, edit spare, Grain { mask }, edit cells)
+  cells
+}
+
 test "adding up agrees with the plain version" (seed: u32) {
   var rng = random.new(seed), adder = Adder()
   for count in [0, 1, few_items, few_items + 1, 100, rng.below(2000)] {
     records = any_records(edit rng, count, any_mask(edit rng))
     mask = ~any_mask(edit rng)
-    var fine = List<Cell>(), coarse = List<Cell>()
-    adder.add_up(records, Grain { mask: u64.max_value() }, edit fine)
-    adder.add_up(fine, Grain { mask }, edit coarse)
+    fine = added_up(edit adder, records, u64.max_value())
     expect fine == plain_cells(records, u64.max_value())
-    expect coarse == plain_cells(records, mask)
+    expect added_up(edit adder, fine, mask) == plain_cells(records, mask)
   }
 }

@@ -9,7 +9,7 @@ import ./figures {
   table_grows, tables_join,
 }
 import ./keys { Grain }
-import ./radix { Adder, vary_within, varying_bits }
+import ./radix { Adder, appends_table, vary_within, varying_bits }
 
 // The most cells that one core adds up at a time, which take 1 MB and so stay in its cache.
 const default_piece_size = 1 << 15
@@ -73,7 +73,7 @@ fn add_up_piece(cells: [Cell], grain: Grain) -> List<Cell> {
   if (varying & grain.mask & unordered) == 0 { return add_up_neighbors(cells, grain) }
   if cells.any(cell => cell.records <= 0) { panic("each of a table's cells has records") }
 
-  var adder = Adder(), out = List<Cell>(), start = 0
+  var sorter = Sorter { adder: Adder() }, out = List<Cell>(), start = 0
   for at, cell in cells {
     // The cells from `start` are one run.
     invariant 0 <= start <= at,
@@ -88,7 +88,7 @@ fn add_up_piece(cells: [Cell], grain: Grain) -> List<Cell> {
 
     if ((cell.key.word ^ cells[start].key.word) & ~unordered) != 0 {
       spec before = out
-      adder.add_up(cells[start..at], grain, edit out)
+      sorter.add_up(cells[start..at], grain, edit out)
       proof if is_ready {
         table_grows(before, out, cells, start, at, grain)
         run_ends(cells, at, grain, varying, unordered)
@@ -99,9 +99,22 @@ fn add_up_piece(cells: [Cell], grain: Grain) -> List<Cell> {
   }
 
   spec before = out
-  adder.add_up(cells[start..], grain, edit out)
+  sorter.add_up(cells[start..], grain, edit out)
   proof if is_ready { table_grows(before, out, cells, start, cells.size, grain) }
   out
+}
+
+// An adder, and the space that it sorts a copy of each run in.
+type Sorter { adder: Adder, run: List<Cell> = [], spare: List<Cell> = [] }
+
+inline fn Sorter.add_up(edit self, cells: [Cell], grain: Grain, edit out: List<Cell>) {
+  proved require have_records(cells)
+  claim appends_table(old out, out, cells, grain)
+
+  @run.clear()
+  @run.extend(cells)
+  @spare.grow_to(cells.size, Cell.empty())
+  @adder.add_up(edit @run, edit @spare[..cells.size], grain, edit out)
 }
 
 // For cells that are still in order once they're masked.

@@ -4,7 +4,7 @@ part proofs/shard
 import ./batch { Batch, Packed, Packing, shard_has_its_records, word_splits }
 import ./cells { Cell, Record, Summand, Total, add_to, is_added_at, merged }
 import ./figures { Figure, have_records, is_table }
-import ./keys { Grain }
+import ./keys { Grain, Key }
 import ./marks {
   Ranks, are_ranks, each_placed, is_marked, mark, marks_below, number_with_rank, rank,
   rank_is_below_count, ranks_are_in_order, ranks_of,
@@ -53,8 +53,9 @@ internal fn sort_shard(batch: Batch, shard: Int, earlier: [Cell]) -> List<Cell> 
   proved require is_shard(batch, shard, earlier)
   claim is_sum(result, batch.records_in(shard), earlier)
 
-  var adder = Adder(), cells = List<Cell>()
-  adder.add_up(batch.records(shard), Grain.whole(), edit cells)
+  var adder = Adder(), records = batch.records(shard), cells = List<Cell>()
+  var spare = List.filled(records.size, Record { key: Key.blank(), amount: 0 })
+  adder.add_up(edit records, edit spare, Grain.whole(), edit cells)
   if earlier.is_empty() { cells } else { merged(earlier, cells) }
 }
 
