@@ -111,6 +111,9 @@ TreeError is Shown {
 pub fn Classification.new(name: Str, levels: [Str], rows: [(Str, Str)]) -> Classification
     fails TreeError {
   claim if succeeds { result.name == name and result.levels.size == levels.size }
+  claim if succeeds {
+    every at, level in levels { result.levels[at] == level }
+  }
 
   // The tree has every row, and each category has just the children that the rows give it.
   claim if succeeds { are_from_rows(result.nodes, rows) }
@@ -124,7 +127,8 @@ pub fn Classification.new(name: Str, levels: [Str], rows: [(Str, Str)]) -> Class
 
   var level_names = Set<Text>()
   for at, level in levels {
-    invariant level_names.size == at
+    invariant level_names.size == at,
+      every done in 0..at { level_names.keys()[done] == levels[done] }
 
     if level_names.has(level) { fail :repeated_level(level) }
     level_names.add(level)
