@@ -34,6 +34,9 @@ type Split {
 
 pub spec fn Cube.finest(self) -> Table { @computed[0] }
 
+// It still has every table that it had before.
+spec fn Cube.keeps(self, before: Cube) -> Bool { before.computed.is_prefix_of(@computed) }
+
 pub fn Cube.new(take finest: Table) -> Cube {
   claim identical(result.finest(), finest)
 
@@ -79,7 +82,7 @@ pub fn Cube.table(edit self, grain: Grain) -> Frozen<Table> fails GrainError {
   }
 
   claim if succeeds { result.comes_from(@finest()) }
-  claim identical(@finest(), (old self).finest())
+  claim identical(@finest(), (old self).finest()), @keeps(old self)
 
   claim before Table.coarsened(source, _) {
     every each in old @computed {
@@ -104,7 +107,7 @@ pub fn Cube.tables(edit self, grains: [Grain]) -> List<Frozen<Table>> fails Grai
       and every at, each in result { each.grain == grains[at] and each.comes_from(@finest()) }
   }
 
-  claim identical(@finest(), (old self).finest())
+  claim identical(@finest(), (old self).finest()), @keeps(old self)
 
   for grain in grains.sorted_by(grain => -grain.mask.count_ones()) { _ = @table(grain) }
 
@@ -144,6 +147,12 @@ pub spec fn Breakdown.is_read_from(self, source: Table, grain: Grain, key: Key) 
     }
 }
 
+// It goes just one level down this classification, and each child has the code that its key gives.
+spec fn Breakdown.splits_by(self, axis: Axis, grain: Grain) -> Bool {
+  (any level in 0..axis.depth_masks.size { axis.adds_level(grain, @grain, level) })
+    and every child in @children { axis.has_digits(child.code, child.key.word & axis.span) }
+}
+
 // Splits the cell that a key falls in at this grain by the next level of one classification. The
 // unspecified share is counted from its own records, and isn't just what's left over.
 pub fn Cube.breakdown(edit self, grain: Grain, key: Key, classification: Str) -> Breakdown
@@ -152,7 +161,13 @@ pub fn Cube.breakdown(edit self, grain: Grain, key: Key, classification: Str) ->
     result.adds_up() and result.is_read_from(@finest(), grain, key)
   }
 
-  claim identical(@finest(), (old self).finest())
+  claim if succeeds {
+    any axis in @finest().layout.axes {
+      axis.tree.name == classification and result.splits_by(axis, grain)
+    }
+  }
+
+  claim identical(@finest(), (old self).finest()), @keeps(old self)
   claim if can_split((old self).finest(), grain, classification)
       and @finest().layout.names(key.word) {
     succeeds
@@ -197,7 +212,7 @@ fn Cube.split(edit self, grain: Grain, classification: Str) -> Split
     result.comes_from(@finest()) and result.is_for(grain, classification)
   }
 
-  claim identical(@finest(), (old self).finest())
+  claim identical(@finest(), (old self).finest()), @keeps(old self)
   claim if can_split((old self).finest(), grain, classification) { succeeds }
   claim if fails GrainError.no_finer_level { ends_at(@finest().layout, grain, classification) }
   claim if not @finest().layout.has_grain(grain) { fails GrainError.foreign }
@@ -252,6 +267,7 @@ fn Split.breakdown(edit self, key: Key) -> Breakdown {
   claim result.adds_up(),
     result.is_read_from(@children, @parents.grain, key),
     result.grain == @children.grain
+  claim @axis == old @axis, result.splits_by(@parents.layout.axes[@axis], @parents.grain)
 
   axis = @parents.layout.axes[@axis]
   grain = @children.grain
