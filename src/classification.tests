@@ -30,3 +30,31 @@ test "rows that aren't a tree are refused" {
   expect place([("A", "A")]) fails :cycle("A")
   expect Classification("age", ["band", "band"], []) fails :repeated_level("band")
 }
+
+// Whether the code's parents lead to the root within so many levels.
+fn reaches_root(rows: [(Str, Str)], code: Str, depth: Size) -> Bool {
+  var at = code
+  for _ in 0..depth {
+    at = (rows.first_where(row => row.0 == at) else return false).1
+    if at == "" { return true }
+  }
+
+  false
+}
+
+test "any three rows are accepted exactly if they're a tree that fits the levels" {
+  codes: List<Str> = ["", "A", "B", "C"]
+  depth = each(0..=3)
+  for choice in 0..1 << 12 {
+    rows = List.filled_by(
+      3,
+      at => (codes[(choice >> (4 * at)) & 3], codes[(choice >> (4 * at + 2)) & 3]),
+    )
+    is_valid = rows.all(((code, _)) => {
+      code != "" and rows.count(row => row.0 == code) == 1 and reaches_root(rows, code, depth)
+    })
+
+    tree: Classification? = Classification("a", codes[1..depth + 1], rows) catch _ { none }
+    expect (tree is not none) == is_valid
+  }
+}

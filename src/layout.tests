@@ -29,6 +29,17 @@ test "a code that was looked up replaces only its own classification's" {
   expect key.coded(layout.code("industry", "")) == layout.key(["N2", ""])
 }
 
+test "in any trees, codes that were looked up make the same key as their text" (seed: u32) {
+  var rng = random.new(seed), key = Key.blank()
+  trees = any_trees(edit rng, each(Shape.all))
+  layout = layout_of(trees)
+  for _ in 0..10 {
+    codes = any_codes(edit rng, trees)
+    for at, tree in trees { key = key.coded(layout.code(tree.name, codes[at])) }
+    expect key == layout.key(strs(codes))
+  }
+}
+
 test "a key takes a code from each of any number of classifications" {
   layout = Layout(["a", "b", "c", "d", "e"].map(name => chain(name, 2)))
   expect layout.key(["1", "", "2", "1", "2"]).bits() == 0b10_00_11_10_11
@@ -78,6 +89,19 @@ test "every combination of levels is listed once" {
   unused_level = Classification("place", ["province", "district"], [("Capital", "")])
   expect Layout([unused_level]).grains().size == 2
   expect Layout([]).grains().size == 1
+}
+
+test "in any trees, the grains are those that can be asked for by name" (seed: u32) {
+  var rng = random.new(seed)
+  trees = any_trees(edit rng, each(Shape.small, :large_family, :wide_tree))
+  layout = layout_of(trees)
+  var choices: List<List<Int>> = [[]]
+  for tree in trees {
+    choices = choices.flat_map(depths => List.filled_by(tree.depth + 1, depth => depths + [depth]))
+  }
+
+  expect layout.grains().map(grain => grain.mask)
+    == Set.of(choices.map(depths => grain_at(layout, depths).mask)).keys().sorted()
 }
 
 test "a word is a key only if some codes pack into it" {

@@ -1,6 +1,8 @@
 import random
 import sim
-import ./samples { Shape, any_grains, any_table, any_trees, flat, small_table }
+import ./samples {
+  Shape, any_codes, any_grains, any_table, any_trees, flat, grain_at, small_table, strs,
+}
 
 test "a coarser table takes in the records that were only coded that far" {
   finest = small_table([("N1", "Tea", 1), ("N2", "Rice", 2), ("N", "Shop", 4), ("", "Tea", 8)])
@@ -54,6 +56,31 @@ test "a label tells an unspecified share from a branch that ends early" {
   expect provinces.labels(finest.layout.key(["N1", "Tea"])) == [:category("N"), :all]
   expect provinces.labels(Key.blank()) == [:unspecified(""), :all]
   expect provinces.labels(Key { word: 0x100 }) fails ForeignKey { .. }
+}
+
+test "a label is the record's category at the table's level, or says how far it was coded" (
+  seed: u32,
+) {
+  var rng = random.new(seed)
+  trees = any_trees(edit rng, each(Shape.all))
+  finest = any_table(edit rng, trees)
+  depths = trees.map(tree => rng.below(tree.depth + 1))
+  built = finest.coarsened(grain_at(finest.layout, depths))
+  for _ in 0..20 {
+    codes = any_codes(edit rng, trees)
+    labels = built.labels(finest.layout.key(strs(codes)))
+    expect labels.size == trees.size
+    for at, tree in trees {
+      code = tree.ancestor(codes[at], depths[at])
+      if depths[at] == 0 or tree.parents.is_empty() {
+        expect labels[at] == :all
+      } else if code == tree.ancestor(code, depths[at] - 1) and tree.parents.values().has(code) {
+        expect labels[at] == :unspecified(code)
+      } else {
+        expect labels[at] == :category(code)
+      }
+    }
+  }
 }
 
 test "rolling up builds no string for a cell, as it takes less than a byte for each" {
