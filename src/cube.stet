@@ -175,7 +175,9 @@ pub fn Cube.breakdown(edit self, grain: Grain, key: Key, classification: Str) ->
 
   // Callers take `no_finer_level` for the bottom of a tree, so nothing else may fail with it.
   claim if fails GrainError.no_finer_level { ends_at(@finest().layout, grain, classification) }
-  claim if @finest().layout.names(key.word) and not @finest().layout.has_grain(grain) {
+  claim if not @finest().layout.names(key.word) {
+    fails ForeignKey { key }
+  } else if not @finest().layout.has_grain(grain) {
     fails GrainError.foreign
   }
 
