@@ -54,10 +54,10 @@ A digit numbers a category among its siblings from 1, and 0 means "unspecified".
 | `key.coarsened(grain)`, `table.coarsened(grain)` | Mask a key, or a whole table. |
 | `tally.add(key, amount)`, `tally.finish()` | Total a stream of records into the finest table. |
 | `cube.table(grain)`, `cube.tables(grains)` | Build tables and keep them. Asking for several at once builds the finer ones first. |
-| `table.cells`, `table.total(key)`, `table.labels(key)` | Read the cells that have records, find one, or name one. Each has a count of `records` and an `amount`. |
+| `table.cells`, `table.total(key)`, `table.labels(key)` | Read the cells that have records, find one, or name one. Each has a count of `records` and an `amount`. In a table of districts, a province's key finds only its unspecified share. |
 | `cube.breakdown(grain, key, name)` | Split a cell into its children in one classification and its unspecified share. |
 
-Use a key, a code or a grain only with the layout that made it. One that can't belong to the layout is refused when it's tallied, looked up, named, broken down or made into a table, but one that happens to fit can't be told apart.
+Use a key, a code or a grain only with the layout that made it, or one made from the same rows in the same order. One that can't belong to the layout is refused when it's tallied, looked up, named, broken down or made into a table, but one that happens to fit is read as whatever has those bits. A tally may not refuse a key until `finish`.
 
 ## Speed
 test/census.stet spreads 50 million records unevenly over about 4,000 districts, 800 trades and 100 ages, which fills 13 million cells. Build it with `stet build test/census.stet -o tmp/census`, and run `tmp/census 4` for four rounds. On four cores of an AMD EPYC:
@@ -81,14 +81,15 @@ These only affect speed:
 The proofs are about the code that runs, fast paths included, for any layout and any records. They cover the calls that return. src/figures.stet says what a table of some records is, src/rules.stet has the rules that compare calls, and the other claims are on their functions and types.
 
 Proved:
-- **A breakdown adds up.** Its children and its unspecified share come exactly to its parent, in records and in amount. The parent's total, and each child's, is that of the cube's records under its key. Which children are listed, with which codes and in which order, is only tested.
+- **A breakdown adds up.** Its children and its unspecified share come exactly to its parent, in records and in amount. It goes one level down the classification that was asked for. The parent's total, and each child's, is that of the cube's records under its key, and a child has its key's code. Which children are listed, and in which order, is only tested.
 - **A table is the same whichever finer table it came from,** by any number of steps.
 - **Each record is counted once.** In a tally's table, and in any that comes from it, a key's total is the count and the sum of the records that fall in its cell. Cells are in order, and each has records.
 - **Different codes never share a key,** and a key gives back its codes.
 - **Masking a key gives the key of its codes' ancestors,** at the levels that were given to `layout.grain`.
-- **Classifications with different names are refused exactly when their fields come to more than 64 bits,** and the refusal gives that sum. A field has the fewest bits that hold "unspecified" and the most rows that give any one parent at the level above. A tree that's accepted is the one in its rows.
-- **A cube builds a table only if it hasn't already, and then from the finer table with the fewest cells.** That `cube.tables` builds the finer ones first is only tested.
+- **Classifications with different names are refused exactly when their fields come to more than 64 bits,** and the refusal gives that sum. A field has the fewest bits that hold "unspecified" and the most rows that give any one parent at the level above. A tree that's accepted is the one in its rows, with its levels in order.
+- **`cube.table` builds a table only if the cube hasn't already, and then from the finer table with the fewest cells.** A cube keeps every table that it builds. That `cube.tables` builds the finer ones first is only tested.
 - **Valid work is accepted.** `layout.key` takes any codes of its trees. A tally finishes exactly when every key that it took names categories of its layout. A table can be coarsened to any grain of its layout that it covers, and a cube returns any such table. A cube of the finest table breaks down any of its layout's keys, by any classification that the grain doesn't yet divide fully.
+- **A key or a grain that can't belong to the layout is refused** by `table.total`, `table.labels`, `table.coarsened`, `cube.table` and `cube.breakdown`. A breakdown only fails with `no_finer_level` at the bottom of a tree.
 - **No index is out of range and nothing overflows,** apart from the checks below. That includes a batch's 32-bit counts and positions.
 
 Checked at run time, with a panic:
@@ -98,10 +99,10 @@ Checked at run time, with a panic:
 Two recursions, each at most 64 deep, aren't proved to end or to fit the stack.
 
 Only tested:
-- Valid rows make a classification, and valid names make a code or a grain. Bad input gets the right failure, though that's proved for `TooWide`.
+- Valid rows make a classification, and valid names make a code or a grain. Bad input gets the right failure, though that's proved for `TooWide` and for a cube's foreign grains.
 - A key that's made by `key.coded` is the one that `layout.key` gives.
 - A cell's labels, and that `layout.grains()` lists every combination.
 - **Totalling builds no strings.** The compiler checks that packing short codes, and the loops that add records and cells straight into their places, allocate nothing. For the rest, tests measure that totalling takes the same memory however long the codes and names are, and that a tally or a rollup into few cells takes less than a byte for each record or cell.
-- **It copes with tens of millions of records.** Two scripts total 50 million, and compare the tables by checksums. Nothing fails if they get slower.
+- **It copes with tens of millions of records.** Two scripts total 50 million, and compare the tables by checksums. Nothing fails if they get slower or take more memory, though a test limits what sorting takes for each record.
 
 Generated tests also compare the package with plain versions that add up by code or in a Map. Their layouts have uneven trees, families of up to 511, classifications too wide to number whole, and keys of up to 64 bits.
