@@ -49,7 +49,7 @@ A digit numbers a category among its siblings from 1, and 0 means "unspecified".
 | `Layout(classifications)` | Lays out the word, or fails with `TooWide { bits_required }`. |
 | `layout.key(codes)`, `layout.codes(key)` | Pack and unpack a record's codes. A code may be at any level, or `""`. |
 | `layout.code(name, code)`, `key.coded(code)` | Look each code up once, and then make keys from `Key.blank()` with no text at all. |
-| `key.bits()`, `layout.key_from_bits(word)` | Store a key as a u64, and read it back. |
+| `key.bits()`, `layout.checksum`, `layout.key_from_bits(word, checksum)` | Store a key as a u64, and read it back with its layout's checksum. |
 | `layout.grain(levels)`, `finest()`, `grains()` | One grain, the finest, or every combination. A classification that's left out is totalled over. |
 | `key.coarsened(grain)`, `table.coarsened(grain)` | Mask a key, or a whole table. |
 | `tally.add(key, amount)`, `tally.finish()` | Total a stream of records into the finest table. |
@@ -57,7 +57,50 @@ A digit numbers a category among its siblings from 1, and 0 means "unspecified".
 | `table.cells`, `table.total(key)`, `table.labels(key)` | Read the cells that have records, find one, or name one. Each has a count of `records` and an `amount`. In a table of districts, a province's key finds only its unspecified share. |
 | `cube.breakdown(grain, key, name)` | Split a cell into its children in one classification and its unspecified share. |
 
-Use a key, a code or a grain only with the layout that made it, or one made from the same rows in the same order. One that can't belong to the layout is refused when it's tallied, looked up, named, broken down or made into a table, but one that happens to fit is read as whatever has those bits. A tally may not refuse a key until `finish`.
+In memory, use a key, a code or a grain only with the layout that made it, or one made from the same rows in the same order. One that can't belong to the layout is refused when it's tallied, looked up, named, broken down or made into a table, but one that happens to fit is read as whatever has those bits. A tally may not refuse a key until `finish`.
+
+## Storing keys
+A word only has a meaning in the trees that made it. So store the layout's `checksum` once beside its keys, and give it back with each word. To carry keys over to revised trees, read their codes with the old layout, and make keys with the new.
+
+```stet
+import office/nested { Classification, Layout }
+
+fn places(rows: [(Str, Str)]) -> Layout {
+  Layout([Classification("place", ["province", "district"], rows)])
+}
+
+fn main() {
+  layout = places([("North", ""), ("Highfell", "North"), ("Lakeside", "North")])
+
+  // Store these, which are all u64s.
+  checksum = layout.checksum
+  words = [layout.key(["Highfell"]).bits(), layout.key(["Lakeside"]).bits()]
+
+  // Later, a district is added.
+  revised =
+    places([("North", ""), ("Eastmoor", "North"), ("Highfell", "North"), ("Lakeside", "North")])
+  _ = revised.key_from_bits(words[0], checksum) catch e { Console.print("{e}") }
+
+  for word in words {
+    key = layout.key_from_bits(word, checksum) else panic("the stored word is damaged")
+    codes = layout.codes(key)
+
+    // Store the new word, with revised.checksum.
+    Console.print("{codes[0]}: {word} becomes {revised.key(codes).bits()}")
+  }
+}
+```
+```text
+the key was stored under other classifications, with the checksum 235118715acd094f and not 70fc68c1a1714f09
+Highfell: 5 becomes 6
+Lakeside: 6 becomes 7
+```
+
+- If the checksum isn't the layout's, `key_from_bits` fails with `OtherClassifications`, whatever the word. Otherwise it returns none for a word that names no category.
+- The checksum depends on the classifications' names and their order, and on each parent's children, by code and in order, with the first level among them. It doesn't depend on how different parents' rows are interleaved, on the levels' names, or on a level with no categories. It's the same on every run and machine, and in later versions.
+- Layouts that differ in any of the things that it depends on have different checksums, but for the accident that 64 bits allow: about one pair in 2^64. It doesn't resist a forger, and it doesn't cover the words themselves.
+- Keep the old rows, with siblings in their order, as the checksum can't give them back. Carrying over fails with `unknown_code` for a code that the new trees lack. `codes` and `key` each go by their own layout's order, so if classifications were added, dropped or moved, rearrange the codes to match.
+- For a key that was stored with no checksum, give the layout's own. Then nothing checks that the trees are the same.
 
 ## Speed
 test/census.stet spreads 50 million records unevenly over about 4,000 districts, 800 trades and 100 ages, which fills 13 million cells. Build it with `stet build test/census.stet -o tmp/census`, and run `tmp/census 4` for four rounds. On four cores of an AMD EPYC:

@@ -26,6 +26,7 @@ pub type TooWide = layout.TooWide
 pub type RepeatedClassification = layout.RepeatedClassification
 pub type LookupError = layout.LookupError
 pub type ForeignKey = layout.ForeignKey
+pub type OtherClassifications = layout.OtherClassifications
 
 pub type Total = cells.Total
 pub type Cell = cells.Cell

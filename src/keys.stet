@@ -17,7 +17,8 @@ Grain is Equal
 // The key of a record that isn't coded at all, which is also the key of the grand total.
 pub fn Key.blank() -> Key { Key { word: 0 } }
 
-// Sorting by this puts keys in the order of the trees, with the first classification outermost.
+// Sorting by this puts keys in the order of the trees, with the first classification outermost. To
+// store a key, keep this and its layout's checksum.
 pub fn Key.bits(self) -> u64 { @word }
 
 // Replaces the key's code in one classification.

@@ -5,6 +5,7 @@ import ./bits {
   above_is_apart, are_increasing, fields_join, is_above, is_within, mask_is_squeezed, mask_twice,
   pairs_order,
 }
+import ./checksum { checksum_of }
 import ./classification { Classification, Node, digit_width }
 import ./code_index { CodeIndex, short_code_is_listed }
 import ./keys { Code, Grain, Key }
@@ -60,7 +61,13 @@ internal spec fn Axis.digits_at(self, at: Int) -> u64 { @digits.get(at) else 0 }
 internal spec fn Axis.names(self, word: u64) -> Bool { @digits.has(word & @span) }
 
 // The first classification has the highest bits, and the last one ends at bit 0.
-pub type Layout { internal readonly axes: List<Axis>, pub readonly bits: BitCount }
+pub type Layout {
+  internal readonly axes: List<Axis>,
+  pub readonly bits: BitCount,
+  // Store this once beside the layout's keys. It depends on just the classifications' names and
+  // order, and on each parent's children, by code and in order.
+  pub readonly checksum: u64,
+}
   claim are_side_by_side(@axes), span_of(@axes) == bits_below(@bits)
 
 spec fn are_side_by_side(axes: [Axis]) -> Bool {
@@ -129,6 +136,16 @@ ForeignKey is Shown {
   fn text(self) -> Text { "the key {@key.word.hex(16)} was made by another layout" }
 }
 
+// A stored checksum that isn't the layout's, so the words beside it may name other categories.
+pub data OtherClassifications { stored: u64, expected: u64 }
+
+OtherClassifications is Shown {
+  fn text(self) -> Text {
+    "the key was stored under other classifications, "
+      + "with the checksum {@stored.hex(16)} and not {@expected.hex(16)}"
+  }
+}
+
 pub type LookupError =
   | unknown_classification(Text)
   | unknown_level(Text, Text)
@@ -185,7 +202,7 @@ pub fn Layout.new(trees: [Classification]) -> Layout fails TooWide | RepeatedCla
     top -= tree.bits()
   }
 
-  Layout { axes, bits }
+  Layout { axes, bits, checksum: checksum_of(trees) }
 }
 
 // Lays the tree's fields out downward from just below bit `top`.
@@ -408,9 +425,17 @@ pub fn Layout.code(self, classification: Str, code: Str) -> Code fails LookupErr
   Code { digits: axis.digits_of(code), span: axis.span }
 }
 
-// Undoes `Key.bits`, for a key that was stored. Returns none if no codes pack into this word.
-pub fn Layout.key_from_bits(self, word: u64) -> Key? {
-  claim result == if @names(word) { Key { word } } else { none }
+// Undoes `Key.bits`, given the checksum that was stored with the word. Fails if that isn't this
+// layout's, whatever the word, and otherwise returns none if no codes pack into the word.
+pub fn Layout.key_from_bits(self, word: u64, checksum: u64) -> Key? fails OtherClassifications {
+  claim fails == (checksum != @checksum)
+  claim if succeeds {
+    result == if @names(word) { Key { word } } else { none }
+  }
+
+  if checksum != @checksum {
+    fail OtherClassifications { stored: checksum, expected: @checksum }
+  }
 
   key = Key { word }
   if @has(key) { key } else { none }

@@ -108,7 +108,7 @@ test "a word is a key only if some codes pack into it" {
   layout = small_layout()
   var keys = 0
   for word in 0..1024 {
-    if layout.key_from_bits(u64(word)) is some(key) {
+    if layout.key_from_bits(u64(word), layout.checksum) is some(key) {
       expect layout.key(layout.codes(key)).bits() == word
       keys += 1
     } else {

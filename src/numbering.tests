@@ -11,7 +11,7 @@ test "an exact numbering has a number for each key, and for no other word" {
   expect numbering.is_exact and numbering.size == 6 * 8 + 6
   for word in 0..256 {
     expect (numbering.number(u64(word)) < numbering.size)
-      == (layout.key_from_bits(u64(word)) is not none)
+      == (layout.key_from_bits(u64(word), layout.checksum) is not none)
   }
 }
 

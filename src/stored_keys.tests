@@ -2,7 +2,7 @@
 import random
 import ./classification { Classification }
 import ./keys { Key }
-import ./layout { Layout }
+import ./layout { Layout, OtherClassifications }
 import ./samples { Shape, Tree, any_codes, any_tree, any_trees, layout_of, strs }
 
 const north: (Str, Str) = ("North", "")
@@ -18,14 +18,78 @@ fn places(rows: [(Str, Str)]) -> Layout {
   Layout([Classification("place", ["province", "district"], rows)])
 }
 
-test "a stored key is refused once a district has been added" {
-  revised = places([north, eastmoor, highfell, lakeside, capital])
-  expect revised.key_from_bits(places(original).key(["Highfell"]).bits()) is none
+// Reads a word that was stored with the original places' checksum.
+fn read_with(layout: Layout, word: u64) -> Key? {
+  layout.key_from_bits(word, places(original).checksum)
+}
+
+fn code_of(layout: Layout, key: Key?) -> Text {
+  layout.codes(key else panic("the word names a category"))[0]
+}
+
+test "a checksum that an earlier run or version stored still reads its keys" {
+  // Users have stored this, so it can never change. It was worked out apart from this package.
+  stored: u64 = 0x959d_2e86_bb06_17b4
+  layout = places(original)
+  expect layout.checksum == stored
+  expect [0, 4, 5, 6, 8].map(word => code_of(layout, layout.key_from_bits(u64(word), stored)))
+    == ["", "North", "Highfell", "Lakeside", "Capital"]
+  expect layout.key_from_bits(each(7, 9, 16), stored) is none
+}
+
+test "a stored key is read whatever the levels are, and however the families are interleaved" {
+  rows = [highfell, north, capital, lakeside]
+  layout = Layout([Classification("place", ["region", "town", "ward"], rows)])
+  expect layout.checksum == places(original).checksum
+  expect code_of(layout, read_with(layout, 6)) == "Lakeside"
+}
+
+test "a stored key is refused once a district has been added, whatever its word" {
+  word: u64 = each(5, 8, 16)
+  first = places([north, eastmoor, highfell, lakeside, capital])
+  last = places([north, highfell, lakeside, eastmoor, capital])
+  expect read_with(first, word) fails OtherClassifications { .. }
+  expect read_with(last, word) fails OtherClassifications { .. }
 }
 
 test "a stored key is refused once the provinces have been reordered" {
-  revised = places([capital, north, highfell, lakeside])
-  expect revised.key_from_bits(places(original).key(["North"]).bits()) is none
+  layout = places([capital, north, highfell, lakeside])
+  expect read_with(layout, 4) fails OtherClassifications { .. }
+}
+
+test "a stored key is refused once a district has another parent" {
+  layout = places([north, highfell, ("Lakeside", "Capital"), capital])
+  expect read_with(layout, 5) fails OtherClassifications { .. }
+}
+
+test "a stored key is refused once the classifications have been reordered" {
+  home = Classification("home", ["province", "district"], original)
+  work = Classification("work", ["province", "district"], original)
+  (writer, reader) = (Layout([home, work]), Layout([work, home]))
+  expect writer.key(["Highfell", "Capital"]).bits() == 88
+  expect reader.key_from_bits(88, writer.checksum) fails OtherClassifications {
+    stored: writer.checksum,
+    expected: reader.checksum,
+  }
+}
+
+test "a refusal says that the key was stored under other classifications" {
+  expect "{OtherClassifications { stored: 0xab, expected: 0xcd }}"
+    == "the key was stored under other classifications, "
+      + "with the checksum 00000000000000ab and not 00000000000000cd"
+}
+
+test "codes don't run together in a checksum" {
+  a = Layout([Classification("age", ["year"], [("1", ""), ("23", "")])])
+  b = Layout([Classification("age", ["year"], [("12", ""), ("3", "")])])
+  expect a.checksum != b.checksum
+}
+
+test "a key is carried over to revised trees by its codes" {
+  (before, after) = (places(original), places([north, eastmoor, highfell, lakeside, capital]))
+  codes = before.codes(read_with(before, 5) else panic("5 names a category"))
+  expect codes == ["Highfell"] and after.key(codes).bits() == 6
+  expect code_of(after, after.key_from_bits(6, after.checksum)) == "Highfell"
 }
 
 // What can happen to the trees between storing a key and reading it.
@@ -93,9 +157,8 @@ test "however the trees are revised, a stored key is read as its own codes or re
   (writer, reader) = (layout_of(trees), layout_of(revised(edit rng, trees, each(Revision.all))))
   for _ in 0..10 {
     key = writer.key(strs(any_codes(edit rng, trees)))
-    if reader.key_from_bits(key.bits()) is some(found) {
-      expect meaning(reader, found) == meaning(writer, key)
-    }
+    found = reader.key_from_bits(key.bits(), writer.checksum) catch OtherClassifications(_) { none }
+    if found is some(read_back) { expect meaning(reader, read_back) == meaning(writer, key) }
   }
 }
 
@@ -105,6 +168,6 @@ test "a layout that's made again from the same trees reads every stored key" (se
   (writer, reader) = (layout_of(trees), layout_of(trees))
   for _ in 0..10 {
     key = writer.key(strs(any_codes(edit rng, trees)))
-    expect reader.key_from_bits(key.bits()) == key
+    expect reader.key_from_bits(key.bits(), writer.checksum) == key
   }
 }
