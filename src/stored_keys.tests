@@ -171,3 +171,24 @@ test "a layout that's made again from the same trees reads every stored key" (se
     expect reader.key_from_bits(key.bits(), writer.checksum) == key
   }
 }
+
+// All that a checksum may depend on: each classification's name, and each parent's children.
+fn families(trees: [Tree]) -> List<(Text, Map<Text, List<Text>>)> {
+  trees.map(tree => (tree.name, tree.parents.keys().group_by(code => tree.parents[code])))
+}
+
+test "a revision changes the checksum exactly if it changes the names or the families" (seed: u32) {
+  var rng = random.new(seed)
+  before = any_trees(edit rng, each(Shape.small, :wide_tree))
+  after = revised(edit rng, before, each(Revision.all))
+  (writer, reader) = (layout_of(before), layout_of(after))
+  is_same = families(before) == families(after)
+  expect (writer.checksum == reader.checksum) == is_same
+
+  key = writer.key(strs(any_codes(edit rng, before)))
+  if is_same {
+    expect reader.key_from_bits(key.bits(), writer.checksum) == key
+  } else {
+    expect reader.key_from_bits(key.bits(), writer.checksum) fails OtherClassifications { .. }
+  }
+}
