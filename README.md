@@ -128,6 +128,8 @@ Proved:
 - **A table is the same whichever finer table it came from,** by any number of steps.
 - **Each record is counted once.** In a tally's table, and in any that comes from it, a key's total is the count and the sum of the records that fall in its cell. Cells are in order, and each has records.
 - **Different codes never share a key,** and a key gives back its codes.
+- **A key that's stored with its layout's checksum is read back as its own codes, or is refused,** unless two different sets of trees have the same checksum. That they don't is only tested. Any checksum but the layout's is refused, whatever the word.
+- **A layout that's made again from the same classifications accepts every key that was stored.** That it still does with other levels, with the families' rows interleaved differently, or in a later version, is only tested.
 - **Masking a key gives the key of its codes' ancestors,** at the levels that were given to `layout.grain`.
 - **Classifications with different names are refused exactly when their fields come to more than 64 bits,** and the refusal gives that sum. A field has the fewest bits that hold "unspecified" and the most rows that give any one parent at the level above. A tree that's accepted is the one in its rows, with its levels in order.
 - **`cube.table` builds a table only if the cube hasn't already, and then from the finer table with the fewest cells.** A cube keeps every table that it builds. That `cube.tables` builds the finer ones first is only tested.
@@ -144,6 +146,7 @@ Two recursions, each at most 64 deep, aren't proved to end or to fit the stack.
 Only tested:
 - Valid rows make a classification, and valid names make a code or a grain. Bad input gets the right failure, though that's proved for `TooWide` and for a cube's foreign grains.
 - A key that's made by `key.coded` is the one that `layout.key` gives.
+- A checksum depends on the names and the families, and on nothing else. Tests compare every tree of up to four rows from four codes, try generated revisions of larger ones, and pin one value and the bytes that are hashed.
 - A cell's labels, and that `layout.grains()` lists every combination.
 - **Totalling builds no strings.** The compiler checks that packing short codes, and the loops that add records and cells straight into their places, allocate nothing. For the rest, tests measure that totalling takes the same memory however long the codes and names are, and that a tally or a rollup into few cells takes less than a byte for each record or cell.
 - **It copes with tens of millions of records.** Two scripts total 50 million, and compare the tables by checksums. Nothing fails if they get slower or take more memory, though a test limits what sorting takes for each record.

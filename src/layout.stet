@@ -1,5 +1,5 @@
 // Gives each level of each classification a field in one word, and turns codes into keys.
-part proofs/digits, proofs/layout
+part proofs/digits, proofs/layout, proofs/stored_keys
 
 import ./bits {
   above_is_apart, are_increasing, fields_join, is_above, is_within, mask_is_squeezed, mask_twice,
@@ -177,6 +177,10 @@ pub fn Layout.new(trees: [Classification]) -> Layout fails TooWide | RepeatedCla
       and every at, axis in result.axes { identical(axis.tree, trees[at]) }
   }
 
+  claim if succeeds {
+    result.is_laid_out_from(trees) and result.checksum == checksum_of(trees)
+  }
+
   claim fails == (is_name_repeated or required > 64)
   claim if not is_name_repeated and required > 64 { fails TooWide { bits_required: required } }
 
@@ -193,6 +197,10 @@ pub fn Layout.new(trees: [Classification]) -> Layout fails TooWide | RepeatedCla
   for at, tree in trees {
     invariant top == trees[at..].sum(each => each.bits_required()), 0 <= top <= bits
     invariant axes.size == at, every done, axis in axes { identical(axis.tree, trees[done]) }
+    invariant every done, axis in axes {
+      axis.starts_at(trees[done..].sum(each => each.bits_required()))
+    }
+
     invariant are_side_by_side(axes), span_of(axes) == bits_between(top, bits)
 
     spec above = axes
@@ -209,7 +217,7 @@ pub fn Layout.new(trees: [Classification]) -> Layout fails TooWide | RepeatedCla
 fn Axis.new(tree: Classification, top: BitCount) -> Axis {
   proved require tree.bits_required() <= top
   claim identical(result.tree, tree), 0 <= tree.bits_required()
-  claim result.span == bits_between(top - tree.bits_required(), top)
+  claim result.span == bits_between(top - tree.bits_required(), top), result.starts_at(top)
 
   var edges: List<BitCount> = [top]
   for level, count in tree.most_children {

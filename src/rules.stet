@@ -1,9 +1,12 @@
 // The rules in NOTES.md that compare several calls. Each is proved of the package's real functions.
 import ./cells { Record }
+import ./checksum { checksum_of }
 import ./classification { Classification, has_its_children }
 import ./figures { Figure, table_is_unique }
 import ./keys { Grain, Key }
-import ./layout { Layout, depth_in, digits_differ, masked_field, packs, words_agree }
+import ./layout {
+  Layout, are_same_trees, depth_in, digits_differ, keys_agree, masked_field, packs, words_agree,
+}
 import ./tables { Table }
 import ./tally { Tally }
 
@@ -88,6 +91,41 @@ pub proof fn key_gives_back_its_codes(layout: Layout, codes: [Str]) {
 
   if layout.key(codes) returns key and layout.codes(key) returns found {
     same_word_has_same_codes(layout, codes, found, key.word)
+  }
+}
+
+// A key that is stored with its layout's checksum is read back as the codes that it was made from,
+// or is refused.
+pub proof fn stored_key_keeps_its_codes(
+  before: [Classification],
+  after: [Classification],
+  codes: [Str],
+) {
+  // This leaves out the accident that 64 bits allow.
+  require are_same_trees(before, after) or checksum_of(before) != checksum_of(after)
+
+  claim if Layout(before) returns writer
+      and Layout(after) returns reader
+      and writer.key(codes) returns key
+      and reader.key_from_bits(key.bits(), writer.checksum) returns found {
+    are_same_trees(before, after) and found == key and reader.codes(key) == codes
+  }
+
+  if Layout(before) returns writer
+      and Layout(after) returns reader
+      and writer.key(codes) returns key
+      and are_same_trees(before, after) {
+    keys_agree(before, after, writer, reader, codes, key.word)
+    if reader.codes(key) returns found { same_word_has_same_codes(reader, codes, found, key.word) }
+  }
+}
+
+// A layout that is made again from the same trees accepts every key that was stored.
+pub proof fn same_trees_accept_stored_key(trees: [Classification], codes: [Str]) {
+  claim if Layout(trees) returns writer
+      and Layout(trees) returns reader
+      and writer.key(codes) returns key {
+    reader.key_from_bits(key.bits(), writer.checksum) == key
   }
 }
 
