@@ -1,11 +1,7 @@
 # Notes
 
 ## Open questions
-- **What is totalled?** The spec doesn't say. Each record has one whole amount, which may be negative, and a total is the number of records and the sum of their amounts. Fractions have to be scaled first, as floats wouldn't add up exactly.
-- **Is a branch that ends early "unspecified" at the levels below it?** Taken as no. A city with no districts stands for itself in a table of districts, since its records are coded as fully as they can be.
-- **May a branch skip a level?** Taken as no. A category's level is its depth in the tree, so a branch that skips one needs a filler category there.
-- **Should `tally.add` check a key in full?** Taken as no, for speed. A foreign key that fits in the layout's bits is only refused by `finish`, which then gives no table for the other records. The alternative is a lookup in each classification for every record.
-- **Are hundreds of thousands of tables needed from one cube?** Taken as no. Finding the smallest finer table looks at all those already built, so 4,000 tiny tables take 0.1 s, 59,000 take 3.5 s and 177,000 take 32 s. The alternative is an index of the tables.
+None.
 
 ## Rules that must always hold
 1. At every level, the children and the unspecified share add up exactly to their parent.
@@ -19,6 +15,10 @@
 9. A layout that is made again from the same trees accepts every key that was stored. That includes later versions of the package, so neither a checksum nor a key's bits may ever change.
 
 ## Other rules
+- Amounts are whole numbers, and may be negative. Each record has one, and a total is the number of records and the sum of their amounts. Fractions have to be scaled first.
+- A branch that ends early stands for itself at the levels below, so a city with no districts isn't "unspecified" in a table of districts.
+- A category's level is its depth in the tree, so a branch that skips a level needs a filler category there.
+- A tally may put off refusing a foreign key until it finishes, and then gives no table for the other records.
 - A code is unique within its classification, across all levels, and can't be blank. Codes and names are compared byte for byte.
 - A code that isn't in the tree is refused, and is never counted as unspecified.
 - Rows are refused if a parent is missing, parents form a cycle, or a branch goes below the last level. A level with no categories is accepted, takes no bits, and has the same grain as the level above. So a classification with no rows is always labelled `all`.

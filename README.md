@@ -114,6 +114,8 @@ test/census.stet spreads 50 million records unevenly over about 4,000 districts,
 
 A cell takes 32 bytes, and a cube keeps each table that it has built. That's 98% of the run's peak of 2.5 GB. However many records it's given, a tally has been measured at 100 to 250 MB, plus up to five times the memory of its table.
 
+One cube isn't meant for hundreds of thousands of tables. Finding the smallest finer table looks at all those already built, so 4,000 tiny tables take 0.1 s, 59,000 take 3.5 s and 177,000 take 32 s.
+
 These only affect speed:
 - A tally shares its work among cores by the key's top 10 to 18 bits, so list first a classification that the records are spread over.
 - Codes of up to seven bytes are looked up fastest, and amounts that fit in 32 bits are tallied fastest.
