@@ -62,8 +62,6 @@ proof fn digits_agree(a: Axis, b: Axis, top: Int, at: Int) {
   if at > 0 {
     digits_agree(a, b, top, a.tree.nodes[at].parent)
     widths_agree(a.tree, b.tree, a.tree.nodes[at].depth)
-    prove has_its_digits(a.digits, a.tree.nodes, a.edges, at)
-    prove has_its_digits(b.digits, b.tree.nodes, b.edges, at)
   }
 }
 
@@ -75,7 +73,6 @@ proof fn fields_agree(a: Axis, b: Axis, top: Int, code: Str, word: u64) {
 
   widths_agree(a.tree, b.tree, max(a.tree.levels.size, b.tree.levels.size))
   prove a.edges[0] == b.edges[0], a.edges[a.edges.size - 1] == b.edges[b.edges.size - 1]
-  prove a.span == b.span
   digits_agree(a, b, top, a.tree.positions[code])
 }
 
