@@ -1,7 +1,7 @@
 # Notes
 
 ## Open questions
-None.
+- Should a release still hold if every amount under a shown total is the largest or the smallest 64-bit integer? That total then pins each amount down, so no other amounts give the same release. The choice may not depend on the amounts, so this is taken as one of the bounds that a reader may find.
 
 ## Rules that must always hold
 1. At every level, the children and the unspecified share add up exactly to their parent.
@@ -13,6 +13,9 @@ None.
 7. Totalling builds no strings, and copes with tens of millions of records.
 8. A key that is stored with its layout's checksum is read back as the codes that it was made from, or is refused.
 9. A layout that is made again from the same trees accepts every key that was stored. That includes later versions of the package, so neither a checksum nor a key's bits may ever change.
+10. A release never shows a small line, and no small line can be worked out by adding and subtracting the figures that it shows.
+11. A release lists each cell and subtotal that has records once, and every figure that it shows is the true one.
+12. The same records, grain and threshold always give the same release.
 
 ## Other rules
 - Amounts are whole numbers, and may be negative. Each record has one, and a total is the number of records and the sum of their amounts. Fractions have to be scaled first.
@@ -26,3 +29,6 @@ None.
 - A cell whose amounts cancel out stays in its table, since it has records.
 - A breakdown lists children that have no records. A category whose branch has ended is its own only child, and an unspecified share has none. There's no breakdown below the last level that has categories.
 - An amount is a 64-bit integer and a total has 128 bits, so no total overflows.
+- In choosing what a release hides, a line is coarser than another if it keeps fewer levels, counted over all the classifications. A branch that ends early counts the levels that it has, and an unspecified share counts as its siblings do.
+- A release only hides the grand total if that is small.
+- If a release's threshold and grain are both wrong, it's the threshold that's refused.
