@@ -503,10 +503,13 @@ internal fn Layout.has_grain(self, grain: Grain) -> Bool {
 }
 
 // Every combination of levels, from the grand total to the finest.
-pub fn Layout.grains(self) -> List<Grain> {
+pub fn Layout.grains(self) -> List<Grain> { @grains_up_to(@finest()) }
+
+// Every combination of the levels that this grain keeps.
+internal fn Layout.grains_up_to(self, finest: Grain) -> List<Grain> {
   var grains: List<Grain> = [Grain { mask: 0 }]
   for axis in @axes {
-    masks = axis.masks()
+    masks = axis.masks().filter(mask => finest.covers(Grain { mask }))
     grains = grains.flat_map(grain => masks.map(mask => Grain { mask: grain.mask | mask }))
   }
 

@@ -89,13 +89,18 @@ internal inline fn Table.total_near(self, key: Key, edit cursor: Size) -> Total 
 pub fn Table.labels(self, key: Key) -> List<Label> fails ForeignKey {
   claim succeeds == @layout.names(key.word)
 
-  if not @layout.has(key) { fail ForeignKey { key } }
+  labels_at(@layout, @grain, key)
+}
+
+internal inline fn labels_at(layout: Layout, grain: Grain, key: Key) -> List<Label>
+    fails ForeignKey {
+  if not layout.has(key) { fail ForeignKey { key } }
   var labels = List<Label>()
-  labels.reserve_exact(@layout.axes.size)
-  for axis in @layout.axes {
-    node = axis.node_of(key.coarsened(@grain))
+  labels.reserve_exact(layout.axes.size)
+  for axis in layout.axes {
+    node = axis.node_of(key.coarsened(grain))
     labels.push(
-      if axis.divides(node, @grain) {
+      if axis.divides(node, grain) {
         :unspecified(node.code)
       } else if node.depth == 0 {
         :all

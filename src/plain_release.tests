@@ -1,0 +1,86 @@
+// What a release should be, worked out from codes and trees without looking at a key.
+import random
+import ./cells { Total }
+import ./keys { Grain }
+import ./plain { any_amount }
+import ./samples { Shape, Tree, any_codes, any_trees, grain_at, layout_of, strs }
+import ./tables { Table }
+import ./tally { Tally }
+
+// Some records, each with its codes and its amount, and how many levels of each tree to release.
+pub data Request { trees: List<Tree>, depths: List<Int>, records: List<(List<Text>, Int)> }
+
+pub fn any_request(edit rng: random.Rng, shape: Shape) -> Request {
+  trees = any_trees(edit rng, shape)
+  var depths = List<Int>(), table_count = 1
+  for tree in trees {
+    // A record is in a line of each table, so their number is kept to what the model can list.
+    depth = min(max(rng.below(tree.depth + 1), rng.below(tree.depth + 1)), 36 / table_count - 1)
+    depths.push(depth)
+    table_count *= depth + 1
+  }
+
+  records = List.filled_by(rng.below(50), _ => (any_codes(edit rng, trees), any_amount(edit rng)))
+  Request { trees, depths, records }
+}
+
+pub fn Request.finest(self) -> Table {
+  layout = layout_of(@trees)
+  var tally = Tally(layout)
+  for (codes, amount) in @records { tally.add(layout.key(strs(codes)), amount) }
+  tally.finish()
+}
+
+pub fn Request.grain(self) -> Grain { grain_at(layout_of(@trees), @depths) }
+
+// `records` has the positions of the request's records that are in the line.
+pub data PlainLine { labels: List<Text>, records: List<Int>, total: Total }
+
+pub fn Request.lines(self) -> List<PlainLine> {
+  var members = Map<List<Text>, List<Int>>()
+  for record, (codes, _) in @records {
+    var lines: List<List<Text>> = [[]]
+    for at, tree in @trees {
+      labels = labels_over(tree, codes[at], @depths[at])
+      lines = lines.flat_map(line => labels.map(label => line + [label]))
+    }
+
+    for line in lines { members.get_or_insert(line, []).push(record) }
+  }
+
+  orders = @trees.map(tree => labels_from(tree, ""))
+  members.keys()
+    .sorted_by(labels => List.filled_by(labels.size, at => {
+      orders[at].find(labels[at]) else panic("the tree has the label")
+    }))
+    .map(labels => {
+      records = members[labels]
+      amount = records.sum(at => i128(@records[at].1))
+      PlainLine { labels, records, total: Total { records: records.size, amount } }
+    })
+}
+
+// The labels that a code has in the tables down to this depth.
+fn labels_over(tree: Tree, code: Str, depth: Int) -> List<Text> {
+  var labels: List<Text> = ["all"]
+  for level in 1..=depth {
+    own = tree.ancestor(code, level)
+    if own != tree.ancestor(code, level - 1) {
+      labels.push(own)
+    } else if tree.parents.values().has(own) {
+      labels.push_unique("{own} unspecified".trim())
+    }
+  }
+
+  labels
+}
+
+// A category, its unspecified share, and then each child's labels.
+fn labels_from(tree: Tree, code: Str) -> List<Text> {
+  var labels: List<Text> = [if code == "" { "all" } else { code }, "{code} unspecified".trim()]
+  for child, parent in tree.parents {
+    if parent == code { labels.append(labels_from(tree, child)) }
+  }
+
+  labels
+}
