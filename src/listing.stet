@@ -9,6 +9,13 @@ import ./tables { Table }
 // unspecified share, so it takes the grain to tell them apart.
 internal data Entry { grain: Grain, key: Key, total: Total }
 
+// An entry without its amount.
+internal data Count { grain: Grain, key: Key, records: Int }
+
+internal fn Entry.count(self) -> Count {
+  Count { grain: @grain, key: @key, records: @total.records }
+}
+
 // Each cell of this table and of every coarser one, once, in the order of the trees.
 internal fn listing(source: Table) -> List<Entry> {
   layout = source.layout

@@ -1,9 +1,12 @@
 // What a release should be, worked out from codes and trees without looking at a key.
 import random
 import ./cells { Total }
+import ./grid { Grid, LineId }
 import ./keys { Grain }
+import ./listing { listing }
 import ./plain { any_amount }
 import ./samples { Shape, Tree, any_codes, any_trees, grain_at, layout_of, strs }
+import ./shifts { Shift }
 import ./tables { Table }
 import ./tally { Tally }
 
@@ -83,4 +86,22 @@ fn labels_from(tree: Tree, code: Str) -> List<Text> {
   }
 
   labels
+}
+
+// The grid's lines are in the same order as `lines` gives them.
+pub fn Request.grid(self) -> Grid {
+  source = @finest().coarsened(@grain())
+  Grid(source.layout, listing(source).map(entry => entry.count()))
+}
+
+// Whether each line changes by what the cells that share its records do, and the target does
+// change.
+pub fn is_shift_of(shift: Shift, target: LineId, grid: Grid, lines: [PlainLine]) -> Bool {
+  var changes = List.filled(lines.size, 0)
+  for (id, by) in shift.changes { changes[Int(id)] += by }
+  cells = shift.changes.filter(((id, _)) => grid.line(id).is_cell())
+  changes[Int(target)] != 0
+    and changes == lines.map(line => {
+      cells.sum(((id, by)) => if line.records.has(lines[Int(id)].records[0]) { Int(by) } else { 0 })
+    })
 }

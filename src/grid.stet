@@ -1,0 +1,118 @@
+// The lines of a release and the sums that tie them together, which is all that the choice of
+// hidden lines gets to see. There are no amounts here.
+import ./keys { Grain, Key }
+import ./layout { Axis, Layout }
+import ./listing { Count, depth_of, one_coarser }
+
+internal type LineId = index of Grid.lines
+internal type SumId = index of Grid.sums
+
+// A line's place in a sum: 1 for a part, and -1 for the total, so that the terms come to zero.
+internal data Term { sum: SumId, sign: i8 }
+
+internal data GridLine {
+  key: Key,
+  records: Int,
+  // How many levels it keeps, over all the classifications, so the grand total's is 0.
+  depth: Size,
+  is_hidden: Bool = false,
+  terms: List<Term> = [],
+}
+
+// Whether it's in the finest table, and so isn't the total of any other lines.
+internal fn GridLine.is_cell(self) -> Bool { @terms.all(term => term.sign > 0) }
+
+// A subtotal, split by one level of the classification that has the bits in `span`.
+internal data Sum {
+  span: u64,
+  // The total, and then its parts, those with the fewest records first.
+  lines: List<LineId>,
+  hidden_count: Size = 0,
+} where lines.size > 0
+
+internal fn Sum.total(self) -> LineId { @lines[0] }
+
+internal fn Sum.parts(self) -> [LineId] { @lines[1..] }
+
+internal type Grid {
+  internal readonly lines: List<GridLine>,
+  internal readonly sums: List<Sum> = [],
+  cells_by_word: Map<u64, LineId> = Map(),
+  internal readonly max_depth: Size,
+}
+
+// The lines keep the listing's order, and none is hidden yet.
+internal fn Grid.new(layout: Layout, counts: [Count]) -> Grid {
+  lines = counts.map(count => {
+    depth = Size.of(layout.axes.sum(axis => i128(depth_of(axis, count.grain))))
+    GridLine {
+      key: count.key,
+      records: count.records,
+      depth: depth else panic("each level takes a bit of the key"),
+    }
+  })
+
+  var grid = Grid { max_depth: lines.max_by(line => line.depth)?.depth else 0, lines }
+  var ids = Map<(u64, u64), LineId>()
+  for at, count in counts {
+    ids[(count.grain.mask, count.key.word)] = LineId.at(grid.lines, at)
+  }
+
+  for axis in reverse layout.axes { grid.add_sums(axis, ids) }
+  for id: LineId, line in grid.lines {
+    if line.is_cell() { grid.cells_by_word[line.key.word] = id }
+  }
+
+  grid
+}
+
+// `ids` has each line by its grain's mask and its key's word.
+fn Grid.add_sums(edit self, axis: Axis, ids: Map<(u64, u64), LineId>) {
+  var families = Map<LineId, List<LineId>>()
+  for (mask, word), id in ids {
+    above = one_coarser(axis, Grain { mask }) else continue
+    total = ids.get((above.mask, word & above.mask)) else panic("every subtotal is listed")
+    families.get_or_insert(total, []).push(id)
+  }
+
+  for total, parts in families {
+    @sums.push(Sum { span: axis.span, lines: [total] + parts.sorted_by(id => @line(id).records) })
+    sum = SumId.at(@sums, @sums.size - 1)
+    @line(total).terms.push(Term { sum, sign: -1 })
+    for id in parts { @line(id).terms.push(Term { sum, sign: 1 }) }
+  }
+}
+
+internal inline fn Grid.line(self, id: LineId) -> edit GridLine {
+  @lines.get(Int(id)) else panic("the id is one of this grid's")
+}
+
+internal inline fn Grid.sum(self, id: SumId) -> edit Sum {
+  @sums.get(Int(id)) else panic("the id is one of this grid's")
+}
+
+// The cell of the finest table that has this key, unless it's empty.
+internal inline fn Grid.cell_at(self, word: u64) -> LineId? { @cells_by_word.get(word) }
+
+// The sums that the line is a part of, which is one for each classification that it's split by.
+internal fn Grid.sums_over(self, id: LineId) -> List<SumId> {
+  @line(id).terms.filter(term => term.sign > 0).map(term => term.sum)
+}
+
+// A cell in the line, found by always going down to the part with the fewest records.
+internal fn Grid.cell_under(self, id: LineId) -> LineId {
+  var at = id
+  while @line(at).terms.first_where(term => term.sign < 0) is some(split) {
+    at = @sum(split.sum).parts().first() else panic("a subtotal has a part")
+  }
+
+  at
+}
+
+internal fn Grid.hide(edit self, id: LineId) {
+  if replace(edit @line(id).is_hidden, true) { return }
+  for term in copy @line(id).terms {
+    edit sum = @sum(term.sum)
+    sum.hidden_count = Size.of(sum.hidden_count + 1) else panic("a line is only counted once")
+  }
+}

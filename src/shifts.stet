@@ -1,0 +1,65 @@
+// A shift changes the amounts of some cells, and of the subtotals where those don't cancel out. If
+// every line that it changes is hidden, a reader can't tell whether it was made, and so can't work
+// any of them out.
+import ./grid { Grid, LineId }
+
+// How much each line changes by, which is never 0.
+internal data Shift { changes: List<(LineId, i16)> }
+
+// The shift that changes just these cells of the finest table.
+internal fn Shift.of_cells(grid: Grid, cells: [(LineId, i16)]) -> Shift {
+  var totals = Map<LineId, i16>()
+  for (cell, by) in cells {
+    for id in lines_over(grid, cell) {
+      edit total = totals.get_or_insert(id, 0)
+      total = total.checked_add(by) else panic("the cells' changes mostly cancel out")
+    }
+  }
+
+  Shift { changes: totals.filter_map((id, by) => if by == 0 { none } else { (id, by) }) }
+}
+
+// The line itself, and every subtotal that it's in, the nearest first.
+fn lines_over(grid: Grid, id: LineId) -> List<LineId> {
+  var found = List<LineId>(), level: List<LineId> = [id]
+  while not level.is_empty() {
+    found.extend(level)
+    above = level.flat_map(each => grid.sums_over(each)).map(sum => grid.sum(sum).total())
+    level = Set.of(above).keys()
+  }
+
+  found
+}
+
+// Moves an amount into the line from a cell near it, or just adds to it if it has all the records.
+// That's always possible, however sparse the table is.
+internal fn Shift.transfer(grid: Grid, target: LineId) -> Shift {
+  inside = grid.cell_under(target)
+  for id in lines_over(grid, target) {
+    for sum in grid.sums_over(id) {
+      sibling = grid.sum(sum).parts().first_where(each => each != id) else continue
+      return Shift.of_cells(grid, [(inside, 1), (grid.cell_under(sibling), -1)])
+    }
+  }
+
+  Shift.of_cells(grid, [(inside, 1)])
+}
+
+// The lines that are shown so far and would have to be hidden. Costs compare by the coarsest lines
+// first, and by the records last.
+internal data Cost { lines_by_depth: List<Int>, records: i128 }
+
+Cost is Ordered
+
+internal fn Shift.cost(self, grid: Grid) -> Cost {
+  shown = @changes.map(((id, _)) => id).filter(id => not grid.line(id).is_hidden)
+  var lines_by_depth = List<Int>()
+  for depth in 0..=grid.max_depth {
+    lines_by_depth.push(shown.count(id => grid.line(id).depth == depth))
+  }
+
+  Cost { lines_by_depth, records: shown.sum(id => i128(grid.line(id).records)) }
+}
+
+// The depth of the coarsest line that it would hide, unless it's free.
+internal fn Cost.coarsest(self) -> Size? { @lines_by_depth.find_where(count => count > 0) }
