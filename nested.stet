@@ -10,6 +10,7 @@ import ./src/classification
 import ./src/cube
 import ./src/keys
 import ./src/layout
+import ./src/release
 import ./src/rules
 import ./src/tables
 import ./src/tally
@@ -37,3 +38,7 @@ pub type Tally = tally.Tally
 pub type Cube = cube.Cube
 pub type Breakdown = cube.Breakdown
 pub type Child = cube.Child
+
+pub type Release = release.Release
+pub type Line = release.Line
+pub type ThresholdTooLow = release.ThresholdTooLow

@@ -10,6 +10,7 @@ import ./layout {
   Axis, ForeignKey, Layout, LookupError, digits_differ, digits_fit, masked_field, masks_grow,
   one_axis_changes,
 }
+import ./release { Release, ThresholdTooLow }
 import ./tables { GrainError, Table, sources_chain, sources_meet }
 
 // The first table is the one that the cube was made from, so it covers all the others.
@@ -115,6 +116,14 @@ pub fn Cube.tables(edit self, grains: [Grain]) -> List<Frozen<Table>> fails Grai
   for grain in grains { found.push(@table(grain)) }
 
   found
+}
+
+// Lists the table at this grain with all its subtotals. Each line with fewer records than the
+// threshold is hidden, along with enough others that it can't be worked out from those shown.
+pub fn Cube.release(edit self, grain: Grain, threshold: Int) -> Release
+    fails GrainError | ThresholdTooLow {
+  if threshold < 1 { fail ThresholdTooLow { threshold } }
+  Release(@table(grain), threshold)
 }
 
 pub data Child { code: Text, key: Key, total: Total }

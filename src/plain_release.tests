@@ -105,3 +105,39 @@ pub fn is_shift_of(shift: Shift, target: LineId, grid: Grid, lines: [PlainLine])
       cells.sum(((id, by)) => if line.records.has(lines[Int(id)].records[0]) { Int(by) } else { 0 })
     })
 }
+
+// A reader's arithmetic is done modulo this prime, so that fractions need no special care.
+const prime = 2_147_483_647
+
+// The labels of the small lines that are some combination of the shown ones, with each record's
+// amount as an unknown.
+pub fn Request.exposed(self, is_shown: [Bool], threshold: Int) -> List<List<Text>> {
+  lines = @lines()
+  var basis = List<List<Int>>()
+  for at, line in lines {
+    if not is_shown[at] { continue }
+    rest = remainder(line, basis, @records.size)
+    if rest.any(value => value != 0) { basis.push(rest) }
+  }
+
+  lines
+    .filter(line => line.total.records < threshold)
+    .filter(line => remainder(line, basis, @records.size).all(value => value == 0))
+    .map(line => line.labels)
+}
+
+// What's left of a multiple of the line, once each row's first unknown has been eliminated.
+fn remainder(line: PlainLine, basis: [List<Int>], record_count: Size) -> List<Int> {
+  var rest = List.filled(record_count, 0)
+  for record in line.records { rest[record] = 1 }
+  for row in basis {
+    first = row.find_where(value => value != 0) else panic("no row is all zeros")
+    factor = rest[first]
+    if factor == 0 { continue }
+    for at, value in row {
+      rest[at] = (rest[at] * row[first] - value * factor).floor_mod(prime)
+    }
+  }
+
+  rest
+}

@@ -149,3 +149,9 @@ pub fn Table.coarsened(self, grain: Grain) -> Table fails GrainError {
 
   Table { layout: @layout, grain, cells }
 }
+
+// The same cells and records, with other amounts.
+internal fn Table.with_amounts(self, amount_of: pure fn(Key) -> Int) -> Table {
+  cells = @cells.map(cell => Cell { ..cell, amount: amount_of(cell.key) })
+  Table { layout: @layout, grain: @grain, cells }
+}

@@ -1,0 +1,46 @@
+// Chooses what a release hides. Each small line gets a shift that changes it, and the lines that
+// the shift changes are hidden too.
+import ./grid { Grid, LineId }
+import ./layout { Layout }
+import ./listing { Count }
+import ./shifts { Shift }
+
+// Returns one shift that changes every small line and few others, as what it adds to each cell of
+// the finest table, by the cell's word. A cell that it leaves alone has no entry.
+internal fn protecting_shift(layout: Layout, counts: [Count], threshold: Int) -> Map<u64, Int> {
+  var grid = Grid(layout, counts), small = List<LineId>()
+  for id: LineId, line in grid.lines {
+    if line.records < threshold { small.push(id) }
+  }
+
+  for id in small { grid.hide(id) }
+
+  // The coarsest go first, as what covers a subtotal tends to cover its parts.
+  var offsets = Map<LineId, Int>()
+  for target in small.sorted_by(id => grid.line(id).depth) {
+    if offsets.has(target) { continue }
+    shift = Shift.transfer(grid, target)
+    for (id, _) in shift.changes { grid.hide(id) }
+    add_multiple(edit offsets, shift)
+  }
+
+  var by_word = Map<u64, Int>()
+  for id, offset in offsets {
+    if grid.line(id).is_cell() { by_word[grid.line(id).key.word] = offset }
+  }
+
+  by_word
+}
+
+// Adds the shift as few times as leaves no line at 0, where it would no longer be protected.
+fn add_multiple(edit offsets: Map<LineId, Int>, shift: Shift) {
+  var times: u32 = 1
+  while shift.changes.any(((id, by)) => offsets.get(id) == -Int(by) * times) {
+    times = times.checked_add(1) else panic("each change rules out just one multiple")
+  }
+
+  for (id, by) in shift.changes {
+    edit offset = offsets.get_or_insert(id, 0)
+    offset = offset.checked_add(Int(by) * times) else panic("the multiples are small")
+  }
+}
