@@ -1,9 +1,13 @@
 // Chooses what a release hides. Each small line gets a shift that changes it, and the lines that
 // the shift changes are hidden too.
+import ./elimination { Eliminator }
 import ./grid { Grid, LineId }
 import ./layout { Layout }
 import ./listing { Count }
 import ./shifts { Shift }
+
+// A longer search would hide a little less, but its time grows with the square of its steps.
+const max_steps = 256
 
 // Returns one shift that changes every small line and few others, as what it adds to each cell of
 // the finest table, by the cell's word. A cell that it leaves alone has no entry.
@@ -16,10 +20,10 @@ internal fn protecting_shift(layout: Layout, counts: [Count], threshold: Int) ->
   for id in small { grid.hide(id) }
 
   // The coarsest go first, as what covers a subtotal tends to cover its parts.
-  var offsets = Map<LineId, Int>()
+  var offsets = Map<LineId, Int>(), eliminator = Eliminator(grid)
   for target in small.sorted_by(id => grid.line(id).depth) {
     if offsets.has(target) { continue }
-    shift = Shift.transfer(grid, target)
+    shift = cheap_shift(grid, target, edit eliminator)
     for (id, _) in shift.changes { grid.hide(id) }
     add_multiple(edit offsets, shift)
   }
@@ -30,6 +34,20 @@ internal fn protecting_shift(layout: Layout, counts: [Count], threshold: Int) ->
   }
 
   by_word
+}
+
+fn cheap_shift(grid: Grid, target: LineId, edit eliminator: Eliminator) -> Shift {
+  known = Shift.transfer(grid, target)
+  cost = known.cost(grid)
+  coarsest = cost.coarsest() else return known
+
+  // Each search that gives up is followed by one that's less choosy, while that could do better.
+  for cheap_depth in reverse coarsest + 1..grid.max_depth + 2 {
+    found = eliminator.find_shift(grid, target, cheap_depth, max_steps) else continue
+    return if found.cost(grid) < cost { found } else { known }
+  }
+
+  known
 }
 
 // Adds the shift as few times as leaves no line at 0, where it would no longer be protected.

@@ -97,6 +97,65 @@ test "a line that can't belong to the layout has no labels" {
   expect release.labels(Line { ..line, grain: Grain { mask: 1 } }) fails GrainError.foreign
 }
 
+test "a small district is covered by the sibling with the fewest records, unless one is small too" {
+  expect by_district("A 1, B 9, C 5").hidden() == "A/all, C/all"
+  expect by_district("A 1, B 2, C 5").hidden() == "A/all, B/all"
+  expect by_district("A 3, B 9, C 5").hidden() == ""
+  expect by_district("A 1, B 9, C 5, North 4").hidden() == "North unspecified/all, A/all"
+}
+
+test "a small province is covered by another, and by as few of its parts as can be" {
+  expect by_district("A 2, E 4, F 20").summary()
+    == "all/all 260, North/all hidden, A/all hidden, South/all hidden, E/all hidden, F/all 200"
+  expect by_district("A 2, E 4, F 20, Capital 3").hidden() == "North/all, A/all, Capital/all"
+  expect by_district("A 2, E 4, F 20, Capital 99").hidden() == "North/all, A/all, Capital/all"
+}
+
+test "a small cell is covered by a rectangle, which leaves the subtotals shown" {
+  expect by_both("A/W 1, A/X 5, B/W 6, B/X 7").summary()
+    == "all/all 190, all/W 70, all/X 120, North/all 190, North/W 70, North/X 120, "
+      + "A/all 60, A/W hidden, A/X hidden, B/all 130, B/W hidden, B/X hidden"
+}
+
+test "an empty cell is no cover" {
+  release = by_both("A/W 1, A/X 5, B/W 6, C/W 8, C/X 9")
+  expect release.lines.size == 14 and not release.summary().contains("B/X")
+  expect release.hidden() == "A/W, A/X, C/W, C/X"
+}
+
+test "where there's no rectangle, a longer cycle keeps the subtotals shown" {
+  expect by_both("A/W 1, A/X 5, B/X 5, B/Y 5, C/Y 5, C/W 5").hidden()
+    == "A/W, A/X, B/X, B/Y, C/W, C/Y"
+}
+
+test "small cells that form a cycle need no more cover" {
+  expect by_both("A/W 1, A/X 1, B/X 1, B/Y 1, C/Y 1, C/W 1, A/Y 5, B/W 5, C/X 5").hidden()
+    == "A/W, A/X, B/X, B/Y, C/W, C/Y"
+}
+
+test "two hidden cells in every row and column aren't always enough" {
+  small = ["A/W", "A/X", "B/W", "B/X", "B/Y", "C/Y", "C/Z", "D/Y", "D/Z"]
+  others = ["A/Y", "A/Z", "B/Z", "C/W", "C/X", "D/W", "D/X"]
+  release = by_both((small.map(name => "{name} 2") + others.map(name => "{name} 5")).join(", "))
+  expect small.all(name => release.hidden().contains(name))
+  expect others.count(name => release.hidden().contains(name)) == 1
+  expect release.lines.count(line => line.total is none) == 10
+}
+
+test "the same records give the same release, and the cube still gives every figure" {
+  layout = country()
+  keys = keys_of("A/W 1, A/X 5, B/W 6, C/W 8, C/X 9")
+  var cube = cube_of(keys), reversed = cube_of(keys.reversed())
+  var built = cube_of(keys), zeros = cube_of(keys, 0)
+  _ = built.tables(layout.grains())
+
+  lines = cube.release(layout.finest(), 3).lines
+  expect reversed.release(layout.finest(), 3).lines == lines
+  expect built.release(layout.finest(), 3).lines == lines
+  expect zeros.release(layout.finest(), 3).hidden() == "A/W, A/X, C/W, C/X"
+  expect cube.table(layout.finest()).total(keys[0]) == Total { records: 1, amount: 10 }
+}
+
 fn Request.release(self, threshold: Int) -> Release {
   var cube = Cube(@finest())
   cube.release(@grain(), threshold)

@@ -1,0 +1,230 @@
+// Finds a shift by playing the reader. It takes a way of working the target out from other lines,
+// lets the cheapest of those change too, and eliminates it from the other ways, until none is left.
+// So it only turns to a shown line when the target really follows from shown lines, and only to a
+// coarse one when it follows from lines that are all as coarse.
+import ./grid { Grid, GridLine, LineId, SumId }
+import ./shifts { Shift }
+
+// A combination of sums, so its lines' changes have to come to zero.
+data Row {
+  // A multiple of each sum that has been reached. Those past the end are 0.
+  weights: List<i16>,
+  // How many of the weights aren't 0.
+  sum_count: Size = 1,
+  // The line that changes to balance this row, and is in no other.
+  pivot: LineId? = none,
+}
+
+inline fn Row.weight(self, slot: Int) -> i16 { @weights.get(slot) else 0 }
+
+// It's kept from one search to the next, as `slots` is as long as the grid's sums.
+internal type Eliminator {
+  // The sums that the target and the pivots are in, and a row for each.
+  reached: List<SumId> = [],
+  rows: List<Row> = [],
+  slots: List<Slot>,
+}
+
+// Where a sum is in `reached`.
+data Slot { at: Size? = none }
+
+internal fn Eliminator.new(grid: Grid) -> Eliminator {
+  Eliminator { slots: List.filled(grid.sums.size, Slot {}) }
+}
+
+// Gives up after `max_steps` pivots, or if the shift would need huge multiples. Lines
+// at `cheap_depth` or finer count as little worse than hidden ones, so a lower one ends sooner but
+// hides more.
+internal fn Eliminator.find_shift(
+  edit self,
+  grid: Grid,
+  target: LineId,
+  cheap_depth: Int,
+  max_steps: Size,
+) -> Shift? {
+  for sum in @reached.take() { @slot(sum).at = none }
+  @rows.clear()
+  @reach(grid.line(target))
+  for _ in 0..=max_steps {
+    open = @shortest_open_row(grid.line(target)) else return @solution(grid, target)
+    pivot = try @cheapest_pivot(grid, @rows[open], target, cheap_depth)
+    if not @eliminate(grid, open, pivot) { return none }
+  }
+
+  none
+}
+
+inline fn Eliminator.slot(self, sum: SumId) -> edit Slot {
+  @slots.get(Int(sum)) else panic("there's a slot for each of the grid's sums")
+}
+
+fn Eliminator.reach(edit self, line: GridLine) {
+  claim @rows.size >= old @rows.size
+
+  for term in line.terms {
+    if @slot(term.sum).at is not none { continue }
+    @slot(term.sum).at = @reached.size
+    @rows.push(Row { weights: List.filled(@reached.size, i16(0)) + [1] })
+    @reached.push(term.sum)
+  }
+}
+
+// How many times the line counts in the row.
+inline fn Eliminator.coefficient(self, row: Row, line: GridLine) -> Int {
+  var total = 0
+  for term in line.terms {
+    if @slot(term.sum).at is some(slot) {
+      total =
+        total.checked_add(Int(row.weight(slot)) * term.sign) else panic("a line is in few sums")
+    }
+  }
+
+  total
+}
+
+// What's left unbalanced in the row when the target changes by 1. If anything is, the row is open,
+// and is a way of working the target out.
+inline fn Eliminator.imbalance(self, row: Row, target: GridLine) -> Int {
+  if row.pivot is none { @coefficient(row, target) } else { 0 }
+}
+
+fn Eliminator.shortest_open_row(self, target: GridLine) -> Size? {
+  claim if result is some(at) { at < @rows.size }
+
+  var best: Size? = none, fewest = Int.max_value()
+  for at, row in @rows {
+    if row.sum_count < fewest and @imbalance(row, target) != 0 {
+      (best, fewest) = (at, row.sum_count)
+    }
+  }
+
+  best
+}
+
+// How good a pivot a line would be. Lower is better, and the first field matters most.
+data Rank { coarseness: Int, scales_rows: Bool, work_left: Int, tie_breaks: (Int, Int, Int) }
+
+Rank is Ordered
+
+fn Eliminator.cheapest_pivot(
+  self,
+  grid: Grid,
+  row: Row,
+  target: LineId,
+  cheap_depth: Int,
+) -> LineId? {
+  var best: (Rank, LineId)? = none
+  for slot, sum in @reached {
+    if row.weight(slot) == 0 { continue }
+    for id in grid.sum(sum).lines {
+      line = grid.line(id)
+      coarseness = if line.is_hidden or line.depth >= cheap_depth {
+        0
+      } else {
+        cheap_depth - line.depth
+      }
+
+      if best is some((least, _)) and coarseness > least.coarseness { continue }
+      coefficient = @coefficient(row, line)
+      if id == target or coefficient == 0 { continue }
+
+      rank = Rank {
+        coarseness,
+        scales_rows: coefficient is not -1 | 1,
+        work_left: @work_left(row, line, grid.line(target)),
+        tie_breaks: @tie_breaks(grid, line),
+      }
+
+      if best is some((least, _)) and least <= rank { continue }
+      best = (rank, id)
+    }
+  }
+
+  (try best).1
+}
+
+// A guess, in half steps: each new sum takes a step to balance, and each open row that the line
+// would help to balance may save one. Having to hide the line counts as a step.
+fn Eliminator.work_left(self, row: Row, line: GridLine, target: GridLine) -> Int {
+  direction = -@imbalance(row, target).sign() * @coefficient(row, line).sign()
+  opened = line.terms.count(term => @slot(term.sum).at is none)
+  closed = line.terms.count(term => {
+    @slot(term.sum).at is some(slot)
+      and @rows.get(slot) is some(other)
+      and @imbalance(other, target).sign() == -direction * term.sign
+  })
+
+  2 * (opened + Int(not line.is_hidden)) - closed
+}
+
+// A hidden line is best among many others, which can balance it for nothing. A shown one is best if
+// it's fine, if it joins a lone hidden line in its new sums and isn't alone itself, and if it has
+// few records.
+fn Eliminator.tie_breaks(self, grid: Grid, line: GridLine) -> (Int, Int, Int) {
+  if line.is_hidden {
+    company = line.terms.sum(term => i128(grid.sum(term.sum).hidden_count))
+    return (Int.min_value(), 0, Int.of(-company) else panic("a line is in few sums"))
+  }
+
+  alone =
+    line.terms.count(term => @slot(term.sum).at is none and grid.sum(term.sum).hidden_count == 0)
+  paired =
+    line.terms.count(term => @slot(term.sum).at is none and grid.sum(term.sum).hidden_count == 1)
+  (-line.depth, alone - paired, line.records)
+}
+
+// Makes the line this row's pivot. Returns false if a weight gets too large.
+fn Eliminator.eliminate(edit self, grid: Grid, open: Size, pivot: LineId) -> Bool {
+  require open < @rows.size
+
+  line = grid.line(pivot)
+  @reach(line)
+  @rows[open].pivot = pivot
+  source = copy @rows[open]
+  scale = i16.of(@coefficient(source, line)) else return false
+  for at in 0..@rows.size {
+    times = i16.of(@coefficient(@rows[at], line)) else return false
+    if at != open and times != 0 and not @rows[at].subtract(scale, times, source) { return false }
+  }
+
+  true
+}
+
+// Scales the row, takes the other from it so many times, and puts it in its lowest terms. Returns
+// false if a weight gets too large.
+fn Row.subtract(edit self, scale: i16, times: i16, other: Row) -> Bool {
+  @weights.grow_to(other.weights.size, 0)
+  var divisor = 0
+  for slot, edit weight in @weights {
+    weight = i16.of(Int(weight) * scale - Int(times) * other.weight(slot)) else return false
+    if divisor != 1 and weight != 0 { divisor = divisor.gcd(weight) }
+  }
+
+  if divisor > 1 {
+    for edit weight in @weights { weight = i16(weight / divisor) }
+  }
+
+  @sum_count = @weights.count(weight => weight != 0)
+  true
+}
+
+// Once no row is open, the target can change, with each pivot balancing its own row. The target
+// changes by the least that lets them all be whole numbers.
+fn Eliminator.solution(self, grid: Grid, target: LineId) -> Shift? {
+  var ratios = List<(LineId, i16, i16)>(), scale: i16 = 1
+  for row in @rows {
+    pivot = row.pivot else continue
+    needed = try i16.of(@coefficient(row, grid.line(target)))
+    own = try i16.of(@coefficient(row, grid.line(pivot)))
+    if needed == 0 { continue }
+    ratios.push((pivot, needed, own))
+    scale = try i16.of(Int(scale) * own / Int(own).gcd(Int(needed) * scale))
+  }
+
+  var changes: List<(LineId, i16)> = [(target, scale)]
+  for (pivot, needed, own) in ratios {
+    changes.push((pivot, try i16.of(-Int(needed) * scale / own)))
+  }
+
+  Shift { changes }
+}

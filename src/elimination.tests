@@ -1,0 +1,37 @@
+import random
+import ./plain_release { any_request, is_shift_of }
+import ./samples { Shape }
+
+fn check_shifts(seed: u32, shape: Shape) {
+  var rng = random.new(seed)
+  request = any_request(edit rng, shape)
+  lines = request.lines()
+  var grid = request.grid(), small = List<LineId>()
+  for id: LineId, line in grid.lines {
+    if line.records < 3 { small.push(id) }
+  }
+
+  for id in small { grid.hide(id) }
+  exposed = request.exposed(grid.lines.map(line => not line.is_hidden), 3)
+
+  var eliminator = Eliminator(grid)
+  rng.shuffle(edit small)
+  for target in small.first_items(5) {
+    shift = eliminator.find_shift(grid, target, grid.max_depth + 1, grid.sums.size)
+      else panic("there's a step for every sum")
+    labels = lines[Int(target)].labels
+    expect is_shift_of(shift, target, grid, lines)
+    expect (shift.cost(grid).coarsest() is not none) == exposed.has(labels)
+
+    // Hiding every finer line in its place wouldn't have been enough.
+    depth = shift.cost(grid).coarsest() else continue
+    is_shown = grid.lines.map(line => not line.is_hidden and line.depth <= depth)
+    expect request.exposed(is_shown, 3).has(labels)
+  }
+}
+
+test "a shift adds up, and only hides more for a line that could be worked out" (seed: u32) {
+  check_shifts(seed, each(Shape.all))
+}
+
+test "a hidden line is used even if it counts twice in a row" { check_shifts(35, :full_word) }
