@@ -27,6 +27,25 @@ pub fn any_request(edit rng: random.Rng, shape: Shape) -> Request {
   Request { trees, depths, records }
 }
 
+// Two to four small trees, with records in many of the cells, so that subtotals can stay shown.
+pub fn any_dense_request(edit rng: random.Rng) -> Request {
+  count = rng.between(2, 4)
+  leaves = List.filled_by([5, 3, 2][count - 2], at => "{at}")
+  trees = List.filled_by(count, at => {
+    groups: List<Text> = if rng.chance(0.3) { ["a", "b"] } else { [] }
+    var parents = Map<Text, Text>()
+    for group in groups { parents[group] = "" }
+    for leaf in leaves { parents[leaf] = rng.choice(groups) else "" }
+    Tree { name: "{at}", depth: if groups.is_empty() { 1 } else { 2 }, parents }
+  })
+
+  records = List.filled_by(rng.between(20, 80), _ => {
+    (trees.map(_ => leaves[rng.below(leaves.size)]), any_amount(edit rng))
+  })
+
+  Request { depths: trees.map(tree => Int(tree.depth)), trees, records }
+}
+
 pub fn Request.finest(self) -> Table {
   layout = layout_of(@trees)
   var tally = Tally(layout)

@@ -1,5 +1,6 @@
 // Chooses what a release hides. Each small line gets a shift that changes it, and the lines that
 // the shift changes are hidden too.
+import ./boxes { cheap_box, free_box }
 import ./elimination { Eliminator }
 import ./grid { Grid, LineId }
 import ./layout { Layout }
@@ -37,17 +38,24 @@ internal fn protecting_shift(layout: Layout, counts: [Count], threshold: Int) ->
 }
 
 fn cheap_shift(grid: Grid, target: LineId, edit eliminator: Eliminator) -> Shift {
-  known = Shift.transfer(grid, target)
-  cost = known.cost(grid)
-  coarsest = cost.coarsest() else return known
+  is_cell = grid.line(target).is_cell()
+  if is_cell and free_box(grid, target) is some(found) { return found }
+
+  var known = Shift.transfer(grid, target)
+  if is_cell and cheap_box(grid, target) is some(found) { known = cheaper(grid, known, found) }
+  coarsest = known.cost(grid).coarsest() else return known
 
   // Each search that gives up is followed by one that's less choosy, while that could do better.
   for cheap_depth in reverse coarsest + 1..grid.max_depth + 2 {
     found = eliminator.find_shift(grid, target, cheap_depth, max_steps) else continue
-    return if found.cost(grid) < cost { found } else { known }
+    return cheaper(grid, known, found)
   }
 
   known
+}
+
+fn cheaper(grid: Grid, take first: Shift, take second: Shift) -> Shift {
+  if second.cost(grid) < first.cost(grid) { second } else { first }
 }
 
 // Adds the shift as few times as leaves no line at 0, where it would no longer be protected.

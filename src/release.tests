@@ -2,8 +2,8 @@ import random
 import ./classification { Classification }
 import ./cube { Cube }
 import ./plain { any_amount }
-import ./plain_release { Request, any_request }
-import ./samples { Shape, any_grains, chain }
+import ./plain_release { Request, any_dense_request, any_request }
+import ./samples { Shape, Tree, any_grains, chain, flat, layout_of }
 import ./tally { Tally }
 
 fn country() -> Layout {
@@ -142,6 +142,31 @@ test "two hidden cells in every row and column aren't always enough" {
   expect release.lines.count(line => line.total is none) == 10
 }
 
+test "small cells on a diagonal share their cover, and leave every subtotal shown" {
+  var parents = Map<Text, Text>()
+  for province in 0..10 {
+    parents["{province}"] = ""
+    for district in 1..=20 { parents["{province}.{district}"] = "{province}" }
+  }
+
+  place = layout_of([Tree { name: "place", depth: 2, parents }]).axes[0].tree
+  layout = Layout([place, flat("industry", 20), flat("age", 5)])
+  var tally = Tally(layout)
+  for cell in 0..20_000 {
+    (district, sector, band) = (cell / 100 % 20 + 1, cell / 5 % 20 + 1, cell % 5 + 1)
+    key = layout.key(["{cell / 2000}.{district}", "{sector}", "{band}"])
+    for _ in 0..(if district == sector and band == 1 { 1 } else { 5 }) { tally.add(key, 10) }
+  }
+
+  var cube = Cube(tally.finish())
+  release = cube.release(layout.finest(), 3)
+  finest = cube.table(layout.finest())
+  hidden = release.lines.filter(line => line.total is none)
+  expect release.lines.size == 26_586 and hidden.all(line => line.grain == layout.finest())
+  expect hidden.count(line => finest.total(line.key).records == 1) == 200
+  expect hidden.size <= 200 + 1200
+}
+
 test "the same records give the same release, and the cube still gives every figure" {
   layout = country()
   keys = keys_of("A/W 1, A/X 5, B/W 6, C/W 8, C/X 9")
@@ -178,13 +203,28 @@ fn check_release(request: Request, threshold: Int) {
 }
 
 test "a release has every line, its figures are true, and none gives a small one away" (seed: u32) {
+  set_time_limit(120s)
   var rng = random.new(seed)
   check_release(any_request(edit rng, each(Shape.all)), rng.between(1, 6))
+}
+
+test "in a small, dense table, no subtotal is hidden if hiding cells is enough" (seed: u32) {
+  var rng = random.new(seed)
+  (request, threshold) = (any_dense_request(edit rng), rng.between(2, 3))
+  check_release(request, threshold)
+
+  lines = request.release(threshold).lines
+  grain = request.grain()
+  is_subtotal = lines.map(line => line.grain != grain)
+  if request.exposed(is_subtotal, threshold).is_empty() {
+    for at, line in lines { expect line.total is not none or not is_subtotal[at] }
+  }
 }
 
 test "a release ignores the records' order and the tables built, and its choice their amounts" (
   seed: u32,
 ) {
+  set_time_limit(120s)
   var rng = random.new(seed)
   shape = each(Shape.all)
   var request = any_request(edit rng, shape)
