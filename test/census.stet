@@ -1,13 +1,15 @@
 // Times a census run, in which a few large districts and trades hold much of the total, and checks
-// its tables. The arguments are the number of rounds and the number of records. Records are made a
-// block at a time, off the clock, so the times and the memory are the package's own.
-import nested { Classification, Cube, Key, Layout, Table, Tally }
+// its tables and a release. The arguments are the number of rounds and the number of records.
+// Records are made a block at a time, off the clock, so the times and the memory are the package's
+// own.
+import nested { Classification, Cube, Grain, Key, Layout, Table, Tally }
 import parallel
 import random
 import ./checksums { fingerprint, fingerprint_at, is_right }
 
 const block_size = 4096
 const draw_count = 1 << 16
+const threshold = 3
 
 // A code is in `draws` as often as records have it, and its copies are side by side.
 data Sample { tree: Classification, codes: List<Text>, draws: List<u16> }
@@ -160,10 +162,14 @@ fn fingerprint_of_records(layout: Layout, samples: [Sample], count: Int) -> u64 
   sum
 }
 
+fn published_grain(layout: Layout) -> Grain {
+  layout.grain([("place", "district"), ("industry", "sector"), ("age", "band")])
+}
+
 // Labels and breaks down each cell of district by sector by age band. Returns the size of all the
 // codes that it was given.
 fn publish(edit cube: Cube, layout: Layout) -> Int {
-  grain = layout.grain([("place", "district"), ("industry", "sector"), ("age", "band")])
+  grain = published_grain(layout)
   published = cube.table(grain)
   var code_bytes = 0
   for cell in published.cells {
@@ -212,6 +218,26 @@ fn run_round(layout: Layout, samples: [Sample], count: Int, expected: u64, check
   Console.print("{total.ms()} ms: {tallies}, tables {building.ms()}, breakdowns {publishing.ms()}")
 }
 
+// Releases district by sector by age band, and checks each line against the cube.
+fn run_release(layout: Layout, samples: [Sample], count: Int) {
+  var tallying = 0s, releasing = 0s, small = 0, others = 0
+  var cube = Cube(tally_by_district(layout, samples, count, edit tallying))
+  release = timed(edit releasing, () => cube.release(published_grain(layout), threshold))
+  for line in release.lines {
+    total = cube.table(line.grain).total(line.key)
+    if line.total is some(shown) {
+      if shown != total or total.records < threshold { panic("a line is shown wrongly") }
+    } else if total.records < threshold {
+      small += 1
+    } else {
+      others += 1
+    }
+  }
+
+  hidden = "{small} small and {others} more hidden"
+  Console.print("{releasing.ms()} ms: a release of {release.lines.size} lines, {hidden}")
+}
+
 fn main() {
   rounds = (Env.args().get(0)?.to_int()) else 1
   count = (Env.args().get(1)?.to_int()) else 50_000_000
@@ -237,4 +263,5 @@ fn main() {
   layout = Layout(samples.map(each => each.tree))
   expected = fingerprint_of_records(layout, samples, count)
   for round in 0..rounds { run_round(layout, samples, count, expected, round == 0) }
+  run_release(layout, samples, count)
 }
