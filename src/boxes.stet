@@ -37,7 +37,7 @@ fn best_corners(grid: Grid, cell: LineId, to_beat: Price) -> List<(LineId, i16)>
   search.best
 }
 
-// Tries each way of extending the corners along these sums, of which there are at most 64.
+// Tries each way of extending the corners along these sums.
 fn Search.extend(edit self, grid: Grid, sums: [SumId], price: Price) {
   decreases sums.size
 
@@ -53,6 +53,7 @@ fn Search.extend(edit self, grid: Grid, sums: [SumId], price: Price) {
     if @lookups_left == 0 or price >= @to_beat { break }
     if sibling == cell { continue }
     if @mirror(grid, sum.span, grid.line(sibling).key.word, price) is some(doubled) {
+      // allow(deep-input): a cell is in one sum for each classification, so in at most 64.
       @extend(grid, sums[1..], doubled)
     }
 

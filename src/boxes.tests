@@ -14,10 +14,8 @@ test "a box adds up, and a free one changes only hidden lines" (seed: u32) {
       expect is_shift_of(shift, cell, grid, lines) and shift.cost(grid).coarsest() is none
     }
 
-    if cheap_box(grid, cell) is some(shift) {
-      expect is_shift_of(shift, cell, grid, lines)
-    } else {
-      expect grid.sums_over(cell).all(sum => grid.sum(sum).parts().size == 1)
-    }
+    cheap = cheap_box(grid, cell)
+    expect (cheap is none) == grid.sums_over(cell).all(sum => grid.sum(sum).parts().size == 1)
+    if cheap is some(shift) { expect is_shift_of(shift, cell, grid, lines) }
   }
 }
