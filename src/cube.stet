@@ -10,7 +10,7 @@ import ./layout {
   Axis, ForeignKey, Layout, LookupError, digits_differ, digits_fit, masked_field, masks_grow,
   one_axis_changes,
 }
-import ./release { Release, ThresholdTooLow }
+import ./release { Release, ThresholdTooLow, are_protected, are_read_from }
 import ./tables { GrainError, Table, sources_chain, sources_meet }
 
 // The first table is the one that the cube was made from, so it covers all the others.
@@ -122,6 +122,25 @@ pub fn Cube.tables(edit self, grains: [Grain]) -> List<Frozen<Table>> fails Grai
 // threshold is hidden, along with enough others that it can't be worked out from those shown.
 pub fn Cube.release(edit self, grain: Grain, threshold: Int) -> Release
     fails GrainError | ThresholdTooLow {
+  claim if succeeds { are_read_from(result.lines, @finest().cells, threshold) }
+  claim if succeeds {
+    any each in @computed {
+      each.grain == grain and each.comes_from(@finest()) and are_protected(result.lines, each.cells)
+    }
+  }
+
+  claim if threshold < 1 {
+    fails ThresholdTooLow { threshold }
+  } else if not @finest().layout.has_grain(grain) {
+    fails GrainError.foreign
+  } else if not @finest().grain.covers(grain) {
+    fails GrainError.too_fine
+  } else {
+    succeeds
+  }
+
+  claim identical(@finest(), (old self).finest()), @keeps(old self)
+
   if threshold < 1 { fail ThresholdTooLow { threshold } }
   Release(@table(grain), threshold)
 }

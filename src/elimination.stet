@@ -208,17 +208,21 @@ fn Row.subtract(edit self, scale: i16, times: i16, other: Row) -> Bool {
   true
 }
 
+type NonZero = i16 where it != 0
+
 // Once no row is open, the target can change, with each pivot balancing its own row. The target
 // changes by the least that lets them all be whole numbers.
 fn Eliminator.solution(self, grid: Grid, target: LineId) -> Shift? {
-  var ratios = List<(LineId, i16, i16)>(), scale: i16 = 1
+  var ratios = List<(LineId, i16, NonZero)>(), scale: i16 = 1
   for row in @rows {
     pivot = row.pivot else continue
     needed = try i16.of(@coefficient(row, grid.line(target)))
     own = try i16.of(@coefficient(row, grid.line(pivot)))
+    if own == 0 { panic("a pivot stays in its own row") }
     if needed == 0 { continue }
     ratios.push((pivot, needed, own))
-    scale = try i16.of(Int(scale) * own / Int(own).gcd(Int(needed) * scale))
+    common = Int(own).gcd(Int(needed) * scale)
+    scale = try i16.of((Int(scale) * own).checked_div(common) else panic("`own` isn't 0"))
   }
 
   var changes: List<(LineId, i16)> = [(target, scale)]

@@ -61,6 +61,12 @@ pub spec fn is_total_in(total: Total, cells: [Cell], key: Key) -> Bool {
     and (total == Total {} or any cell in cells { cell.key == key })
 }
 
+// The lists differ in nothing but their amounts.
+pub spec fn have_same_records(a: [Cell], b: [Cell]) -> Bool {
+  a.size == b.size
+    and every at, cell in a { cell.key == b[at].key and cell.records == b[at].records }
+}
+
 // A figure is 0 unless an item has its key.
 internal proof fn figure_needs_item<T: Summand + Plain>(figure: Figure, items: [T]) {
   claim figure.over(items) == 0

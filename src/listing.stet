@@ -1,6 +1,7 @@
 // Lists a table's cells together with all their subtotals.
 import ./cells { Total }
 import ./cube { Cube }
+import ./figures { is_total_of, lookup_is_total }
 import ./keys { Grain, Key }
 import ./layout { Axis, Layout }
 import ./tables { Table }
@@ -8,6 +9,14 @@ import ./tables { Table }
 // A cell, and the coarsest grain that gives it its labels. A subtotal has the same key as its
 // unspecified share, so it takes the grain to tell them apart.
 internal data Entry { grain: Grain, key: Key, total: Total }
+
+// It has records, and its total is that of the source's cells which fall under its key.
+internal spec fn Entry.is_read_from(self, source: Table) -> Bool {
+  source.layout.has_grain(@grain)
+    and source.grain.covers(@grain)
+    and @total.records > 0
+    and is_total_of(@total, source.cells, @grain.mask, @key.word)
+}
 
 // An entry without its amount.
 internal data Count { grain: Grain, key: Key, records: Int }
@@ -18,6 +27,8 @@ internal fn Entry.count(self) -> Count {
 
 // Each cell of this table and of every coarser one, once, in the order of the trees.
 internal fn listing(source: Table) -> List<Entry> {
+  claim every entry in result { entry.is_read_from(source) }
+
   layout = source.layout
   var cube = Cube(source), entries = List<Entry>()
   built = cube.tables(layout.grains_up_to(source.grain)) catch _ {
@@ -25,8 +36,13 @@ internal fn listing(source: Table) -> List<Entry> {
   }
 
   for each in built {
+    invariant every entry in entries { entry.is_read_from(source) }
+
     for cell in each.cells {
+      invariant every entry in entries { entry.is_read_from(source) }
+
       if layout.axes.any(axis => repeats_label(axis, each.grain, cell.key)) { continue }
+      proof lookup_is_total(cell.total(), each.cells, source.cells, each.grain, cell.key)
       entries.push(Entry { grain: each.grain, key: cell.key, total: cell.total() })
     }
   }

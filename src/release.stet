@@ -1,5 +1,6 @@
 // A table with its subtotals, in which the small lines can't be read or worked out.
-import ./cells { Total }
+import ./cells { Cell, Total }
+import ./figures { Figure, have_same_records, is_total_of }
 import ./keys { Grain, Key }
 import ./layout { ForeignKey, Layout }
 import ./listing { Entry, listing }
@@ -9,6 +10,36 @@ import ./tables { GrainError, Label, Table, labels_at }
 // A cell or a subtotal. Its grain is the coarsest that gives it its labels, and it has no total if
 // it's hidden.
 pub data Line { grain: Grain, key: Key, total: Total? }
+
+pub spec fn Line.records_in(self, cells: [Cell]) -> Int {
+  Figure { mask: @grain.mask, word: @key.word }.over(cells)
+}
+
+pub spec fn Line.amount_in(self, cells: [Cell]) -> Int {
+  Figure { mask: @grain.mask, word: @key.word, is_amount: true }.over(cells)
+}
+
+// Each line has records. One that's shown isn't small, and has its true figures.
+pub spec fn are_read_from(lines: [Line], cells: [Cell], threshold: Int) -> Bool {
+  every line in lines {
+    line.records_in(cells) > 0
+      and if line.total is some(total) {
+        total.records >= threshold and is_total_of(total, cells, line.grain.mask, line.key.word)
+      }
+  }
+}
+
+// Adding the shift's amounts to the true ones would change every hidden line and no shown one. Any
+// sum of multiples of shown lines would then stay the same, so none of those gives a hidden line.
+pub spec fn changes_just_hidden(shift: [Cell], lines: [Line]) -> Bool {
+  every line in lines { (line.amount_in(shift) != 0) == (line.total is none) }
+}
+
+pub spec fn are_protected(lines: [Line], cells: [Cell]) -> Bool {
+  any shift: List<Cell> {
+    have_same_records(shift, cells) and changes_just_hidden(shift, lines)
+  }
+}
 
 pub type Release {
   layout: Frozen<Layout>,
@@ -24,15 +55,33 @@ ThresholdTooLow is Shown {
 }
 
 internal fn Release.new(source: Table, threshold: Int) -> Release {
+  claim are_read_from(result.lines, source.cells, threshold),
+    are_protected(result.lines, source.cells)
+
   entries = listing(source)
   offsets = protecting_shift(source.layout, entries.map(entry => entry.count()), threshold)
   shift = source.with_amounts(key => offsets.get(key.word) else 0)
-  Release { layout: source.layout, lines: hide_changed(entries, listing(shift), threshold) }
+  lines = hide_changed(entries, listing(shift), threshold)
+  prove changes_just_hidden(shift.cells, lines)
+  Release { layout: source.layout, lines }
 }
 
 // Hides just the lines that the shift changes. Its totals have been added up afresh, so a fault in
 // the search for it could stop a release, but couldn't give a line away.
 fn hide_changed(entries: [Entry], changes: [Entry], threshold: Int) -> List<Line> {
+  claim result.size == entries.size, changes.size == entries.size
+  claim every at, line in result {
+    line.grain == entries[at].grain
+      and line.key == entries[at].key
+      and line.grain == changes[at].grain
+      and line.key == changes[at].key
+      and if line.total is some(total) {
+        total == entries[at].total and total.records >= threshold and changes[at].total.amount == 0
+      } else {
+        changes[at].total.amount != 0
+      }
+  }
+
   if changes.size != entries.size { panic("the shift has the same lines") }
   List.filled_by(entries.size, at => {
     (entry, change) = (entries[at], changes[at])

@@ -1,7 +1,9 @@
 // The totals at one grain.
 import ./cells { Cell, Total, total_near }
 import ./dense_rollup { rolled_up_densely }
-import ./figures { is_table, is_table_of, is_total_of, key_is_shared, lookup_is_total }
+import ./figures {
+  have_same_records, is_table, is_table_of, is_total_of, key_is_shared, lookup_is_total,
+}
 import ./keys { Grain, Key }
 import ./layout { ForeignKey, Layout, masked_key_is_named, span_is_apart }
 import ./rollup { rolled_up }
@@ -94,6 +96,8 @@ pub fn Table.labels(self, key: Key) -> List<Label> fails ForeignKey {
 
 internal inline fn labels_at(layout: Layout, grain: Grain, key: Key) -> List<Label>
     fails ForeignKey {
+  claim succeeds == layout.names(key.word)
+
   if not layout.has(key) { fail ForeignKey { key } }
   var labels = List<Label>()
   labels.reserve_exact(layout.axes.size)
@@ -152,6 +156,8 @@ pub fn Table.coarsened(self, grain: Grain) -> Table fails GrainError {
 
 // The same cells and records, with other amounts.
 internal fn Table.with_amounts(self, amount_of: pure fn(Key) -> Int) -> Table {
+  claim have_same_records(result.cells, @cells)
+
   cells = @cells.map(cell => Cell { ..cell, amount: amount_of(cell.key) })
   Table { layout: @layout, grain: @grain, cells }
 }
