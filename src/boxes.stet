@@ -24,7 +24,7 @@ internal fn free_box(grid: Grid, cell: LineId) -> Shift? {
   Shift { changes: try best_corners(grid, cell, Price { shown_corners: 1 }) }
 }
 
-// Returns none if the cell has no siblings at all.
+// Returns none if none of the cell's siblings is a cell.
 internal fn cheap_box(grid: Grid, cell: LineId) -> Shift? {
   Shift.of_cells(grid, try best_corners(grid, cell, Price {
     flat_sides: grid.line(cell).terms.size,
@@ -51,7 +51,9 @@ fn Search.extend(edit self, grid: Grid, sums: [SumId], price: Price) {
   (sum, count) = (grid.sum(sums[0]), @corners.size)
   for sibling in sum.parts() {
     if @lookups_left == 0 or price >= @to_beat { break }
-    if sibling == cell { continue }
+
+    // Beside a branch that ends early, a sibling may be a subtotal.
+    if sibling == cell or not grid.line(sibling).is_cell() { continue }
     if @mirror(grid, sum.span, grid.line(sibling).key.word, price) is some(doubled) {
       // allow(deep-input): a cell is in one sum for each classification, so in at most 64.
       @extend(grid, sums[1..], doubled)

@@ -1,13 +1,19 @@
 import random
-import ./plain_release { any_dense_request, is_shift_of }
+import ./plain_release { Request, any_dense_request, any_request, is_shift_of }
+import ./samples { Tree }
 
 test "a box adds up, and a free one changes only hidden lines" (seed: u32) {
   var rng = random.new(seed)
-  request = any_dense_request(edit rng)
+  request = if each(true, false) {
+    any_dense_request(edit rng)
+  } else {
+    any_request(edit rng, :small)
+  }
+
   lines = request.lines()
   var grid = request.grid()
   for _ in lines { grid.hide(LineId.at(grid.lines, rng.below(lines.size))) }
-  for _ in 0..5 {
+  for _ in 0..min(5, lines.size) {
     cell = grid.cell_under(LineId.at(grid.lines, rng.below(lines.size)))
     grid.hide(cell)
     if free_box(grid, cell) is some(shift) {
@@ -15,7 +21,23 @@ test "a box adds up, and a free one changes only hidden lines" (seed: u32) {
     }
 
     cheap = cheap_box(grid, cell)
-    expect (cheap is none) == grid.sums_over(cell).all(sum => grid.sum(sum).parts().size == 1)
+    expect (cheap is none) == grid.sums_over(cell)
+      .all(sum => grid.sum(sum).parts().count(id => grid.line(id).is_cell()) == 1)
     if cheap is some(shift) { expect is_shift_of(shift, cell, grid, lines) }
   }
+}
+
+test "a subtotal's unspecified share isn't taken for a sibling, though it has the same key" {
+  var parents = Map<Text, Text>()
+  for (code, parent) in [("North", ""), ("A", "North"), ("Capital", "")] { parents[code] = parent }
+  var grid = Request {
+    trees: [Tree { name: "place", depth: 2, parents }],
+    depths: [2],
+    records: [(["North"], 1), (["A"], 1), (["Capital"], 1)],
+  }.grid()
+
+  (unspecified, capital) = (LineId.at(grid.lines, 2), LineId.at(grid.lines, 4))
+  grid.hide(unspecified)
+  grid.hide(capital)
+  expect free_box(grid, capital) is none
 }
