@@ -5,6 +5,9 @@
 import ./grid { Grid, GridLine, LineId, SumId }
 import ./shifts { Shift }
 
+// A huge family is only searched past this many lines while no cheap one has been found.
+const enough_lines = 512
+
 // A combination of sums, so its lines' changes have to come to zero.
 data Row {
   // A multiple of each sum that has been reached. Those past the end are 0.
@@ -116,7 +119,8 @@ fn Eliminator.cheapest_pivot(
   var best: (Rank, LineId)? = none
   for slot, sum in @reached {
     if row.weight(slot) == 0 { continue }
-    for id in grid.sum(sum).lines {
+    for at, id in grid.sum(sum).lines {
+      if at >= enough_lines and best is some((least, _)) and least.coarseness == 0 { break }
       line = grid.line(id)
       coarseness = if line.is_hidden or line.depth >= cheap_depth {
         0

@@ -167,6 +167,22 @@ test "small cells on a diagonal share their cover, and leave every subtotal show
   expect hidden.size <= 200 + 1200
 }
 
+test "in a huge family, a cell's only cover is found even if it comes last" {
+  layout = Layout([flat("place", 600), flat("industry", 3)])
+  var tally = Tally(layout)
+  tally.add(layout.key(["1", "1"]), 10)
+  for district in 4..=600 {
+    for _ in 0..3 { tally.add(layout.key(["{district}", "1"]), 10) }
+  }
+
+  for codes in [["1", "2"], ["2", "2"], ["2", "3"], ["3", "3"], ["3", "1"]] {
+    for _ in 0..9 { tally.add(layout.key(codes), 10) }
+  }
+
+  var cube = Cube(tally.finish())
+  expect cube.release(layout.finest(), 3).hidden() == "1/1, 1/2, 2/2, 2/3, 3/1, 3/3"
+}
+
 test "the same records give the same release, and the cube still gives every figure" {
   layout = country()
   keys = keys_of("A/W 1, A/X 5, B/W 6, C/W 8, C/X 9")
