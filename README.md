@@ -1,6 +1,6 @@
 # nested
 
-A Stet package that packs classifications, such as place, industry and age, into one 64-bit key with a field for each level. Every level of subtotal is reached by masking off digits, and each table is built from the smallest finer one already computed. Trees may be uneven, and records may be partly coded.
+A Stet package that packs classifications, such as place, industry and age, into one 64-bit key with a field for each level. Every level of subtotal is reached by masking off digits, and each table is built from the smallest finer one already computed. Trees may be uneven, and records may be partly coded. A table can be released with its subtotals, and its small cells hidden.
 
 Add it to a program with `stet add DIR office/nested`, where DIR is this folder. The first time on a machine, that takes a few minutes, as it proves the package's indexes and sums.
 
@@ -56,8 +56,51 @@ A digit numbers a category among its siblings from 1, and 0 means "unspecified".
 | `cube.table(grain)`, `cube.tables(grains)` | Build tables and keep them. Asking for several at once builds the finer ones first. |
 | `table.cells`, `table.total(key)`, `table.labels(key)` | Read the cells that have records, find one, or name one. Each has a count of `records` and an `amount`. In a table of districts, a province's key finds only its unspecified share. |
 | `cube.breakdown(grain, key, name)` | Split a cell into its children in one classification and its unspecified share. |
+| `cube.release(grain, threshold)`, `release.lines`, `release.labels(line)` | List a table and all its subtotals for publication, with the small lines hidden. |
 
 In memory, use a key, a code or a grain only with the layout that made it, or one made from the same rows in the same order. One that can't belong to the layout is refused when it's tallied, looked up, named, broken down or made into a table, but one that happens to fit is read as whatever has those bits. A tally may not refuse a key until `finish`.
+
+## Releasing a table
+Tables and breakdowns give every figure, and are for use inside the office. A *release* is for publishing. It has a line for each cell that has records, at its grain and at every coarser one. A line with fewer records than the threshold is *small*. It's hidden, along with enough others that it can't be worked out by adding and subtracting those that are shown.
+
+```stet
+import office/nested { Classification, Cube, Layout, Tally }
+
+fn main() {
+  places = [("North", ""), ("A", "North"), ("B", "North"), ("C", "North"), ("Capital", "")]
+  layout = Layout([Classification("place", ["province", "district"], places)])
+  var tally = Tally(layout)
+  for (place, records) in [("A", 1), ("B", 9), ("C", 5), ("Capital", 4)] {
+    for _ in 0..records { tally.add(layout.key([place]), 10) }
+  }
+
+  var cube = Cube(tally.finish())
+  release = cube.release(layout.grain([("place", "district")]), 3)
+  for line in release.lines {
+    figures = line.total.map(total => "{total.amount} from {total.records} records") else "hidden"
+    Console.print("{release.labels(line)} {figures}")
+  }
+}
+```
+```text
+[all] 190 from 19 records
+[North] 150 from 15 records
+[A] hidden
+[B] 90 from 9 records
+[C] hidden
+[Capital] 40 from 4 records
+```
+
+- Lines are in the order of the trees, with the first classification outermost. A subtotal comes before its parts, and an unspecified share before its siblings. Cells with the same labels are one line, so Capital is listed once.
+- A line has a `key`, the coarsest `grain` that gives it its labels, and a `total`, which is none if it's hidden. The release holds nothing else about a hidden line, so it can be handed on whole.
+- A threshold below 1 fails with `ThresholdTooLow`, and a grain is refused as `cube.table` refuses it.
+- The choice tries first to keep coarser totals shown, then to hide few lines, and then to hide those with fewer records. It covers one small line at a time, by a search of limited length, so it isn't the best possible. In a sparse table of three or more classifications, it can hide subtotals that a longer search would have kept.
+
+**What isn't protected:**
+- A reader may still find bounds on a hidden figure, which can pin down a count. If a shown subtotal has three records and three hidden parts, each part has one.
+- A reader may find the sum of several hidden lines. Above, A and C come to 60.
+- Someone may know their own record. Above, A's one business can work out C.
+- Someone may compare two different releases of the same records, such as at other grains or thresholds.
 
 ## Storing keys
 A word only has a meaning in the trees that made it. So store the layout's `checksum` once beside its keys, and give it back with each word. To carry keys over to revised trees, read their codes with the old layout, and make keys with the new.
@@ -114,6 +157,8 @@ test/census.stet spreads 50 million records unevenly over about 4,000 districts,
 
 A cell takes 32 bytes, and a cube keeps each table that it has built. That's 98% of the run's peak of 2.5 GB. However many records it's given, a tally has been measured at 100 to 250 MB, plus up to five times the memory of its table.
 
+The census ends with a release of district by sector by age band, with a threshold of 3. It has 1,680,468 lines, of which 528,007 are small and 17,471 more are hidden. It takes about 6 s, mostly on one core, and a run that just tallies and releases peaks at 0.9 GB, of which the finest table is 0.4 GB. Sparse tables take longer for each line: the same release of only 200,000 records takes about 30 s, and district by division by age band, of all 50 million, takes over 100 s.
+
 One cube isn't meant for hundreds of thousands of tables. Finding the smallest finer table looks at all those already built, so 4,000 tiny tables take 0.1 s, 59,000 take 3.5 s and 177,000 take 32 s.
 
 These only affect speed:
@@ -135,21 +180,26 @@ Proved:
 - **Masking a key gives the key of its codes' ancestors,** at the levels that were given to `layout.grain`.
 - **Classifications with different names are refused exactly when their fields come to more than 64 bits,** and the refusal gives that sum. A field has the fewest bits that hold "unspecified" and the most rows that give any one parent at the level above. A tree that's accepted is the one in its rows, with its levels in order.
 - **`cube.table` builds a table only if the cube hasn't already, and then from the finer table with the fewest cells.** A cube keeps every table that it builds. That `cube.tables` builds the finer ones first is only tested.
+- **A release only lists lines that have records, and each figure that it shows is the true one.** That it lists every such line, once and in order, is only tested. It's refused exactly when the threshold is below 1 or `cube.table` would refuse the grain, and it leaves the cube's tables as they were.
+- **No hidden line can be worked out by adding and subtracting shown ones.** There's a change to the cells' amounts that alters every hidden line's amount and no shown line's. That the changed amounts would have the same lines hidden is only tested, and that they'd fit in 64 bits isn't claimed.
 - **Valid work is accepted.** `layout.key` takes any codes of its trees. A tally finishes exactly when every key that it took names categories of its layout. A table can be coarsened to any grain of its layout that it covers, and a cube returns any such table. A cube of the finest table breaks down any of its layout's keys, by any classification that the grain doesn't yet divide fully.
 - **A key or a grain that can't belong to the layout is refused** by `table.total`, `table.labels`, `table.coarsened`, `cube.table` and `cube.breakdown`. A breakdown only fails with `no_finer_level` at the bottom of a tree.
 - **No index is out of range and nothing overflows,** apart from the checks below. That includes a batch's 32-bit counts and positions.
 
 Checked at run time, with a panic:
+- **A release never shows a small line.** The search for that change isn't proved. Its answer is added up again by the proved code, and it's proved that no release is returned unless it alters every small line.
 - A total fits its type, which it does with fewer than 2^63 records. So do a few other counts, such as those of a layout's bits and of its keys.
 - A key that was accepted still names a category once it's masked, and the cells that are about to be sorted have records.
 
-Two recursions, each at most 64 deep, aren't proved to end or to fit the stack.
+Two recursions, each at most 64 deep, aren't proved to end or to fit the stack. A third, in a release's search, is as shallow, and is only proved to end.
 
 Only tested:
 - Valid rows make a classification, and valid names make a code or a grain. Bad input gets the right failure, though that's proved for `TooWide` and for a cube's foreign grains.
 - A key that's made by `key.coded` is the one that `layout.key` gives.
 - A checksum depends on the names and the families, and on nothing else. Tests compare every tree of up to four rows from four codes, try generated revisions of larger ones, and pin one value and the bytes that are hashed.
-- A cell's labels, and that `layout.grains()` lists every combination.
+- **The same records, grain and threshold give the same release,** and the choice ignores the amounts. The search is given only keys and counts, and uses no clock, random numbers or threads. Tests shuffle the records, change the amounts and build other tables first.
+- A release hides little, and nothing if no line is small. Generated releases are also attacked by a plain reader, who solves for the small lines.
+- A cell's or a line's labels, and that `layout.grains()` lists every combination.
 - **Totalling builds no strings.** The compiler checks that packing short codes, and the loops that add records and cells straight into their places, allocate nothing. For the rest, tests measure that totalling takes the same memory however long the codes and names are, and that a tally or a rollup into few cells takes less than a byte for each record or cell.
 - **It copes with tens of millions of records.** Two scripts total 50 million, and compare the tables by checksums. Nothing fails if they get slower or take more memory, though a test limits what sorting takes for each record.
 
