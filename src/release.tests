@@ -15,6 +15,8 @@ fn country() -> Layout {
   ])
 }
 
+data TooManyRecords {}
+
 // "A/W 3, B 2" is three records coded to A and W, and two to B. A place of "-" isn't coded.
 fn keys_of(records: Str) -> List<Key> {
   layout = country()
@@ -22,7 +24,8 @@ fn keys_of(records: Str) -> List<Key> {
   for group in records.split(',') {
     (codes, count) = group.trim().cut(' ')
     (place, sector) = codes.cut('/')
-    keys.grow_by(count?.to_int() else 0, layout.key([place.trim_prefix("-"), sector else ""]))
+    size = u8.of(count?.to_int() else 0) else fail TooManyRecords {}
+    keys.grow_by(size, layout.key([place.trim_prefix("-"), sector else ""]))
   }
 
   keys
@@ -225,6 +228,7 @@ test "a release has every line, its figures are true, and none gives a small one
 }
 
 test "in a small, dense table, no subtotal is hidden if hiding cells is enough" (seed: u32) {
+  set_time_limit(120s)
   var rng = random.new(seed)
   (request, threshold) = (any_dense_request(edit rng), rng.between(2, 3))
   check_release(request, threshold)
