@@ -39,8 +39,6 @@ internal fn listing(source: Table) -> List<Entry> {
     invariant every entry in entries { entry.is_read_from(source) }
 
     for cell in each.cells {
-      invariant every entry in entries { entry.is_read_from(source) }
-
       if layout.axes.any(axis => repeats_label(axis, each.grain, cell.key)) { continue }
       proof lookup_is_total(cell.total(), each.cells, source.cells, each.grain, cell.key)
       entries.push(Entry { grain: each.grain, key: cell.key, total: cell.total() })
