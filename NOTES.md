@@ -1,7 +1,7 @@
 # Notes
 
 ## Open questions
-- Should a release still hold if every amount under a shown total is the largest or the smallest 64-bit integer? That total then pins each amount down, so no other amounts give the same release. The choice may not depend on the amounts, so this is taken as one of the bounds that a reader may find.
+- What should happen when one of a headline's own lines is small, such as a district with two businesses? Rule 13 would show it, and rule 10 forbids that. So such a release is refused, which keeps both, and the office can choose a coarser headline or none. The other way is to hide that line and its cover, and give up rule 13 for them.
 
 ## Rules that must always hold
 1. At every level, the children and the unspecified share add up exactly to their parent.
@@ -15,7 +15,8 @@
 9. A layout that is made again from the same trees accepts every key that was stored. That includes later versions of the package, so neither a checksum nor a key's bits may ever change.
 10. A release never shows a small line, and no small line can be worked out by adding and subtracting the figures that it shows.
 11. A release lists each cell and subtotal that has records once, and every figure that it shows is the true one.
-12. The same records, grain and threshold always give the same release.
+12. The same records, grain, headline and threshold always give the same release.
+13. A release shows its headline's figures, and they're the true ones.
 
 ## Other rules
 - Amounts are whole numbers, and may be negative. Each record has one, and a total is the number of records and the sum of their amounts. Fractions have to be scaled first.
@@ -31,4 +32,6 @@
 - An amount is a 64-bit integer and a total has 128 bits, so no total overflows.
 - In choosing what a release hides, a line is coarser than another if it keeps fewer levels, counted over all the classifications. A branch that ends early counts the levels that it has, and an unspecified share counts as its siblings do.
 - A release only hides the grand total if that is small.
-- If a release's threshold and grain are both wrong, it's the threshold that's refused.
+- A headline's lines are those of the table at its grain and of every coarser table. It changes which other lines are hidden, but not a release's lines, labels or order, nor the preferences for what to hide.
+- A headline is refused as too fine if it keeps a level that the release doesn't.
+- A release's threshold is checked first, then its grain, then its headline's grain, and last whether the headline has a small line.

@@ -97,7 +97,7 @@ fn main() {
 - The choice tries first to keep coarser totals shown, then to hide few lines, and then to hide those with fewer records. It covers one small line at a time, by a search of limited length, so it isn't the best possible. In a sparse table of three or more classifications, it can hide subtotals that a longer search would have kept.
 
 **What isn't protected:**
-- A reader may still find bounds on a hidden figure, which can pin down a count. If a shown subtotal has three records and three hidden parts, each part has one.
+- A reader may still find bounds on a hidden figure, which can pin down a count. If a shown subtotal has three records and three hidden parts, each part has one. Bounds can pin down amounts too: if every amount under a shown total is the largest or the smallest 64-bit integer, that total gives them all away.
 - A reader may find the sum of several hidden lines. Above, A and C come to 60.
 - Someone may know their own record. Above, A's one business can work out C.
 - Someone may compare two different releases of the same records, such as at other grains or thresholds.
