@@ -24,7 +24,7 @@ internal fn free_box(grid: Grid, cell: LineId) -> Shift? {
   Shift { changes: try best_corners(grid, cell, Price { shown_corners: 1 }) }
 }
 
-// Returns none if none of the cell's siblings is a cell.
+// Returns none if none of the cell's siblings is a cell, or none in the same cell of a headline.
 internal fn cheap_box(grid: Grid, cell: LineId) -> Shift? {
   Shift.of_cells(grid, try best_corners(grid, cell, Price {
     flat_sides: grid.line(cell).terms.size,
@@ -33,15 +33,17 @@ internal fn cheap_box(grid: Grid, cell: LineId) -> Shift? {
 
 fn best_corners(grid: Grid, cell: LineId, to_beat: Price) -> List<(LineId, i16)>? {
   var search = Search { corners: [(cell, 1)], to_beat }
-  search.extend(grid, grid.sums_over(cell), Price {})
+  search.extend(grid, grid.sums_over(cell), Price {}, grid.has_headline())
   search.best
 }
 
-// Tries each way of extending the corners along these sums.
-fn Search.extend(edit self, grid: Grid, sums: [SumId], price: Price) {
+// Tries each way of extending the corners along these sums. They change the headline until the box
+// has a side that's within one of its cells.
+fn Search.extend(edit self, grid: Grid, sums: [SumId], price: Price, changes_headline: Bool) {
   decreases sums.size
 
   if price >= @to_beat { return }
+  if changes_headline and sums.all(sum => grid.sum(sum).splits_headline) { return }
   if sums.is_empty() {
     (@best, @to_beat) = (@corners, price)
     return
@@ -56,13 +58,13 @@ fn Search.extend(edit self, grid: Grid, sums: [SumId], price: Price) {
     if sibling == cell or not grid.line(sibling).is_cell() { continue }
     if @mirror(grid, sum.span, grid.line(sibling).key.word, price) is some(doubled) {
       // allow(deep-input): a cell is in one sum for each classification, so in at most 64.
-      @extend(grid, sums[1..], doubled)
+      @extend(grid, sums[1..], doubled, changes_headline and sum.splits_headline)
     }
 
     @corners.truncate(count)
   }
 
-  @extend(grid, sums[1..], price.plus(Price { flat_sides: 1 }))
+  @extend(grid, sums[1..], price.plus(Price { flat_sides: 1 }), changes_headline)
 }
 
 // Adds each corner's opposite, which has the sibling's digits in this span. Stops, and returns

@@ -1,15 +1,14 @@
 import random
-import ./plain_release { Request, any_dense_request, any_request, is_shift_of }
+import ./plain_release { Request, any_dense_request, any_request, changes_any_of, is_shift_of }
 import ./samples { Tree }
+
+fn dense_or_small_request(edit rng: random.Rng) -> Request {
+  if each(true, false) { any_dense_request(edit rng) } else { any_request(edit rng, :small) }
+}
 
 test "a box adds up, and a free one changes only hidden lines" (seed: u32) {
   var rng = random.new(seed)
-  request = if each(true, false) {
-    any_dense_request(edit rng)
-  } else {
-    any_request(edit rng, :small)
-  }
-
+  request = dense_or_small_request(edit rng)
   lines = request.lines()
   var grid = request.grid()
   for _ in lines { grid.hide(LineId.at(grid.lines, rng.below(lines.size))) }
@@ -24,6 +23,29 @@ test "a box adds up, and a free one changes only hidden lines" (seed: u32) {
     expect (cheap is none) == grid.sums_over(cell)
       .all(sum => grid.sum(sum).parts().count(id => grid.line(id).is_cell()) == 1)
     if cheap is some(shift) { expect is_shift_of(shift, cell, grid, lines) }
+  }
+}
+
+test "a box leaves the headline alone, and is found if a sibling is in the same cell of it" (
+  seed: u32,
+) {
+  var rng = random.new(seed)
+  request = dense_or_small_request(edit rng).with_any_headline(edit rng)
+  (lines, headline) = (request.lines(), request.headline_lines())
+  var grid = request.grid()
+  for _ in 0..min(5, lines.size) {
+    cell = grid.cell_under(LineId.at(grid.lines, rng.below(lines.size)))
+    grid.hide(cell)
+    over = headline.filter(line => line.records.has(lines[Int(cell)].records[0]))
+    siblings = grid.sums_over(cell).flat_map(sum => grid.sum(sum).parts().filter(id => id != cell))
+    cheap = cheap_box(grid, cell)
+    expect (cheap is not none) == siblings.any(id => {
+      grid.line(id).is_cell() and over.all(line => line.records.has(lines[Int(id)].records[0]))
+    })
+
+    if cheap is some(shift) {
+      expect is_shift_of(shift, cell, grid, lines) and not changes_any_of(shift, headline, lines)
+    }
   }
 }
 

@@ -1,7 +1,7 @@
 // Finds a shift by playing the reader. It takes a way of working the target out from other lines,
 // lets the cheapest of those change too, and eliminates it from the other ways, until none is left.
 // So it only turns to a shown line when the target really follows from shown lines, and only to a
-// coarse one when it follows from lines that are all as coarse.
+// coarse one when it follows from lines that are all as coarse. It never turns to the headline.
 import ./grid { Grid, GridLine, LineId, SumId }
 import ./shifts { Shift }
 
@@ -35,9 +35,9 @@ internal fn Eliminator.new(grid: Grid) -> Eliminator {
   Eliminator { slots: List.filled(grid.sums.size, Slot {}) }
 }
 
-// Gives up after `max_steps` pivots, or if the shift would need huge multiples. Lines
-// at `cheap_depth` or finer count as little worse than hidden ones, so a lower one ends sooner but
-// hides more.
+// Gives up after `max_steps` pivots, if the shift would need huge multiples, or if the target
+// follows from the headline alone. Lines at `cheap_depth` or finer count as little worse than
+// hidden ones, so a lower one ends sooner but hides more.
 internal fn Eliminator.find_shift(
   edit self,
   grid: Grid,
@@ -122,6 +122,7 @@ fn Eliminator.cheapest_pivot(
     for at, id in grid.sum(sum).lines {
       if at >= enough_lines and best is some((least, _)) and least.coarseness == 0 { break }
       line = grid.line(id)
+      if line.is_headline { continue }
       coarseness = if line.is_hidden or line.depth >= cheap_depth {
         0
       } else {

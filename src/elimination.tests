@@ -1,5 +1,5 @@
 import random
-import ./plain_release { any_request, is_shift_of }
+import ./plain_release { any_request, changes_any_of, is_shift_of }
 import ./samples { Shape }
 
 fn check_shifts(seed: u32, shape: Shape) {
@@ -32,6 +32,27 @@ fn check_shifts(seed: u32, shape: Shape) {
 
 test "a shift adds up, and only hides more for a line that could be worked out" (seed: u32) {
   check_shifts(seed, each(Shape.all))
+}
+
+test "a shift leaves the headline alone, and is found unless the line follows from that" (
+  seed: u32,
+) {
+  var rng = random.new(seed)
+  request = any_request(edit rng, each(Shape.all)).with_any_headline(edit rng)
+  (grid, lines, headline) = (request.grid(), request.lines(), request.headline_lines())
+  exposed = request.exposed(lines.map(line => headline.has(line)), Int.max_value())
+
+  var eliminator = Eliminator(grid)
+  for _ in 0..min(5, lines.size) {
+    at = rng.below(lines.size)
+    if headline.has(lines[at]) { continue }
+    target = LineId.at(grid.lines, at)
+    found = eliminator.find_shift(grid, target, grid.max_depth + 1, grid.sums.size)
+    expect (found is none) == exposed.has(lines[at].labels)
+    if found is some(shift) {
+      expect is_shift_of(shift, target, grid, lines) and not changes_any_of(shift, headline, lines)
+    }
+  }
 }
 
 test "a hidden line is used even if it counts twice in a row" { check_shifts(35, :full_word) }

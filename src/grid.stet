@@ -15,6 +15,8 @@ internal data GridLine {
   records: Int,
   // How many levels it keeps, over all the classifications, so the grand total's is 0.
   depth: Size,
+  // A line of the headline is never hidden, so no shift may change it.
+  is_headline: Bool,
   is_hidden: Bool = false,
   terms: List<Term> = [],
 }
@@ -25,6 +27,8 @@ internal fn GridLine.is_cell(self) -> Bool { @terms.all(term => term.sign > 0) }
 // A subtotal, split by one level of the classification that has the bits in `span`.
 internal data Sum {
   span: u64,
+  // Whether the headline keeps that level, so that no two parts are in the same headline cell.
+  splits_headline: Bool,
   // The total, and then its parts, those with the fewest records first.
   lines: List<LineId>,
   hidden_count: Size = 0,
@@ -42,13 +46,14 @@ internal type Grid {
 }
 
 // The lines keep the listing's order, and none is hidden yet.
-internal fn Grid.new(layout: Layout, counts: [Count]) -> Grid {
+internal fn Grid.new(layout: Layout, counts: [Count], headline: Grain?) -> Grid {
   lines = counts.map(count => {
     depth = Size.of(layout.axes.sum(axis => i128(depth_of(axis, count.grain))))
     GridLine {
       key: count.key,
       records: count.records,
       depth: depth else panic("each level takes a bit of the key"),
+      is_headline: headline is some(kept) and kept.covers(count.grain),
     }
   })
 
@@ -58,7 +63,7 @@ internal fn Grid.new(layout: Layout, counts: [Count]) -> Grid {
     ids[(count.grain.mask, count.key.word)] = LineId.at(grid.lines, at)
   }
 
-  for axis in reverse layout.axes { grid.add_sums(axis, ids) }
+  for axis in reverse layout.axes { grid.add_sums(axis, ids, headline) }
   for id: LineId, line in grid.lines {
     if line.is_cell() { grid.cells_by_word[line.key.word] = id }
   }
@@ -67,16 +72,18 @@ internal fn Grid.new(layout: Layout, counts: [Count]) -> Grid {
 }
 
 // `ids` has each line by its grain's mask and its key's word.
-fn Grid.add_sums(edit self, axis: Axis, ids: Map<(u64, u64), LineId>) {
-  var families = Map<LineId, List<LineId>>()
+fn Grid.add_sums(edit self, axis: Axis, ids: Map<(u64, u64), LineId>, headline: Grain?) {
+  var families = Map<(LineId, Bool), List<LineId>>()
   for (mask, word), id in ids {
     above = one_coarser(axis, Grain { mask }) else continue
     total = ids.get((above.mask, word & above.mask)) else panic("every subtotal is listed")
-    families.get_or_insert(total, []).push(id)
+    splits_headline = headline is some(kept) and kept.covers(Grain { mask: mask & axis.span })
+    families.get_or_insert((total, splits_headline), []).push(id)
   }
 
-  for total, parts in families {
-    @sums.push(Sum { span: axis.span, lines: [total] + parts.sorted_by(id => @line(id).records) })
+  for (total, splits_headline), parts in families {
+    lines = [total] + parts.sorted_by(id => @line(id).records)
+    @sums.push(Sum { span: axis.span, splits_headline, lines })
     sum = SumId.at(@sums, @sums.size - 1)
     @line(total).terms.push(Term { sum, sign: -1 })
     for id in parts { @line(id).terms.push(Term { sum, sign: 1 }) }
@@ -91,6 +98,9 @@ internal inline fn Grid.sum(self, id: SumId) -> edit Sum {
   @sums.get(Int(id)) else panic("the id is one of this grid's")
 }
 
+// The grand total comes first, and is in every headline.
+internal fn Grid.has_headline(self) -> Bool { @lines.first()?.is_headline else false }
+
 // The cell of the finest table that has this key, unless it's empty.
 internal inline fn Grid.cell_at(self, word: u64) -> LineId? { @cells_by_word.get(word) }
 
@@ -99,10 +109,15 @@ internal fn Grid.sums_over(self, id: LineId) -> List<SumId> {
   @line(id).terms.filter(term => term.sign > 0).map(term => term.sum)
 }
 
-// A cell in the line, found by always going down to the part with the fewest records.
-internal fn Grid.cell_under(self, id: LineId) -> LineId {
+// A cell in the line.
+internal fn Grid.cell_under(self, id: LineId) -> LineId { @part_under(id, _ => true) }
+
+// Goes down through the sums that are wanted for as long as there is one, and always to the part
+// with the fewest records.
+internal fn Grid.part_under(self, id: LineId, is_wanted: pure fn(Sum) -> Bool) -> LineId {
   var at = id
-  while @line(at).terms.first_where(term => term.sign < 0) is some(split) {
+  while @line(at).terms.first_where(term => term.sign < 0 and is_wanted(@sum(term.sum)))
+      is some(split) {
     at = @sum(split.sum).parts().first() else panic("a subtotal has a part")
   }
 

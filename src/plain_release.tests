@@ -10,8 +10,14 @@ import ./shifts { Shift }
 import ./tables { Table }
 import ./tally { Tally }
 
-// Some records, each with its codes and its amount, and how many levels of each tree to release.
-pub data Request { trees: List<Tree>, depths: List<Int>, records: List<(List<Text>, Int)> }
+// Some records, each with its codes and its amount, and how many levels of each tree to release and
+// to keep in any headline.
+pub data Request {
+  trees: List<Tree>,
+  depths: List<Int>,
+  records: List<(List<Text>, Int)>,
+  headline_depths: List<Int>? = none,
+}
 
 pub fn any_request(edit rng: random.Rng, shape: Shape) -> Request {
   trees = any_trees(edit rng, shape)
@@ -54,6 +60,18 @@ pub fn Request.finest(self) -> Table {
 }
 
 pub fn Request.grain(self) -> Grain { grain_at(layout_of(@trees), @depths) }
+
+pub fn Request.headline(self) -> Grain? { grain_at(layout_of(@trees), try @headline_depths) }
+
+// The same request with a headline, which in each tree is at the release's level or above.
+pub fn Request.with_any_headline(self, edit rng: random.Rng) -> Request {
+  Request { ..self, headline_depths: @depths.map(depth => rng.below(depth + 1)) }
+}
+
+// The lines of the headline's table and of every coarser one.
+pub fn Request.headline_lines(self) -> List<PlainLine> {
+  Request { ..self, depths: @headline_depths else return [] }.lines()
+}
 
 // `records` has the positions of the request's records that are in the line.
 pub data PlainLine { labels: List<Text>, records: List<Int>, total: Total }
@@ -110,7 +128,7 @@ fn labels_from(tree: Tree, code: Str) -> List<Text> {
 // The grid's lines are in the same order as `lines` gives them.
 pub fn Request.grid(self) -> Grid {
   source = @finest().coarsened(@grain())
-  Grid(source.layout, listing(source).map(entry => entry.count()))
+  Grid(source.layout, listing(source).map(entry => entry.count()), @headline())
 }
 
 // Whether each line changes by what the cells that share its records do, and the target does
@@ -123,6 +141,10 @@ pub fn is_shift_of(shift: Shift, target: LineId, grid: Grid, lines: [PlainLine])
     and changes == lines.map(line => {
       cells.sum(((id, by)) => if line.records.has(lines[Int(id)].records[0]) { Int(by) } else { 0 })
     })
+}
+
+pub fn changes_any_of(shift: Shift, some_lines: [PlainLine], lines: [PlainLine]) -> Bool {
+  shift.changes.any(((id, _)) => some_lines.has(lines[Int(id)]))
 }
 
 // A reader's arithmetic is done modulo this prime, so that fractions need no special care.

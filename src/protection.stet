@@ -3,6 +3,7 @@
 import ./boxes { cheap_box, free_box }
 import ./elimination { Eliminator }
 import ./grid { Grid, LineId }
+import ./keys { Grain }
 import ./layout { Layout }
 import ./listing { Count }
 import ./shifts { Shift }
@@ -11,9 +12,15 @@ import ./shifts { Shift }
 const max_steps = 256
 
 // Returns one shift that changes every small line and few others, as what it adds to each cell of
-// the finest table, by the cell's word. A cell that it leaves alone has no entry.
-internal fn protecting_shift(layout: Layout, counts: [Count], threshold: Int) -> Map<u64, Int> {
-  var grid = Grid(layout, counts), small = List<LineId>()
+// the finest table, by the cell's word. A cell that it leaves alone has no entry. It changes no
+// line of the headline, none of which may be small.
+internal fn protecting_shift(
+  layout: Layout,
+  counts: [Count],
+  threshold: Int,
+  headline: Grain?,
+) -> Map<u64, Int> {
+  var grid = Grid(layout, counts, headline), small = List<LineId>()
   for id: LineId, line in grid.lines {
     if line.records < threshold { small.push(id) }
   }

@@ -59,7 +59,7 @@ internal fn Release.new(source: Table, threshold: Int) -> Release {
     are_protected(result.lines, source.cells)
 
   entries = listing(source)
-  offsets = protecting_shift(source.layout, entries.map(entry => entry.count()), threshold)
+  offsets = protecting_shift(source.layout, entries.map(entry => entry.count()), threshold, none)
   shift = source.with_amounts(key => offsets.get(key.word) else 0)
   lines = hide_changed(entries, listing(shift), threshold)
   prove changes_just_hidden(shift.cells, lines)

@@ -1,7 +1,7 @@
 // A shift changes the amounts of some cells, and of the subtotals where those don't cancel out. If
 // every line that it changes is hidden, a reader can't tell whether it was made, and so can't work
 // any of them out.
-import ./grid { Grid, LineId }
+import ./grid { Grid, LineId, Sum }
 
 // How much each line changes by, which is never 0.
 internal data Shift { changes: List<(LineId, i16)> }
@@ -10,7 +10,7 @@ internal data Shift { changes: List<(LineId, i16)> }
 internal fn Shift.of_cells(grid: Grid, cells: [(LineId, i16)]) -> Shift {
   var totals = Map<LineId, i16>()
   for (cell, by) in cells {
-    for id in lines_over(grid, cell) {
+    for id in lines_over(grid, cell, _ => true) {
       edit total = totals.get_or_insert(id, 0)
       total = total.checked_add(by) else panic("the cells' changes mostly cancel out")
     }
@@ -19,24 +19,27 @@ internal fn Shift.of_cells(grid: Grid, cells: [(LineId, i16)]) -> Shift {
   Shift { changes: totals.filter_map((id, by) => if by == 0 { none } else { (id, by) }) }
 }
 
-// The line itself, and every subtotal that it's in, the nearest first.
-fn lines_over(grid: Grid, id: LineId) -> List<LineId> {
+// The line itself, and every subtotal that it's in by way of the wanted sums, the nearest first.
+fn lines_over(grid: Grid, id: LineId, is_wanted: pure fn(Sum) -> Bool) -> List<LineId> {
   var found = List<LineId>(), level: List<LineId> = [id]
   while not level.is_empty() {
     found.extend(level)
-    above = level.flat_map(each => grid.sums_over(each)).map(sum => grid.sum(sum).total())
-    level = Set.of(above).keys()
+    sums = level.flat_map(each => grid.sums_over(each)).filter(sum => is_wanted(grid.sum(sum)))
+    level = Set.of(sums.map(sum => grid.sum(sum).total())).keys()
   }
 
   found
 }
 
 // Moves an amount into the line from a cell near it, or just adds to it if it has all the records.
-// That's always possible, however sparse the table is.
+// That's always possible, however sparse the table is. The amount stays within one cell of any
+// headline, which has records outside the line if the line is small and that cell isn't.
 internal fn Shift.transfer(grid: Grid, target: LineId) -> Shift {
-  inside = grid.cell_under(target)
-  for id in lines_over(grid, target) {
+  part = grid.part_under(target, sum => sum.splits_headline)
+  inside = grid.cell_under(part)
+  for id in lines_over(grid, part, sum => not sum.splits_headline) {
     for sum in grid.sums_over(id) {
+      if grid.sum(sum).splits_headline { continue }
       sibling = grid.sum(sum).parts().first_where(each => each != id) else continue
       return Shift.of_cells(grid, [(inside, 1), (grid.cell_under(sibling), -1)])
     }

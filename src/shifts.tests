@@ -1,5 +1,5 @@
 import random
-import ./plain_release { any_request, is_shift_of }
+import ./plain_release { any_request, changes_any_of, is_shift_of }
 import ./samples { Shape }
 
 test "a transfer changes its line, and only changes the grand total if that has the same records" (
@@ -13,6 +13,21 @@ test "a transfer changes its line, and only changes the grand total if that has 
     shift = Shift.transfer(grid, id)
     expect is_shift_of(shift, id, grid, lines)
     expect (shift.cost(grid).coarsest() == 0) == (line.records == request.records.size)
+  }
+}
+
+test "a transfer into a line with fewer records than any of the headline's leaves those alone" (
+  seed: u32,
+) {
+  var rng = random.new(seed)
+  request = any_request(edit rng, each(Shape.all)).with_any_headline(edit rng)
+  (grid, lines, headline) = (request.grid(), request.lines(), request.headline_lines())
+  fewest = headline.map(line => line.total.records).min() else return
+  for id: LineId, line in grid.lines {
+    expect line.is_headline == headline.has(lines[Int(id)])
+    if line.records >= fewest or not rng.chance(0.2) { continue }
+    shift = Shift.transfer(grid, id)
+    expect is_shift_of(shift, id, grid, lines) and not changes_any_of(shift, headline, lines)
   }
 }
 
