@@ -42,3 +42,4 @@ pub type Child = cube.Child
 pub type Release = release.Release
 pub type Line = release.Line
 pub type ThresholdTooLow = release.ThresholdTooLow
+pub type SmallHeadline = release.SmallHeadline

@@ -10,7 +10,7 @@ import ./layout {
   Axis, ForeignKey, Layout, LookupError, digits_differ, digits_fit, masked_field, masks_grow,
   one_axis_changes,
 }
-import ./release { Release, ThresholdTooLow, are_protected, are_read_from }
+import ./release { Release, SmallHeadline, ThresholdTooLow, are_protected, are_read_from }
 import ./tables { GrainError, Table, sources_chain, sources_meet }
 
 // The first table is the one that the cube was made from, so it covers all the others.
@@ -142,7 +142,25 @@ pub fn Cube.release(edit self, grain: Grain, threshold: Int) -> Release
   claim identical(@finest(), (old self).finest()), @keeps(old self)
 
   if threshold < 1 { fail ThresholdTooLow { threshold } }
-  Release(@table(grain), threshold)
+  Release(@table(grain), threshold, none)
+}
+
+// A release that shows every line of the table at the headline's grain, and of each coarser one.
+// It's refused if one of those is small, as that could be neither shown nor hidden. No other small
+// line follows from them, since whatever does is made of whole cells of the headline's table.
+pub fn Cube.release_with_headline(
+  edit self,
+  grain: Grain,
+  threshold: Int,
+  headline: Grain,
+) -> Release fails GrainError | ThresholdTooLow | SmallHeadline {
+  if threshold < 1 { fail ThresholdTooLow { threshold } }
+  source = @table(grain)
+  if source.coarsened(headline).cells.first_where(cell => cell.records < threshold) is some(small) {
+    fail SmallHeadline { key: small.key }
+  }
+
+  Release(source, threshold, headline)
 }
 
 pub data Child { code: Text, key: Key, total: Total }

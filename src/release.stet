@@ -54,15 +54,28 @@ ThresholdTooLow is Shown {
   fn text(self) -> Text { "a threshold has to be at least 1, and not {@threshold}" }
 }
 
-internal fn Release.new(source: Table, threshold: Int) -> Release {
+// The key is that of the first cell in the headline's table with fewer records than the threshold.
+pub data SmallHeadline { key: Key }
+
+SmallHeadline is Shown {
+  fn text(self) -> Text { "the headline has a line with too few records to be shown" }
+}
+
+// No line of the headline may be small.
+internal fn Release.new(source: Table, threshold: Int, headline: Grain?) -> Release {
   claim are_read_from(result.lines, source.cells, threshold),
     are_protected(result.lines, source.cells)
 
   entries = listing(source)
-  offsets = protecting_shift(source.layout, entries.map(entry => entry.count()), threshold, none)
+  offsets =
+    protecting_shift(source.layout, entries.map(entry => entry.count()), threshold, headline)
   shift = source.with_amounts(key => offsets.get(key.word) else 0)
   lines = hide_changed(entries, listing(shift), threshold)
   prove changes_just_hidden(shift.cells, lines)
+  if headline is some(kept) and lines.any(line => kept.covers(line.grain) and line.total is none) {
+    panic("the shift leaves the headline alone")
+  }
+
   Release { layout: source.layout, lines }
 }
 

@@ -47,6 +47,15 @@ fn by_both(records: Str) -> Release {
   cube.release(country().finest(), 3)
 }
 
+const district_level: [(Str, Str)] = [("place", "district")]
+const province_level: [(Str, Str)] = [("place", "province")]
+const sector_level: [(Str, Str)] = [("industry", "sector")]
+
+fn with_headline(records: Str, levels: [(Str, Str)], threshold: Int = 3) -> Release {
+  var cube = cube_of(keys_of(records))
+  cube.release_with_headline(country().finest(), threshold, country().grain(levels))
+}
+
 fn Release.name(self, line: Line) -> Text { @labels(line).map(label => "{label}").join("/") }
 
 fn Release.summary(self) -> Text {
@@ -198,6 +207,119 @@ test "the same records give the same release, and the cube still gives every fig
   expect built.release(layout.finest(), 3).lines == lines
   expect zeros.release(layout.finest(), 3).hidden() == "A/W, A/X, C/W, C/X"
   expect cube.table(layout.finest()).total(keys[0]) == Total { records: 1, amount: 10 }
+}
+
+test "a headline of districts keeps their totals shown, and the sectors' are hidden instead" {
+  records = "A/W 1, A/X 5, B/W 6"
+  expect by_both(records).lines.size == 11
+  expect by_both(records).hidden() == "A/all, A/W, B/all, B/W"
+  expect with_headline(records, province_level + sector_level).lines == by_both(records).lines
+  expect with_headline(records, district_level).summary()
+    == "all/all 120, all/W hidden, all/X hidden, North/all 120, North/W hidden, North/X hidden, "
+      + "A/all 60, A/W hidden, A/X hidden, B/all 60, B/W 60"
+}
+
+test "the headline decides whether a cover is found across the places or across the sectors" {
+  records = "A/W 1, A/X 5, E/W 6"
+  expect with_headline(records, sector_level).summary()
+    == "all/all 120, all/W 70, all/X 50, North/all hidden, North/W hidden, North/X 50, "
+      + "A/all hidden, A/W hidden, A/X 50, South/all hidden, South/W hidden, E/all hidden, E/W hidden"
+  expect with_headline(records, province_level).hidden()
+    == "all/W, all/X, North/W, North/X, A/W, A/X"
+}
+
+test "beside a headline, the cover is still the one with the fewest records" {
+  expect with_headline("A/W 1, A/X 9, A/Y 5, B/W 6", district_level).hidden()
+    == "all/W, all/Y, North/W, North/Y, A/W, A/Y"
+}
+
+test "a headline that a rectangle leaves shown changes nothing" {
+  records = "A/W 1, A/X 5, B/W 6, B/X 7"
+  for levels in [district_level, province_level + sector_level, []] {
+    expect with_headline(records, levels).hidden() == "A/W, A/X, B/W, B/X"
+    expect with_headline(records, levels).lines == by_both(records).lines
+  }
+}
+
+test "a branch that ends early and an unspecified share are in the headline, as in its table" {
+  expect with_headline("Capital/W 1, Capital/X 5, -/W 3", district_level).summary()
+    == "all/all 90, all/W hidden, all/X hidden, unspecified/all 30, unspecified/W 30, "
+      + "Capital/all 60, Capital/W hidden, Capital/X hidden"
+}
+
+test "a province's unspecified share isn't in a headline of provinces, though it has the same key" {
+  expect with_headline("North/W 1, A/W 5", province_level).hidden()
+    == "North unspecified/all, North unspecified/W, A/all, A/W"
+}
+
+test "a headline may be the whole release, and may have no lines" {
+  release = with_headline("A/W 1, A/X 5, B/W 6", district_level + sector_level, 1)
+  expect release.lines.size == 11 and release.hidden() == ""
+  expect with_headline("", district_level).lines.is_empty()
+}
+
+test "a headline that's finer than the release in any classification is refused" {
+  layout = country()
+  var cube = cube_of(keys_of("A/W 1, A/X 5, B/W 6"))
+  for (own, other) in [
+    (province_level + sector_level, district_level),
+    (district_level, sector_level),
+  ] {
+    (grain, headline) = (layout.grain(own), layout.grain(other))
+    expect cube.release_with_headline(grain, 3, headline) fails GrainError.too_fine
+    expect cube.release_with_headline(grain, 0, headline) fails ThresholdTooLow { threshold: 0 }
+  }
+}
+
+test "the threshold is checked first, then the grain, the headline's grain and its lines" {
+  layout = country()
+  (own, too_fine) = (layout.grain(province_level), layout.finest())
+  foreign = Layout([chain("place", 9)]).finest()
+  var cube = cube_of(keys_of("A/W 1"))
+  var coarse = Cube(cube.table(own))
+  expect coarse.release_with_headline(foreign, 0, foreign) fails ThresholdTooLow { threshold: 0 }
+  expect coarse.release_with_headline(too_fine, 3, foreign) fails GrainError.too_fine
+  expect coarse.release_with_headline(foreign, 3, too_fine) fails GrainError.foreign
+  expect coarse.release_with_headline(own, 3, foreign) fails GrainError.foreign
+  expect coarse.release_with_headline(own, 3, too_fine) fails GrainError.too_fine
+  expect coarse.release_with_headline(own, 3, own) fails SmallHeadline { .. }
+}
+
+test "a headline with a small line is refused, with the key of its first small cell" {
+  layout = country()
+  records = "A/W 1, A/X 2, B/W 2, C/X 1"
+  expect with_headline(records, district_level) fails SmallHeadline { key: layout.key(["B", ""]) }
+  expect with_headline(records, province_level).summary().contains("North/all 60")
+  expect with_headline("A/W 5, North/W 2", district_level) fails SmallHeadline {
+    key: layout.key(["North", ""]),
+  }
+
+  expect with_headline("A/W 2", []) fails SmallHeadline { key: Key.blank() }
+}
+
+// A caller that lists its failures wouldn't compile if `release` could fail in another way.
+fn as_written_before(edit cube: Cube, grain: Grain) -> Release fails GrainError | ThresholdTooLow {
+  cube.release(grain, 3)
+}
+
+test "a release with no headline has no new failure, and may hide the grand total" {
+  var cube = cube_of(keys_of("A/W 2"))
+  expect as_written_before(edit cube, country().grain([])).summary() == "all/all hidden"
+}
+
+test "the same records and headline give the same release, whatever their order or amounts" {
+  layout = country()
+  (grain, headline) = (layout.finest(), layout.grain(district_level))
+  keys = keys_of("A/W 1, A/X 9, A/Y 5, B/W 6")
+  var cube = cube_of(keys), reversed = cube_of(keys.reversed())
+  var built = cube_of(keys), zeros = cube_of(keys, 0)
+  _ = built.tables(layout.grains())
+
+  lines = cube.release_with_headline(grain, 3, headline).lines
+  expect reversed.release_with_headline(grain, 3, headline).lines == lines
+  expect built.release_with_headline(grain, 3, headline).lines == lines
+  expect zeros.release_with_headline(grain, 3, headline).hidden()
+    == "all/W, all/Y, North/W, North/Y, A/W, A/Y"
 }
 
 fn Request.release(self, threshold: Int) -> Release {
