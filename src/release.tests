@@ -324,7 +324,24 @@ test "the same records and headline give the same release, whatever their order 
 
 fn Request.release(self, threshold: Int) -> Release {
   var cube = Cube(@finest())
-  cube.release(@grain(), threshold)
+  @release_from(edit cube, threshold)
+}
+
+fn Request.release_from(self, edit cube: Cube, threshold: Int) -> Release {
+  headline = @headline() else return cube.release(@grain(), threshold)
+  cube.release_with_headline(@grain(), threshold, headline)
+}
+
+// The same request with a headline, and with just enough records repeated that no line of the
+// headline is small.
+fn Request.with_large_headline(self, edit rng: random.Rng, threshold: Int) -> Request {
+  var request = @with_any_headline(edit rng)
+  while request.headline_lines().min_by(line => line.total.records) is some(least)
+      and least.total.records < threshold {
+    request.records.push(request.records[least.records[0]])
+  }
+
+  request
 }
 
 fn check_release(request: Request, threshold: Int) {
@@ -332,6 +349,9 @@ fn check_release(request: Request, threshold: Int) {
   expect release.lines.map(line => release.name(line))
     == expected.map(line => line.labels.join("/"))
   expect request.exposed(release.lines.map(line => line.total is not none), threshold) == []
+
+  shown = release.lines.filter_map(line => (release.name(line), try line.total))
+  for line in request.headline_lines() { expect shown.has((line.labels.join("/"), line.total)) }
 
   has_small = expected.any(line => line.total.records < threshold)
   for at, line in release.lines {
@@ -349,10 +369,31 @@ test "a release has every line, its figures are true, and none gives a small one
   check_release(any_request(edit rng, each(Shape.all)), rng.between(1, 6))
 }
 
+test "a headline is refused only if showing it would give a small line away" (seed: u32) {
+  set_time_limit(120s)
+  var rng = random.new(seed)
+  request = any_request(edit rng, each(Shape.all)).with_any_headline(edit rng)
+  (threshold, headline) = (rng.between(1, 6), request.headline_lines())
+  if request.exposed(request.lines().map(line => headline.has(line)), threshold).is_empty() {
+    check_release(request, threshold)
+  } else {
+    expect request.release(threshold) fails SmallHeadline { .. }
+  }
+}
+
+test "a release shows its headline, and still gives no small line away" (seed: u32) {
+  set_time_limit(120s)
+  var rng = random.new(seed)
+  (request, threshold) = (any_request(edit rng, each(Shape.all)), rng.between(2, 4))
+  check_release(request.with_large_headline(edit rng, threshold), threshold)
+}
+
 test "in a small, dense table, no subtotal is hidden if hiding cells is enough" (seed: u32) {
   set_time_limit(120s)
   var rng = random.new(seed)
-  (request, threshold) = (any_dense_request(edit rng), rng.between(2, 3))
+  var request = any_dense_request(edit rng)
+  threshold = rng.between(2, 3)
+  if each(false, true) { request = request.with_large_headline(edit rng, threshold) }
   check_release(request, threshold)
 
   lines = request.release(threshold).lines
@@ -370,12 +411,13 @@ test "a release ignores the records' order and the tables built, and its choice 
   var rng = random.new(seed)
   shape = each(Shape.all)
   var request = any_request(edit rng, shape)
+  if each(false, true) { request = request.with_large_headline(edit rng, 3) }
   first = request.release(3)
 
   rng.shuffle(edit request.records)
   var cube = Cube(request.finest())
   _ = cube.tables(any_grains(edit rng, first.layout, shape))
-  expect cube.release(request.grain(), 3).lines == first.lines
+  expect request.release_from(edit cube, 3).lines == first.lines
 
   for edit record in request.records { record.1 = any_amount(edit rng) }
   expect request.release(3).hidden() == first.hidden()
