@@ -1,5 +1,5 @@
 // Times a census run, in which a few large districts and trades hold much of the total, and checks
-// its tables and a release. The arguments are the number of rounds and the number of records.
+// its tables and releases. The arguments are the number of rounds and the number of records.
 // Records are made a block at a time, off the clock, so the times and the memory are the package's
 // own.
 import nested { Classification, Cube, Grain, Key, Layout, Table, Tally }
@@ -219,14 +219,20 @@ fn run_round(layout: Layout, samples: [Sample], count: Int, expected: u64, check
 }
 
 // Releases district by sector by age band, and checks each line against the cube.
-fn run_release(layout: Layout, samples: [Sample], count: Int) {
-  var tallying = 0s, releasing = 0s, small = 0, others = 0
-  var cube = Cube(tally_by_district(layout, samples, count, edit tallying))
-  release = timed(edit releasing, () => cube.release(published_grain(layout), threshold))
+fn run_release(edit cube: Cube, layout: Layout, headline: Grain?) {
+  var releasing = 0s, small = 0, others = 0
+  grain = published_grain(layout)
+  release = timed(edit releasing, () => {
+    kept = headline else return cube.release(grain, threshold)
+    cube.release_with_headline(grain, threshold, kept)
+  })
+
   for line in release.lines {
     total = cube.table(line.grain).total(line.key)
     if line.total is some(shown) {
       if shown != total or total.records < threshold { panic("a line is shown wrongly") }
+    } else if headline is some(kept) and kept.covers(line.grain) {
+      panic("a line of the headline is hidden")
     } else if total.records < threshold {
       small += 1
     } else {
@@ -235,7 +241,8 @@ fn run_release(layout: Layout, samples: [Sample], count: Int) {
   }
 
   hidden = "{small} small and {others} more hidden"
-  Console.print("{releasing.ms()} ms: a release of {release.lines.size} lines, {hidden}")
+  kind = if headline is none { "a release" } else { "with a headline, a release" }
+  Console.print("{releasing.ms()} ms: {kind} of {release.lines.size} lines, {hidden}")
 }
 
 fn main() {
@@ -263,5 +270,9 @@ fn main() {
   layout = Layout(samples.map(each => each.tree))
   expected = fingerprint_of_records(layout, samples, count)
   for round in 0..rounds { run_round(layout, samples, count, expected, round == 0) }
-  run_release(layout, samples, count)
+
+  var tallying = 0s
+  var cube = Cube(tally_by_district(layout, samples, count, edit tallying))
+  run_release(edit cube, layout, none)
+  run_release(edit cube, layout, layout.grain([("place", "district")]))
 }
