@@ -10,7 +10,10 @@ import ./layout {
   Axis, ForeignKey, Layout, LookupError, digits_differ, digits_fit, masked_field, masks_grow,
   one_axis_changes,
 }
-import ./release { Release, SmallHeadline, ThresholdTooLow, are_protected, are_read_from }
+import ./release {
+  Release, SmallHeadline, ThresholdTooLow, are_protected, are_read_from, first_small, is_small,
+  show_headline,
+}
 import ./tables { GrainError, Table, sources_chain, sources_meet }
 
 // The first table is the one that the cube was made from, so it covers all the others.
@@ -154,12 +157,38 @@ pub fn Cube.release_with_headline(
   threshold: Int,
   headline: Grain,
 ) -> Release fails GrainError | ThresholdTooLow | SmallHeadline {
-  if threshold < 1 { fail ThresholdTooLow { threshold } }
-  source = @table(grain)
-  if source.coarsened(headline).cells.first_where(cell => cell.records < threshold) is some(small) {
-    fail SmallHeadline { key: small.key }
+  claim if succeeds {
+    are_read_from(result.lines, @finest().cells, threshold)
+      and show_headline(result.lines, headline)
   }
 
+  claim if succeeds {
+    any each in @computed {
+      each.grain == grain and each.comes_from(@finest()) and are_protected(result.lines, each.cells)
+    }
+  }
+
+  claim if threshold < 1 {
+    fails ThresholdTooLow { threshold }
+  } else if not @finest().layout.has_grain(grain) {
+    fails GrainError.foreign
+  } else if not @finest().grain.covers(grain) {
+    fails GrainError.too_fine
+  } else if not @finest().layout.has_grain(headline) {
+    fails GrainError.foreign
+  } else if not grain.covers(headline) {
+    fails GrainError.too_fine
+  } else if any key: Key { is_small(key, headline, @finest().cells, threshold) } {
+    fails SmallHeadline { .. }
+  } else {
+    succeeds
+  }
+
+  claim identical(@finest(), (old self).finest()), @keeps(old self)
+
+  if threshold < 1 { fail ThresholdTooLow { threshold } }
+  source = @table(grain)
+  if first_small(source, headline, threshold) is some(key) { fail SmallHeadline { key } }
   Release(source, threshold, headline)
 }
 

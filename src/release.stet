@@ -1,6 +1,6 @@
 // A table with its subtotals, in which the small lines can't be read or worked out.
 import ./cells { Cell, Total }
-import ./figures { Figure, have_same_records, is_total_of }
+import ./figures { Figure, figure_needs_item, have_same_records, is_total_of, lookup_is_total }
 import ./keys { Grain, Key }
 import ./layout { ForeignKey, Layout }
 import ./listing { Entry, listing }
@@ -41,6 +41,16 @@ pub spec fn are_protected(lines: [Line], cells: [Cell]) -> Bool {
   }
 }
 
+// No line is hidden whose grain is the headline's or a coarser one.
+pub spec fn show_headline(lines: [Line], headline: Grain) -> Bool {
+  every line in lines { line.total is not none or not headline.covers(line.grain) }
+}
+
+// At this grain, the key's cell has records, but fewer than the threshold.
+pub spec fn is_small(key: Key, grain: Grain, cells: [Cell], threshold: Int) -> Bool {
+  0 < Figure { mask: grain.mask, word: key.word }.over(cells) < threshold
+}
+
 pub type Release {
   layout: Frozen<Layout>,
   // In the order of the trees. A subtotal comes before its parts, and an unspecified share before
@@ -61,10 +71,46 @@ SmallHeadline is Shown {
   fn text(self) -> Text { "the headline has a line with too few records to be shown" }
 }
 
+// The first cell of the table at this grain that has fewer records than the threshold.
+internal fn first_small(source: Table, grain: Grain, threshold: Int) -> Key? fails GrainError {
+  claim if not source.layout.has_grain(grain) {
+    fails GrainError.foreign
+  } else if not source.grain.covers(grain) {
+    fails GrainError.too_fine
+  } else {
+    succeeds
+  }
+
+  claim if succeeds {
+    if result is some(small) {
+      is_small(small, grain, source.cells, threshold)
+    } else {
+      every key: Key { not is_small(key, grain, source.cells, threshold) }
+    }
+  }
+
+  cells = source.coarsened(grain).cells
+  prove every cell in cells {
+    is_total_of(cell.total(), source.cells, grain.mask, cell.key.word)
+  } by {
+    lookup_is_total(cell.total(), cells, source.cells, grain, cell.key)
+  }
+
+  prove every key: Key {
+    Figure { mask: grain.mask, word: key.word }.over(source.cells) == 0
+      or any cell in cells { cell.key == key }
+  } by {
+    figure_needs_item(Figure { mask: grain.mask, word: key.word }, cells)
+  }
+
+  cells.first_where(cell => cell.records < threshold)?.key
+}
+
 // No line of the headline may be small.
 internal fn Release.new(source: Table, threshold: Int, headline: Grain?) -> Release {
   claim are_read_from(result.lines, source.cells, threshold),
     are_protected(result.lines, source.cells)
+  claim if headline is some(kept) { show_headline(result.lines, kept) }
 
   entries = listing(source)
   offsets =
