@@ -57,6 +57,7 @@ A digit numbers a category among its siblings from 1, and 0 means "unspecified".
 | `table.cells`, `table.total(key)`, `table.labels(key)` | Read the cells that have records, find one, or name one. Each has a count of `records` and an `amount`. In a table of districts, a province's key finds only its unspecified share. |
 | `cube.breakdown(grain, key, name)` | Split a cell into its children in one classification and its unspecified share. |
 | `cube.release(grain, threshold)`, `release.lines`, `release.labels(line)` | List a table and all its subtotals for publication, with the small lines hidden. |
+| `cube.release_with_headline(grain, threshold, headline)` | The same, but keep a coarser table and its subtotals shown. |
 
 In memory, use a key, a code or a grain only with the layout that made it, or one made from the same rows in the same order. One that can't belong to the layout is refused when it's tallied, looked up, named, broken down or made into a table, but one that happens to fit is read as whatever has those bits. A tally may not refuse a key until `finish`.
 
@@ -100,7 +101,48 @@ fn main() {
 - A reader may still find bounds on a hidden figure, which can pin down a count. If a shown subtotal has three records and three hidden parts, each part has one. Bounds can pin down amounts too: if every amount under a shown total is the largest or the smallest 64-bit integer, that total gives them all away.
 - A reader may find the sum of several hidden lines. Above, A and C come to 60.
 - Someone may know their own record. Above, A's one business can work out C.
-- Someone may compare two different releases of the same records, such as at other grains or thresholds.
+- Someone may compare two different releases of the same records, such as at other grains or thresholds, or with other headlines.
+
+### Keeping a headline shown
+A release may hide any subtotal to cover a small line. To keep some figures shown, such as each district's total, give it a second grain, the *headline*. Every line of the table at that grain and of each coarser table is then shown, and the cover is found among the others.
+
+```stet
+import office/nested { Classification, Cube, Layout, Tally }
+
+fn main() {
+  layout = Layout([
+    Classification("place", ["district"], [("A", ""), ("B", "")]),
+    Classification("industry", ["sector"], [("W", ""), ("X", "")]),
+  ])
+
+  var tally = Tally(layout)
+  for (place, sector, records) in [("A", "W", 1), ("A", "X", 5), ("B", "W", 6)] {
+    for _ in 0..records { tally.add(layout.key([place, sector]), 10) }
+  }
+
+  var cube = Cube(tally.finish())
+  districts = layout.grain([("place", "district")])
+  release = cube.release_with_headline(layout.finest(), 3, districts)
+  for line in release.lines {
+    figure = line.total.map(total => "{total.amount}") else "hidden"
+    Console.print("{release.labels(line)} {figure}")
+  }
+}
+```
+```text
+[all, all] 120
+[all, W] hidden
+[all, X] hidden
+[A, all] 60
+[A, W] hidden
+[A, X] hidden
+[B, all] 60
+[B, W] 60
+```
+
+- The lines, their labels and their order are the same as with no headline, and so are the preferences among the other lines. A branch that ends early and an unspecified share count as they do in the headline's table.
+- The threshold is checked first, then the grain, and then the headline. That fails with `too_fine` if it keeps a level that the release doesn't, and with `foreign` if it can't belong to the layout.
+- **A headline that has a small line is refused,** with `SmallHeadline { key }`, since a small line is never shown. `cube.table(headline).labels(key)` names its first small cell. Choose a coarser headline, or none. Any other headline can be kept.
 
 ## Storing keys
 A word only has a meaning in the trees that made it. So store the layout's `checksum` once beside its keys, and give it back with each word. To carry keys over to revised trees, read their codes with the old layout, and make keys with the new.
@@ -157,7 +199,7 @@ test/census.stet spreads 50 million records unevenly over about 4,000 districts,
 
 A cell takes 32 bytes, and a cube keeps each table that it has built. That's 98% of the run's peak of 2.5 GB. However many records it's given, a tally has been measured at 100 to 250 MB, plus up to five times the memory of its table.
 
-The census ends with a release of district by sector by age band, with a threshold of 3. It has 1,680,468 lines, of which 528,007 are small and 17,471 more are hidden. It takes about 6 s, mostly on one core, and a run that just tallies and releases peaks at 0.9 GB, of which the finest table is 0.4 GB. Sparse tables take longer for each line: the same release of only 200,000 records takes about 30 s, and district by division by age band, of all 50 million, takes over 100 s.
+The census ends with a release of district by sector by age band, with a threshold of 3. It has 1,680,468 lines, of which 528,007 are small and 17,471 more are hidden. It takes 3 to 6 s, mostly on one core, and a run that just tallies and releases peaks at 0.9 GB, of which the finest table is 0.4 GB. With the districts' totals as its headline it takes about 4 s, and hides the same lines. Sparse tables take longer for each line: the same release of only 200,000 records takes about 30 s, and district by division by age band, of all 50 million, takes over 100 s.
 
 One cube isn't meant for hundreds of thousands of tables. Finding the smallest finer table looks at all those already built, so 4,000 tiny tables take 0.1 s, 59,000 take 3.5 s and 177,000 take 32 s.
 
@@ -180,7 +222,8 @@ Proved:
 - **Masking a key gives the key of its codes' ancestors,** at the levels that were given to `layout.grain`.
 - **Classifications with different names are refused exactly when their fields come to more than 64 bits,** and the refusal gives that sum. A field has the fewest bits that hold "unspecified" and the most rows that give any one parent at the level above. A tree that's accepted is the one in its rows, with its levels in order.
 - **`cube.table` builds a table only if the cube hasn't already, and then from the finer table with the fewest cells.** A cube keeps every table that it builds. That `cube.tables` builds the finer ones first is only tested.
-- **A release only lists lines that have records, and each figure that it shows is the true one.** That it lists every such line, once and in order, is only tested. It's refused exactly when the threshold is below 1 or `cube.table` would refuse the grain, and it leaves the cube's tables as they were.
+- **A release only lists lines that have records, and each figure that it shows is the true one.** That it lists every such line, once and in order, is only tested. With no headline, it's refused exactly when the threshold is below 1 or `cube.table` would refuse the grain. It leaves the cube's tables as they were.
+- **A release with a headline is refused exactly when** it would be with none, or the headline can't belong to the layout, keeps a level that the release doesn't, or has a small cell in its table. The failures come in that order. Which cell `SmallHeadline` names is only tested.
 - **No hidden line can be worked out by adding and subtracting shown ones.** There's a change to the cells' amounts that alters every hidden line's amount and no shown line's. That the changed amounts would have the same lines hidden is only tested, and that they'd fit in 64 bits isn't claimed.
 - **Valid work is accepted.** `layout.key` takes any codes of its trees. A tally finishes exactly when every key that it took names categories of its layout. A table can be coarsened to any grain of its layout that it covers, and a cube returns any such table. A cube of the finest table breaks down any of its layout's keys, by any classification that the grain doesn't yet divide fully.
 - **A key or a grain that can't belong to the layout is refused** by `table.total`, `table.labels`, `table.coarsened`, `cube.table` and `cube.breakdown`. A breakdown only fails with `no_finer_level` at the bottom of a tree.
@@ -188,6 +231,7 @@ Proved:
 
 Checked at run time, with a panic:
 - **A release never shows a small line.** The search for that change isn't proved. Its answer is added up again by the proved code, and it's proved that no release is returned unless it alters every small line.
+- **A release shows its headline's lines.** It's proved that no release is returned which hides a line whose grain is the headline's or coarser. That those are all the lines of the headline's tables is only tested, and so is that the search always finds a cover which leaves them alone.
 - A total fits its type, which it does with fewer than 2^63 records. So do a few other counts, such as those of a layout's bits and of its keys.
 - A key that was accepted still names a category once it's masked, and the cells that are about to be sorted have records.
 
@@ -197,8 +241,8 @@ Only tested:
 - Valid rows make a classification, and valid names make a code or a grain. Bad input gets the right failure, though that's proved for `TooWide` and for a cube's foreign grains.
 - A key that's made by `key.coded` is the one that `layout.key` gives.
 - A checksum depends on the names and the families, and on nothing else. Tests compare every tree of up to four rows from four codes, try generated revisions of larger ones, and pin one value and the bytes that are hashed.
-- **The same records, grain and threshold give the same release,** and the choice ignores the amounts. The search is given only keys and counts, and uses no clock, random numbers or threads. Tests shuffle the records, change the amounts and build other tables first.
-- A release hides little, and nothing if no line is small. Generated releases are also attacked by a plain reader, who solves for the small lines.
+- **The same records, grain, headline and threshold give the same release,** and the choice ignores the amounts. The search is given only keys and counts, and uses no clock, random numbers or threads. Tests shuffle the records, change the amounts and build other tables first.
+- A release hides little, and nothing if no line is small. Generated releases are also attacked by a plain reader, who solves for the small lines. A headline is refused only if that reader could get a small line from it.
 - A cell's or a line's labels, and that `layout.grains()` lists every combination.
 - **Totalling builds no strings.** The compiler checks that packing short codes, and the loops that add records and cells straight into their places, allocate nothing. For the rest, tests measure that totalling takes the same memory however long the codes and names are, and that a tally or a rollup into few cells takes less than a byte for each record or cell.
 - **It copes with tens of millions of records.** Two scripts total 50 million, and compare the tables by checksums. Nothing fails if they get slower or take more memory, though a test limits what sorting takes for each record.
