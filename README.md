@@ -210,7 +210,7 @@ These only affect speed:
 - Breakdowns are fastest when they go through one table in order, by one classification.
 
 ## What's proved, and what's tested
-The proofs are about the code that runs, fast paths included, for any layout and any records. They cover the calls that return. src/figures.stet says what a table of some records is, src/rules.stet has the rules that compare calls, and the other claims are on their functions and types.
+The proofs are about the code that runs, fast paths included, for any layout and any records. They cover the calls that return, so they don't rule out the panics listed below, or a call that takes very long. src/figures.stet says what a table of some records is, src/rules.stet has the rules that compare calls, and the other claims are on their functions and types.
 
 Proved:
 - **A breakdown adds up.** Its children and its unspecified share come exactly to its parent, in records and in amount. It goes one level down the classification that was asked for. The parent's total, and each child's, is that of the cube's records under its key, and a child has its key's code. Which children are listed, and in which order, is only tested.
@@ -222,20 +222,20 @@ Proved:
 - **Masking a key gives the key of its codes' ancestors,** at the levels that were given to `layout.grain`.
 - **Classifications with different names are refused exactly when their fields come to more than 64 bits,** and the refusal gives that sum. A field has the fewest bits that hold "unspecified" and the most rows that give any one parent at the level above. A tree that's accepted is the one in its rows, with its levels in order.
 - **`cube.table` builds a table only if the cube hasn't already, and then from the finer table with the fewest cells.** A cube keeps every table that it builds. That `cube.tables` builds the finer ones first is only tested.
-- **A release only lists lines that have records, and each figure that it shows is the true one.** That it lists every such line, once and in order, is only tested. With no headline, it's refused exactly when the threshold is below 1 or `cube.table` would refuse the grain. It leaves the cube's tables as they were.
-- **A release with a headline is refused exactly when** it would be with none, or the headline can't belong to the layout, keeps a level that the release doesn't, or has a small cell in its table. The failures come in that order. Which cell `SmallHeadline` names is only tested.
-- **No hidden line can be worked out by adding and subtracting shown ones.** There's a change to the cells' amounts that alters every hidden line's amount and no shown line's. That the changed amounts would have the same lines hidden is only tested, and that they'd fit in 64 bits isn't claimed.
-- **Valid work is accepted.** `layout.key` takes any codes of its trees. A tally finishes exactly when every key that it took names categories of its layout. A table can be coarsened to any grain of its layout that it covers, and a cube returns any such table. A cube of the finest table breaks down any of its layout's keys, by any classification that the grain doesn't yet divide fully.
+- **A release only lists lines that have records, and each figure that it shows is the true one.** That it lists every such line, once and in order, is only tested. It leaves the cube's tables as they were.
+- **A release is refused exactly when** its threshold is below 1, or `cube.table` would refuse its grain, or its headline can't be kept. A headline can't be kept if it can't belong to the layout, has a level that the release doesn't, or has a small cell in its table. The failures come in that order. Which cell `SmallHeadline` names is only tested.
+- **No hidden line can be worked out by adding and subtracting the lines that its release shows.** The cells could have other amounts that change every hidden line's amount and no shown one's. That those amounts would have the same lines hidden is only tested. The proof doesn't cover a reader who also uses bounds, such as that amounts aren't negative or fit in 64 bits, or that a listed line has a record. In a sparse table, that last bound can give away most small lines' counts.
+- **Valid work is accepted.** `layout.key` takes any codes of its trees. A tally finishes exactly when every key that it took names categories of its layout. A table can be coarsened to any grain of its layout that it covers, and `cube.table` returns any such table. A cube of the finest table breaks down any of its layout's keys, by any classification that the grain doesn't yet divide fully.
 - **A key or a grain that can't belong to the layout is refused** by `table.total`, `table.labels`, `table.coarsened`, `cube.table` and `cube.breakdown`. A breakdown only fails with `no_finer_level` at the bottom of a tree.
 - **No index is out of range and nothing overflows,** apart from the checks below. That includes a batch's 32-bit counts and positions.
 
 Checked at run time, with a panic:
-- **A release never shows a small line.** The search for that change isn't proved. Its answer is added up again by the proved code, and it's proved that no release is returned unless it alters every small line.
-- **A release shows its headline's lines.** It's proved that no release is returned which hides a line whose grain is the headline's or coarser. That those are all the lines of the headline's tables is only tested, and so is that the search always finds a cover which leaves them alone.
+- **A release never shows a small line, and never hides a line of its headline.** The search that chooses what to hide isn't proved, so every call checks its choice, and it's proved that no release is returned if that breaks either rule. That the search always makes a choice which passes is only tested, and so is that every line of the headline's tables is listed and counted as the headline's.
+- That search's own lookups are in range, and its sums don't overflow.
 - A total fits its type, which it does with fewer than 2^63 records. So do a few other counts, such as those of a layout's bits and of its keys.
 - A key that was accepted still names a category once it's masked, and the cells that are about to be sorted have records.
 
-Two recursions, each at most 64 deep, aren't proved to end or to fit the stack. A third, in a release's search, is as shallow, and is only proved to end.
+Three loops in a release's search aren't proved to end, and nor are two recursions that add up cells. No recursion is more than 64 deep, but none is proved to fit the stack.
 
 Only tested:
 - Valid rows make a classification, and valid names make a code or a grain. Bad input gets the right failure, though that's proved for `TooWide` and for a cube's foreign grains.
