@@ -422,3 +422,22 @@ test "a release ignores the records' order and the tables built, and its choice 
   for edit record in request.records { record.1 = any_amount(edit rng) }
   expect request.release(3).hidden() == first.hidden()
 }
+
+test "a category that's coded like a total or an unspecified share prints between quotes" {
+  layout =
+    Layout([Classification("sex", ["sex"], [("female", ""), ("unspecified", ""), ("all", "")])])
+  var tally = Tally(layout)
+  for (code, records) in [("female", 6), ("unspecified", 4), ("all", 5), ("", 3)] {
+    for _ in 0..records { tally.add(layout.key([code]), 10) }
+  }
+
+  var cube = Cube(tally.finish())
+  expect cube.release(layout.finest(), 3).summary()
+    == `all 180, unspecified 30, female 60, "unspecified" 40, "all" 50`
+
+  sexes = cube.table(layout.finest())
+  expect sexes.cells.map(cell => "{sexes.labels(cell.key)}")
+    == ["[unspecified]", "[female]", `["unspecified"]`, `["all"]`]
+  expect sexes.labels(layout.key(["all"])) == [:category("all")]
+  expect layout.codes(layout.key(["unspecified"])) == ["unspecified"]
+}

@@ -58,6 +58,16 @@ test "a label tells an unspecified share from a branch that ends early" {
   expect provinces.labels(Key { word: 0x100 }) fails ForeignKey { .. }
 }
 
+test "a code is only quoted if it could be taken for another label, and nothing is escaped" {
+  expect "{Label.category("North unspecified")}" == `"North unspecified"`
+  expect "{Label.unspecified("North")}" == "North unspecified"
+  expect "{Label.unspecified("all")}" == "all unspecified"
+  expect "{Label.category(`"all"`)}" == `""all""`
+  for code in ["All", "allotments", "unspecified trades", "Northunspecified", `6"`] {
+    expect "{Label.category(code)}" == code
+  }
+}
+
 test "a label is the record's category at the table's level, or says how far it was coded" (
   seed: u32,
 ) {
