@@ -7,7 +7,7 @@ import ./keys { Grain, Key }
 import ./layout {
   Layout, are_same_trees, depth_in, digits_differ, keys_agree, masked_field, packs, words_agree,
 }
-import ./tables { Table }
+import ./tables { Label, Table }
 import ./tally { Tally }
 
 // A table is the same whichever finer table it came from, and however that one was made.
@@ -174,4 +174,11 @@ proof fn same_word_has_same_codes(layout: Layout, a: [Str], b: [Str], word: u64)
   prove every at, axis in layout.axes { a[at] == b[at] } by {
     digits_differ(axis, axis.tree.positions[a[at]], axis.tree.positions[b[at]])
   }
+}
+
+// Different labels never print alike, whatever their codes.
+pub proof fn labels_print_apart(a: Label, b: Label) {
+  require a != b
+
+  claim a.text() != b.text()
 }
