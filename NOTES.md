@@ -17,6 +17,7 @@
 11. A release lists each cell and subtotal that has records once, and every figure that it shows is the true one.
 12. The same records, grain, headline and threshold always give the same release.
 13. A release shows its headline's figures, and they're the true ones.
+14. Within a classification, different labels never print alike.
 
 ## Other rules
 - Amounts are whole numbers, and may be negative. Each record has one, and a total is the number of records and the sum of their amounts. Fractions have to be scaled first.

@@ -59,6 +59,8 @@ A digit numbers a category among its siblings from 1, and 0 means "unspecified".
 | `cube.release(grain, threshold)`, `release.lines`, `release.labels(line)` | List a table and all its subtotals for publication, with the small lines hidden. |
 | `cube.release_with_headline(grain, threshold, headline)` | The same, but keep a coarser table and its subtotals shown. |
 
+A label prints as `all` for a total, as `unspecified` or `North unspecified` for an unspecified share, and as its code for a category. So that no two print alike, the code goes between double quotes if it's `all` or `unspecified`, ends in a space and `unspecified`, or begins with a double quote. Nothing is escaped, and the code that a `Label` holds has no quotes added.
+
 In memory, use a key, a code or a grain only with the layout that made it, or one made from the same rows in the same order. One that can't belong to the layout is refused when it's tallied, looked up, named, broken down or made into a table, but one that happens to fit is read as whatever has those bits. A tally may not refuse a key until `finish`.
 
 ## Releasing a table
@@ -225,6 +227,7 @@ Proved:
 - **A release only lists lines that have records, and each figure that it shows is the true one.** That it lists every such line, once and in order, is only tested. It leaves the cube's tables as they were.
 - **A release is refused exactly when** its threshold is below 1, or `cube.table` would refuse its grain, or its headline can't be kept. A headline can't be kept if it can't belong to the layout, has a level that the release doesn't, or has a small cell in its table. The failures come in that order. Which cell `SmallHeadline` names is only tested.
 - **No hidden line can be worked out by adding and subtracting the lines that its release shows.** The cells could have other amounts that change every hidden line's amount and no shown one's. That those amounts would have the same lines hidden is only tested. The proof doesn't cover a reader who also uses bounds, such as that amounts aren't negative or fit in 64 bits, or that a listed line has a record. In a sparse table, that last bound can give away most small lines' counts.
+- **Different labels never print alike.** Which codes are quoted is only tested.
 - **Valid work is accepted.** `layout.key` takes any codes of its trees. A tally finishes exactly when every key that it took names categories of its layout. A table can be coarsened to any grain of its layout that it covers, and `cube.table` returns any such table. A cube of the finest table breaks down any of its layout's keys, by any classification that the grain doesn't yet divide fully.
 - **A key or a grain that can't belong to the layout is refused** by `table.total`, `table.labels`, `table.coarsened`, `cube.table` and `cube.breakdown`. A breakdown only fails with `no_finer_level` at the bottom of a tree.
 - **No index is out of range and nothing overflows,** apart from the checks below. That includes a batch's 32-bit counts and positions.

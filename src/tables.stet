@@ -44,10 +44,15 @@ Label is Shown {
   fn text(self) -> Text {
     match self {
       :all => "all"
-      :category(code) => code
+      :category(code) => if needs_quotes(code) { "\"{code}\"" } else { code }
       :unspecified(code) => if code.is_empty() { "unspecified" } else { "{code} unspecified" }
     }
   }
+}
+
+// Whether the bare code could be taken for a total, an unspecified share or another code in quotes.
+fn needs_quotes(code: Str) -> Bool {
+  code is "all" | "unspecified" or code.ends_with(" unspecified") or code.starts_with("\"")
 }
 
 internal fn Table.finest(take layout: Frozen<Layout>, take cells: List<Cell>) -> Table {
