@@ -285,6 +285,25 @@ test "the threshold is checked first, then the grain, the headline's grain and i
   expect coarse.release_with_headline(own, 3, own) fails SmallHeadline { .. }
 }
 
+fn refusal(grain: Grain, headline: Grain) -> Text {
+  var whole = cube_of(keys_of("A/W 3"))
+  var cube = Cube(whole.table(country().grain(district_level)))
+  _ = cube.release_with_headline(grain, 3, headline) catch e { return "{e}" }
+  "accepted"
+}
+
+test "a refusal's words say whether the grain or the headline is wrong, and how" {
+  layout = country()
+  (districts, sectors) = (layout.grain(district_level), layout.grain(sector_level))
+  foreign = Layout([chain("place", 9)]).finest()
+  expect refusal(districts, sectors)
+    == "the headline is too fine, as it has a level that the release doesn't"
+  expect refusal(districts, foreign)
+    == "the headline can't belong to this layout, so it was made by another layout"
+  expect refusal(layout.finest(), each(sectors, foreign))
+    == "the grain has a level that has already been totalled over"
+}
+
 test "a headline with a small line is refused, with the key of its first small cell" {
   layout = country()
   records = "A/W 1, A/X 2, B/W 2, C/X 1"
