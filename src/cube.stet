@@ -184,6 +184,11 @@ pub fn Cube.release_with_headline(
     succeeds
   }
 
+  // The grain is never blamed for another argument's fault.
+  claim if @finest().layout.has_grain(grain) and @finest().grain.covers(grain) {
+    not fails GrainError(_)
+  }
+
   claim identical(@finest(), (old self).finest()), @keeps(old self)
 
   if threshold < 1 { fail ThresholdTooLow { threshold } }
