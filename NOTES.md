@@ -1,7 +1,7 @@
 # Notes
 
 ## Open questions
-- What should happen when one of a headline's own lines is small, such as a district with two businesses? Rule 13 would show it, and rule 10 forbids that. So such a release is refused, which keeps both, and the office can choose a coarser headline or none. The other way is to hide that line and its cover, and give up rule 13 for them.
+None.
 
 ## Rules that must always hold
 1. At every level, the children and the unspecified share add up exactly to their parent.
@@ -16,7 +16,7 @@
 10. A release never shows a small line, and no small line can be worked out by adding and subtracting the figures that it shows.
 11. A release lists each cell and subtotal that has records once, and every figure that it shows is the true one.
 12. The same records, grain, headline and threshold always give the same release.
-13. A release shows its headline's figures, and they're the true ones.
+13. A release shows its headline's figures, and they're the true ones. A headline that has a small line is refused.
 14. Within a classification, different labels never print alike.
 
 ## Other rules

@@ -143,7 +143,7 @@ fn main() {
 ```
 
 - The lines, their labels and their order are the same as with no headline, and so are the preferences among the other lines. A branch that ends early and an unspecified share count as they do in the headline's table.
-- The threshold is checked first, then the grain, and then the headline. That fails with `too_fine` if it keeps a level that the release doesn't, and with `foreign` if it can't belong to the layout.
+- The threshold is checked first, then the grain, and then the headline. That fails with `HeadlineError.too_fine` if it keeps a level that the release doesn't, and with `HeadlineError.foreign` if it can't belong to the layout. A `GrainError` is always about the release's own grain.
 - **A headline that has a small line is refused,** with `SmallHeadline { key }`, since a small line is never shown. `cube.table(headline).labels(key)` names its first small cell. Choose a coarser headline, or none. Any other headline can be kept.
 
 ## Storing keys
@@ -225,7 +225,7 @@ Proved:
 - **Classifications with different names are refused exactly when their fields come to more than 64 bits,** and the refusal gives that sum. A field has the fewest bits that hold "unspecified" and the most rows that give any one parent at the level above. A tree that's accepted is the one in its rows, with its levels in order.
 - **`cube.table` builds a table only if the cube hasn't already, and then from the finer table with the fewest cells.** A cube keeps every table that it builds. That `cube.tables` builds the finer ones first is only tested.
 - **A release only lists lines that have records, and each figure that it shows is the true one.** That it lists every such line, once and in order, is only tested. It leaves the cube's tables as they were.
-- **A release is refused exactly when** its threshold is below 1, or `cube.table` would refuse its grain, or its headline can't be kept. A headline can't be kept if it can't belong to the layout, has a level that the release doesn't, or has a small cell in its table. The failures come in that order. Which cell `SmallHeadline` names is only tested.
+- **A release is refused exactly when** its threshold is below 1, or `cube.table` would refuse its grain, or its headline can't be kept. A headline can't be kept if it can't belong to the layout, has a level that the release doesn't, or has a small cell in its table. The failures come in that order, and the grain is never blamed for the headline's fault. Which cell `SmallHeadline` names is only tested.
 - **No hidden line can be worked out by adding and subtracting the lines that its release shows.** The cells could have other amounts that change every hidden line's amount and no shown one's. That those amounts would have the same lines hidden is only tested. The proof doesn't cover a reader who also uses bounds, such as that amounts aren't negative or fit in 64 bits, or that a listed line has a record. In a sparse table, that last bound can give away most small lines' counts.
 - **Different labels never print alike.** Which codes are quoted is only tested.
 - **Valid work is accepted.** `layout.key` takes any codes of its trees. A tally finishes exactly when every key that it took names categories of its layout. A table can be coarsened to any grain of its layout that it covers, and `cube.table` returns any such table. A cube of the finest table breaks down any of its layout's keys, by any classification that the grain doesn't yet divide fully.

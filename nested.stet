@@ -42,4 +42,5 @@ pub type Child = cube.Child
 pub type Release = release.Release
 pub type Line = release.Line
 pub type ThresholdTooLow = release.ThresholdTooLow
+pub type HeadlineError = release.HeadlineError
 pub type SmallHeadline = release.SmallHeadline

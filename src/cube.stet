@@ -11,8 +11,8 @@ import ./layout {
   one_axis_changes,
 }
 import ./release {
-  Release, SmallHeadline, ThresholdTooLow, are_protected, are_read_from, first_small, is_small,
-  show_headline,
+  HeadlineError, Release, SmallHeadline, ThresholdTooLow, are_protected, are_read_from, first_small,
+  is_small, show_headline,
 }
 import ./tables { GrainError, Table, sources_chain, sources_meet }
 
@@ -156,7 +156,7 @@ pub fn Cube.release_with_headline(
   grain: Grain,
   threshold: Int,
   headline: Grain,
-) -> Release fails GrainError | ThresholdTooLow | SmallHeadline {
+) -> Release fails GrainError | ThresholdTooLow | HeadlineError | SmallHeadline {
   claim if succeeds {
     are_read_from(result.lines, @finest().cells, threshold)
       and show_headline(result.lines, headline)
@@ -175,9 +175,9 @@ pub fn Cube.release_with_headline(
   } else if not @finest().grain.covers(grain) {
     fails GrainError.too_fine
   } else if not @finest().layout.has_grain(headline) {
-    fails GrainError.foreign
+    fails HeadlineError.foreign
   } else if not grain.covers(headline) {
-    fails GrainError.too_fine
+    fails HeadlineError.too_fine
   } else if any key: Key { is_small(key, headline, @finest().cells, threshold) } {
     fails SmallHeadline { .. }
   } else {
@@ -186,7 +186,7 @@ pub fn Cube.release_with_headline(
 
   // The grain is never blamed for another argument's fault.
   claim if @finest().layout.has_grain(grain) and @finest().grain.covers(grain) {
-    not fails GrainError(_)
+    never fails GrainError(_)
   }
 
   claim identical(@finest(), (old self).finest()), @keeps(old self)

@@ -64,6 +64,17 @@ ThresholdTooLow is Shown {
   fn text(self) -> Text { "a threshold has to be at least 1, and not {@threshold}" }
 }
 
+pub type HeadlineError = too_fine | foreign
+
+HeadlineError is Shown {
+  fn text(self) -> Text {
+    match self {
+      :too_fine => "the headline is too fine, as it has a level that the release doesn't"
+      :foreign => "the headline can't belong to this layout, so it was made by another layout"
+    }
+  }
+}
+
 // The key is that of the first cell in the headline's table with fewer records than the threshold.
 pub data SmallHeadline { key: Key }
 
@@ -71,12 +82,12 @@ SmallHeadline is Shown {
   fn text(self) -> Text { "the headline has a line with too few records to be shown" }
 }
 
-// The first cell of the table at this grain that has fewer records than the threshold.
-internal fn first_small(source: Table, grain: Grain, threshold: Int) -> Key? fails GrainError {
+// The first cell of the headline at this grain that has fewer records than the threshold.
+internal fn first_small(source: Table, grain: Grain, threshold: Int) -> Key? fails HeadlineError {
   claim if not source.layout.has_grain(grain) {
-    fails GrainError.foreign
+    fails HeadlineError.foreign
   } else if not source.grain.covers(grain) {
-    fails GrainError.too_fine
+    fails HeadlineError.too_fine
   } else {
     succeeds
   }
@@ -89,7 +100,11 @@ internal fn first_small(source: Table, grain: Grain, threshold: Int) -> Key? fai
     }
   }
 
-  cells = source.coarsened(grain).cells
+  headline = source.coarsened(grain) catch e {
+    fail if e is :foreign { HeadlineError.foreign } else { HeadlineError.too_fine }
+  }
+
+  cells = headline.cells
   prove every cell in cells {
     is_total_of(cell.total(), source.cells, grain.mask, cell.key.word)
   } by {

@@ -266,7 +266,7 @@ test "a headline that's finer than the release in any classification is refused"
     (district_level, sector_level),
   ] {
     (grain, headline) = (layout.grain(own), layout.grain(other))
-    expect cube.release_with_headline(grain, 3, headline) fails GrainError.too_fine
+    expect cube.release_with_headline(grain, 3, headline) fails HeadlineError.too_fine
     expect cube.release_with_headline(grain, 0, headline) fails ThresholdTooLow { threshold: 0 }
   }
 }
@@ -280,8 +280,8 @@ test "the threshold is checked first, then the grain, the headline's grain and i
   expect coarse.release_with_headline(foreign, 0, foreign) fails ThresholdTooLow { threshold: 0 }
   expect coarse.release_with_headline(too_fine, 3, foreign) fails GrainError.too_fine
   expect coarse.release_with_headline(foreign, 3, too_fine) fails GrainError.foreign
-  expect coarse.release_with_headline(own, 3, foreign) fails GrainError.foreign
-  expect coarse.release_with_headline(own, 3, too_fine) fails GrainError.too_fine
+  expect coarse.release_with_headline(own, 3, foreign) fails HeadlineError.foreign
+  expect coarse.release_with_headline(own, 3, too_fine) fails HeadlineError.too_fine
   expect coarse.release_with_headline(own, 3, own) fails SmallHeadline { .. }
 }
 
