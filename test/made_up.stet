@@ -1,0 +1,52 @@
+// Made-up records in even trees, for the tests of large releases. Every amount is 10.
+import nested { Classification, Cube, Key, Layout, Tally }
+
+// A tree of [4, 5] has 4 categories at its first level, each with 5 children. Its levels are named
+// "1", "2" and so on, and the codes at its last level are "0", "1" and so on, in order.
+fn even_tree(name: Str, sizes: [Int]) -> Classification {
+  var rows = List<(Text, Text)>(), above: List<Text> = [""]
+  for level, size in sizes {
+    for parent in above.take() {
+      for _ in 0..size {
+        code = if level == sizes.size - 1 { "{above.size}" } else { "{level + 1}.{above.size}" }
+        rows.push((code, parent))
+        above.push(code)
+      }
+    }
+  }
+
+  names = List.filled_by(sizes.size, at => "{at + 1}")
+  var borrowed = List<(Str, Str)>()
+  for (code, parent) in rows { borrowed.push((code, parent)) }
+  Classification(name, List.filled_by(names.size, at => names[at][..]), borrowed)
+}
+
+// The classifications are named "0", "1" and so on.
+pub fn even_layout(trees: [List<Int>]) -> Layout {
+  Layout(List.filled_by(trees.size, at => even_tree("{at}", trees[at])))
+}
+
+// A record is the number of a last-level category in each tree. One of -1 isn't coded.
+pub fn cube_of(layout: Layout, records: [List<Int>]) -> Cube {
+  var tally = Tally(layout)
+  for record in records {
+    var key = Key.blank()
+    for at, number in record {
+      if number >= 0 { key = key.coded(layout.code("{at}", "{number}")) }
+    }
+
+    tally.add(key, 10)
+  }
+
+  Cube(tally.finish())
+}
+
+// By area and sex. The sexes have 1 and 5 records, then 5 and 1, then 5 and 5, and so on around.
+pub fn records_by_sex(areas: Size) -> List<List<Int>> {
+  var records = List<List<Int>>()
+  for area in 0..areas {
+    for sex in 0..2 { records.grow_by(if area % 3 == sex { 1 } else { 5 }, [area, sex]) }
+  }
+
+  records
+}
