@@ -1,8 +1,33 @@
 // Checks that a release takes about as long however its classifications are arranged.
-import ./made_up { records_by_sex }
+import ./made_up { drawn_records, records_by_sex }
 import ./pace { Job }
 
+// Moves the first classification to each other place.
+fn check_orders(job: Job) {
+  for place in 1..job.trees.size {
+    var order = List.filled_by(job.trees.size - 1, at => Int(at + 1))
+    order.insert(place, 0)
+    if not job.reordered(order).keeps_pace_with(job) { panic("one order is much slower") }
+  }
+}
+
 fn main() {
-  by_area = Job { name: "area by sex", trees: [[25_000], [2]], records: records_by_sex(25_000) }
-  if not by_area.reordered([1, 0]).keeps_pace_with(by_area) { panic("one order is much slower") }
+  check_orders(Job {
+    name: "drawn areas by two small classifications",
+    trees: [[10_000], [3], [2]],
+    records: drawn_records([10_000, 3, 2], 200_000),
+  })
+
+  check_orders(Job {
+    name: "drawn areas in provinces by sex",
+    trees: [[5, 10_000], [2]],
+    records: drawn_records([50_000, 2], 300_000),
+  })
+
+  check_orders(Job { name: "area by sex", trees: [[25_000], [2]], records: records_by_sex(25_000) })
+  check_orders(Job {
+    name: "more areas",
+    trees: [[100_000], [2]],
+    records: records_by_sex(100_000),
+  })
 }

@@ -41,6 +41,15 @@ pub fn cube_of(layout: Layout, records: [List<Int>]) -> Cube {
   Cube(tally.finish())
 }
 
+// Each record takes a draw for each classification in turn, mod the size of its last level.
+pub fn drawn_records(sizes: [Int], count: Size) -> List<List<Int>> {
+  var x = 1
+  List.filled_by(count, _ => sizes.map(size => {
+    x = x * 48271 % 2147483647
+    x % size
+  }))
+}
+
 // By area and sex. The sexes have 1 and 5 records, then 5 and 1, then 5 and 5, and so on around.
 pub fn records_by_sex(areas: Size) -> List<List<Int>> {
   var records = List<List<Int>>()
