@@ -7,6 +7,9 @@ import ./listing { Count, depth_of, one_coarser }
 internal type LineId = index of Grid.lines
 internal type SumId = index of Grid.sums
 
+// A sum with more lines than this is too long to go through for each small line.
+internal const large_sum = 64
+
 // A line's place in a sum: 1 for a part, and -1 for the total, so that the terms come to zero.
 internal data Term { sum: SumId, sign: i8 }
 
@@ -18,6 +21,7 @@ internal data GridLine {
   // A line of the headline is never hidden, so no shift may change it.
   is_headline: Bool,
   is_hidden: Bool = false,
+  // Those in large sums come last, so a search has ruled out what it can before it reaches one.
   terms: List<Term> = [],
 }
 
@@ -64,6 +68,10 @@ internal fn Grid.new(layout: Layout, counts: [Count], headline: Grain?) -> Grid 
   }
 
   for axis in reverse layout.axes { grid.add_sums(axis, ids, headline) }
+  for edit line in grid.lines {
+    line.terms.sort_by(term => max(grid.sums[Int(term.sum)].lines.size, large_sum))
+  }
+
   for id: LineId, line in grid.lines {
     if line.is_cell() { grid.cells_by_word[line.key.word] = id }
   }

@@ -54,7 +54,9 @@ pub fn drawn_records(sizes: [Int], count: Size) -> List<List<Int>> {
 pub fn records_by_sex(areas: Size) -> List<List<Int>> {
   var records = List<List<Int>>()
   for area in 0..areas {
-    for sex in 0..2 { records.grow_by(if area % 3 == sex { 1 } else { 5 }, [area, sex]) }
+    for sex in 0..2 {
+      records.grow_by(if area % 3 == sex { 1 } else { 5 }, [area, sex])
+    }
   }
 
   records

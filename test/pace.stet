@@ -20,8 +20,8 @@ fn Job.time(self) -> Duration {
   Clock.monotonic() - start
 }
 
-// Whether the job takes at most twice as long as the other. A busy machine only ever adds to a time,
-// so each is the least of up to three.
+// Whether the job takes at most twice as long as the other. A busy machine only ever adds to a
+// time, so each is the least of up to three.
 pub fn Job.keeps_pace_with(self, other: Job) -> Bool {
   var own = 24h, others = 24h
   for _ in 0..3 {
