@@ -1,5 +1,5 @@
 // Checks that a release takes about as long however its classifications are arranged.
-import ./made_up { drawn_records, records_by_sex }
+import ./made_up { drawn_records, records_by_sex, skewed_records }
 import ./pace { Job }
 
 // Moves the first classification to each other place.
@@ -12,6 +12,11 @@ fn check_orders(job: Job) {
 }
 
 fn main() {
+  records = skewed_records([1000, 20, 20], 250_000)
+  ungrouped = Job { name: "1,000 districts", trees: [[1000], [20], [20]], records }
+  grouped = Job { name: "5 provinces of 200", trees: [[5, 200], [20], [20]], records }
+  if not ungrouped.keeps_pace_with(grouped) { panic("it's much slower ungrouped") }
+
   check_orders(Job {
     name: "drawn areas by two small classifications",
     trees: [[10_000], [3], [2]],

@@ -1,5 +1,6 @@
 // Made-up records in even trees, for the tests of large releases. Every amount is 10.
 import nested { Classification, Cube, Key, Layout, Tally }
+import random
 
 // A tree of [4, 5] has 4 categories at its first level, each with 5 children. Its levels are named
 // "1", "2" and so on, and the codes at its last level are "0", "1" and so on, in order.
@@ -47,6 +48,21 @@ pub fn drawn_records(sizes: [Int], count: Size) -> List<List<Int>> {
   List.filled_by(count, _ => sizes.map(size => {
     x = x * 48271 % 2147483647
     x % size
+  }))
+}
+
+// The nth of each classification's categories has the weight 1 / n^0.8.
+pub fn skewed_records(sizes: [Int], count: Size) -> List<List<Int>> {
+  var rng = random.new(1)
+  running_totals = sizes.map(size => {
+    var totals = List<F64>()
+    for n in 1..=size { totals.push((totals.last() else 0.0) + F64(n).pow(-0.8)) }
+    totals
+  })
+
+  List.filled_by(count, _ => running_totals.map(totals => {
+    drawn = rng.float() * totals[totals.size - 1]
+    Int(totals.partition_point(total => total < drawn))
   }))
 }
 
