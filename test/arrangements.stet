@@ -11,16 +11,36 @@ fn check_orders(job: Job) {
   }
 }
 
-fn main() {
-  records = skewed_records([1000, 20, 20], 250_000)
-  ungrouped = Job { name: "1,000 districts", trees: [[1000], [20], [20]], records }
-  grouped = Job { name: "5 provinces of 200", trees: [[5, 200], [20], [20]], records }
-  if not ungrouped.keeps_pace_with(grouped) { panic("it's much slower ungrouped") }
+// Puts the first classification's categories in provinces of 200.
+fn check_grouping(job: Job) {
+  var grouped = Job { ..job, name: "the same in provinces" }
+  grouped.trees[0] = [job.trees[0][0] / 200, 200]
+  if not job.keeps_pace_with(grouped) { panic("it's much slower ungrouped") }
+}
 
-  check_orders(Job {
+fn main() {
+  sparse = Job {
+    name: "drawn districts by two classifications, with most cells empty",
+    trees: [[1000], [6], [6]],
+    records: drawn_records([1000, 6, 6], 20_000),
+  }
+
+  dense = Job {
     name: "drawn areas by two small classifications",
     trees: [[10_000], [3], [2]],
     records: drawn_records([10_000, 3, 2], 200_000),
+  }
+
+  by_sex = Job { name: "area by sex", trees: [[25_000], [2]], records: records_by_sex(25_000) }
+  for job in [sparse, dense, by_sex] {
+    check_grouping(job)
+    check_orders(job)
+  }
+
+  check_grouping(Job {
+    name: "1,000 districts by sector and age band",
+    trees: [[1000], [20], [20]],
+    records: skewed_records([1000, 20, 20], 250_000),
   })
 
   check_orders(Job {
@@ -29,7 +49,6 @@ fn main() {
     records: drawn_records([50_000, 2], 300_000),
   })
 
-  check_orders(Job { name: "area by sex", trees: [[25_000], [2]], records: records_by_sex(25_000) })
   check_orders(Job {
     name: "more areas",
     trees: [[100_000], [2]],

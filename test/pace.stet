@@ -21,10 +21,10 @@ fn Job.time(self) -> Duration {
 }
 
 // Whether the job takes at most twice as long as the other. A busy machine only ever adds to a
-// time, so each is the least of up to three.
+// time, so each is the least of up to five.
 pub fn Job.keeps_pace_with(self, other: Job) -> Bool {
   var own = 24h, others = 24h
-  for _ in 0..3 {
+  for _ in 0..5 {
     (own, others) = (min(own, @time()), min(others, other.time()))
     if own <= others * 2 { break }
   }
