@@ -2,11 +2,11 @@
 // lets the cheapest of those change too, and eliminates it from the other ways, until none is left.
 // So it only turns to a shown line when the target really follows from shown lines, and only to a
 // coarse one when it follows from lines that are all as coarse. It never turns to the headline.
-import ./grid { Grid, GridLine, LineId, SumId }
+import ./grid { Grid, GridLine, LineId, SumId, large_sum }
 import ./shifts { Shift }
 
-// A huge family is only searched past this many lines while no cheap one has been found.
-const enough_lines = 512
+// A large sum is only searched past this many lines while no cheap one has been found.
+const enough_lines = 32
 
 // A combination of sums, so its lines' changes have to come to zero.
 data Row {
@@ -119,8 +119,10 @@ fn Eliminator.cheapest_pivot(
   var best: (Rank, LineId)? = none
   for slot, sum in @reached {
     if row.weight(slot) == 0 { continue }
-    for at, id in grid.sum(sum).lines {
-      if at >= enough_lines and best is some((least, _)) and least.coarseness == 0 { break }
+    lines = grid.sum(sum).lines
+    enough = if lines.size > large_sum { enough_lines } else { lines.size }
+    for at, id in lines {
+      if at >= enough and best is some((least, _)) and least.coarseness == 0 { break }
       line = grid.line(id)
       if line.is_headline { continue }
       coarseness = if line.is_hidden or line.depth >= cheap_depth {
@@ -167,7 +169,7 @@ fn Eliminator.work_left(self, row: Row, line: GridLine, target: GridLine) -> Int
 // few records.
 fn Eliminator.tie_breaks(self, grid: Grid, line: GridLine) -> (Int, Int, Int) {
   if line.is_hidden {
-    company = line.terms.sum(term => i128(grid.sum(term.sum).hidden_count))
+    company = line.terms.sum(term => i128(min(grid.sum(term.sum).hidden_count, large_sum)))
     return (Int.min_value(), 0, Int.of(-company) else panic("a line is in few sums"))
   }
 

@@ -8,7 +8,7 @@ internal type LineId = index of Grid.lines
 internal type SumId = index of Grid.sums
 
 // A sum with more lines than this is too long to go through for each small line.
-internal const large_sum = 64
+internal const large_sum = 128
 
 // A line's place in a sum: 1 for a part, and -1 for the total, so that the terms come to zero.
 internal data Term { sum: SumId, sign: i8 }
