@@ -52,6 +52,29 @@ pub fn any_dense_request(edit rng: random.Rng) -> Request {
   Request { depths: trees.map(tree => Int(tree.depth)), trees, records }
 }
 
+// Two to five trees with records in few of the cells, so that many small lines follow from the top
+// totals, or nearly do. Some records aren't coded, or only partly.
+pub fn any_sparse_request(edit rng: random.Rng) -> Request {
+  count = rng.between(2, 5)
+  trees = List.filled_by(count, at => {
+    var parents = Map<Text, Text>(), depth: Size = 1
+    if at < 2 and rng.chance(0.4) { depth = 2 }
+    for category in 0..rng.between(2, 24 / count) {
+      parents["{category}"] = ""
+      for child in 0..rng.below(3) * (depth - 1) { parents["{category}.{child}"] = "{category}" }
+    }
+
+    Tree { name: "{at}", depth, parents }
+  })
+
+  var records = List<(List<Text>, Int)>()
+  for _ in 0..rng.between(5, 30) {
+    records.grow_by(rng.between(1, 4), (any_codes(edit rng, trees), any_amount(edit rng)))
+  }
+
+  Request { depths: trees.map(tree => Int(tree.depth)), trees, records }
+}
+
 pub fn Request.finest(self) -> Table {
   layout = layout_of(@trees)
   var tally = Tally(layout)
@@ -153,18 +176,47 @@ const prime = 2_147_483_647
 // The labels of the small lines that are some combination of the shown ones, with each record's
 // amount as an unknown.
 pub fn Request.exposed(self, is_shown: [Bool], threshold: Int) -> List<List<Text>> {
-  lines = @lines()
+  exposed_among(@lines(), is_shown, threshold)
+}
+
+fn exposed_among(lines: [PlainLine], is_shown: [Bool], threshold: Int) -> List<List<Text>> {
+  record_count = lines.first()?.records.size else 0
   var basis = List<List<Int>>()
   for at, line in lines {
     if not is_shown[at] { continue }
-    rest = remainder(line, basis, @records.size)
+    rest = remainder(line, basis, record_count)
     if rest.any(value => value != 0) { basis.push(rest) }
   }
 
   lines
     .filter(line => line.total.records < threshold)
-    .filter(line => remainder(line, basis, @records.size).all(value => value == 0))
+    .filter(line => remainder(line, basis, record_count).all(value => value == 0))
     .map(line => line.labels)
+}
+
+// The line keeps the first level of one classification, and totals over the others.
+pub fn Request.is_top_total(self, line: PlainLine) -> Bool {
+  at = line.labels.find_where(label => label != "all") else return false
+  line.labels.count(label => label != "all") == 1
+    and (line.labels[at] == "unspecified" or @trees[at].parents.get(line.labels[at]) == "")
+}
+
+// The labels of the hidden top totals that could each be shown, along with the grand total, the
+// headline and the top totals that are shown, and give no small line away.
+pub fn Request.needlessly_hidden(self, is_shown: [Bool], threshold: Int) -> List<List<Text>> {
+  (lines, headline) = (@lines(), @headline_lines())
+  known = List.filled_by(lines.size, at => {
+    is_shown[at] and (at == 0 or @is_top_total(lines[at]) or headline.has(lines[at]))
+  })
+
+  var found = List<List<Text>>()
+  for at, line in lines {
+    if is_shown[at] or line.total.records < threshold or not @is_top_total(line) { continue }
+    with_it = List.filled_by(lines.size, other => known[other] or other == at)
+    if exposed_among(lines, with_it, threshold).is_empty() { found.push(line.labels) }
+  }
+
+  found
 }
 
 // What's left of a multiple of the line, once each row's first unknown has been eliminated.

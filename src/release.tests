@@ -2,7 +2,7 @@ import random
 import ./classification { Classification }
 import ./cube { Cube }
 import ./plain { any_amount }
-import ./plain_release { Request, any_dense_request, any_request }
+import ./plain_release { Request, any_dense_request, any_request, any_sparse_request }
 import ./samples { Shape, Tree, any_grains, chain, flat, layout_of }
 import ./tally { Tally }
 
@@ -367,7 +367,9 @@ fn check_release(request: Request, threshold: Int) {
   (release, expected) = (request.release(threshold), request.lines())
   expect release.lines.map(line => release.name(line))
     == expected.map(line => line.labels.join("/"))
-  expect request.exposed(release.lines.map(line => line.total is not none), threshold) == []
+  is_shown = release.lines.map(line => line.total is not none)
+  expect request.exposed(is_shown, threshold) == []
+  expect request.needlessly_hidden(is_shown, threshold) == []
 
   shown = release.lines.filter_map(line => (release.name(line), try line.total))
   for line in request.headline_lines() { expect shown.has((line.labels.join("/"), line.total)) }
@@ -421,6 +423,17 @@ test "in a small, dense table, no subtotal is hidden if hiding cells is enough" 
   if request.exposed(is_subtotal, threshold).is_empty() {
     for at, line in lines { expect line.total is not none or not is_subtotal[at] }
   }
+}
+
+test "in a sparse table, a top total is only hidden if it would give a small line away" (
+  seed: u32,
+) {
+  set_time_limit(120s)
+  var rng = random.new(seed)
+  var request = any_sparse_request(edit rng)
+  threshold = rng.between(2, 5)
+  if each(false, true) { request = request.with_large_headline(edit rng, threshold) }
+  check_release(request, threshold)
 }
 
 test "a release ignores the records' order and the tables built, and its choice their amounts" (
