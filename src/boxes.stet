@@ -13,8 +13,8 @@ data Price { flat_sides: Int = 0, shown_corners: Int = 0, records: Int = 0 }
 Price is Ordered
 
 type Search {
-  corners: List<(LineId, i16)>,
-  best: List<(LineId, i16)>? = none,
+  corners: List<(LineId, Int)>,
+  best: List<(LineId, Int)>? = none,
   to_beat: Price,
   lookups_left: Size = max_lookups,
 }
@@ -31,7 +31,7 @@ internal fn cheap_box(grid: Grid, cell: LineId) -> Shift? {
   }))
 }
 
-fn best_corners(grid: Grid, cell: LineId, to_beat: Price) -> List<(LineId, i16)>? {
+fn best_corners(grid: Grid, cell: LineId, to_beat: Price) -> List<(LineId, Int)>? {
   var search = Search { corners: [(cell, 1)], to_beat }
   search.extend(grid, grid.sums_over(cell), Price {}, grid.has_headline())
   search.best

@@ -232,10 +232,8 @@ fn Eliminator.solution(self, grid: Grid, target: LineId) -> Shift? {
     scale = try i16.of((Int(scale) * own).checked_div(common) else panic("`own` isn't 0"))
   }
 
-  var changes: List<(LineId, i16)> = [(target, scale)]
-  for (pivot, needed, own) in ratios {
-    changes.push((pivot, try i16.of(-Int(needed) * scale / own)))
-  }
+  var changes: List<(LineId, Int)> = [(target, scale)]
+  for (pivot, needed, own) in ratios { changes.push((pivot, -Int(needed) * scale / own)) }
 
   Shift { changes }
 }

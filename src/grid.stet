@@ -28,11 +28,16 @@ internal data GridLine {
 // Whether it's in the finest table, and so isn't the total of any other lines.
 internal fn GridLine.is_cell(self) -> Bool { @terms.all(term => term.sign > 0) }
 
+// A top total keeps the first level of one classification, and totals over the others.
+internal fn GridLine.is_shown_top_total(self) -> Bool { @depth == 1 and not @is_hidden }
+
 // A subtotal, split by one level of the classification that has the bits in `span`.
 internal data Sum {
   span: u64,
   // Whether the headline keeps that level, so that no two parts are in the same headline cell.
   splits_headline: Bool,
+  // Whether the headline or a top total keeps that level, so that no two parts are in one block.
+  splits_blocks: Bool,
   // The total, and then its parts, those with the fewest records first.
   lines: List<LineId>,
   hidden_count: Size = 0,
@@ -81,17 +86,18 @@ internal fn Grid.new(layout: Layout, counts: [Count], headline: Grain?) -> Grid 
 
 // `ids` has each line by its grain's mask and its key's word.
 fn Grid.add_sums(edit self, axis: Axis, ids: Map<(u64, u64), LineId>, headline: Grain?) {
-  var families = Map<(LineId, Bool), List<LineId>>()
+  var families = Map<(LineId, Bool, Bool), List<LineId>>()
   for (mask, word), id in ids {
     above = one_coarser(axis, Grain { mask }) else continue
     total = ids.get((above.mask, word & above.mask)) else panic("every subtotal is listed")
     splits_headline = headline is some(kept) and kept.covers(Grain { mask: mask & axis.span })
-    families.get_or_insert((total, splits_headline), []).push(id)
+    splits_blocks = splits_headline or above.mask & axis.span == 0
+    families.get_or_insert((total, splits_headline, splits_blocks), []).push(id)
   }
 
-  for (total, splits_headline), parts in families {
+  for (total, splits_headline, splits_blocks), parts in families {
     lines = [total] + parts.sorted_by(id => @line(id).records)
-    @sums.push(Sum { span: axis.span, splits_headline, lines })
+    @sums.push(Sum { span: axis.span, splits_headline, splits_blocks, lines })
     sum = SumId.at(@sums, @sums.size - 1)
     @line(total).terms.push(Term { sum, sign: -1 })
     for id in parts { @line(id).terms.push(Term { sum, sign: 1 }) }
@@ -132,10 +138,31 @@ internal fn Grid.part_under(self, id: LineId, is_wanted: pure fn(Sum) -> Bool) -
   at
 }
 
-internal fn Grid.hide(edit self, id: LineId) {
-  if replace(edit @line(id).is_hidden, true) { return }
+// Splits the line by the sums that are wanted, and each part in turn, for as long as there is one.
+internal fn Grid.parts_under(self, id: LineId, is_wanted: pure fn(Sum) -> Bool) -> List<LineId> {
+  var found = List<LineId>(), waiting: List<LineId> = [id]
+  while waiting.pop() is some(at) {
+    if @line(at).terms.first_where(term => term.sign < 0 and is_wanted(@sum(term.sum)))
+        is some(split) {
+      waiting.extend(@sum(split.sum).parts())
+    } else {
+      found.push(at)
+    }
+  }
+
+  found.reverse()
+  found
+}
+
+internal fn Grid.hide(edit self, id: LineId) { @set_hidden(id, true) }
+
+internal fn Grid.show(edit self, id: LineId) { @set_hidden(id, false) }
+
+fn Grid.set_hidden(edit self, id: LineId, is_hidden: Bool) {
+  if replace(edit @line(id).is_hidden, is_hidden) == is_hidden { return }
   for term in copy @line(id).terms {
     edit sum = @sum(term.sum)
-    sum.hidden_count = Size.of(sum.hidden_count + 1) else panic("a line is only counted once")
+    sum.hidden_count = Size.of(sum.hidden_count + if is_hidden { 1 } else { -1 })
+      else panic("a line is only counted once")
   }
 }

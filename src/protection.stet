@@ -7,6 +7,7 @@ import ./keys { Grain }
 import ./layout { Layout }
 import ./listing { Count }
 import ./shifts { Shift }
+import ./top_totals { TopTotals, top_totals_lost }
 
 // A longer search would hide a little less, but its time grows with the square of its steps.
 const max_steps = 256
@@ -28,10 +29,10 @@ internal fn protecting_shift(
   for id in small { grid.hide(id) }
 
   // The coarsest go first, as what covers a subtotal tends to cover its parts.
-  var offsets = Map<LineId, Int>(), eliminator = Eliminator(grid)
+  var offsets = Map<LineId, Int>(), chooser = Chooser { threshold, eliminator: Eliminator(grid) }
   for target in small.sorted_by(id => grid.line(id).depth) {
     if offsets.has(target) { continue }
-    shift = cheap_shift(grid, target, edit eliminator)
+    shift = chooser.choose(edit grid, target)
     for (id, _) in shift.changes { grid.hide(id) }
     add_multiple(edit offsets, shift)
   }
@@ -44,12 +45,68 @@ internal fn protecting_shift(
   by_word
 }
 
-fn cheap_shift(grid: Grid, target: LineId, edit eliminator: Eliminator) -> Shift {
+type Chooser {
+  threshold: Int,
+  eliminator: Eliminator,
+  // Most releases never come to hide a top total, and so needn't solve for which have to be.
+  tops: TopTotals? = none,
+  // In a very sparse table, nearly every search for a way round the top totals gives up, which is
+  // slow. So each one that does so in a row is followed by twice as many that are skipped.
+  next_pause: Size = 0,
+  skips_left: Size = 0,
+}
+
+fn Chooser.choose(edit self, edit grid: Grid, target: LineId) -> Shift {
+  first = @cheap_shift(grid, target)
+  if @tops is not none or keeps_top_totals(grid, first) { return first }
+  @tops = TopTotals.settle(edit grid, @threshold, (now, id) => {
+    improved(now, id, quick_shift(now, id), edit @eliminator)
+  })
+
+  @cheap_shift(grid, target)
+}
+
+// Once the top totals are settled, it hides no more of them, unless that's too hard.
+fn Chooser.cheap_shift(edit self, grid: Grid, target: LineId) -> Shift {
+  quick = quick_shift(grid, target)
+  if @tops is none or keeps_top_totals(grid, quick) {
+    return improved(grid, target, quick, edit @eliminator)
+  }
+
+  if @skips_left > 0 and @last_resort(grid, target) is some(kept) {
+    @skips_left -= 1
+    return kept
+  }
+
+  found = improved(grid, target, quick, edit @eliminator)
+  if keeps_top_totals(grid, found) {
+    @next_pause = 0
+    return found
+  }
+
+  (@skips_left, @next_pause) = (@next_pause, min(2 * @next_pause + 1, grid.lines.size))
+  @last_resort(grid, target) else found
+}
+
+fn Chooser.last_resort(edit self, grid: Grid, target: LineId) -> Shift? {
+  edit tops = try @tops
+  tops.shift(grid, target)
+}
+
+fn keeps_top_totals(grid: Grid, shift: Shift) -> Bool { top_totals_lost(grid, shift).is_empty() }
+
+// A box or a transfer.
+fn quick_shift(grid: Grid, target: LineId) -> Shift {
   is_cell = grid.line(target).is_cell()
   if is_cell and free_box(grid, target) is some(found) { return found }
 
-  var known = Shift.transfer(grid, target)
-  if is_cell and cheap_box(grid, target) is some(found) { known = cheaper(grid, known, found) }
+  known = Shift.transfer(grid, target)
+  if is_cell and cheap_box(grid, target) is some(found) { return cheaper(grid, known, found) }
+  known
+}
+
+// The known shift, unless an elimination finds a cheaper one.
+fn improved(grid: Grid, target: LineId, take known: Shift, edit eliminator: Eliminator) -> Shift {
   coarsest = known.cost(grid).coarsest() else return known
 
   // Each search that gives up is followed by one that's less choosy, while that could do better.

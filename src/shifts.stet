@@ -4,11 +4,11 @@
 import ./grid { Grid, LineId, Sum }
 
 // How much each line changes by, which is never 0.
-internal data Shift { changes: List<(LineId, i16)> }
+internal data Shift { changes: List<(LineId, Int)> }
 
 // The shift that changes just these cells of the finest table.
-internal fn Shift.of_cells(grid: Grid, cells: [(LineId, i16)]) -> Shift {
-  var totals = Map<LineId, i16>()
+internal fn Shift.of_cells(grid: Grid, cells: [(LineId, Int)]) -> Shift {
+  var totals = Map<LineId, Int>()
   for (cell, by) in cells {
     for id in lines_over(grid, cell, _ => true) {
       edit total = totals.get_or_insert(id, 0)
@@ -20,7 +20,7 @@ internal fn Shift.of_cells(grid: Grid, cells: [(LineId, i16)]) -> Shift {
 }
 
 // The line itself, and every subtotal that it's in by way of the wanted sums, the nearest first.
-fn lines_over(grid: Grid, id: LineId, is_wanted: pure fn(Sum) -> Bool) -> List<LineId> {
+internal fn lines_over(grid: Grid, id: LineId, is_wanted: pure fn(Sum) -> Bool) -> List<LineId> {
   var found = List<LineId>(), level: List<LineId> = [id]
   while not level.is_empty() {
     found.extend(level)
@@ -36,16 +36,26 @@ fn lines_over(grid: Grid, id: LineId, is_wanted: pure fn(Sum) -> Bool) -> List<L
 // headline, which has records outside the line if the line is small and that cell isn't.
 internal fn Shift.transfer(grid: Grid, target: LineId) -> Shift {
   part = grid.part_under(target, sum => sum.splits_headline)
-  inside = grid.cell_under(part)
-  for id in lines_over(grid, part, sum => not sum.splits_headline) {
+  Shift.transfer_within(grid, part, sum => sum.splits_headline)
+    else Shift.of_cells(grid, [(grid.cell_under(part), 1)])
+}
+
+// The same without crossing a sum that's a border, for a line that no such sum splits. Returns none
+// if the line has all the records within its borders.
+internal fn Shift.transfer_within(
+  grid: Grid,
+  part: LineId,
+  is_border: pure fn(Sum) -> Bool,
+) -> Shift? {
+  for id in lines_over(grid, part, sum => not is_border(sum)) {
     for sum in grid.sums_over(id) {
-      if grid.sum(sum).splits_headline { continue }
+      if is_border(grid.sum(sum)) { continue }
       sibling = grid.sum(sum).parts().first_where(each => each != id) else continue
-      return Shift.of_cells(grid, [(inside, 1), (grid.cell_under(sibling), -1)])
+      return Shift.of_cells(grid, [(grid.cell_under(part), 1), (grid.cell_under(sibling), -1)])
     }
   }
 
-  Shift.of_cells(grid, [(inside, 1)])
+  none
 }
 
 // The lines that are shown so far and would have to be hidden. Costs compare by the coarsest lines

@@ -1,0 +1,120 @@
+// Keeps the top totals shown, unless they'd give a small line away. They and the headline's lines
+// are all sums of whole blocks, which are the cells of the table that keeps the headline's levels
+// and the first level of every classification. So a line with just some of a block's records can be
+// covered within that block, and only a line of whole blocks can follow from them.
+import ./equations { Equations, TooHard }
+import ./grid { Grid, LineId }
+import ./shifts { Shift, lines_over }
+
+// The limit on solving, which keeps its time near that of the rest of a release.
+const base_steps = 20_000_000
+const steps_per_line = 100
+
+// There are no equations if they were too hard to solve.
+internal type TopTotals { equations: Equations? }
+
+// Hides some top totals, so that no small line follows from the rest and the headline, though one
+// would if any of them were shown. They're chosen from those that `cover` would hide.
+internal fn TopTotals.settle(
+  edit grid: Grid,
+  threshold: Int,
+  cover: fn(Grid, LineId) -> Shift,
+) -> TopTotals {
+  {
+    var equations = Equations(shown_sums(grid), base_steps + steps_per_line * grid.lines.size)
+    hidden = hide_enough(edit grid, edit equations, threshold, cover)
+    show_needless(edit grid, edit equations, threshold, hidden)
+    TopTotals { equations }
+  } catch _ {
+    TopTotals { equations: none }
+  }
+}
+
+// A shift of a small line that changes no top total that's shown, and no line of the headline.
+// Returns none only if that's too hard to find.
+internal fn TopTotals.shift(edit self, grid: Grid, target: LineId) -> Shift? {
+  for part in split_by_block(grid, target) {
+    if Shift.transfer_within(grid, part, sum => sum.splits_blocks) is some(found) { return found }
+  }
+
+  edit equations = try @equations
+  changes = equations.changes_for(blocks_of(grid, target)) catch _ { return none }
+  Shift.of_cells(grid, (try changes).map(((block, by)) => (grid.cell_under(block), Int(by))))
+}
+
+// The top totals that are shown so far, and that the shift would hide.
+internal fn top_totals_lost(grid: Grid, shift: Shift) -> List<LineId> {
+  shift.changes.map(((id, _)) => id).filter(id => grid.line(id).is_shown_top_total())
+}
+
+// The headline's cells, or else the grand total, and the other top totals that are shown.
+fn shown_sums(grid: Grid) -> List<(LineId, List<LineId>)> {
+  grand_total = LineId.at(grid.lines, 0)
+  var totals = grid.parts_under(grand_total, sum => sum.splits_headline)
+  for id: LineId, line in grid.lines {
+    if line.is_shown_top_total() and not line.is_headline { totals.push(id) }
+  }
+
+  totals.map(id => (id, split_by_block(grid, id)))
+}
+
+// Returns the totals that it hid.
+fn hide_enough(
+  edit grid: Grid,
+  edit equations: Equations,
+  threshold: Int,
+  cover: fn(Grid, LineId) -> Shift,
+) -> List<LineId> fails TooHard {
+  var hidden = List<LineId>()
+  for target in small_lines_over(grid, equations.tied_blocks(), threshold) {
+    if not follows(grid, edit equations, target) { continue }
+    for total in top_totals_lost(grid, cover(grid, target)) {
+      grid.hide(total)
+      equations.hide(total)
+      hidden.push(total)
+    }
+  }
+
+  hidden
+}
+
+// A total that was hidden for one line may not be needed once others have been. One that's needed
+// stays so as more are shown, so one pass is enough. Those with the most records go first.
+fn show_needless(edit grid: Grid, edit equations: Equations, threshold: Int, hidden: [LineId])
+    fails TooHard {
+  for total in reverse hidden.sorted_by(id => grid.line(id).records) {
+    at_risk = small_lines_over(grid, equations.show(total), threshold)
+    if at_risk.any(id => follows(grid, edit equations, id)) {
+      equations.hide(total)
+    } else {
+      grid.show(total)
+    }
+  }
+}
+
+// Whether the line follows from the headline and the top totals that are shown.
+fn follows(grid: Grid, edit equations: Equations, id: LineId) -> Bool fails TooHard {
+  blocks = blocks_of(grid, id)
+  blocks.sum(block => i128(grid.line(block).records)) == grid.line(id).records
+    and equations.give_away(blocks)
+}
+
+// The small lines that may have all of one of these blocks, the coarsest first.
+fn small_lines_over(grid: Grid, blocks: [LineId], threshold: Int) -> List<LineId> {
+  found = blocks.filter(block => grid.line(block).records < threshold).flat_map(block => {
+    lines_over(grid, grid.cell_under(block), sum => grid.line(sum.total()).records < threshold)
+  })
+
+  Set.of(found).keys().sorted_by(id => (grid.line(id).depth, Int(id)))
+}
+
+// The line's part of each block that it has records in.
+fn split_by_block(grid: Grid, id: LineId) -> List<LineId> {
+  grid.parts_under(id, sum => sum.splits_blocks)
+}
+
+fn blocks_of(grid: Grid, id: LineId) -> List<LineId> {
+  split_by_block(grid, id).map(part => {
+    lines_over(grid, part, sum => not sum.splits_blocks).last() else panic("a line is over itself")
+  })
+}
