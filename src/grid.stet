@@ -73,8 +73,9 @@ internal fn Grid.new(layout: Layout, counts: [Count], headline: Grain?) -> Grid 
   }
 
   for axis in reverse layout.axes { grid.add_sums(axis, ids, headline) }
-  for edit line in grid.lines {
-    line.terms.sort_by(term => max(grid.sums[Int(term.sum)].lines.size, large_sum))
+  for id in grid.sums.filter(sum => sum.lines.size > large_sum).flat_map(sum => sum.lines) {
+    terms = grid.line(id).terms.sorted_by(term => max(grid.sum(term.sum).lines.size, large_sum))
+    grid.line(id).terms = terms
   }
 
   for id: LineId, line in grid.lines {

@@ -57,6 +57,8 @@ type Chooser {
 }
 
 fn Chooser.choose(edit self, edit grid: Grid, target: LineId) -> Shift {
+  if grid.line(target).is_cell() and free_box(grid, target) is some(found) { return found }
+
   first = @cheap_shift(grid, target)
   if @tops is not none or keeps_top_totals(grid, first) { return first }
   @tops = TopTotals.settle(edit grid, @threshold, (now, id) => {
@@ -97,12 +99,9 @@ fn keeps_top_totals(grid: Grid, shift: Shift) -> Bool { top_totals_lost(grid, sh
 
 // A box or a transfer.
 fn quick_shift(grid: Grid, target: LineId) -> Shift {
-  is_cell = grid.line(target).is_cell()
-  if is_cell and free_box(grid, target) is some(found) { return found }
-
-  known = Shift.transfer(grid, target)
-  if is_cell and cheap_box(grid, target) is some(found) { return cheaper(grid, known, found) }
-  known
+  transfer = Shift.transfer(grid, target)
+  if not grid.line(target).is_cell() { return transfer }
+  cheaper(grid, transfer, cheap_box(grid, target) else return transfer)
 }
 
 // The known shift, unless an elimination finds a cheaper one.
