@@ -1,5 +1,6 @@
 // Times a census run, in which a few large districts and trades hold much of the total, and checks
-// its tables and releases. The arguments are the number of rounds and the number of records.
+// its tables and releases. The arguments are the number of rounds, the number of records, and
+// `by-trade` to add a release that takes minutes.
 // Records are made a block at a time, off the clock, so the times and the memory are the package's
 // own.
 import nested { Classification, Cube, Grain, Key, Layout, Table, Tally }
@@ -10,6 +11,7 @@ import ./checksums { fingerprint, fingerprint_at, is_right }
 const block_size = 4096
 const draw_count = 1 << 16
 const threshold = 3
+const full_count = 50_000_000
 
 // A code is in `draws` as often as records have it, and its copies are side by side.
 data Sample { tree: Classification, codes: List<Text>, draws: List<u16> }
@@ -218,10 +220,14 @@ fn run_round(layout: Layout, samples: [Sample], count: Int, expected: u64, check
   Console.print("{total.ms()} ms: {tallies}, tables {building.ms()}, breakdowns {publishing.ms()}")
 }
 
-// Releases district by sector by age band, and checks each line against the cube.
-fn run_release(edit cube: Cube, layout: Layout, headline: Grain?) {
+// Checks each line of a release against the cube. No top total of the full census has to be hidden.
+// Returns how many lines are hidden but aren't small.
+fn run_release(edit cube: Cube, layout: Layout, grain: Grain, headline: Grain?) -> Int {
   var releasing = 0s, small = 0, others = 0
-  grain = published_grain(layout)
+  is_full = cube.table(layout.grain([])).total(Key.blank()).records == full_count
+  top_grains = [("place", "region"), ("industry", "sector"), ("age", "band")].map(
+    level => layout.grain([level])
+  )
   release = timed(edit releasing, () => {
     kept = headline else return cube.release(grain, threshold)
     cube.release_with_headline(grain, threshold, kept)
@@ -235,6 +241,8 @@ fn run_release(edit cube: Cube, layout: Layout, headline: Grain?) {
       panic("a line of the headline is hidden")
     } else if total.records < threshold {
       small += 1
+    } else if top_grains.has(line.grain) and is_full {
+      panic("a top total is hidden")
     } else {
       others += 1
     }
@@ -243,11 +251,12 @@ fn run_release(edit cube: Cube, layout: Layout, headline: Grain?) {
   hidden = "{small} small and {others} more hidden"
   kind = if headline is none { "a release" } else { "with a headline, a release" }
   Console.print("{releasing.ms()} ms: {kind} of {release.lines.size} lines, {hidden}")
+  others
 }
 
 fn main() {
   rounds = (Env.args().get(0)?.to_int()) else 1
-  count = (Env.args().get(1)?.to_int()) else 50_000_000
+  count = (Env.args().get(1)?.to_int()) else full_count
   var rng = random.new(1)
   samples = [
     sample(edit rng, "place", 1.15, [
@@ -273,6 +282,13 @@ fn main() {
 
   var tallying = 0s
   var cube = Cube(tally_by_district(layout, samples, count, edit tallying))
-  run_release(edit cube, layout, none)
-  run_release(edit cube, layout, layout.grain([("place", "district")]))
+  for headline in [none, some(layout.grain([("place", "district")]))] {
+    others = run_release(edit cube, layout, published_grain(layout), headline)
+    if count == full_count and others > 17_471 * 105 / 100 { panic("the release hides much more") }
+  }
+
+  if Env.args().get(2) is some(word) and "{word}" == "by-trade" {
+    by_trade = layout.grain([("place", "province"), ("industry", "trade"), ("age", "band")])
+    _ = run_release(edit cube, layout, by_trade, none)
+  }
 }
