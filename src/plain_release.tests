@@ -179,7 +179,7 @@ pub fn Request.exposed(self, is_shown: [Bool], threshold: Int) -> List<List<Text
   exposed_among(@lines(), is_shown, threshold)
 }
 
-fn exposed_among(lines: [PlainLine], is_shown: [Bool], threshold: Int) -> List<List<Text>> {
+pub fn exposed_among(lines: [PlainLine], is_shown: [Bool], threshold: Int) -> List<List<Text>> {
   record_count = lines.first()?.records.size else 0
   var basis = List<List<Int>>()
   for at, line in lines {

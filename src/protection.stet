@@ -121,15 +121,19 @@ fn cheaper(grid: Grid, take first: Shift, take second: Shift) -> Shift {
   if second.cost(grid) < first.cost(grid) { second } else { first }
 }
 
+fn scaled(change: Int, times: Int) -> Int {
+  change.checked_mul(times) else panic("the multiples are small")
+}
+
 // Adds the shift as few times as leaves no line at 0, where it would no longer be protected.
 fn add_multiple(edit offsets: Map<LineId, Int>, shift: Shift) {
   var times: u32 = 1
-  while shift.changes.any(((id, by)) => offsets.get(id) == -Int(by) * times) {
+  while shift.changes.any(((id, by)) => offsets.get(id) == scaled(by, -Int(times))) {
     times = times.checked_add(1) else panic("each change rules out just one multiple")
   }
 
   for (id, by) in shift.changes {
     edit offset = offsets.get_or_insert(id, 0)
-    offset = offset.checked_add(Int(by) * times) else panic("the multiples are small")
+    offset = offset.checked_add(scaled(by, times)) else panic("the multiples are small")
   }
 }

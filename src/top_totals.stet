@@ -49,6 +49,7 @@ internal fn top_totals_lost(grid: Grid, shift: Shift) -> List<LineId> {
 
 // The headline's cells, or else the grand total, and the other top totals that are shown.
 fn shown_sums(grid: Grid) -> List<(LineId, List<LineId>)> {
+  if grid.lines.is_empty() { panic("a grid with a top total has a grand total") }
   grand_total = LineId.at(grid.lines, 0)
   var totals = grid.parts_under(grand_total, sum => sum.splits_headline)
   for id: LineId, line in grid.lines {
