@@ -57,3 +57,36 @@ test "a nearly full release of nine classifications shows every top total" {
   outcome = released(List.filled(9, [2]), records)
   expect outcome.lines == 19_682 and outcome.top_totals == List.filled(9, 2)
 }
+
+// Each place has two sectors, and shares one with the next. The first place's second cell is small.
+fn chain(length: Int) -> List<List<Int>> {
+  var records = List<List<Int>>()
+  for place in 0..length {
+    records.grow_by(5, [place, place])
+    if place + 1 < length {
+      records.grow_by(if place == 0 { 1 } else { 5 }, [place, place + 1])
+    }
+  }
+
+  records
+}
+
+test "a cycle that's too long for the search still keeps every top total shown" {
+  set_time_limit(120s)
+  ring = chain(300) + List.filled(5, [299, 0])
+  expect released([[300], [300]], ring).top_totals == [300, 300]
+  expect released([[300], [300]], chain(300)).top_totals.sum() == 598
+}
+
+test "a very sparse release of three large classifications shows every top total that isn't small" {
+  set_time_limit(120s)
+  records = drawn_records([100, 100, 100], 1000)
+  expect released([[100], [100], [100]], records).top_totals == List.filled_by(3, at => {
+    Int(records.group_by(record => record[at]).count((_, own) => own.size >= 3))
+  })
+}
+
+test "a release is still made when its top totals are too hard to solve for" {
+  set_time_limit(120s)
+  expect released(List.filled(4, [50]), drawn_records([50, 50, 50, 50], 300)).lines == 3404
+}

@@ -1,0 +1,83 @@
+import random
+import ./cells { Total }
+import ./plain_release { PlainLine, exposed_among }
+
+// Whether the plain reader can get the sum of these blocks from the totals that aren't hidden.
+fn plainly_follows(blocks: [LineId], sums: [(LineId, List<LineId>)], hidden: Set<LineId>) -> Bool {
+  // Each block is one record. The first line only says how many there are, and just the last is
+  // small.
+  var lines: List<PlainLine> = [line_of(List.filled_by(block_count, at => LineId(at)), 1)]
+  lines.append(sums.map(((_, own)) => line_of(own, 1)) + [line_of(blocks, 0)])
+  is_shown = [false] + sums.map(((total, _)) => not hidden.has(total)) + [false]
+  not exposed_among(lines, is_shown, 1).is_empty()
+}
+
+fn line_of(blocks: [LineId], records: Int) -> PlainLine {
+  PlainLine { labels: [], records: blocks.map(block => Int(block)), total: Total { records } }
+}
+
+const block_count = 12
+
+// A few ways of dividing all the blocks into totals.
+fn any_sums(edit rng: random.Rng) -> List<(LineId, List<LineId>)> {
+  var sums = Map<LineId, List<LineId>>()
+  for way in 0..rng.between(1, 4) {
+    total_count = rng.between(1, 6)
+    for block in 0..block_count {
+      sums.get_or_insert(LineId(10 * way + rng.below(total_count)), []).push(LineId(block))
+    }
+  }
+
+  sums.into_list()
+}
+
+test "as totals are hidden and shown, just what the plain reader can get is given away" (
+  seed: u32,
+) {
+  set_time_limit(120s)
+  var rng = random.new(seed)
+  sums = any_sums(edit rng)
+  var equations = Equations(sums, Int.max_value()), hidden = Set<LineId>()
+  targets = List.filled_by(8, _ => {
+    Set.of(List.filled_by(rng.between(1, 3), _ => LineId(rng.below(block_count)))).keys()
+  })
+
+  var followed = targets.map(_ => false), at_risk = equations.tied_blocks()
+  for _ in 0..10 {
+    for at, blocks in targets {
+      follows = plainly_follows(blocks, sums, hidden)
+      expect equations.give_away(blocks) == follows
+      expect not follows or followed[at] or blocks.any(block => at_risk.has(block))
+      followed[at] = follows
+
+      changes = equations.changes_for(blocks)
+      expect (changes is none) == follows
+      if changes is some(found) {
+        expect change_in(blocks, found) != 0
+        expect sums.all(((total, own)) => hidden.has(total) or change_in(own, found) == 0)
+      }
+    }
+
+    (total, _) = sums[rng.below(sums.size)]
+    if hidden.swap_remove(total) {
+      at_risk = equations.show(total)
+    } else {
+      hidden.add(total)
+      equations.hide(total)
+      at_risk = []
+    }
+  }
+}
+
+fn change_in(blocks: [LineId], changes: [(LineId, i32)]) -> Int {
+  changes.sum(((block, by)) => if blocks.has(block) { Int(by) } else { 0 })
+}
+
+test "solving stops at its limit of steps" {
+  sums: List<(LineId, List<LineId>)> = [
+    (LineId(0), [LineId(0), LineId(1)]),
+    (LineId(1), [LineId(1), LineId(2)]),
+  ]
+  expect Equations(sums, 2) fails TooHard {}
+  expect Equations(sums, 20) succeeds
+}
