@@ -18,6 +18,7 @@ None.
 12. The same records, grain, headline and threshold always give the same release.
 13. A release shows its headline's figures, and they're the true ones. A headline that has a small line is refused.
 14. Within a classification, different labels never print alike.
+15. A top total is hidden only if it's small, or if showing it along with the headline and the top totals that are shown would give a small line away, within the limit that README.md gives.
 
 ## Other rules
 - Amounts are whole numbers, and may be negative. Each record has one, and a total is the number of records and the sum of their amounts. Fractions have to be scaled first.
@@ -32,6 +33,7 @@ None.
 - A breakdown lists children that have no records. A category whose branch has ended is its own only child, and an unspecified share has none. There's no breakdown below the last level that has categories.
 - An amount is a 64-bit integer and a total has 128 bits, so no total overflows.
 - In choosing what a release hides, a line is coarser than another if it keeps fewer levels, counted over all the classifications. A branch that ends early counts the levels that it has, and an unspecified share counts as its siblings do.
+- The total of the records that aren't coded in one classification is a top total, like its siblings.
 - A release only hides the grand total if that is small.
 - A headline's lines are those of the table at its grain and of every coarser table. It changes which other lines are hidden, but not a release's lines, labels or order, nor the preferences for what to hide.
 - A headline is refused as too fine if it keeps a level that the release doesn't.

@@ -97,7 +97,7 @@ fn main() {
 - Lines are in the order of the trees, with the first classification outermost. A subtotal comes before its parts, and an unspecified share before its siblings. Cells with the same labels are one line, so Capital is listed once.
 - A line has a `key`, the coarsest `grain` that gives it its labels, and a `total`, which is none if it's hidden. The release holds nothing else about a hidden line, so it can be handed on whole.
 - A threshold below 1 fails with `ThresholdTooLow`, and a grain is refused as `cube.table` refuses it.
-- The choice tries first to keep coarser totals shown, then to hide few lines, and then to hide those with fewer records. It covers one small line at a time, by a search of limited length, so it isn't the best possible. In a sparse table of three or more classifications, it can hide subtotals that a longer search would have kept.
+- The choice tries first to keep coarser totals shown, then to hide few lines, and then to hide those with fewer records. It covers one small line at a time, by a search of limited length, so it isn't the best possible. In a sparse table, or one of many classifications, it can hide subtotals that a longer search would have kept, though top totals have a rule of their own, below.
 
 **What isn't protected:**
 - A reader may still find bounds on a hidden figure, which can pin down a count. If a shown subtotal has three records and three hidden parts, each part has one. Bounds can pin down amounts too: if every amount under a shown total is the largest or the smallest 64-bit integer, that total gives them all away.
@@ -105,8 +105,23 @@ fn main() {
 - Someone may know their own record. Above, A's one business can work out C.
 - Someone may compare two different releases of the same records, such as at other grains or thresholds, or with other headlines.
 
+### Top totals
+A *top total* keeps the first level of one classification, and totals over the others, as a region's total or a sector's does. **One is hidden only if it's small, or if showing it would give a small line away,** along with the grand total, any headline and the top totals that are shown. Where there's a choice, the usual preferences make it, so the hidden ones may not be the fewest possible. Keeping them shown can hide more of the finer lines.
+
+**The limit.** Take the table that keeps the first level of every classification, and any headline's levels. If it has no small cell, the rule always holds. Otherwise the release may have to solve the top totals' equations, and the rule holds unless that needs multiples of more than 32 bits, or more than 20 million steps and 100 for each line. Past that, a release is just as safe, but may hide top totals that it needn't, and doesn't say so. The limit has only been reached by tables that are almost empty even at their first levels:
+
+| First levels, with records drawn evenly | Within the limit | Past it |
+|-|-|-|
+| 20,000 × 20,000 | 60,000 records | |
+| 200 × 200 × 200 | 700 to 20,000 records | |
+| 1,000 × 1,000 × 1,000 | | 20,000 records |
+| 50 × 50 × 50 × 50 | 5,000 records | 300 records |
+| Seven of 10 each | | 100 records |
+
+Two classifications never need large multiples, but can run out of steps if their cells form one long chain, as 5,000 places do that each share a sector with just the next. Using up the steps adds some 10 to 15 s.
+
 ### Keeping a headline shown
-A release may hide any subtotal to cover a small line. To keep some figures shown, such as each district's total, give it a second grain, the *headline*. Every line of the table at that grain and of each coarser table is then shown, and the cover is found among the others.
+A release may hide a subtotal to cover a small line. To keep some figures shown, such as each district's total, give it a second grain, the *headline*. Every line of the table at that grain and of each coarser table is then shown, and the cover is found among the others.
 
 ```stet
 import office/nested { Classification, Cube, Layout, Tally }
@@ -203,6 +218,17 @@ A cell takes 32 bytes, and a cube keeps each table that it has built. That's 98%
 
 The census ends with a release of district by sector by age band, with a threshold of 3. It has 1,680,468 lines, of which 528,007 are small and 17,471 more are hidden. It takes 3 to 6 s, mostly on one core, and a run that just tallies and releases peaks at 0.9 GB, of which the finest table is 0.4 GB. With the districts' totals as its headline it takes about 4 s, and hides the same lines. Sparse tables take longer for each line: the same release of only 200,000 records takes about 30 s, and district by division by age band, of all 50 million, takes over 100 s.
 
+These were timed on a slower machine, where the census's release takes 6 to 7 s. The scripts in slow/ repeat the longer ones, and test/arrangements.stet the rest.
+
+| Release | Time |
+|-|-|
+| The census by province, trade and age band. It has 4,672,857 lines, of which 1,612,985 are small and 367,790 more are hidden, none a top total | 130 s |
+| 100,000 records by 3,960 districts and 720 trades, with all 32 top totals shown | 100 s |
+| The same with the districts as its headline | 190 s |
+| A million records by 4,000 districts, 20 sectors and 20 age bands | 40 to 45 s |
+| The same with the districts in 20 provinces | 30 to 40 s |
+| Sex by 100,000 areas, in either order | under 1 s |
+
 One cube isn't meant for hundreds of thousands of tables. Finding the smallest finer table looks at all those already built, so 4,000 tiny tables take 0.1 s, 59,000 take 3.5 s and 177,000 take 32 s.
 
 These only affect speed:
@@ -238,7 +264,7 @@ Checked at run time, with a panic:
 - A total fits its type, which it does with fewer than 2^63 records. So do a few other counts, such as those of a layout's bits and of its keys.
 - A key that was accepted still names a category once it's masked, and the cells that are about to be sorted have records.
 
-Three loops in a release's search aren't proved to end, and nor are two recursions that add up cells. No recursion is more than 64 deep, but none is proved to fit the stack.
+Some loops in a release's search aren't proved to end, and nor are two recursions that add up cells. No recursion is more than 64 deep, but none is proved to fit the stack.
 
 Only tested:
 - Valid rows make a classification, and valid names make a code or a grain. Bad input gets the right failure, though that's proved for `TooWide` and for a cube's foreign grains.
@@ -246,6 +272,8 @@ Only tested:
 - A checksum depends on the names and the families, and on nothing else. Tests compare every tree of up to four rows from four codes, try generated revisions of larger ones, and pin one value and the bytes that are hashed.
 - **The same records, grain, headline and threshold give the same release,** and the choice ignores the amounts. The search is given only keys and counts, and uses no clock, random numbers or threads. Tests shuffle the records, change the amounts and build other tables first.
 - A release hides little, and nothing if no line is small. Generated releases are also attacked by a plain reader, who solves for the small lines. A headline is refused only if that reader could get a small line from it.
+- **A top total is hidden only when it has to be.** In generated releases, that reader has to get a small line from each hidden one. Other tests count those shown in larger releases.
+- A release takes at most twice as long with its largest classification listed later, or not grouped in provinces. A script times a few tables, so it isn't a promise for all.
 - A cell's or a line's labels, and that `layout.grains()` lists every combination.
 - **Totalling builds no strings.** The compiler checks that packing short codes, and the loops that add records and cells straight into their places, allocate nothing. For the rest, tests measure that totalling takes the same memory however long the codes and names are, and that a tally or a rollup into few cells takes less than a byte for each record or cell.
 - **It copes with tens of millions of records.** Two scripts total 50 million, and compare the tables by checksums. Nothing fails if they get slower or take more memory, though a test limits what sorting takes for each record.
