@@ -1,5 +1,7 @@
 import random
-import ./plain_release { Request, any_dense_request, any_request, changes_any_of, is_shift_of }
+import ./plain_release { Request }
+import ./plain_shifts { changes_any_of, grid_of, is_shift_of }
+import ./requests { any_dense_request, any_request, with_any_headline }
 import ./samples { Tree }
 
 fn dense_or_small_request(edit rng: random.Rng) -> Request {
@@ -10,7 +12,7 @@ test "a box adds up, and a free one changes only hidden lines" (seed: u32) {
   var rng = random.new(seed)
   request = dense_or_small_request(edit rng)
   lines = request.lines()
-  var grid = request.grid()
+  var grid = grid_of(request)
   for _ in lines { grid.hide(LineId.at(grid.lines, rng.below(lines.size))) }
   for _ in 0..min(5, lines.size) {
     cell = grid.cell_under(LineId.at(grid.lines, rng.below(lines.size)))
@@ -30,9 +32,10 @@ test "a box leaves the headline alone, and is found if a sibling is in the same 
   seed: u32,
 ) {
   var rng = random.new(seed)
-  request = dense_or_small_request(edit rng).with_any_headline(edit rng)
+  drawn = dense_or_small_request(edit rng)
+  request = with_any_headline(edit rng, drawn)
   (lines, headline) = (request.lines(), request.headline_lines())
-  var grid = request.grid()
+  var grid = grid_of(request)
   for _ in 0..min(5, lines.size) {
     cell = grid.cell_under(LineId.at(grid.lines, rng.below(lines.size)))
     grid.hide(cell)
@@ -52,11 +55,11 @@ test "a box leaves the headline alone, and is found if a sibling is in the same 
 test "a subtotal's unspecified share isn't taken for a sibling, though it has the same key" {
   var parents = Map<Text, Text>()
   for (code, parent) in [("North", ""), ("A", "North"), ("Capital", "")] { parents[code] = parent }
-  var grid = Request {
+  var grid = grid_of(Request {
     trees: [Tree { name: "place", depth: 2, parents }],
     depths: [2],
     records: [(["North"], 1), (["A"], 1), (["Capital"], 1)],
-  }.grid()
+  })
 
   (unspecified, capital) = (LineId.at(grid.lines, 2), LineId.at(grid.lines, 4))
   grid.hide(unspecified)

@@ -1,12 +1,13 @@
 import random
-import ./plain_release { any_request, changes_any_of, is_shift_of }
+import ./plain_shifts { changes_any_of, grid_of, is_shift_of }
+import ./requests { any_request, with_any_headline }
 import ./samples { Shape }
 
 fn check_shifts(seed: u32, shape: Shape) {
   var rng = random.new(seed)
   request = any_request(edit rng, shape)
   lines = request.lines()
-  var grid = request.grid(), small = List<LineId>()
+  var grid = grid_of(request), small = List<LineId>()
   for id: LineId, line in grid.lines {
     if line.records < 3 { small.push(id) }
   }
@@ -38,8 +39,9 @@ test "a shift leaves the headline alone, and is found unless the line follows fr
   seed: u32,
 ) {
   var rng = random.new(seed)
-  request = any_request(edit rng, each(Shape.all)).with_any_headline(edit rng)
-  (grid, lines, headline) = (request.grid(), request.lines(), request.headline_lines())
+  drawn = any_request(edit rng, each(Shape.all))
+  request = with_any_headline(edit rng, drawn)
+  (grid, lines, headline) = (grid_of(request), request.lines(), request.headline_lines())
   exposed = request.exposed(lines.map(line => headline.has(line)), Int.max_value())
 
   var eliminator = Eliminator(grid)

@@ -1,22 +1,17 @@
 import random
-import ./cells { Total }
-import ./plain_release { PlainLine, exposed_among }
+import ./plain_reader { Reader }
+
+const block_count = 12
 
 // Whether the plain reader can get the sum of these blocks from the totals that aren't hidden.
 fn plainly_follows(blocks: [LineId], sums: [(LineId, List<LineId>)], hidden: Set<LineId>) -> Bool {
-  // Each block is one record. The first line only says how many there are, and just the last is
-  // small.
-  var lines: List<PlainLine> = [line_of(List.filled_by(block_count, at => LineId(at)), 1)]
-  lines.append(sums.map(((_, own)) => line_of(own, 1)) + [line_of(blocks, 0)])
-  is_shown = [false] + sums.map(((total, _)) => not hidden.has(total)) + [false]
-  not exposed_among(lines, is_shown, 1).is_empty()
-}
+  var reader = Reader(block_count)
+  for (total, own) in sums {
+    if not hidden.has(total) { reader.learn(own.map(block => Int(block))) }
+  }
 
-fn line_of(blocks: [LineId], records: Int) -> PlainLine {
-  PlainLine { labels: [], records: blocks.map(block => Int(block)), total: Total { records } }
+  reader.can_work_out(blocks.map(block => Int(block)))
 }
-
-const block_count = 12
 
 // A few ways of dividing all the blocks into totals.
 fn any_sums(edit rng: random.Rng) -> List<(LineId, List<LineId>)> {

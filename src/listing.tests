@@ -1,5 +1,5 @@
 import random
-import ./plain_release { any_request }
+import ./requests { any_request, source_of }
 import ./samples { Shape, small_table }
 import ./tables { labels_at }
 
@@ -19,6 +19,5 @@ test "a branch that ends early, or an unspecified share, is listed once" {
 test "a listing has the plain version's labels, order and totals" (seed: u32) {
   var rng = random.new(seed)
   request = any_request(edit rng, each(Shape.all))
-  expect labelled(request.finest().coarsened(request.grain()))
-    == request.lines().map(line => (line.labels, line.total))
+  expect labelled(source_of(request)) == request.lines().map(line => (line.labels, line.total))
 }

@@ -2,7 +2,11 @@ import random
 import ./classification { Classification }
 import ./cube { Cube }
 import ./plain { any_amount }
-import ./plain_release { Request, any_dense_request, any_request, any_sparse_request }
+import ./plain_release { Request }
+import ./requests {
+  any_dense_request, any_request, any_sparse_request, finest_of, grain_of, headline_of,
+  with_any_headline, with_large_headline,
+}
 import ./samples { Shape, Tree, any_grains, chain, flat, layout_of }
 import ./tally { Tally }
 
@@ -342,25 +346,13 @@ test "the same records and headline give the same release, whatever their order 
 }
 
 fn Request.release(self, threshold: Int) -> Release {
-  var cube = Cube(@finest())
+  var cube = Cube(finest_of(self))
   @release_from(edit cube, threshold)
 }
 
 fn Request.release_from(self, edit cube: Cube, threshold: Int) -> Release {
-  headline = @headline() else return cube.release(@grain(), threshold)
-  cube.release_with_headline(@grain(), threshold, headline)
-}
-
-// The same request with a headline, and with just enough records repeated that no line of the
-// headline is small.
-fn Request.with_large_headline(self, edit rng: random.Rng, threshold: Int) -> Request {
-  var request = @with_any_headline(edit rng)
-  while request.headline_lines().min_by(line => line.total.records) is some(least)
-      and least.total.records < threshold {
-    request.records.push(request.records[least.records[0]])
-  }
-
-  request
+  headline = headline_of(self) else return cube.release(grain_of(self), threshold)
+  cube.release_with_headline(grain_of(self), threshold, headline)
 }
 
 fn check_release(request: Request, threshold: Int) {
@@ -393,7 +385,8 @@ test "a release has every line, its figures are true, and none gives a small one
 test "a headline is refused only if showing it would give a small line away" (seed: u32) {
   set_time_limit(120s)
   var rng = random.new(seed)
-  request = any_request(edit rng, each(Shape.all)).with_any_headline(edit rng)
+  drawn = any_request(edit rng, each(Shape.all))
+  request = with_any_headline(edit rng, drawn)
   (threshold, headline) = (rng.between(1, 6), request.headline_lines())
   if request.exposed(request.lines().map(line => headline.has(line)), threshold).is_empty() {
     check_release(request, threshold)
@@ -406,7 +399,7 @@ test "a release shows its headline, and still gives no small line away" (seed: u
   set_time_limit(120s)
   var rng = random.new(seed)
   (request, threshold) = (any_request(edit rng, each(Shape.all)), rng.between(2, 4))
-  check_release(request.with_large_headline(edit rng, threshold), threshold)
+  check_release(with_large_headline(edit rng, request, threshold), threshold)
 }
 
 test "in a small, dense table, no subtotal is hidden if hiding cells is enough" (seed: u32) {
@@ -414,11 +407,11 @@ test "in a small, dense table, no subtotal is hidden if hiding cells is enough" 
   var rng = random.new(seed)
   var request = any_dense_request(edit rng)
   threshold = rng.between(2, 3)
-  if each(false, true) { request = request.with_large_headline(edit rng, threshold) }
+  if each(false, true) { request = with_large_headline(edit rng, request, threshold) }
   check_release(request, threshold)
 
   lines = request.release(threshold).lines
-  grain = request.grain()
+  grain = grain_of(request)
   is_subtotal = lines.map(line => line.grain != grain)
   if request.exposed(is_subtotal, threshold).is_empty() {
     for at, line in lines { expect line.total is not none or not is_subtotal[at] }
@@ -432,7 +425,7 @@ test "in a sparse table, a top total is only hidden if it would give a small lin
   var rng = random.new(seed)
   var request = any_sparse_request(edit rng)
   threshold = rng.between(2, 5)
-  if each(false, true) { request = request.with_large_headline(edit rng, threshold) }
+  if each(false, true) { request = with_large_headline(edit rng, request, threshold) }
   check_release(request, threshold)
 }
 
@@ -443,11 +436,11 @@ test "a release ignores the records' order and the tables built, and its choice 
   var rng = random.new(seed)
   shape = each(Shape.all)
   var request = any_request(edit rng, shape)
-  if each(false, true) { request = request.with_large_headline(edit rng, 3) }
+  if each(false, true) { request = with_large_headline(edit rng, request, 3) }
   first = request.release(3)
 
   rng.shuffle(edit request.records)
-  var cube = Cube(request.finest())
+  var cube = Cube(finest_of(request))
   _ = cube.tables(any_grains(edit rng, first.layout, shape))
   expect request.release_from(edit cube, 3).lines == first.lines
 

@@ -1,5 +1,6 @@
 import random
-import ./plain_release { any_request, changes_any_of, is_shift_of }
+import ./plain_shifts { changes_any_of, grid_of, is_shift_of }
+import ./requests { any_request, with_any_headline }
 import ./samples { Shape }
 
 test "a transfer changes its line, and only changes the grand total if that has the same records" (
@@ -7,7 +8,7 @@ test "a transfer changes its line, and only changes the grand total if that has 
 ) {
   var rng = random.new(seed)
   request = any_request(edit rng, each(Shape.all))
-  (grid, lines) = (request.grid(), request.lines())
+  (grid, lines) = (grid_of(request), request.lines())
   for id: LineId, line in grid.lines {
     if not rng.chance(0.2) { continue }
     shift = Shift.transfer(grid, id)
@@ -20,8 +21,9 @@ test "a transfer into a line with fewer records than any of the headline's leave
   seed: u32,
 ) {
   var rng = random.new(seed)
-  request = any_request(edit rng, each(Shape.all)).with_any_headline(edit rng)
-  (grid, lines, headline) = (request.grid(), request.lines(), request.headline_lines())
+  drawn = any_request(edit rng, each(Shape.all))
+  request = with_any_headline(edit rng, drawn)
+  (grid, lines, headline) = (grid_of(request), request.lines(), request.headline_lines())
   fewest = headline.map(line => line.total.records).min() else return
   for id: LineId, line in grid.lines {
     expect line.is_headline == headline.has(lines[Int(id)])
