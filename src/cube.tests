@@ -98,6 +98,21 @@ test "a breakdown has every child, and the share that was coded no further" {
   expect cube.breakdown(Grain { mask: 0x80 }, Key.blank(), "place") fails GrainError.foreign
 }
 
+test "a cube of provinces breaks the country down, but refuses a province as too fine" {
+  rows = [("North", ""), ("A", "North"), ("B", "North"), ("Capital", "")]
+  layout = Layout([Classification("place", ["province", "district"], rows)])
+  var tally = Tally(layout)
+  for (place, records) in [("A", 1), ("B", 5), ("Capital", 4)] {
+    for _ in 0..records { tally.add(layout.key([place]), 10) }
+  }
+
+  provinces = layout.grain([("place", "province")])
+  var cube = Cube(tally.finish().coarsened(provinces))
+  expect summary(cube.breakdown(layout.grain([]), Key.blank(), "place"))
+    == "North 60 + Capital 40 + 0 = 100"
+  expect cube.breakdown(provinces, layout.key(["North"]), "place") fails GrainError.too_fine
+}
+
 test "at every level, the children and the unspecified share add up to their parent" (seed: u32) {
   var rng = random.new(seed)
   shape = each(Shape.all)
