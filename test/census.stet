@@ -3,52 +3,34 @@
 // `by-trade` to add a release that takes minutes.
 // Records are made a block at a time, off the clock, so the times and the memory are the package's
 // own.
-import nested { Classification, Cube, Grain, Key, Layout, Table, Tally }
+import nested { Cube, Grain, Key, Layout, Table, Tally }
 import parallel
 import random
 import ./checksums { fingerprint, fingerprint_at, is_right }
+import ./sampling { Codebook, Row, Sample, grow_tree }
 
 const block_size = 4096
 const draw_count = 1 << 16
 const threshold = 3
 const full_count = 50_000_000
 
-// A code is in `draws` as often as records have it, and its copies are side by side.
-data Sample { tree: Classification, codes: List<Text>, draws: List<u16> }
-
 // A parent has from `least` to `most` children, and a higher `skew` makes large families rarer.
 // Each child adds `digits` to its parent's code.
 data Level { name: Str, least: Int, most: Int, skew: Int = 1, digits: Int }
 
-// The nth most common leaf has a share of 1 / n^falloff.
-fn sample(edit rng: random.Rng, name: Str, falloff: F64, levels: [Level]) -> Sample {
-  var rows = List<(Text, Text)>(), above: List<Text> = [""]
-  var leaves = List<Text>(), parents = List<Text>()
-  for level in levels {
-    for parent in above.take() {
-      spread = rng.float().powi(level.skew) * F64(level.most - level.least + 1)
-      ends_early = level.least < level.most and rng.chance(0.03)
-      count = if ends_early {
-        0
-      } else {
-        level.least + spread.floor().to_int_clamped(0, level.most)
-      }
+// The nth most common leaf has a share of 1 / n^falloff. Each code's draws are side by side.
+fn skewed_sample(edit rng: random.Rng, name: Str, falloff: F64, levels: [Level]) -> Sample {
+  grown = grow_tree(name, levels.map(level => level.name), (at, parent) => {
+    level = levels[at]
+    spread = rng.float().powi(level.skew) * F64(level.most - level.least + 1)
+    if level.least < level.most and rng.chance(0.03) { return [] }
+    count = level.least + spread.floor().to_int_clamped(0, level.most)
+    List.filled_by(count, child => "{parent}{(child + 1).zero_pad(level.digits)}")
+  })
 
-      if count == 0 { leaves.push(parent) } else { parents.push(parent) }
-      for child in 1..=count {
-        code = "{parent}{child.zero_pad(level.digits)}"
-        rows.push((code, parent))
-        above.push(code)
-      }
-    }
-  }
-
-  var borrowed = List<(Str, Str)>()
-  for (code, parent) in rows { borrowed.push((code, parent)) }
-  tree = Classification(name, levels.map(level => level.name), borrowed)
-  Console.print("{name}: {above.size} at the last level, in {tree.bits()} bits")
-
-  leaves.append(above)
+  Console.print("{name}: {grown.leaves.size} leaves, in {grown.tree.bits()} bits")
+  var leaves = copy grown.leaves, parents = copy grown.parents
+  parents.dedup()
   rng.shuffle(edit leaves)
   weights = List.filled_by(leaves.size, at => F64(at + 1).pow(-falloff))
   scale = 0.9 / weights.sum()
@@ -63,10 +45,9 @@ fn sample(edit rng: random.Rng, name: Str, falloff: F64, levels: [Level]) -> Sam
     draws.grow_to(so_far.round().to_int_clamped(0, draw_count), u16(at))
   }
 
-  Sample { tree, codes: leaves + parents, draws }
+  Sample { tree: grown.tree, codes: leaves + parents, draws }
 }
 
-data Row { place: u16, industry: u16, age: u16, amount: Int }
 data TextRow { place: Str, industry: Str, age: Str, amount: Int }
 
 // Reorders the numbers that have so many bits.
@@ -129,19 +110,12 @@ fn tally_as_text(layout: Layout, samples: [Sample], count: Int, edit spent: Dura
 }
 
 fn tally_by_district(layout: Layout, samples: [Sample], count: Int, edit spent: Duration) -> Table {
-  codes = timed(edit spent, () => {
-    samples.map(each => each.codes.map(code => layout.code(each.tree.name, code)))
-  })
-
-  (places, industries, ages) = (codes[0][..], codes[1][..], codes[2][..])
+  codebook = timed(edit spent, () => Codebook(layout, samples))
   var tally = timed(edit spent, () => Tally(layout))
   for start in 0..count by block_size {
     rows = List.filled_by(min(block_size, count - start), at => row(samples, start + at, count))
     timed(edit spent, () => {
-      for each in rows {
-        place = Key.blank().coded(places[each.place])
-        tally.add(place.coded(industries[each.industry]).coded(ages[each.age]), each.amount)
-      }
+      for each in rows { tally.add(codebook.key(each), each.amount) }
     })
   }
 
@@ -152,13 +126,11 @@ fn tally_by_district(layout: Layout, samples: [Sample], count: Int, edit spent: 
 }
 
 fn fingerprint_of_records(layout: Layout, samples: [Sample], count: Int) -> u64 {
-  codes = samples.map(each => each.codes.map(code => layout.code(each.tree.name, code)))
+  codebook = Codebook(layout, samples)
   var sum: u64 = 0
   for number in 0..count {
     each = row(samples, number, count)
-    place = Key.blank().coded(codes[0][each.place])
-    key = place.coded(codes[1][each.industry]).coded(codes[2][each.age])
-    sum = sum +% fingerprint(key, 1, each.amount)
+    sum = sum +% fingerprint(codebook.key(each), 1, each.amount)
   }
 
   sum
@@ -259,18 +231,18 @@ fn main() {
   count = (Env.args().get(1)?.to_int()) else full_count
   var rng = random.new(1)
   samples = [
-    sample(edit rng, "place", 1.15, [
+    skewed_sample(edit rng, "place", 1.15, [
       Level { name: "region", least: 12, most: 12, digits: 2 },
       Level { name: "province", least: 4, most: 20, digits: 2 },
       Level { name: "district", least: 10, most: 62, skew: 2, digits: 2 },
     ]),
-    sample(edit rng, "industry", 1.15, [
+    skewed_sample(edit rng, "industry", 1.15, [
       Level { name: "sector", least: 21, most: 21, digits: 2 },
       Level { name: "division", least: 1, most: 9, digits: 1 },
       Level { name: "group", least: 1, most: 7, skew: 2, digits: 1 },
       Level { name: "trade", least: 1, most: 8, skew: 3, digits: 1 },
     ]),
-    sample(edit rng, "age", 0.2, [
+    skewed_sample(edit rng, "age", 0.2, [
       Level { name: "band", least: 20, most: 20, digits: 2 },
       Level { name: "year", least: 5, most: 5, digits: 1 },
     ]),

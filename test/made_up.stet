@@ -1,25 +1,21 @@
 // Made-up records in even trees, for the tests of large releases. Every amount is 10.
 import nested { Classification, Cube, Key, Layout, Tally }
 import random
+import ./sampling { grow_tree }
 
 // A tree of [4, 5] has 4 categories at its first level, each with 5 children. Its levels are named
 // "1", "2" and so on, and the codes at its last level are "0", "1" and so on, in order.
 fn even_tree(name: Str, sizes: [Int]) -> Classification {
-  var rows = List<(Text, Text)>(), above: List<Text> = [""]
-  for level, size in sizes {
-    for parent in above.take() {
-      for _ in 0..size {
-        code = if level == sizes.size - 1 { "{above.size}" } else { "{level + 1}.{above.size}" }
-        rows.push((code, parent))
-        above.push(code)
-      }
-    }
-  }
-
   names = List.filled_by(sizes.size, at => "{at + 1}")
-  var borrowed = List<(Str, Str)>()
-  for (code, parent) in rows { borrowed.push((code, parent)) }
-  Classification(name, List.filled_by(names.size, at => names[at][..]), borrowed)
+  var counts = List.filled(sizes.size, 0)
+  grown = grow_tree(name, List.filled_by(names.size, at => names[at][..]), (level, _) => {
+    prefix: Text = if level == sizes.size - 1 { "" } else { "{level + 1}." }
+    first = counts[level]
+    counts[level] += sizes[level]
+    List.filled_by(sizes[level], child => "{prefix}{first + child}")
+  })
+
+  grown.tree
 }
 
 // The classifications are named "0", "1" and so on.

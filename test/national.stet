@@ -1,58 +1,44 @@
 // Totals 50 million records into every table of three classifications of a real country's size,
 // prints the times, and checks each table. An argument sets another number of records.
-import nested { Classification, Cube, Key, Layout, Table, Tally }
+import nested { Cube, Layout, Table, Tally }
 import parallel
 import random
 import ./checksums { fingerprint, fingerprint_at, is_right }
-
-data Sample { tree: Classification, codes: List<Text> }
+import ./sampling { Codebook, Row, Sample, grow_tree }
 
 // Each parent has from half of a level's `most` children up to all of them, or now and then none.
-fn sample(edit rng: random.Rng, name: Str, levels: [(Str, Int)]) -> Sample {
-  var rows = List<(Text, Text)>(), above: List<Text> = [""], leaves = List<Text>()
-  for (_, most) in levels {
-    for parent in above.take() {
-      count = if parent == "" {
-        most
-      } else if rng.chance(0.05) {
-        0
-      } else {
-        rng.between(most / 2, most)
-      }
-
-      if count == 0 { leaves.push(parent) }
-      for child in 0..count {
-        rows.push(("{parent}.{child}", parent))
-        above.push("{parent}.{child}")
-      }
+fn uniform_sample(edit rng: random.Rng, name: Str, levels: [(Str, Int)]) -> Sample {
+  grown = grow_tree(name, levels.map(((level, _)) => level), (level, parent) => {
+    (_, most) = levels[level]
+    count = if parent == "" {
+      most
+    } else if rng.chance(0.05) {
+      0
+    } else {
+      rng.between(most / 2, most)
     }
-  }
 
-  var borrowed = List<(Str, Str)>()
-  for (code, parent) in rows { borrowed.push((code, parent)) }
-  tree = Classification(name, levels.map(((level, _)) => level), borrowed)
+    List.filled_by(count, child => "{parent}.{child}")
+  })
 
-  // Records draw from these. Most are fully coded, and some stop at any level.
-  var codes = (leaves + above).repeat(4)
-  codes.extend(rows.map(((_, parent)) => parent))
-  Sample { tree, codes }
+  // Most records are fully coded, and some stop at any level.
+  codes = grown.leaves + grown.parents
+  positions = List.filled_by(codes.size, at => u16(at))
+  Sample { tree: grown.tree, codes, draws: positions[..grown.leaves.size].repeat(3) + positions }
 }
-
-data Row { place: Int, industry: Int, age: Int, amount: Int }
 
 // Returns the finest table, and the fingerprint of the records that went into it.
 fn tally_records(layout: Layout, samples: [Sample], count: Int, as_text: Bool) -> (Table, u64) {
-  codes = samples.map(each => each.codes.map(code => layout.code(each.tree.name, code)))
+  codebook = Codebook(layout, samples)
   var rng = random.new(2), tally = Tally(layout), expected: u64 = 0, spent = 0s
   for done in 0..count by 10_000 {
     rows = List.filled_by(min(10_000, count - done), _ => Row {
-      place: rng.below(codes[0].size),
-      industry: rng.below(codes[1].size),
-      age: rng.below(codes[2].size),
+      place: samples[0].draws[rng.below(samples[0].draws.size)],
+      industry: samples[1].draws[rng.below(samples[1].draws.size)],
+      age: samples[2].draws[rng.below(samples[2].draws.size)],
       amount: rng.between(-1000, 100_000),
     })
 
-    (places, industries, ages) = (codes[0][..], codes[1][..], codes[2][..])
     start = Clock.monotonic()
     for row in rows {
       key = if as_text {
@@ -62,7 +48,7 @@ fn tally_records(layout: Layout, samples: [Sample], count: Int, as_text: Bool) -
           samples[2].codes[row.age],
         ])
       } else {
-        Key.blank().coded(places[row.place]).coded(industries[row.industry]).coded(ages[row.age])
+        codebook.key(row)
       }
 
       tally.add(key, row.amount)
@@ -84,9 +70,14 @@ fn main() -> u8 {
   count = (Env.args().first()?.to_int()) else 50_000_000
   var rng = random.new(1)
   samples = [
-    sample(edit rng, "place", [("region", 6), ("province", 7), ("district", 18)]),
-    sample(edit rng, "industry", [("sector", 21), ("division", 6), ("group", 4), ("trade", 3)]),
-    sample(edit rng, "age", [("band", 20), ("year", 5)]),
+    uniform_sample(edit rng, "place", [("region", 6), ("province", 7), ("district", 18)]),
+    uniform_sample(edit rng, "industry", [
+      ("sector", 21),
+      ("division", 6),
+      ("group", 4),
+      ("trade", 3),
+    ]),
+    uniform_sample(edit rng, "age", [("band", 20), ("year", 5)]),
   ]
 
   layout = Layout(samples.map(each => each.tree))
