@@ -1,24 +1,13 @@
 // Checks the releases that take minutes. Build it with `stet build slow/releases.stet`.
-import ../test/made_up { cube_of, drawn_records, even_layout, skewed_records }
+import ../test/made_up { drawn_records, even_release, skewed_records }
 import ../test/pace { Job }
 
 fn check_top_totals() {
-  layout = even_layout([[12, 15, 22], [20, 4, 3, 3]])
-  var cube = cube_of(layout, drawn_records([3960, 720], 100_000))
-  top_grains = [layout.grain([("0", "1")]), layout.grain([("1", "1")])]
+  records = drawn_records([3960, 720], 100_000)
   for has_headline in [false, true] {
-    start = Clock.monotonic()
-    release = if has_headline {
-      cube.release_with_headline(layout.finest(), 3, layout.grain([("0", "3")]))
-    } else {
-      cube.release(layout.finest(), 3)
-    }
-
-    shown = release.lines.count(line => top_grains.has(line.grain) and line.total is not none)
-    Console.print(
-      "{Clock.monotonic() - start} for district by trade, with {shown} top totals shown"
-    )
-    if shown != 32 { panic("a top total is hidden") }
+    outcome = even_release([[12, 15, 22], [20, 4, 3, 3]], records, has_headline)
+    Console.print("district by trade: {outcome}")
+    if outcome.top_totals != [12, 20] { panic("a top total is hidden") }
   }
 }
 

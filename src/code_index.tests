@@ -10,13 +10,13 @@ fn any_code(edit rng: random.Rng) -> Text {
 }
 
 // Every tree starts with its root.
-fn any_codes(edit rng: random.Rng) -> List<Text> {
+fn any_code_list(edit rng: random.Rng) -> List<Text> {
   var codes: List<Text> = [""]
   for _ in 0..rng.below(100) { codes.push_unique(any_code(edit rng)) }
   codes
 }
 
-fn layout_of(codes: [Text]) -> Layout {
+fn layout_with_codes(codes: [Text]) -> Layout {
   rows = List.filled_by(codes.size - 1, at => (codes[at + 1][..], ""))
   Layout([Classification("a", ["level"], rows)])
 }
@@ -28,7 +28,7 @@ fn is_only_zeros(code: Str) -> Bool { code.size > 0 and code.bytes.all(byte => b
 test "it finds what a search of the codes does" (seed: u32) {
   var rng = random.new(seed)
   has_zeros = each(false, true)
-  codes = any_codes(edit rng).filter(code => has_zeros or not is_only_zeros(code))
+  codes = any_code_list(edit rng).filter(code => has_zeros or not is_only_zeros(code))
   nodes = nodes_of(codes)
   digits = List.filled_by(nodes.size, _ => rng.next())
   index = CodeIndex(nodes, digits)
@@ -37,14 +37,14 @@ test "it finds what a search of the codes does" (seed: u32) {
     expect found == codes.find(code).map(at => digits[at]) or (has_zeros and found is none)
   }
 
-  layout = layout_of(codes)
+  layout = layout_with_codes(codes)
   for at, code in codes { expect layout.key([code[..]]).bits() == at }
 }
 
 test "a code that was left out is still packed" {
   var rng = random.new(522780193)
-  codes = any_codes(edit rng)
-  layout = layout_of(codes)
+  codes = any_code_list(edit rng)
+  layout = layout_with_codes(codes)
   expect codes.has("\0".repeat(7))
   expect CodeIndex(nodes_of(codes), List.filled(codes.size, u64(0))).find_short("\0".repeat(7))
     is none

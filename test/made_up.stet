@@ -1,6 +1,7 @@
 // Made-up records in even trees, for the tests of large releases. Every amount is 10.
 import nested { Classification, Cube, Key, Layout, Tally }
 import random
+import ./releasing { Outcome, checked_release }
 import ./sampling { grow_tree }
 
 // A tree of [4, 5] has 4 categories at its first level, each with 5 children. Its levels are named
@@ -24,7 +25,7 @@ pub fn even_layout(trees: [List<Int>]) -> Layout {
 }
 
 // A record is the number of a last-level category in each tree. One of -1 isn't coded.
-pub fn cube_of(layout: Layout, records: [List<Int>]) -> Cube {
+pub fn even_cube(layout: Layout, records: [List<Int>]) -> Cube {
   var tally = Tally(layout)
   for record in records {
     var key = Key.blank()
@@ -36,6 +37,20 @@ pub fn cube_of(layout: Layout, records: [List<Int>]) -> Cube {
   }
 
   Cube(tally.finish())
+}
+
+// Releases the finest table, with the first classification's last level as the headline if one is
+// wanted.
+pub fn even_release(
+  trees: [List<Int>],
+  records: [List<Int>],
+  has_headline: Bool = false,
+) -> Outcome {
+  layout = even_layout(trees)
+  var cube = even_cube(layout, records)
+  headline = if has_headline { layout.grain([("0", "{trees[0].size}")]) } else { none }
+  top_grains = List.filled_by(trees.size, at => layout.grain([("{at}", "1")]))
+  checked_release(edit cube, layout.finest(), headline, top_grains)
 }
 
 // Each record takes a draw for each classification in turn, mod the size of its last level.

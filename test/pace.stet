@@ -1,5 +1,5 @@
 // Compares the time that releases of the same records take, when they're classified in two ways.
-import ./made_up { cube_of, even_layout }
+import ./made_up { even_cube, even_layout }
 
 pub data Job { name: Text, trees: List<List<Int>>, records: List<List<Int>> }
 
@@ -14,7 +14,7 @@ pub fn Job.reordered(self, order: [Int]) -> Job {
 
 fn Job.time(self) -> Duration {
   layout = even_layout(@trees)
-  var cube = cube_of(layout, @records)
+  var cube = even_cube(layout, @records)
   start = Clock.monotonic()
   _ = cube.release(layout.finest(), 3)
   Clock.monotonic() - start
