@@ -1,16 +1,25 @@
 // Chooses what a release hides. Each small line gets a shift that changes it, and the lines that
-// the shift changes are hidden too.
-import ./boxes { cheap_box, free_box }
+// the shift changes are hidden too. There are four ways to find one. Each takes longer than the
+// last or hides more, so they're tried in this order, and only as far as is needed:
+//
+// 1. A free box, whose corners are all hidden already. Nothing could cost less.
+// 2. The cheaper of a box and a transfer. There's always a transfer, so from here on there's a
+//    shift to fall back on. A box keeps more subtotals shown, but needs cells at all its corners.
+// 3. An elimination, unless that shift is free. It finds shifts of any shape, but may give up.
+// 4. The blocks, if the best so far would hide a top total that can stay shown. That's a transfer
+//    within a block, or else what the top totals' equations give. It comes last as it takes no care
+//    over finer lines. While eliminations keep failing, a `Pause` puts it before them.
+//
+// Any change to the order, to a limit or to how a tie is broken can change which lines are hidden.
+import ./boxes { free_box }
 import ./elimination { Eliminator }
 import ./grid { Grid, LineId }
 import ./keys { Grain }
 import ./layout { Layout }
 import ./listing { Count }
+import ./search { box_or_transfer, cheaper_by_elimination, cheapest_found }
 import ./shifts { Shift }
-import ./top_totals { TopTotals, top_totals_lost }
-
-// A longer search would hide a little less, but its time grows with the square of its steps.
-const max_steps = 256
+import ./top_totals { TopTotals, keeps_top_totals }
 
 // Returns one shift that changes every small line and few others, as what it adds to each cell of
 // the finest table, by the cell's word. A cell that it leaves alone has no entry. It changes no
@@ -48,77 +57,63 @@ internal fn protecting_shift(
 type Chooser {
   threshold: Int,
   eliminator: Eliminator,
-  // Most releases never come to hide a top total, and so needn't solve for which have to be.
-  tops: TopTotals? = none,
-  // In a very sparse table, nearly every search for a way round the top totals gives up, which is
-  // slow. So each one that does so in a row is followed by twice as many that are skipped.
-  next_pause: Size = 0,
-  skips_left: Size = 0,
+  tops: TopTotals = :unsettled,
+  pause: Pause = Pause {},
 }
 
 fn Chooser.choose(edit self, edit grid: Grid, target: LineId) -> Shift {
   if grid.line(target).is_cell() and free_box(grid, target) is some(found) { return found }
 
-  first = @cheap_shift(grid, target)
-  if @tops is not none or keeps_top_totals(grid, first) { return first }
-  @tops = TopTotals.settle(edit grid, @threshold, (now, id) => {
-    improved(now, id, quick_shift(now, id), edit @eliminator)
-  })
-
-  @cheap_shift(grid, target)
-}
-
-// Once the top totals are settled, it hides no more of them, unless that's too hard.
-fn Chooser.cheap_shift(edit self, grid: Grid, target: LineId) -> Shift {
-  quick = quick_shift(grid, target)
-  if @tops is none or keeps_top_totals(grid, quick) {
-    return improved(grid, target, quick, edit @eliminator)
+  // Most releases never come to hide a top total, and so needn't work out which have to be.
+  if @tops is :unsettled {
+    found = cheapest_found(grid, target, edit @eliminator)
+    if keeps_top_totals(grid, found) { return found }
+    @tops = TopTotals.settle(edit grid, @threshold, edit @eliminator)
   }
 
-  if @skips_left > 0 and @last_resort(grid, target) is some(kept) {
-    @skips_left -= 1
+  known = box_or_transfer(grid, target)
+  if keeps_top_totals(grid, known) {
+    cheaper_by_elimination(grid, target, known, edit @eliminator)
+  } else {
+    @around_top_totals(grid, target, known)
+  }
+}
+
+// Replaces a shift that would hide a top total which can stay shown, unless that's too hard.
+fn Chooser.around_top_totals(edit self, grid: Grid, target: LineId, take known: Shift) -> Shift {
+  if @pause.is_on() and @tops.shift_by_blocks(grid, target) is some(kept) {
+    @pause.note_skipped()
     return kept
   }
 
-  found = improved(grid, target, quick, edit @eliminator)
+  found = cheaper_by_elimination(grid, target, known, edit @eliminator)
   if keeps_top_totals(grid, found) {
-    @next_pause = 0
+    @pause.note_success()
     return found
   }
 
-  (@skips_left, @next_pause) = (@next_pause, min(2 * @next_pause + 1, grid.lines.size))
-  @last_resort(grid, target) else found
+  // If the blocks failed above, they fail again. But that spends some of the equations' steps, so
+  // leaving it out could change what's hidden for a later line.
+  @pause.note_failure(grid.lines.size)
+  @tops.shift_by_blocks(grid, target) else found
 }
 
-fn Chooser.last_resort(edit self, grid: Grid, target: LineId) -> Shift? {
-  edit tops = try @tops
-  tops.shift(grid, target)
+// In a very sparse table, nearly every elimination fails to find a way around the top totals, which
+// is slow. So after each failure in a row, about twice as many lines go straight to the blocks.
+type Pause { skips_left: Size = 0, next_length: Size = 0 }
+
+fn Pause.is_on(self) -> Bool { @skips_left > 0 }
+
+fn Pause.note_skipped(edit self) {
+  require @is_on()
+
+  @skips_left -= 1
 }
 
-fn keeps_top_totals(grid: Grid, shift: Shift) -> Bool { top_totals_lost(grid, shift).is_empty() }
+fn Pause.note_success(edit self) { @next_length = 0 }
 
-// A box or a transfer.
-fn quick_shift(grid: Grid, target: LineId) -> Shift {
-  transfer = Shift.transfer(grid, target)
-  if not grid.line(target).is_cell() { return transfer }
-  cheaper(grid, transfer, cheap_box(grid, target) else return transfer)
-}
-
-// The known shift, unless an elimination finds a cheaper one.
-fn improved(grid: Grid, target: LineId, take known: Shift, edit eliminator: Eliminator) -> Shift {
-  coarsest = known.cost(grid).coarsest() else return known
-
-  // Each search that gives up is followed by one that's less choosy, while that could do better.
-  for cheap_depth in reverse coarsest + 1..grid.max_depth + 2 {
-    found = eliminator.find_shift(grid, target, cheap_depth, max_steps) else continue
-    return cheaper(grid, known, found)
-  }
-
-  known
-}
-
-fn cheaper(grid: Grid, take first: Shift, take second: Shift) -> Shift {
-  if second.cost(grid) < first.cost(grid) { second } else { first }
+fn Pause.note_failure(edit self, max_length: Size) {
+  (@skips_left, @next_length) = (@next_length, min(2 * @next_length + 1, max_length))
 }
 
 fn scaled(change: Int, times: Int) -> Int {

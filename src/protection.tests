@@ -135,3 +135,26 @@ test "a province's unspecified share isn't in a headline of provinces, though it
   expect hidden_names(with_headline("North/W 1, A/W 5", province_level))
     == "North unspecified/all, North unspecified/W, A/all, A/W"
 }
+
+// Skips lines until the pause is over, and counts them.
+fn sit_out(edit pause: Pause) -> Int {
+  var skipped = 0
+  while pause.is_on() {
+    pause.note_skipped()
+    skipped += 1
+  }
+
+  skipped
+}
+
+test "each failure in a row about doubles the pause, up to a limit, and a success starts it afresh" {
+  var pause = Pause {}
+  for length in [0, 1, 3, 7, 10, 10] {
+    pause.note_failure(10)
+    expect sit_out(edit pause) == length
+  }
+
+  pause.note_success()
+  pause.note_failure(10)
+  expect sit_out(edit pause) == 0
+}

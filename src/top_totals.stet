@@ -2,48 +2,59 @@
 // are all sums of whole blocks, which are the cells of the table that keeps the headline's levels
 // and the first level of every classification. So a line with just some of a block's records can be
 // covered within that block, and only a line of whole blocks can follow from them.
+import ./elimination { Eliminator }
 import ./equations { Equations, TooHard }
 import ./grid { Grid, LineId }
+import ./search { cheapest_found }
 import ./shifts { Shift, lines_over }
 
 // The limit on solving, which keeps its time near that of the rest of a release.
 const base_steps = 20_000_000
 const steps_per_line = 100
 
-// There are no equations if they were too hard to solve.
-internal type TopTotals { equations: Equations? }
+internal type TopTotals =
+  // So far, no shift has had to hide one that isn't small.
+  | unsettled
+  // Just those that have to be are hidden, and the equations say how to get around the others.
+  | solved(Equations)
+  // Solving was given up. Any that it had hidden by then stay hidden.
+  | too_hard
 
 // Hides some top totals, so that no small line follows from the rest and the headline, though one
-// would if any of them were shown. They're chosen from those that `cover` would hide.
+// would if any of them were shown. They're chosen from those that the usual search would hide.
 internal fn TopTotals.settle(
   edit grid: Grid,
   threshold: Int,
-  cover: fn(Grid, LineId) -> Shift,
+  edit eliminator: Eliminator,
 ) -> TopTotals {
   {
     var equations = Equations(shown_sums(grid), base_steps + steps_per_line * grid.lines.size)
-    hidden = hide_enough(edit grid, edit equations, threshold, cover)
+    hidden = hide_enough(edit grid, edit equations, threshold, edit eliminator)
     show_needless(edit grid, edit equations, threshold, hidden)
-    TopTotals { equations }
-  } catch _ {
-    TopTotals { equations: none }
+    TopTotals.solved(equations)
+  } catch TooHard {
+    TopTotals.too_hard
   }
 }
 
-// A shift of a small line that changes no top total that's shown, and no line of the headline.
-// Returns none only if that's too hard to find.
-internal fn TopTotals.shift(edit self, grid: Grid, target: LineId) -> Shift? {
+// A shift of a small line that changes no top total that's shown, and no line of the headline. Once
+// the top totals are settled, it returns none only if that's too hard to find.
+internal fn TopTotals.shift_by_blocks(edit self, grid: Grid, target: LineId) -> Shift? {
   for part in split_by_block(grid, target) {
     if Shift.transfer_within(grid, part, sum => sum.splits_blocks) is some(found) { return found }
   }
 
-  edit equations = try @equations
-  changes = equations.changes_for(blocks_of(grid, target)) catch _ { return none }
+  :solved(equations) = edit self else return none
+  changes = equations.changes_for(blocks_of(grid, target)) catch TooHard { return none }
   Shift.of_cells(grid, (try changes).map(((block, by)) => (grid.cell_under(block), Int(by))))
 }
 
+internal fn keeps_top_totals(grid: Grid, shift: Shift) -> Bool {
+  top_totals_lost(grid, shift).is_empty()
+}
+
 // The top totals that are shown so far, and that the shift would hide.
-internal fn top_totals_lost(grid: Grid, shift: Shift) -> List<LineId> {
+fn top_totals_lost(grid: Grid, shift: Shift) -> List<LineId> {
   shift.changes.map(((id, _)) => id).filter(id => grid.line(id).is_shown_top_total())
 }
 
@@ -64,12 +75,12 @@ fn hide_enough(
   edit grid: Grid,
   edit equations: Equations,
   threshold: Int,
-  cover: fn(Grid, LineId) -> Shift,
+  edit eliminator: Eliminator,
 ) -> List<LineId> fails TooHard {
   var hidden = List<LineId>()
   for target in small_lines_over(grid, equations.tied_blocks(), threshold) {
     if not follows(grid, edit equations, target) { continue }
-    for total in top_totals_lost(grid, cover(grid, target)) {
+    for total in top_totals_lost(grid, cheapest_found(grid, target, edit eliminator)) {
       grid.hide(total)
       equations.hide(total)
       hidden.push(total)
