@@ -43,7 +43,7 @@ fn Search.extend(edit self, grid: Grid, sums: [SumId], price: Price, changes_hea
   decreases sums.size
 
   if price >= @to_beat { return }
-  if changes_headline and sums.all(sum => grid.sum(sum).splits_headline) { return }
+  if changes_headline and sums.all(sum => grid.sum(sum).splits_headline()) { return }
   if sums.is_empty() {
     (@best, @to_beat) = (@corners, price)
     return
@@ -58,7 +58,7 @@ fn Search.extend(edit self, grid: Grid, sums: [SumId], price: Price, changes_hea
     if sibling == cell or not grid.line(sibling).is_cell() { continue }
     if @mirror(grid, sum.span, grid.line(sibling).key.word, price) is some(doubled) {
       // allow(deep-input): a cell is in one sum for each classification, so in at most 64.
-      @extend(grid, sums[1..], doubled, changes_headline and sum.splits_headline)
+      @extend(grid, sums[1..], doubled, changes_headline and sum.splits_headline())
     }
 
     @corners.truncate(count)

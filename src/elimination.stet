@@ -8,6 +8,10 @@ import ./shifts { Shift }
 // A large sum is only searched past this many lines while no cheap one has been found.
 const enough_lines = 32
 
+// The most hidden lines of one sum that count as company for a pivot. With no cap, those of a large
+// sum would outweigh the company in all the pivot's other sums. A smaller sum is counted in full.
+const max_company = large_sum
+
 // A combination of sums, so its lines' changes have to come to zero.
 data Row {
   // A multiple of each sum that has been reached. Those past the end are 0.
@@ -169,7 +173,7 @@ fn Eliminator.work_left(self, row: Row, line: GridLine, target: GridLine) -> Int
 // few records.
 fn Eliminator.tie_breaks(self, grid: Grid, line: GridLine) -> (Int, Int, Int) {
   if line.is_hidden {
-    company = line.terms.sum(term => i128(min(grid.sum(term.sum).hidden_count, large_sum)))
+    company = line.terms.sum(term => i128(min(grid.sum(term.sum).hidden_count, max_company)))
     return (Int.min_value(), 0, Int.of(-company) else panic("a line is in few sums"))
   }
 

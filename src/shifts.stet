@@ -10,7 +10,7 @@ internal data Shift { changes: List<(LineId, Int)> }
 internal fn Shift.of_cells(grid: Grid, cells: [(LineId, Int)]) -> Shift {
   var totals = Map<LineId, Int>()
   for (cell, by) in cells {
-    for id in lines_over(grid, cell, _ => true) {
+    for id in grid.lines_over(cell, _ => true) {
       edit total = totals.get_or_insert(id, 0)
       total = total.checked_add(by) else panic("the cells' changes mostly cancel out")
     }
@@ -19,24 +19,12 @@ internal fn Shift.of_cells(grid: Grid, cells: [(LineId, Int)]) -> Shift {
   Shift { changes: totals.filter_map((id, by) => if by == 0 { none } else { (id, by) }) }
 }
 
-// The line itself, and every subtotal that it's in by way of the wanted sums, the nearest first.
-internal fn lines_over(grid: Grid, id: LineId, is_wanted: pure fn(Sum) -> Bool) -> List<LineId> {
-  var found = List<LineId>(), level: List<LineId> = [id]
-  while not level.is_empty() {
-    found.extend(level)
-    sums = level.flat_map(each => grid.sums_over(each)).filter(sum => is_wanted(grid.sum(sum)))
-    level = Set.of(sums.map(sum => grid.sum(sum).total())).keys()
-  }
-
-  found
-}
-
 // Moves an amount into the line from a cell near it, or just adds to it if it has all the records.
 // That's always possible, however sparse the table is. The amount stays within one cell of any
 // headline, which has records outside the line if the line is small and that cell isn't.
 internal fn Shift.transfer(grid: Grid, target: LineId) -> Shift {
-  part = grid.part_under(target, sum => sum.splits_headline)
-  Shift.transfer_within(grid, part, sum => sum.splits_headline)
+  part = grid.part_under(target, sum => sum.splits_headline())
+  Shift.transfer_within(grid, part, sum => sum.splits_headline())
     else Shift.of_cells(grid, [(grid.cell_under(part), 1)])
 }
 
@@ -47,7 +35,7 @@ internal fn Shift.transfer_within(
   part: LineId,
   is_border: pure fn(Sum) -> Bool,
 ) -> Shift? {
-  for id in lines_over(grid, part, sum => not is_border(sum)) {
+  for id in grid.lines_over(part, sum => not is_border(sum)) {
     for sum in grid.sums_over(id) {
       if is_border(grid.sum(sum)) { continue }
       sibling = grid.sum(sum).parts().first_where(each => each != id) else continue

@@ -1,12 +1,11 @@
 // Keeps the top totals shown, unless they'd give a small line away. They and the headline's lines
-// are all sums of whole blocks, which are the cells of the table that keeps the headline's levels
-// and the first level of every classification. So a line with just some of a block's records can be
-// covered within that block, and only a line of whole blocks can follow from them.
+// are all sums of whole blocks, as grid.stet explains. So a line with just some of a block's
+// records can be covered within that block, and only a line of whole blocks can follow from them.
 import ./elimination { Eliminator }
 import ./equations { Equations, TooHard }
 import ./grid { Grid, LineId }
 import ./search { cheapest_found }
-import ./shifts { Shift, lines_over }
+import ./shifts { Shift }
 
 // The limit on solving, which keeps its time near that of the rest of a release.
 const base_steps = 20_000_000
@@ -41,7 +40,7 @@ internal fn TopTotals.settle(
 // the top totals are settled, it returns none only if that's too hard to find.
 internal fn TopTotals.shift_by_blocks(edit self, grid: Grid, target: LineId) -> Shift? {
   for part in split_by_block(grid, target) {
-    if Shift.transfer_within(grid, part, sum => sum.splits_blocks) is some(found) { return found }
+    if Shift.transfer_within(grid, part, sum => sum.splits_blocks()) is some(found) { return found }
   }
 
   :solved(equations) = edit self else return none
@@ -62,7 +61,7 @@ fn top_totals_lost(grid: Grid, shift: Shift) -> List<LineId> {
 fn shown_sums(grid: Grid) -> List<(LineId, List<LineId>)> {
   if grid.lines.is_empty() { panic("a grid with a top total has a grand total") }
   grand_total = LineId.at(grid.lines, 0)
-  var totals = grid.parts_under(grand_total, sum => sum.splits_headline)
+  var totals = grid.parts_under(grand_total, sum => sum.splits_headline())
   for id: LineId, line in grid.lines {
     if line.is_shown_top_total() and not line.is_headline { totals.push(id) }
   }
@@ -114,7 +113,7 @@ fn follows(grid: Grid, edit equations: Equations, id: LineId) -> Bool fails TooH
 // The small lines that may have all of one of these blocks, the coarsest first.
 fn small_lines_over(grid: Grid, blocks: [LineId], threshold: Int) -> List<LineId> {
   found = blocks.filter(block => grid.line(block).records < threshold).flat_map(block => {
-    lines_over(grid, grid.cell_under(block), sum => grid.line(sum.total()).records < threshold)
+    grid.lines_over(grid.cell_under(block), sum => grid.line(sum.total()).records < threshold)
   })
 
   Set.of(found).keys().sorted_by(id => (grid.line(id).depth, Int(id)))
@@ -122,11 +121,11 @@ fn small_lines_over(grid: Grid, blocks: [LineId], threshold: Int) -> List<LineId
 
 // The line's part of each block that it has records in.
 fn split_by_block(grid: Grid, id: LineId) -> List<LineId> {
-  grid.parts_under(id, sum => sum.splits_blocks)
+  grid.parts_under(id, sum => sum.splits_blocks())
 }
 
 fn blocks_of(grid: Grid, id: LineId) -> List<LineId> {
   split_by_block(grid, id).map(part => {
-    lines_over(grid, part, sum => not sum.splits_blocks).last() else panic("a line is over itself")
+    grid.lines_over(part, sum => not sum.splits_blocks()).last() else panic("a line is over itself")
   })
 }
