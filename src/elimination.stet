@@ -3,6 +3,7 @@
 // So it only turns to a shown line when the target really follows from shown lines, and only to a
 // coarse one when it follows from lines that are all as coarse. It never turns to the headline.
 import ./grid { Grid, GridLine, LineId, SumId, large_sum }
+import ./multiples { TooHard, balanceable, to_i16 }
 import ./shifts { Shift }
 
 // A large sum is only searched past this many lines while no cheap one has been found.
@@ -13,7 +14,7 @@ const enough_lines = 32
 const max_company = large_sum
 
 // A combination of sums, so its lines' changes have to come to zero.
-data Row {
+data DenseRow {
   // A multiple of each sum that has been reached. Those past the end are 0.
   weights: List<i16>,
   // How many of the weights aren't 0.
@@ -22,13 +23,13 @@ data Row {
   pivot: LineId? = none,
 }
 
-inline fn Row.weight(self, slot: Int) -> i16 { @weights.get(slot) else 0 }
+inline fn DenseRow.weight(self, slot: Int) -> i16 { @weights.get(slot) else 0 }
 
 // It's kept from one search to the next, as `slots` is as long as the grid's sums.
 internal type Eliminator {
   // The sums that the target and the pivots are in, and a row for each.
   reached: List<SumId> = [],
-  rows: List<Row> = [],
+  rows: List<DenseRow> = [],
   slots: List<Slot>,
 }
 
@@ -39,26 +40,26 @@ internal fn Eliminator.new(grid: Grid) -> Eliminator {
   Eliminator { slots: List.filled(grid.sums.size, Slot {}) }
 }
 
-// Gives up after `max_steps` pivots, if the shift would need huge multiples, or if the target
-// follows from the headline alone. Lines at `cheap_depth` or finer count as little worse than
-// hidden ones, so a lower one ends sooner but hides more.
+// Returns none if the target follows from the headline alone. Gives up after `max_steps` pivots, or
+// if the shift would need huge multiples. Lines at `cheap_depth` or finer count as little worse
+// than hidden ones, so a lower one ends sooner but hides more.
 internal fn Eliminator.find_shift(
   edit self,
   grid: Grid,
   target: LineId,
   cheap_depth: Int,
   max_steps: Size,
-) -> Shift? {
+) -> Shift? fails TooHard {
   for sum in @reached.take() { @slot(sum).at = none }
   @rows.clear()
   @reach(grid.line(target))
   for _ in 0..=max_steps {
     open = @shortest_open_row(grid.line(target)) else return @solution(grid, target)
     pivot = try @cheapest_pivot(grid, @rows[open], target, cheap_depth)
-    if not @eliminate(grid, open, pivot) { return none }
+    @eliminate(grid, open, pivot)
   }
 
-  none
+  fail TooHard {}
 }
 
 inline fn Eliminator.slot(self, sum: SumId) -> edit Slot {
@@ -71,13 +72,13 @@ fn Eliminator.reach(edit self, line: GridLine) {
   for term in line.terms {
     if @slot(term.sum).at is not none { continue }
     @slot(term.sum).at = @reached.size
-    @rows.push(Row { weights: List.filled(@reached.size, i16(0)) + [1] })
+    @rows.push(DenseRow { weights: List.filled(@reached.size, i16(0)) + [1] })
     @reached.push(term.sum)
   }
 }
 
 // How many times the line counts in the row.
-inline fn Eliminator.coefficient(self, row: Row, line: GridLine) -> Int {
+inline fn Eliminator.coefficient(self, row: DenseRow, line: GridLine) -> Int {
   var total = 0
   for term in line.terms {
     if @slot(term.sum).at is some(slot) {
@@ -91,7 +92,7 @@ inline fn Eliminator.coefficient(self, row: Row, line: GridLine) -> Int {
 
 // What's left unbalanced in the row when the target changes by 1. If anything is, the row is open,
 // and is a way of working the target out.
-inline fn Eliminator.imbalance(self, row: Row, target: GridLine) -> Int {
+inline fn Eliminator.imbalance(self, row: DenseRow, target: GridLine) -> Int {
   if row.pivot is none { @coefficient(row, target) } else { 0 }
 }
 
@@ -116,7 +117,7 @@ Rank is Ordered
 fn Eliminator.cheapest_pivot(
   self,
   grid: Grid,
-  row: Row,
+  row: DenseRow,
   target: LineId,
   cheap_depth: Int,
 ) -> LineId? {
@@ -156,7 +157,7 @@ fn Eliminator.cheapest_pivot(
 
 // A guess, in half steps: each new sum takes a step to balance, and each open row that the line
 // would help to balance may save one. Having to hide the line counts as a step.
-fn Eliminator.work_left(self, row: Row, line: GridLine, target: GridLine) -> Int {
+fn Eliminator.work_left(self, row: DenseRow, line: GridLine, target: GridLine) -> Int {
   direction = -@imbalance(row, target).sign() * @coefficient(row, line).sign()
   opened = line.terms.count(term => @slot(term.sum).at is none)
   closed = line.terms.count(term => {
@@ -184,30 +185,28 @@ fn Eliminator.tie_breaks(self, grid: Grid, line: GridLine) -> (Int, Int, Int) {
   (-line.depth, alone - paired, line.records)
 }
 
-// Makes the line this row's pivot. Returns false if a weight gets too large.
-fn Eliminator.eliminate(edit self, grid: Grid, open: Size, pivot: LineId) -> Bool {
+// Makes the line this row's pivot, and takes it out of every other row.
+fn Eliminator.eliminate(edit self, grid: Grid, open: Size, pivot: LineId) fails TooHard {
   require open < @rows.size
 
   line = grid.line(pivot)
   @reach(line)
   @rows[open].pivot = pivot
   source = copy @rows[open]
-  scale = i16.of(@coefficient(source, line)) else return false
+  scale = to_i16(@coefficient(source, line))
   for at in 0..@rows.size {
-    times = i16.of(@coefficient(@rows[at], line)) else return false
-    if at != open and times != 0 and not @rows[at].subtract(scale, times, source) { return false }
+    times = to_i16(@coefficient(@rows[at], line))
+    if at != open and times != 0 { @rows[at].subtract(scale, times, source) }
   }
-
-  true
 }
 
-// Scales the row, takes the other from it so many times, and puts it in its lowest terms. Returns
-// false if a weight gets too large.
-fn Row.subtract(edit self, scale: i16, times: i16, other: Row) -> Bool {
+// Scales the row, takes the other from it so many times, and puts it in its lowest terms. The
+// common divisor is found in the same pass.
+fn DenseRow.subtract(edit self, scale: i16, times: i16, other: DenseRow) fails TooHard {
   @weights.grow_to(other.weights.size, 0)
   var divisor = 0
   for slot, edit weight in @weights {
-    weight = i16.of(Int(weight) * scale - Int(times) * other.weight(slot)) else return false
+    weight = to_i16(Int(weight) * scale - Int(times) * other.weight(slot))
     if divisor != 1 and weight != 0 { divisor = divisor.gcd(weight) }
   }
 
@@ -216,24 +215,22 @@ fn Row.subtract(edit self, scale: i16, times: i16, other: Row) -> Bool {
   }
 
   @sum_count = @weights.count(weight => weight != 0)
-  true
 }
 
 type NonZero = i16 where it != 0
 
 // Once no row is open, the target can change, with each pivot balancing its own row. The target
 // changes by the least that lets them all be whole numbers.
-fn Eliminator.solution(self, grid: Grid, target: LineId) -> Shift? {
+fn Eliminator.solution(self, grid: Grid, target: LineId) -> Shift fails TooHard {
   var ratios = List<(LineId, i16, NonZero)>(), scale: i16 = 1
   for row in @rows {
     pivot = row.pivot else continue
-    needed = try i16.of(@coefficient(row, grid.line(target)))
-    own = try i16.of(@coefficient(row, grid.line(pivot)))
+    needed = to_i16(@coefficient(row, grid.line(target)))
+    own = to_i16(@coefficient(row, grid.line(pivot)))
     if own == 0 { panic("a pivot stays in its own row") }
     if needed == 0 { continue }
     ratios.push((pivot, needed, own))
-    common = Int(own).gcd(Int(needed) * scale)
-    scale = try i16.of((Int(scale) * own).checked_div(common) else panic("`own` isn't 0"))
+    scale = to_i16(balanceable(scale, needed, own))
   }
 
   var changes: List<(LineId, Int)> = [(target, scale)]

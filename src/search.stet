@@ -3,6 +3,7 @@
 import ./boxes { cheap_box }
 import ./elimination { Eliminator }
 import ./grid { Grid, LineId }
+import ./multiples { TooHard }
 import ./shifts { Shift }
 
 // A longer elimination would hide a little less, but its time grows with the square of its steps.
@@ -31,8 +32,8 @@ internal fn cheaper_by_elimination(
 
   // Each search that gives up is followed by one that's less choosy, while that could do better.
   for cheap_depth in reverse coarsest + 1..grid.max_depth + 2 {
-    found = eliminator.find_shift(grid, target, cheap_depth, max_steps) else continue
-    return cheaper(grid, known, found)
+    outcome = eliminator.find_shift(grid, target, cheap_depth, max_steps) catch TooHard { continue }
+    if outcome is some(found) { return cheaper(grid, known, found) }
   }
 
   known

@@ -2,8 +2,9 @@
 // are all sums of whole blocks, as grid.stet explains. So a line with just some of a block's
 // records can be covered within that block, and only a line of whole blocks can follow from them.
 import ./elimination { Eliminator }
-import ./equations { Equations, TooHard }
+import ./equations { BlockId, Equations, TotalId }
 import ./grid { Grid, LineId }
+import ./multiples { TooHard }
 import ./search { cheapest_found }
 import ./shifts { Shift }
 
@@ -45,7 +46,7 @@ internal fn TopTotals.shift_by_blocks(edit self, grid: Grid, target: LineId) -> 
 
   :solved(equations) = edit self else return none
   changes = equations.changes_for(blocks_of(grid, target)) catch TooHard { return none }
-  Shift.of_cells(grid, (try changes).map(((block, by)) => (grid.cell_under(block), Int(by))))
+  Shift.of_cells(grid, (try changes).map(((block, by)) => (grid.cell_under(block.line), Int(by))))
 }
 
 internal fn keeps_top_totals(grid: Grid, shift: Shift) -> Bool {
@@ -58,7 +59,7 @@ fn top_totals_lost(grid: Grid, shift: Shift) -> List<LineId> {
 }
 
 // The headline's cells, or else the grand total, and the other top totals that are shown.
-fn shown_sums(grid: Grid) -> List<(LineId, List<LineId>)> {
+fn shown_sums(grid: Grid) -> List<(TotalId, List<BlockId>)> {
   if grid.lines.is_empty() { panic("a grid with a top total has a grand total") }
   grand_total = LineId.at(grid.lines, 0)
   var totals = grid.parts_under(grand_total, sum => sum.splits_headline())
@@ -66,7 +67,7 @@ fn shown_sums(grid: Grid) -> List<(LineId, List<LineId>)> {
     if line.is_shown_top_total() and not line.is_headline { totals.push(id) }
   }
 
-  totals.map(id => (id, split_by_block(grid, id)))
+  totals.map(id => (TotalId { line: id }, split_by_block(grid, id).map(line => BlockId { line })))
 }
 
 // Returns the totals that it hid.
@@ -75,12 +76,13 @@ fn hide_enough(
   edit equations: Equations,
   threshold: Int,
   edit eliminator: Eliminator,
-) -> List<LineId> fails TooHard {
-  var hidden = List<LineId>()
+) -> List<TotalId> fails TooHard {
+  var hidden = List<TotalId>()
   for target in small_lines_over(grid, equations.tied_blocks(), threshold) {
     if not follows(grid, edit equations, target) { continue }
-    for total in top_totals_lost(grid, cheapest_found(grid, target, edit eliminator)) {
-      grid.hide(total)
+    for line in top_totals_lost(grid, cheapest_found(grid, target, edit eliminator)) {
+      total = TotalId { line }
+      grid.hide(line)
       equations.hide(total)
       hidden.push(total)
     }
@@ -91,14 +93,14 @@ fn hide_enough(
 
 // A total that was hidden for one line may not be needed once others have been. One that's needed
 // stays so as more are shown, so one pass is enough. Those with the most records go first.
-fn show_needless(edit grid: Grid, edit equations: Equations, threshold: Int, hidden: [LineId])
+fn show_needless(edit grid: Grid, edit equations: Equations, threshold: Int, hidden: [TotalId])
     fails TooHard {
-  for total in reverse hidden.sorted_by(id => grid.line(id).records) {
+  for total in reverse hidden.sorted_by(each => grid.line(each.line).records) {
     at_risk = small_lines_over(grid, equations.show(total), threshold)
     if at_risk.any(id => follows(grid, edit equations, id)) {
       equations.hide(total)
     } else {
-      grid.show(total)
+      grid.show(total.line)
     }
   }
 }
@@ -106,14 +108,14 @@ fn show_needless(edit grid: Grid, edit equations: Equations, threshold: Int, hid
 // Whether the line follows from the headline and the top totals that are shown.
 fn follows(grid: Grid, edit equations: Equations, id: LineId) -> Bool fails TooHard {
   blocks = blocks_of(grid, id)
-  blocks.sum(block => i128(grid.line(block).records)) == grid.line(id).records
-    and equations.give_away(blocks)
+  blocks.sum(block => i128(grid.line(block.line).records)) == grid.line(id).records
+    and equations.can_work_out(blocks)
 }
 
 // The small lines that may have all of one of these blocks, the coarsest first.
-fn small_lines_over(grid: Grid, blocks: [LineId], threshold: Int) -> List<LineId> {
-  found = blocks.filter(block => grid.line(block).records < threshold).flat_map(block => {
-    grid.lines_over(grid.cell_under(block), sum => grid.line(sum.total()).records < threshold)
+fn small_lines_over(grid: Grid, blocks: [BlockId], threshold: Int) -> List<LineId> {
+  found = blocks.filter(block => grid.line(block.line).records < threshold).flat_map(block => {
+    grid.lines_over(grid.cell_under(block.line), sum => grid.line(sum.total()).records < threshold)
   })
 
   Set.of(found).keys().sorted_by(id => (grid.line(id).depth, Int(id)))
@@ -124,8 +126,10 @@ fn split_by_block(grid: Grid, id: LineId) -> List<LineId> {
   grid.parts_under(id, sum => sum.splits_blocks())
 }
 
-fn blocks_of(grid: Grid, id: LineId) -> List<LineId> {
+// The blocks that the line has records in.
+fn blocks_of(grid: Grid, id: LineId) -> List<BlockId> {
   split_by_block(grid, id).map(part => {
-    grid.lines_over(part, sum => not sum.splits_blocks()).last() else panic("a line is over itself")
+    over = grid.lines_over(part, sum => not sum.splits_blocks())
+    BlockId { line: over.last() else panic("a line is over itself") }
   })
 }
