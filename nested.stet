@@ -5,6 +5,7 @@ pub module
 
 must only panic explicitly
 
+import ./src/breakdown
 import ./src/cells
 import ./src/classification
 import ./src/cube
@@ -36,8 +37,8 @@ pub type Label = tables.Label
 pub type GrainError = tables.GrainError
 pub type Tally = tally.Tally
 pub type Cube = cube.Cube
-pub type Breakdown = cube.Breakdown
-pub type Child = cube.Child
+pub type Breakdown = breakdown.Breakdown
+pub type Child = breakdown.Child
 
 pub type Release = release.Release
 pub type Line = release.Line

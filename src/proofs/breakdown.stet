@@ -1,8 +1,8 @@
 // Why each of a parent's records is under just one of its children, or else in its unspecified
 // share.
-part of cube
+part of breakdown
 
-spec fn Split.comes_from(self, source: Table) -> Bool {
+internal spec fn Split.comes_from(self, source: Table) -> Bool {
   @parents.comes_from(source) and @children.comes_from(source)
 }
 
