@@ -3,8 +3,8 @@ import ./breakdown { Breakdown, Split, can_split, ends_at, next_grain }
 import ./keys { Grain, Key }
 import ./layout { ForeignKey, LookupError }
 import ./release {
-  HeadlineError, Release, SmallHeadline, ThresholdTooLow, are_protected, are_read_from, first_small,
-  is_small, show_headline,
+  HeadlineError, Release, SmallHeadline, ThresholdTooLow, are_protected, are_read_from,
+  check_headline, is_small, show_headline,
 }
 import ./tables { GrainError, Table, sources_chain, sources_meet }
 
@@ -161,16 +161,11 @@ pub fn Cube.release_with_headline(
     succeeds
   }
 
-  // The grain is never blamed for another argument's fault.
-  claim if @finest().layout.has_grain(grain) and @finest().grain.covers(grain) {
-    never fails GrainError(_)
-  }
-
   claim identical(@finest(), (old self).finest()), @keeps(old self)
 
   if threshold < 1 { fail ThresholdTooLow { threshold } }
   source = @table(grain)
-  if first_small(source, headline, threshold) is some(key) { fail SmallHeadline { key } }
+  check_headline(source, headline, threshold)
   Release(source, threshold, headline)
 }
 

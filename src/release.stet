@@ -82,23 +82,20 @@ SmallHeadline is Shown {
   fn text(self) -> Text { "the headline has a line with too few records to be shown" }
 }
 
-// The first cell of the headline at this grain that has fewer records than the threshold.
-internal fn first_small(source: Table, grain: Grain, threshold: Int) -> Key? fails HeadlineError {
+// Refuses a headline at this grain if it can't be made from the source, or if it has a small cell.
+internal fn check_headline(source: Table, grain: Grain, threshold: Int)
+    fails HeadlineError | SmallHeadline {
   claim if not source.layout.has_grain(grain) {
     fails HeadlineError.foreign
   } else if not source.grain.covers(grain) {
     fails HeadlineError.too_fine
+  } else if any key: Key { is_small(key, grain, source.cells, threshold) } {
+    fails SmallHeadline { .. }
   } else {
     succeeds
   }
 
-  claim if succeeds {
-    if result is some(small) {
-      is_small(small, grain, source.cells, threshold)
-    } else {
-      every key: Key { not is_small(key, grain, source.cells, threshold) }
-    }
-  }
+  claim if fails SmallHeadline { key } { is_small(key, grain, source.cells, threshold) }
 
   headline = source.coarsened(grain) catch e {
     fail if e is :foreign { HeadlineError.foreign } else { HeadlineError.too_fine }
@@ -118,7 +115,9 @@ internal fn first_small(source: Table, grain: Grain, threshold: Int) -> Key? fai
     figure_needs_item(Figure { mask: grain.mask, word: key.word }, cells)
   }
 
-  cells.first_where(cell => cell.records < threshold)?.key
+  if cells.first_where(cell => cell.records < threshold) is some(small) {
+    fail SmallHeadline { key: small.key }
+  }
 }
 
 // No line of the headline may be small.
