@@ -8,8 +8,8 @@ import ./cells { Cell, Record, Summand, read_ahead }
 import ./figures { Figure, have_records, is_table, is_table_of, item_is_counted, key_is_shared }
 import ./keys { Grain, Key }
 import ./layout { ForeignKey, Layout }
+import ./merge_plan { MergePlan, are_in_shards }
 import ./shard { is_sum }
-import ./survey { Survey, are_in_shards }
 import ./tables { Table }
 
 const cell_bytes = 32
@@ -31,7 +31,7 @@ pub type Tally {
   limits: Limits,
   arrivals: List<Record> = [],
   batch: Batch,
-  // The size in bytes at which the batch is next surveyed.
+  // The size in bytes of the batch at which a merge is next planned.
   batch_limit: Int,
   // The totals of the earlier batches.
   cells: List<Cell> = [],
@@ -89,18 +89,18 @@ fn Tally.make_room(edit self) {
   @arrivals.clear()
   if @batch.bytes < @batch_limit { return }
 
-  // Adding up rewrites every cell, so it's put off until it would save memory, unless the survey
+  // Adding up rewrites every cell, so it's put off until it would save memory, unless the plan
   // has had to do most of the work already.
-  survey = Survey(@batch, @cells)
-  table_bytes = min(cell_bytes * survey.cell_count(), max_batch_bytes)
-  if @batch.bytes >= min(2 * table_bytes, max_batch_bytes) or survey.is_mostly_sorted() {
-    cells = survey.add_up(@batch, @cells)
+  plan = MergePlan(@batch, @cells)
+  table_bytes = min(cell_bytes * plan.cell_count(), max_batch_bytes)
+  if @batch.bytes >= min(2 * table_bytes, max_batch_bytes) or plan.is_mostly_sorted() {
+    cells = plan.add_up(@batch, @cells)
     proof sum_has_every_record(cells, @added, @batch, @cells, @max_word)
     @cells = cells
     @batch.clear()
   }
 
-  growth = if survey.is_mostly_sorted() { 2 } else { 4 }
+  growth = if plan.is_mostly_sorted() { 2 } else { 4 }
   @batch_limit = max(@limits.min_batch_bytes, min(growth * table_bytes, max_batch_bytes))
 }
 
@@ -116,10 +116,10 @@ pub fn Tally.finish(take self) -> Table fails ForeignKey {
 
   proof keys_are_in_range(self)
   @batch.deal(@layout, @arrivals.take())
-  survey = Survey(@batch, @cells)
-  cells = survey.add_up(@batch, @cells)
+  plan = MergePlan(@batch, @cells)
+  cells = plan.add_up(@batch, @cells)
   proof sum_has_every_record(cells, @added, @batch, @cells, @max_word)
   proof table_has_its_records_keys(cells, @added, @layout)
-  survey.check(@layout, @batch.packing, cells)
+  plan.check(@layout, @batch.packing, cells)
   Table.finest(@layout, cells)
 }

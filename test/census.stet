@@ -5,7 +5,7 @@ import parallel
 import ./census_data {
   block_size, census_samples, full_count, row, scrambled, tally_by_district, timed, top_grains,
 }
-import ./checksums { fingerprint, fingerprint_at, is_right }
+import ./fingerprints { fingerprint, fingerprint_at, is_right }
 import ./releasing { checked_release }
 import ./sampling { Codebook, Sample }
 

@@ -3,7 +3,7 @@
 import nested { Cube, Layout, Table, Tally }
 import parallel
 import random
-import ./checksums { fingerprint, fingerprint_at, is_right }
+import ./fingerprints { fingerprint, fingerprint_at, is_right }
 import ./sampling { Codebook, Row, Sample, grow_tree }
 
 // Each parent has from half of a level's `most` children up to all of them, or now and then none.

@@ -1,6 +1,7 @@
-// Adds a batch of records to the earlier batches' cells, in two passes over each shard. The survey
-// counts a shard's cells and finds their order, so that the second pass can write them in place.
-part proofs/survey
+// Adds a batch of records to the earlier batches' cells, in two passes over each shard. The first
+// makes a plan, which has each shard's number of cells and their order, so that the second can
+// write them in place.
+part proofs/merge_plan
 
 import parallel
 import ./batch { Batch, Packing, shard_has_its_records, word_splits }
@@ -21,7 +22,7 @@ type Shard { number: Size, start: Size, end: Size }
 // How many cells a shard will have, or the cells themselves if it had to be sorted.
 type Finding = marked(Size) | sorted(List<Cell>)
 
-internal type Survey {
+internal type MergePlan {
   shards: List<Shard>,
   findings: List<Finding>,
   // Each shard's marks, one after another.
@@ -30,7 +31,7 @@ internal type Survey {
 }
 
 // It was made from this batch and these cells.
-internal spec fn Survey.is_of(self, batch: Batch, earlier: [Cell]) -> Bool {
+internal spec fn MergePlan.is_of(self, batch: Batch, earlier: [Cell]) -> Bool {
   are_shards(@shards, batch, earlier)
     and @findings.size == @shards.size
     and @mark_bounds.size == @shards.size + 1
@@ -40,7 +41,7 @@ internal spec fn Survey.is_of(self, batch: Batch, earlier: [Cell]) -> Bool {
     }
 }
 
-internal fn Survey.new(batch: Batch, earlier: [Cell]) -> Survey {
+internal fn MergePlan.new(batch: Batch, earlier: [Cell]) -> MergePlan {
   proved require are_in_shards(earlier, batch.packing)
   claim result.is_of(batch, earlier)
 
@@ -55,12 +56,12 @@ internal fn Survey.new(batch: Batch, earlier: [Cell]) -> Survey {
   findings = parallel.map_parts(
     edit marks,
     mark_bounds,
-    (at, edit part) => shards[at].survey(batch, earlier, edit part),
+    (at, edit part) => shards[at].plan(batch, earlier, edit part),
   )
-  Survey { shards, findings, marks, mark_bounds }
+  MergePlan { shards, findings, marks, mark_bounds }
 }
 
-fn Shard.survey(self, batch: Batch, earlier: [Cell], edit marks: [u64]) -> Finding {
+fn Shard.plan(self, batch: Batch, earlier: [Cell], edit marks: [u64]) -> Finding {
   proved require @is_of(batch, earlier)
   proved require marks.is_empty() or batch.packing.numbering.size <= 64 * marks.size
   claim if every word in old marks { word == 0 } { result.is_of(batch, self, earlier, marks) }
@@ -101,7 +102,7 @@ fn shards_of(batch: Batch, earlier: [Cell]) -> List<Shard> {
 }
 
 // How many cells each shard will have.
-fn Survey.sizes(self) -> List<Int> { @findings.map(finding => finding.size()) }
+fn MergePlan.sizes(self) -> List<Int> { @findings.map(finding => finding.size()) }
 
 fn Finding.size(self) -> Size {
   match self {
@@ -110,14 +111,14 @@ fn Finding.size(self) -> Size {
   }
 }
 
-internal fn Survey.cell_count(self) -> Size { bounds_of(@sizes())[@findings.size] }
+internal fn MergePlan.cell_count(self) -> Size { bounds_of(@sizes())[@findings.size] }
 
-internal fn Survey.is_mostly_sorted(self) -> Bool {
+internal fn MergePlan.is_mostly_sorted(self) -> Bool {
   sorted = @findings.sum(finding => if finding is :sorted(cells) { i128(cells.size) } else { 0 })
   sorted > @cell_count() / 2
 }
 
-internal fn Survey.add_up(self, batch: Batch, earlier: [Cell]) -> List<Cell> {
+internal fn MergePlan.add_up(self, batch: Batch, earlier: [Cell]) -> List<Cell> {
   proved require @is_of(batch, earlier)
   claim is_sum(
     result,
@@ -142,7 +143,7 @@ internal fn Survey.add_up(self, batch: Batch, earlier: [Cell]) -> List<Cell> {
   cells
 }
 
-fn Survey.write(self, at: Int, batch: Batch, earlier: [Cell], edit out: [Cell]) {
+fn MergePlan.write(self, at: Int, batch: Batch, earlier: [Cell], edit out: [Cell]) {
   proved require @is_of(batch, earlier), 0 <= at < @shards.size
   proved require out.size == @findings[at].size()
   claim @shards[at].has_cells(out, batch, earlier), @has_made_shard(at, out, batch.packing)
@@ -154,7 +155,8 @@ fn Survey.write(self, at: Int, batch: Batch, earlier: [Cell], edit out: [Cell]) 
 }
 
 // Fails with the lowest key that the layout doesn't have, among the cells that `add_up` made.
-internal fn Survey.check(self, layout: Layout, packing: Packing, cells: [Cell]) fails ForeignKey {
+internal fn MergePlan.check(self, layout: Layout, packing: Packing, cells: [Cell])
+    fails ForeignKey {
   proved require @has_made(cells, packing), packing.is_for(layout)
   proved require every cell in cells { cell.key.word <= layout.finest().mask }
   claim succeeds == every cell in cells { layout.names(cell.key.word) }
@@ -173,7 +175,7 @@ internal fn Survey.check(self, layout: Layout, packing: Packing, cells: [Cell]) 
 }
 
 // The first of a shard's keys that the layout doesn't have.
-fn Survey.foreign_key(self, at: Int, layout: Layout, packing: Packing, cells: [Cell]) -> Key? {
+fn MergePlan.foreign_key(self, at: Int, layout: Layout, packing: Packing, cells: [Cell]) -> Key? {
   proved require @has_made_shard(at, cells, packing), packing.is_for(layout)
   proved require every cell in cells { cell.key.word <= layout.finest().mask }
   claim (result is none) == every cell in cells { layout.names(cell.key.word) }

@@ -1,5 +1,5 @@
 // Why the shards' tables, end to end, are the whole batch's.
-part of survey
+part of merge_plan
 
 internal spec fn are_in_shards(cells: [Cell], packing: Packing) -> Bool {
   is_table(cells, Grain.whole())
@@ -56,16 +56,16 @@ spec fn are_shards(shards: [Shard], batch: Batch, earlier: [Cell]) -> Bool {
 }
 
 // Where a shard's cells start in the new table.
-spec fn Survey.bound(self, at: Int) -> Int {
+spec fn MergePlan.bound(self, at: Int) -> Int {
   if at > 0 and @findings.get(at - 1) is some(last) { @bound(at - 1) + last.size() } else { 0 }
 }
 
-spec fn Survey.has_made_shard(self, at: Int, cells: [Cell], packing: Packing) -> Bool {
+spec fn MergePlan.has_made_shard(self, at: Int, cells: [Cell], packing: Packing) -> Bool {
   0 <= at < min(@shards.size, @findings.size)
     and (@findings[at] is :sorted(_) or packing.numbers_all(cells, @shards[at].number))
 }
 
-internal spec fn Survey.has_made(self, cells: [Cell], packing: Packing) -> Bool {
+internal spec fn MergePlan.has_made(self, cells: [Cell], packing: Packing) -> Bool {
   @findings.size == @shards.size
     and @bound(@shards.size) == cells.size
     and every at in 0..@shards.size {
