@@ -25,6 +25,14 @@ const default_piece_size = 1 << 14
 // With more marks than this for each cell, sorting is quicker.
 const max_marks_per_cell = 256
 
+// A group stays on one core, so with no more groups than this, cutting the cells into eighths gives
+// the cores at least as many pieces, and more even ones.
+const few_groups = 8
+
+// The eighths' results are merged on one core, so that only pays if the table shrinks this many
+// times. Between them, they then have at most a quarter as many cells as went in.
+const min_shrinkage = 32
+
 type Plan { grain: Grain, group_mask: u64, within_group: Numbering, piece_size: Size where it > 0 }
   claim @piece_size * @within_group.size <= max_numbers
   claim is_above(@group_mask, @within_group.mask()),
@@ -61,14 +69,16 @@ internal fn rolled_up_densely(
   max_piece_size = max_numbers / within_group.size
   proof groups_are_in_order(cells, from, grain, unordered)
   plan = Plan { grain, group_mask, within_group, piece_size: min(piece_size, max_piece_size) }
-  if most_groups > 8 or most_cells * 32 > cells.size or cells.size <= piece_size {
+  if most_groups > few_groups
+      or most_cells * min_shrinkage > cells.size
+      or cells.size <= piece_size {
     return plan.roll_up(cells)
   }
 
-  // A group stays on one core, so these few are cut up, and their small results are merged.
   plan.roll_up_in_eighths(cells)
 }
 
+// Cuts through the groups, and merges the small results.
 fn Plan.roll_up_in_eighths(self, cells: [Cell]) -> List<Cell> {
   proved require @suits(cells)
   claim is_table_of(result, cells, @grain)

@@ -278,7 +278,7 @@ type Index { mask: u64, high: Run, middle: Run, low: Run, last: u64 where it < 1
 
 type Run { mask: u64, shift: Int where 0 <= it < 64 }
 
-// Takes the highest bits of `wanted`, up to `max_bits` of them in `max_runs` runs.
+// Takes the highest bits of `wanted`, up to `max_bits` of them in at most three runs.
 fn Index.new(wanted: u64, max_bits: Int) -> Index {
   require 0 <= max_bits <= array_bits
   claim is_within(result.mask, wanted), is_above(result.mask, wanted & ~result.mask)

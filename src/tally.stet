@@ -100,6 +100,9 @@ fn Tally.make_room(edit self) {
     @batch.clear()
   }
 
+  // A plan that sorts is always carried out, so the next is due as soon as it would save memory, at
+  // twice the table's size. One that only marks is wasted if the table has grown too much by then,
+  // so it waits twice as long, which leaves room for the table to double.
   growth = if plan.is_mostly_sorted() { 2 } else { 4 }
   @batch_limit = max(@limits.min_batch_bytes, min(growth * table_bytes, max_batch_bytes))
 }
