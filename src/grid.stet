@@ -104,6 +104,8 @@ internal fn Grid.new(layout: Layout, counts: [Count], headline: Grain?) -> Grid 
 
 // Each line gets its terms from the last classification to the first.
 fn Grid.add_sums(edit self, layout: Layout, counts: [Count], headline: Grain?) {
+  require counts.size == @lines.size
+
   var ids = Map<(u64, u64), LineId>()
   for at, count in counts {
     ids[(count.grain.mask, count.key.word)] = LineId.at(@lines, at)

@@ -92,7 +92,7 @@ fn Chooser.around_top_totals(edit self, grid: Grid, target: LineId, take known: 
     return found
   }
 
-  // If the blocks failed above, they fail again. But that spends some of the equations' steps, so
+  // If the blocks failed above, they fail again. But that can spend the equations' steps, so
   // leaving it out could change what's hidden for a later line.
   @pause.note_failure(grid.lines.size)
   @tops.shift_by_blocks(grid, target) else found
